@@ -1,0 +1,34 @@
+import math { tau }
+
+const phi = 1.618033988749895
+
+fn direction(heading: Int) -> Spot {
+  angle = F64(heading) * tau / 10.0
+  Spot { x: angle.sin(), y: -angle.cos() }
+}
+
+test "steps have the right length and direction" (heading: Heading) {
+  expect short_step(heading).spot().distance_to(direction(heading)) < 1e-12
+  expect long_step(heading).spot().distance_to(direction(heading) * phi) < 1e-12
+}
+
+test "a walk that's repeated in five directions closes exactly" (walk: List<(Heading, Bool)>) {
+  var place = origin
+  for fifth in 0..5 {
+    for (heading, is_long) in walk {
+      way = turned(heading, 2 * fifth)
+      place = place.plus(if is_long { long_step(way) } else { short_step(way) })
+    }
+  }
+
+  expect place == origin
+}
+
+test "offsets agree with trigonometry" (a: i8, b: i8, c: i8, d: i8) {
+  spot = Point(a, b, c, d).spot()
+  for heading, offset in Point(a, b, c, d).offsets() {
+    along = direction(heading)
+    exact = (F64(offset.ones) + F64(offset.phis) * phi) * sin_36
+    expect (exact - (along.x * spot.y - along.y * spot.x)).abs() < 1e-9
+  }
+}
