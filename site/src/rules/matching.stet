@@ -1,0 +1,63 @@
+// Which tiles may lie in one paving.
+import ../geometry/point { turned }
+import ./tile { Corner, CornerIndex, Tile }
+
+// There are just seven ways to close a corner with every arc joined. Each is listed clockwise,
+// with the name that Conway gave it.
+const figures: List<List<Corner>> = [
+  [:kite_tip, :kite_tip, :kite_tip, :kite_tip, :kite_tip],        // sun
+  [:dart_tip, :dart_tip, :dart_tip, :dart_tip, :dart_tip],        // star
+  [:dart_notch, :kite_left, :kite_right],                         // ace
+  [:dart_right, :kite_tail, :kite_tail, :dart_left],              // deuce
+  [:dart_right, :kite_tail, :dart_left, :kite_tip, :kite_tip],    // jack
+  [:dart_tip, :kite_right, :kite_left, :kite_right, :kite_left],  // queen
+  [:dart_tip, :dart_tip, :dart_tip, :kite_right, :kite_left],     // king
+]
+
+// `meetings[a][b][turns]` is whether some figure has corner b that many turns on from corner a.
+const meetings = list_meetings()
+
+fn list_meetings() -> [[[Bool; 10]; 8]; 8] {
+  var found = [[[false; 10]; 8]; 8]
+  for figure in figures {
+    for start, first in figure {
+      var turns = first.angle
+      for step in 1..figure.size {
+        second = figure[(start + step) % figure.size]
+        found[Int(first)][Int(second)][turns] = true
+        turns += second.angle
+      }
+    }
+  }
+
+  found
+}
+
+// Tiles can only touch if their centers are within 2. The rest of this is slack for rounding.
+const out_of_reach = 2.01
+
+// Two tiles agree if they don't touch, or if they share corners and each of those can still be
+// closed. That rules out overlaps and broken arcs, and also gaps at a corner that nothing fills.
+pub fn agree(one: Tile, other: Tile) -> Bool {
+  one.center.spot().distance_to(other.center.spot()) > out_of_reach or agree_nearby(one, other)
+}
+
+fn agree_nearby(one: Tile, other: Tile) -> Bool {
+  (ours, theirs) = (one.corners(), other.corners())
+  var shares_a_corner = false
+  for i in 0..4 {
+    for j in 0..4 {
+      if ours[i] != theirs[j] { continue }
+      if not can_meet(one, i, other, j) { return false }
+      shares_a_corner = true
+    }
+  }
+
+  shares_a_corner or not one.halves().any(half => other.touches(half))
+}
+
+fn can_meet(one: Tile, i: CornerIndex, other: Tile, j: CornerIndex) -> Bool {
+  (ours, theirs) = (one.shape.corner(i), other.shape.corner(j))
+  turns = turned(other.heading, theirs.side_turns - one.heading - ours.side_turns)
+  meetings[Int(ours)][Int(theirs)][turns]
+}
