@@ -4,7 +4,7 @@ import ./tile { Shape }
 
 test "matching the arcs leaves seven ways to close a corner" {
   // The sun and the star have two orientations each, and the other five figures have ten.
-  expect model.all_rings().size == 2 * 2 + 5 * 10
+  expect model.rings.size == 2 * 2 + 5 * 10
   expect figures.all(figure => figure.sum(corner => corner.angle) == 10)
 }
 
@@ -16,7 +16,6 @@ test "a kite can't sit in a dart's notch, to make the rhombus that would repeat"
 }
 
 test "nearby tiles agree just when the model says so" {
-  rings = model.all_rings()
   first = Tile(each(Shape.kite, Shape.dart), Point(2, -1, 0, 3), each(0, 3))
 
   // These are the tiles at its corners, and at the corners of its possible neighbors.
@@ -29,20 +28,20 @@ test "nearby tiles agree just when the model says so" {
 
   for corner in corners {
     for second in model.tiles_at(corner) {
-      expect agree(first, second) == model.is_legal(rings, [first], second)
+      expect agree(first, second) == model.is_legal([first], second)
       expect agree(first, second) == agree(second, first)
     }
   }
 }
 
-fn expect_closable(rings: [List<Tile>], begun: [Tile], spares: [Tile]) {
-  expect not model.ways_to_close(rings, begun, origin).is_empty()
+fn expect_closable(begun: [Tile], spares: [Tile]) {
+  expect not model.ways_to_close(begun, origin).is_empty()
   for i, next in spares {
-    expect_closable(rings, begun + [next], spares[i + 1..].filter(it => agree(it, next)))
+    expect_closable(begun + [next], spares[i + 1..].filter(it => agree(it, next)))
   }
 }
 
 // This is why it's enough to compare tiles two at a time.
 test "any tiles at a corner that agree in pairs can be closed into a ring" {
-  expect_closable(model.all_rings(), [], model.tiles_at(origin))
+  expect_closable([], model.tiles_at(origin))
 }

@@ -79,21 +79,21 @@ pub fn degrees_filled(tiles: [Tile], corner: Point) -> Int {
 }
 
 // Every ring of tiles that closes a corner at the origin, found by trying them all.
-pub fn all_rings() -> List<List<Tile>> { rings_from([], tiles_at(origin)) }
+pub const rings = rings_from([], tiles_at(origin))
 
 fn rings_from(begun: [Tile], spares: [Tile]) -> List<List<Tile>> {
   if degrees_filled(begun, origin) == 360 { return [begun] }
 
-  var rings = List<List<Tile>>()
+  var found = List<List<Tile>>()
   for i, next in spares {
-    rings.append(rings_from(begun + [next], spares[i + 1..].filter(it => arcs_match(it, next))))
+    found.append(rings_from(begun + [next], spares[i + 1..].filter(it => arcs_match(it, next))))
   }
 
-  rings
+  found
 }
 
 // The rings that could close this corner, given the tiles that are at it already.
-pub fn ways_to_close(rings: [List<Tile>], tiles: [Tile], corner: Point) -> List<List<Tile>> {
+pub fn ways_to_close(tiles: [Tile], corner: Point) -> List<List<Tile>> {
   present = tiles.filter(tile => tile.corners().has(corner))
   moved = present.map(tile => Tile { ..tile, center: tile.center.minus(corner) })
   fitting = rings.filter(ring => moved.all(tile => ring.has(tile)))
@@ -101,8 +101,8 @@ pub fn ways_to_close(rings: [List<Tile>], tiles: [Tile], corner: Point) -> List<
 }
 
 // A tile is legal if it matches every other, and each of its corners can still be closed.
-pub fn is_legal(rings: [List<Tile>], tiles: [Tile], tile: Tile) -> Bool {
+pub fn is_legal(tiles: [Tile], tile: Tile) -> Bool {
   near = tiles.filter(other => other.center.spot().distance_to(tile.center.spot()) < 4.0)
   near.all(other => arcs_match(other, tile))
-    and tile.corners().all(corner => not ways_to_close(rings, near + [tile], corner).is_empty())
+    and tile.corners().all(corner => not ways_to_close(near + [tile], corner).is_empty())
 }

@@ -1,0 +1,73 @@
+// A bare side at the edge of the paving, and the two tiles that could go there.
+import ./matching { agree }
+import ./tile { Shape, Side, Tile }
+
+// `blocker` is the position in the paving of a tile that rules this one out, if any does.
+pub data Candidate { tile: Tile, blocker: Size? }
+
+pub spec fn Candidate.is_right_about(self, tiles: [Tile]) -> Bool {
+  match @blocker {
+    none => every laid in tiles { agree(laid, @tile) }
+    some(at) => at < tiles.size and not agree(tiles[at], @tile)
+  }
+}
+
+pub fn Candidate.new(tile: Tile, tiles: [Tile]) -> Candidate {
+  claim result.tile == tile and result.is_right_about(tiles)
+
+  // The newest tiles are the likeliest to be in the way.
+  for at in reverse 0..tiles.size {
+    invariant every later in at..tiles.size { agree(tiles[later], tile) }
+    if not agree(tiles[at], tile) { return Candidate { tile, blocker: at } }
+  }
+
+  Candidate { tile, blocker: none }
+}
+
+fn Candidate.after(self, earlier: [Tile], laid: Tile) -> Candidate {
+  proved require @is_right_about(earlier)
+  claim result.tile == @tile and result.is_right_about(earlier + [laid])
+
+  if @blocker is not none or agree(laid, @tile) { return self }
+  Candidate { tile: @tile, blocker: earlier.size }
+}
+
+// `side` is the side that a tile needs to have, to go here.
+pub data Opening { side: Side, kite: Candidate, dart: Candidate }
+
+pub spec fn Opening.is_right_about(self, tiles: [Tile]) -> Bool {
+  @kite.tile == @side.tile(:kite) and @kite.tile.shape == :kite and @kite.is_right_about(tiles)
+    and @dart.tile == @side.tile(:dart) and @dart.tile.shape == :dart and @dart.is_right_about(tiles)
+}
+
+pub fn Opening.new(side: Side, tiles: [Tile]) -> Opening {
+  claim result.side == side and result.is_right_about(tiles)
+
+  Opening { side, kite: Candidate(side.tile(:kite), tiles), dart: Candidate(side.tile(:dart), tiles) }
+}
+
+// What becomes of the opening when a tile is laid after the `earlier` ones.
+pub fn Opening.after(self, earlier: [Tile], laid: Tile) -> Opening {
+  proved require @is_right_about(earlier)
+  claim result.is_right_about(earlier + [laid])
+
+  Opening { side: @side, kite: @kite.after(earlier, laid), dart: @dart.after(earlier, laid) }
+}
+
+pub fn Opening.legal(self, shape: Shape) -> Tile? {
+  candidate = if shape == :kite { @kite } else { @dart }
+  if candidate.blocker is none { candidate.tile } else { none }
+}
+
+pub fn Opening.is_dead_end(self) -> Bool { @kite.blocker is not none and @dart.blocker is not none }
+
+// Why a tile had to be laid: `side` needed one, and the tile at `blocker` ruled out the other shape.
+pub data Reason { side: Side, blocker: Size }
+
+pub fn Opening.forced(self) -> (Tile, Reason)? {
+  match (@kite.blocker, @dart.blocker) {
+    (none, some(blocker)) => (@kite.tile, Reason { side: @side, blocker })
+    (some(blocker), none) => (@dart.tile, Reason { side: @side, blocker })
+    else => none
+  }
+}
