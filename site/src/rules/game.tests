@@ -1,0 +1,63 @@
+import ../geometry/point { origin }
+import ./courtyard { decagon, rosette }
+
+// The counts in these tests came from a separate program, which worked on polygons in floats.
+pub const first_choice = Tile(:kite, Point(1, 1, 0, -1), 4)
+pub const second_choice = Tile(:dart, Point(4, -1, 3, -3), 9)
+
+pub fn sample(
+  allowance: Size?,
+  fountains: [Point] = [Point(1, 0, 4, 1), Point(-1, 0, -4, -1)],
+) -> Courtyard {
+  Courtyard {
+    id: "sample",
+    name: "Sample",
+    advice: "",
+    rooms: [decagon(origin, 7)],
+    first_tiles: rosette(:kite, origin),
+    fountains,
+    allowance,
+    route: [first_choice, second_choice],
+  }
+}
+
+test "a choice costs one turn however much it forces, and the last one can win" {
+  var game = Game(sample(2))
+  expect game.choose(first_choice)
+  expect (game.paving.tiles.size, game.choices_left(), game.reached()) == (27, 1, 1)
+  expect game.outcome() == :playing
+
+  expect game.choose(second_choice)
+  expect game.choices.map(choice => choice.forced) == [21, 76]
+  expect game.outcome() == :won
+}
+
+test "nothing more can be laid once the choices run out" {
+  var game = Game(sample(1))
+  expect game.choose(first_choice)
+  expect game.outcome() == :out_of_choices
+  expect not game.choose(second_choice)
+}
+
+test "a tile has to join the paving" {
+  expect Game(sample(2)).after(Tile(:kite, Point(5, 0, 0, 0), 0)) is none
+  expect Game(sample(2)).after(Tile(:kite, Point(Int.max_value(), 0, 0, 0), 0)) is none
+}
+
+test "a fountain is reached by the slightest touch, and not by a near miss" {
+  // The sun's top corner is φ from its middle, and a basin's radius is 1.
+  touching = Point(2, 0, 1, -1)    // This is φ + 1 above the middle.
+  missing = Point(-6, 0, 14, -14)  // This is 0.034 higher.
+  game = Game(sample(2, fountains: [touching, missing]))
+  expect game.fountains.map(fountain => fountain.reached_at) == [some(0), none]
+}
+
+test "with no fountains and no limit, play goes on until it's paved or stuck" (picks: [u8; 4]) {
+  var game = Game(sample(none, fountains: []))
+  while game.outcome() == :playing {
+    places = game.paving.places(:kite) + game.paving.places(:dart)
+    expect game.choose(places[Int(picks[game.choices.size % 4]) % places.size])
+  }
+
+  expect game.outcome() is :fully_paved | :dead_end
+}
