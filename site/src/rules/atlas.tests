@@ -1,0 +1,57 @@
+import ../geometry/convex { Convex }
+import ./courtyard { basin }
+import ./game { Game }
+import ./model
+
+// How many tiles there are at the start of each route, and after each of its choices. These came
+// from a separate program, which worked on polygons in floats.
+const sizes: List<List<Int>> = [
+  [5, 27, 104],
+  [5, 27, 55, 250],
+  [5, 27, 55, 318, 365],
+  [5, 27, 156, 308],
+  [5, 27, 171, 588, 639],
+  [5, 6, 54, 130],
+  [5, 27, 115, 449, 475],
+  [5, 27, 94, 138, 187, 253],
+]
+
+test "each route wins, with choices to spare and every arc joined" {
+  number = each(0..8)
+  courtyard = courtyards[number]
+  var game = Game(courtyard)
+  var seen: List<Int> = [game.paving.tiles.size]
+  for tile in courtyard.route {
+    expect game.choose(tile)
+    seen.push(game.paving.tiles.size)
+  }
+
+  expect seen == sizes[number]
+  expect game.outcome() == :won and game.choices_left() is some(1..=2)
+  for at, tile in game.paving.tiles { expect model.is_legal(game.paving.tiles[..at], tile) }
+}
+
+// Convex is only exact for such shapes.
+test "every wall runs along a heading" {
+  for room in courtyards.flat_map(courtyard => courtyard.rooms) {
+    for at, corner in room {
+      wall = room[(at + 1) % room.size].minus(corner)
+      expect wall.offsets().any(offset => offset.ones == 0 and offset.phis == 0)
+    }
+  }
+}
+
+test "every fountain starts dry, and stands inside the walls" {
+  for courtyard in courtyards {
+    expect Game(courtyard).reached() == 0
+    for corner in courtyard.fountains.flat_map(basin) {
+      expect courtyard.rooms.any(room => Convex([corner]).enters(Convex(room)))
+    }
+  }
+}
+
+test "each courtyard has its own id, and the last leads nowhere" {
+  expect Set.of(courtyards.map(courtyard => courtyard.id)).size == 9
+  expect following("gate")?.name == "Star Court"
+  expect following("plaza") is none
+}
