@@ -12,13 +12,8 @@
   --turquoise: #3dbfb0;
   --water: #5fd0fb;
   --alarm: #ff7a70;
+  --line: #ffffff26;
   --grout: #3a322b;
-}
-
-body {
-  min-height: 100dvh;
-  color: var(--ivory);
-  background: radial-gradient(circle at 62% 48%, #24504a, var(--garden) 75%);
 }
 
 @media (prefers-reduced-motion: reduce) {

@@ -1,5 +1,18 @@
 import ./views/board { Board }
+import ./views/controls { Controls }
+import ./views/scores { Commentary, Scores }
 
 view Page() {
-  <main class="dark"><Board/></main>
+  <main class="dark">
+    <header>
+      <h1>"Kites and Darts " <span>"Courtyard"</span></h1>
+      <p>
+        "Pave your way to every fountain. You choose a few tiles, and all that they force are free."
+      </p>
+    </header>
+    <Scores/>
+    <Board/>
+    <Commentary/>
+    <Controls/>
+  </main>
 }

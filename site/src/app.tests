@@ -1,4 +1,5 @@
-import test_tabs { css, open_tab }
+import test_tabs { css, open_tab, wait }
+import ./reading { remark, scores, tiles_drawn, tiles_foreseen }
 
 with test_tabs
 
@@ -8,4 +9,50 @@ test "the page opens on a sun of five kites, and two dry fountains" {
   expect tab.attribute(css(".tile:nth-child(2)"), "transform")
     == "translate(0.951 -0.309) rotate(72)"
   expect (tab.count(css(".fountain")), tab.count(css(".fountain.flowing"))) == (2, 0)
+}
+
+test "a tile lays just what its preview showed, for one choice" {
+  tab = open_tab("/")
+  expect remark(tab) == ["This kite forces 21 tiles", "That would reach 1 dry fountain."]
+  expect scores(tab) == ["4 of 4", "0 of 2", "5"] and tiles_foreseen(tab) == 22
+
+  tab.click("Lay it")
+  wait(4s)
+  expect remark(tab)[0] == "Your kite forced 21 tiles"
+  expect scores(tab) == ["3 of 4", "1 of 2", "27"]
+  expect (tiles_drawn(tab), tiles_foreseen(tab), tab.count(css(".flowing"))) == (27, 0, 1)
+  expect tab.is_disabled("Lay it")
+}
+
+test "undo takes back a choice with all that it forced, and redo lays them again" {
+  tab = open_tab("/")
+  expect tab.is_disabled("Undo") and tab.is_disabled("Redo")
+  tab.click("Lay it")
+  wait(4s)
+  tab.click(each("Undo", "Start over"))
+  expect scores(tab) == ["4 of 4", "0 of 2", "5"]
+  expect (tiles_drawn(tab), tab.count(css(".flowing"))) == (5, 0)
+
+  tab.click("Redo")
+  wait(4s)
+  expect scores(tab) == ["3 of 4", "1 of 2", "27"] and tiles_drawn(tab) == 27
+}
+
+test "a tile is laid the way that it was turned" {
+  tab = open_tab("/")
+
+  // It starts at 216°, and a kite only fits beside the sun at multiples of 72°.
+  (button, ending) = each(("Turn right", "rotate(288)"), ("Turn left", "rotate(144)"))
+  tab.click(button)
+  tab.click("Lay it")
+  wait(4s)
+  expect (tab.attribute(css(".tile:nth-child(6)"), "transform") else "").ends_with(ending)
+}
+
+test "a dart beside the sun forces nothing" {
+  tab = open_tab("/")
+  tab.click("Dart")
+  expect remark(tab)[0] == "This dart forces nothing"
+  tab.click("Lay it")
+  expect (tab.count(css(".tile .kite")), tab.count(css(".tile .dart"))) == (5, 1)
 }

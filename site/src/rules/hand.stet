@@ -11,7 +11,7 @@ pub type Hand {
   pub readonly turns: Int = 0,  // This doesn't wrap at ten, so a picture never spins the long way.
   pub readonly aim: Tile? = none,
   pub readonly is_out: Bool = false,
-  anchor: Spot = Spot { x: 1.0, y: -1.0 },  // The search for a place starts here.
+  anchor: Spot = Spot { x: 0.5, y: -2.0 },  // The search for a place starts here.
 }
 
 pub fn Hand.new(paving: Paving) -> Hand {
@@ -40,10 +40,15 @@ pub fn Hand.point_at(edit self, spot: Spot, paving: Paving) {
   @hold(nearest(in_reach, spot))
 }
 
-// Turns the tile, and takes it to the nearest place where it fits that way round, if there's one.
-pub fn Hand.turn(edit self, turns: Int, paving: Paving) {
-  @turns += turns
-  @hold(nearest(paving.places(@shape).filter(tile => tile.heading == @heading()), @anchor))
+// Turns the tile by this step until there's somewhere that it fits, and takes it to the nearest.
+pub fn Hand.turn(edit self, step: Int, paving: Paving) {
+  places = paving.places(@shape)
+  for _ in 0..10 {
+    @turns += step
+    if places.any(tile => tile.heading == @heading()) { break }
+  }
+
+  @hold(nearest(places.filter(tile => tile.heading == @heading()), @anchor))
 }
 
 // Moves the tile this many places clockwise round the paving.

@@ -2,6 +2,7 @@
 import ../play
 import ./drawing { Frame }
 import ./ground { Ground }
+import ./marks { DeadEnds, Forecast, HeldTile }
 import ./pieces { Fountain }
 
 pub view Board() {
@@ -13,9 +14,12 @@ pub view Board() {
       <Ground rooms={play.courtyard.rooms} tiles={play.game.paving.tiles}/>
     </svg>
     <svg viewBox={@view_box} aria-hidden="true">
+      <Forecast/>
       for at, fountain in play.game.fountains key at {
         <Fountain place={fountain.place} is_flowing={fountain.reached_at is not none}/>
       }
+      <HeldTile/>
+      <DeadEnds/>
     </svg>
   </div>
 }

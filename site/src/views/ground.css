@@ -8,4 +8,4 @@
 
 .landing { animation: land 0.35s ease-out }
 
-@keyframes land { from { opacity: 0; scale: 0.4; rotate: -36deg } }
+@keyframes land { from { scale: 0.2; rotate: -36deg } }

@@ -9,9 +9,10 @@
 .arc.tail { stroke: var(--turquoise) }
 
 .rim { fill: #d9cbb0; stroke: #33281f; stroke-width: 0.07 }
-.pool { fill: #80705b; stroke: #4f4334; stroke-width: 0.07; transition: fill 0.6s }
+.pool { fill: #7f8f8c; stroke: #4f4334; stroke-width: 0.07; transition: fill 0.6s }
 .spout { fill: #efe4cd; stroke: #4f4334; stroke-width: 0.04 }
-.splash, .ripple, .jet { fill: none; stroke: #eafcff; stroke-width: 0.04; opacity: 0 }
+.splash, .ripple, .jet { fill: none; stroke: #eafcff; stroke-width: 0.04; stroke-opacity: 0 }
+.jet { stroke: #4f4334; stroke-opacity: 0.7; stroke-linecap: round }
 
 .flowing .pool { fill: #1aa6dc; stroke: #0c5f88 }
 .flowing .spout { fill: white; stroke: #b5ecff }
@@ -19,13 +20,13 @@
 .flowing .ripple { animation: ripple 2.4s linear infinite }
 .flowing .ripple.late { animation-delay: -1.2s }
 .flowing .jet {
-  opacity: 0.9;
+  stroke-opacity: 0.9;
   stroke-width: 0.065;
-  stroke-linecap: round;
+  stroke: white;
   stroke-dasharray: 0.07 0.13;
   animation: jet 0.6s linear infinite;
 }
 
-@keyframes splash { from { opacity: 1 } to { scale: 3.5 } }
-@keyframes ripple { from { scale: 0.3; opacity: 0.8 } }
+@keyframes splash { from { stroke-opacity: 1 } to { r: 3.5px } }
+@keyframes ripple { from { r: 0.2px; stroke-opacity: 0.8 } }
 @keyframes jet { to { stroke-dashoffset: -0.2 } }

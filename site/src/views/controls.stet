@@ -1,0 +1,41 @@
+// The buttons that hold, turn, lay and take back tiles.
+import icons { Icon }
+import ../play
+import ../rules/tile { Shape }
+import ./pieces { TileFace }
+
+pub view Controls() {
+  <div class="controls">
+    <HandControls/>
+    <div class="history">
+      <button class="ghost" disabled={not play.can_undo} on.click={play.undo()}>
+        <Icon name={icons.undo_2}/>"Undo"
+      </button>
+      <button class="ghost" disabled={not play.can_redo} on.click={play.redo()}>
+        <Icon name={icons.redo_2}/>"Redo"
+      </button>
+      <button class="ghost" disabled={not play.can_undo} on.click={play.start_over()}>
+        <Icon name={icons.skip_back}/>"Start over"
+      </button>
+    </div>
+  </div>
+}
+
+view HandControls() {
+  <fieldset class="hand" aria-label="Your tile" disabled={play.outcome != :playing}>
+    <ShapeButton shape={:kite} label="Kite"/>
+    <ShapeButton shape={:dart} label="Dart"/>
+    <button aria-label="Turn left" on.click={play.turn(-1)}><Icon name={icons.rotate_ccw}/>"Turn"</button>
+    <button aria-label="Turn right" on.click={play.turn(1)}>"Turn"<Icon name={icons.rotate_cw}/></button>
+    <button class="primary" disabled={play.hand.aim is none} on.click={play.lay()}>"Lay it"</button>
+  </fieldset>
+}
+
+view ShapeButton(shape: Shape, label: Str) {
+  <button class="shape" aria-pressed={play.hand.shape == shape} on.click={play.pick_up(shape)}>
+    <svg viewBox="-1.05 -1.05 2.1 2.1" aria-hidden="true" style.rotate="{36 * play.hand.turns}deg">
+      <TileFace shape={shape}/>
+    </svg>
+    {label}
+  </button>
+}

@@ -1,0 +1,35 @@
+// How the game stands.
+import ../play
+import ./words { Remark }
+
+pub view Scores() {
+  <dl>
+    if play.game.allowance is some(allowance) {
+      <div>
+        <dt>"Choices left"</dt>
+        <dd>"{allowance - play.game.choices.size}"<small>" of {allowance}"</small></dd>
+      </div>
+      <div>
+        <dt>"Fountains"</dt>
+        <dd class="water">"{play.game.reached()}"<small>" of {play.game.fountains.size}"</small></dd>
+      </div>
+    } else {
+      <div><dt>"Choices made"</dt><dd>"{play.game.choices.size}"</dd></div>
+    }
+    <div><dt>"Tiles"</dt><dd>"{play.game.paving.tiles.size}"</dd></div>
+  </dl>
+}
+
+fn current_remark() -> Remark {
+  if play.preview is some(next) { return words.about_preview(play.game, next) }
+  words.about_game(play.game, play.courtyard)
+}
+
+pub view Commentary() {
+  live remark = current_remark()
+
+  <div class="remark" class.bad={@remark.is_warning} role="status">
+    <p class="headline">{@remark.headline}</p>
+    <p>{@remark.detail}</p>
+  </div>
+}

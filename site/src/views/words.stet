@@ -1,0 +1,44 @@
+// What the page says about a game.
+import ../rules/courtyard { Courtyard }
+import ../rules/game { Choice, Game }
+
+pub data Remark { headline: Text, detail: Text, is_warning: Bool = false }
+
+fn Remark.new(headline: Str, detail: Str, is_warning: Bool = false) -> Remark {
+  Remark { headline, detail, is_warning }
+}
+
+// `next` is the game as it would be after one more choice.
+pub fn about_preview(game: Game, next: Game) -> Remark {
+  choice = next.choices[game.choices.size]
+  headline = "This {choice.tile.shape.name} forces {tiles_forced(choice)}"
+  gained = next.reached() - game.reached()
+  match next.outcome() {
+    :dead_end => Remark(headline, "But it would leave a gap that neither tile fits.", is_warning: true)
+    :won => Remark(headline, "That would set every fountain flowing.")
+    _ if gained > 0 => Remark(headline, "That would reach {gained.with_noun("dry fountain", "dry fountains")}.")
+    else => Remark(headline, "Lay it here, or try another place or the other shape.")
+  }
+}
+
+pub fn about_game(game: Game, courtyard: Courtyard) -> Remark {
+  used = game.choices.size.with_noun("choice", "choices")
+  dry = (game.fountains.size - game.reached()).with_noun("fountain is", "fountains are")
+  match game.outcome() {
+    :playing => Remark(latest_news(game), courtyard.advice)
+    :won if game.choices.size <= courtyard.par() => Remark("Every fountain is flowing", "You used just {used}, which earns a star.")
+    :won => Remark("Every fountain is flowing", "You used {used}. Do it in {courtyard.par()} to earn a star.")
+    :dead_end => Remark("A dead end", "Neither tile fits at the red marks. Undo, and try another way.", is_warning: true)
+    :out_of_choices => Remark("Out of choices", "{dry} still dry. Undo gives a choice back.", is_warning: true)
+    :fully_paved => Remark("Paved from wall to wall", "You made {used}, and the rest followed.")
+  }
+}
+
+fn latest_news(game: Game) -> Text {
+  choice = game.choices.last() else return "Point at the edge of the paving"
+  "Your {choice.tile.shape.name} forced {tiles_forced(choice)}"
+}
+
+fn tiles_forced(choice: Choice) -> Text {
+  if choice.forced == 0 { "nothing" } else { choice.forced.with_noun("tile", "tiles") }
+}
