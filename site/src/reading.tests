@@ -1,5 +1,7 @@
-// Helpers that read the page back.
-import test_tabs { BrowserTab, css }
+// Helpers that read the page back, and play on it.
+import test_tabs { BrowserTab, css, wait }
+import ./geometry/point { Spot }
+import ./rules/tile { Tile }
 
 pub fn scores(tab: BrowserTab) -> List<Text> { tab.texts(css("main > dl dd")) }
 pub fn remark(tab: BrowserTab) -> List<Text> { tab.texts(css(".remark p")) }
@@ -9,4 +11,38 @@ pub fn tiles_drawn(tab: BrowserTab) -> Int { tab.count(css(".tile")) }
 pub fn tiles_foreseen(tab: BrowserTab) -> Int {
   path = tab.attribute(css(".foreseen"), "d") else panic("there's no forecast")
   path.bytes.count(letter => letter == 'M')
+}
+
+pub fn board() -> Text { css("#board") }
+
+// Where the browser draws this spot on the board, going by the picture's viewBox.
+pub fn pixel_of(tab: BrowserTab, spot: Spot) -> (F64, F64) {
+  view_box = tab.attribute(css("#board > svg:first-child"), "viewBox") else panic("no viewBox")
+  numbers = view_box.split(' ').list().filter_map(word => word.to_float())
+  [left, top, width, height] = numbers else panic("a viewBox has four numbers")
+  box = tab.bounding_box(board())
+  unit = min(box.width / width, box.height / height)
+  x = box.width / 2.0 + (spot.x - left - width / 2.0) * unit
+  y = box.height / 2.0 + (spot.y - top - height / 2.0) * unit
+  (x, y)
+}
+
+// A spot that's well inside a tile, between its tip and its center.
+pub fn inside(tile: Tile) -> Spot { tile.center.spot() * 0.8 + tile.corner(0).spot() * 0.2 }
+
+pub fn point_to(tab: BrowserTab, spot: Spot) {
+  (x, y) = pixel_of(tab, spot)
+  tab.point_at(board(), x, y)
+}
+
+pub fn click_at(tab: BrowserTab, spot: Spot) {
+  point_to(tab, spot)
+  tab.pointer_down()
+  tab.pointer_up()
+}
+
+pub fn lay_by_mouse(tab: BrowserTab, tile: Tile) {
+  tab.click(if tile.shape == :kite { "Kite" } else { "Dart" })
+  click_at(tab, inside(tile))
+  wait(4s)
 }

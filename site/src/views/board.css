@@ -1,5 +1,15 @@
 .board { grid-area: board; position: relative }
-.board > svg { position: absolute; inset: 0; width: 100%; height: 100%; will-change: transform }
+#board {
+  position: absolute;
+  inset: 0;
+  overflow: hidden;
+  border-radius: 0.75rem;
+  touch-action: none;
+  user-select: none;
+  -webkit-tap-highlight-color: transparent;
+}
+#board.aiming { cursor: pointer }
+#board > svg { position: absolute; inset: 0; width: 100%; height: 100%; will-change: transform }
 
 @media (max-width: 700px) {
   .board { margin-inline: -0.9rem }

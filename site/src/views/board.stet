@@ -1,25 +1,86 @@
-// The picture of the courtyard.
+// The picture of the courtyard, and what a mouse or a finger does there.
+import page
+import extra/gestures { Motion }
+import extra/zoomable/buttons { Buttons }
+import extra/zoomable/zoom { Zoom }
+import ../geometry/point { Spot }
 import ../play
+import ./camera { Camera }
 import ./drawing { Frame }
 import ./ground { Ground }
 import ./marks { DeadEnds, Forecast, HeldTile }
 import ./pieces { Fountain }
 
 pub view Board() {
-  live view_box = Frame.around(play.courtyard.rooms).view_box()
+  var pointers = gestures.Pointers.new()
+  var lens = Zoom.new()
+  live frame = Frame.around(play.courtyard.rooms)
 
-  <div class="board" id="board">
-    // What moves has a layer of its own, so that hundreds of tiles needn't be painted again.
-    <svg viewBox={@view_box} aria-hidden="true">
-      <Ground rooms={play.courtyard.rooms} tiles={play.game.paving.tiles}/>
-    </svg>
-    <svg viewBox={@view_box} aria-hidden="true">
-      <Forecast/>
-      for at, fountain in play.game.fountains key at {
-        <Fountain place={fountain.place} is_flowing={fountain.reached_at is not none}/>
+  fn camera_for(pointer: PointerEvent) -> Camera {
+    Camera { frame: @frame, width: pointer.width, height: pointer.height }
+  }
+
+  fn spot_under(pointer: PointerEvent) -> Spot {
+    camera_for(pointer).spot_under(pointer.x, pointer.y, @lens)
+  }
+
+  // While the whole courtyard shows, there's nothing to pan, so a drag moves the tile.
+  fn move(pointer: PointerEvent) {
+    drag = @pointers.move(pointer)
+    if drag is some(motion) and (@lens.scale > 1.0 or motion.pointer_count > 1) {
+      camera_for(pointer).follow(motion, edit @lens)
+    } else if not pointer.touch or drag is not none {
+      play.hover(spot_under(pointer))
+    }
+  }
+
+  fn lift(pointer: PointerEvent) {
+    if not @pointers.lift(pointer) { return }
+    if pointer.touch { play.tap(spot_under(pointer)) } else { play.click(spot_under(pointer)) }
+  }
+
+  fn zoom_by(scale: F64) {
+    box = page.rect("#board") else return
+    motion = Motion { x: box.width / 2.0, y: box.height / 2.0, scale }
+    Camera { frame: @frame, width: box.width, height: box.height }.follow(motion, edit @lens)
+  }
+
+  <div class="board">
+    <div
+      id="board"
+      class.aiming={play.preview is not none}
+      on.pointerdown={
+        if event.button == 0 and not event.ctrl { @pointers.press(event) } else { play.swap() }
       }
-      <HeldTile/>
-      <DeadEnds/>
-    </svg>
+      on.pointermove={move(event)}
+      on.pointerup={lift(event)}
+      on.pointercancel={@pointers.cancel(event)}
+      on.pointerleave={if not event.touch { play.leave() }}
+      on.contextmenu={event.prevent_default()}
+      on.wheel.prevent={camera_for(event)
+        .follow(gestures.wheel(event, always_zooms: true), edit @lens)}
+    >
+      <Scene view_box={camera.zoomed(@frame, @lens).view_box()}/>
+    </div>
+    <Buttons
+      can_zoom_in={@lens.scale < camera.closest}
+      can_zoom_out={@lens.scale > 1.0}
+      on.zoom={zoom_by(value)}
+    />
   </div>
+}
+
+// What moves has a layer of its own, so that hundreds of tiles needn't be painted again.
+view Scene(view_box: Str) {
+  <svg viewBox={view_box} aria-hidden="true">
+    <Ground rooms={play.courtyard.rooms} tiles={play.game.paving.tiles}/>
+  </svg>
+  <svg viewBox={view_box} aria-hidden="true">
+    <Forecast/>
+    for at, fountain in play.game.fountains key at {
+      <Fountain place={fountain.place} is_flowing={fountain.reached_at is not none}/>
+    }
+    <HeldTile/>
+    <DeadEnds/>
+  </svg>
 }

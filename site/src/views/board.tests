@@ -1,0 +1,89 @@
+import test_tabs { BrowserTab, css, open_blank_tab, open_tab, wait }
+import ../reading {
+  click_at, inside, lay_by_mouse, pixel_of, point_to, remark, scores, tiles_drawn,
+}
+import ../rules/game { first_choice, second_choice }
+
+with test_tabs
+
+fn open_phone() -> BrowserTab {
+  tab = open_blank_tab()
+  tab.add_touch_screen()
+  tab.resize(390, 800)
+  tab.visit("/")
+  tab
+}
+
+fn touch(tab: BrowserTab, spot: Spot) {
+  (x, y) = pixel_of(tab, spot)
+  tab.finger_down(reading.board(), x, y)
+}
+
+test "two clicks win the first courtyard" {
+  tab = open_tab("/")
+  lay_by_mouse(tab, first_choice)
+  lay_by_mouse(tab, second_choice)
+  expect scores(tab) == ["2 of 4", "2 of 2", "104"] and tiles_drawn(tab) == 104
+  expect remark(tab)
+    == ["Every fountain is flowing", "You used just 2 choices, which earns a star."]
+}
+
+test "a click far from the paving lays nothing, and a double click lays one tile" {
+  tab = open_tab("/")
+  tab.click("Dart")
+  click_at(tab, Spot { x: 0.0, y: 6.0 })
+  expect scores(tab) == ["4 of 4", "0 of 2", "5"]
+  expect remark(tab)[0] == "Point at the edge of the paving"
+
+  click_at(tab, Spot { x: 0.5, y: -2.0 })
+  click_at(tab, Spot { x: 0.52, y: -2.0 })
+  expect scores(tab) == ["3 of 4", "0 of 2", "6"]
+}
+
+test "the right button swaps the shape, and lays nothing" {
+  tab = open_tab("/")
+  tab.right_click(reading.board())
+  expect tab.attribute("Dart", "aria-pressed") == "true" and tiles_drawn(tab) == 5
+}
+
+test "after a zoom, a drag pans, and a click still lands where it points" {
+  tab = open_tab("/")
+  tab.click("Zoom in")
+  before = pixel_of(tab, inside(first_choice))
+  point_to(tab, inside(first_choice))
+  tab.pointer_down()
+  tab.point_at(reading.board(), before.0 + 90.0, before.1 + 60.0)
+  tab.pointer_up()
+  expect (pixel_of(tab, inside(first_choice)).0 - before.0).round() == 90.0
+  expect tiles_drawn(tab) == 5
+
+  lay_by_mouse(tab, first_choice)
+  expect tab.attribute(css(".tile:nth-child(6)"), "transform") == drawing.placement(first_choice)
+}
+
+test "one tap aims, a second lays, and a canceled touch does neither" {
+  tab = open_phone()
+  touch(tab, inside(first_choice))
+  tab.finger_up()
+  touch(tab, inside(first_choice))
+  tab.cancel_touch()
+  expect tiles_drawn(tab) == 5
+
+  touch(tab, inside(first_choice))
+  tab.finger_up()
+  wait(4s)
+  expect tab.attribute(css(".tile:nth-child(6)"), "transform") == drawing.placement(first_choice)
+  expect not tab.overflows_horizontally(css("html"))
+}
+
+test "a dragged finger moves the tile without laying it" {
+  tab = open_phone()
+  touch(tab, Spot { x: 0.0, y: 5.0 })
+  (x, y) = pixel_of(tab, inside(first_choice))
+  tab.finger_move(reading.board(), x, y)
+  tab.finger_up()
+  expect tiles_drawn(tab) == 5
+
+  tab.tap("Lay it")
+  expect tab.attribute(css(".tile:nth-child(6)"), "transform") == drawing.placement(first_choice)
+}
