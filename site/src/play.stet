@@ -1,6 +1,7 @@
 // The game that's on the page, and everything that the player can do to it.
 import ./geometry/point { Spot }
 import ./rules/atlas
+import ./rules/game { Fountain }
 import ./rules/hand { Hand }
 import ./rules/session { Session }
 import ./rules/tile { Shape, Tile }
@@ -13,9 +14,14 @@ pub var hand = Hand(@session.game.paving)
 const tremor = 0.2
 var last_pointed: Spot? = none
 
+// A whole rush joins the game at once, and is then shown a few tiles at a time.
+var unshown = 0
+
 pub live game = @session.game
 pub live outcome = @game.outcome()
-pub live can_aim = @outcome == :playing
+pub live tiles_shown = @game.paving.tiles.size - @unshown
+pub live is_rushing = @unshown > 0
+pub live can_aim = @outcome == :playing and not @is_rushing
 pub live can_undo = @session.can_undo()
 pub live can_redo = @session.can_redo()
 
@@ -65,6 +71,7 @@ pub fn lay() {
   tile = @hand.aim else return
   if not @session.choose(tile) { return }
   paving_changed()
+  show_rush()
 }
 
 pub fn undo() {
@@ -77,6 +84,7 @@ pub fn redo() {
   if not @can_redo { return }
   @session.redo()
   paving_changed()
+  show_rush()
 }
 
 // This undoes every choice, so Redo can still bring them back.
@@ -85,4 +93,24 @@ pub fn start_over() {
   paving_changed()
 }
 
-fn paving_changed() { @hand.put_away() }
+fn paving_changed() {
+  show_rush.stop()
+  @unshown = 0
+  @hand.put_away()
+}
+
+action show_rush() {
+  restart if running
+
+  forced = @game.choices.last()?.forced else return
+  if Window.matches_media("(prefers-reduced-motion: reduce)") { return }
+  @unshown = forced
+
+  // A larger rush lays more at each beat, so that none lasts much over two seconds.
+  while @unshown > 0 {
+    await sleep(45ms)
+    @unshown = max(@unshown - forced.ceil_div(48), 0)
+  }
+}
+
+pub fn is_flowing(fountain: Fountain) -> Bool { fountain.reached_at is some(at) and at < @tiles_shown }

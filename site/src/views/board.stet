@@ -73,12 +73,12 @@ pub view Board() {
 // What moves has a layer of its own, so that hundreds of tiles needn't be painted again.
 view Scene(view_box: Str) {
   <svg viewBox={view_box} aria-hidden="true">
-    <Ground rooms={play.courtyard.rooms} tiles={play.game.paving.tiles}/>
+    <Ground rooms={play.courtyard.rooms} tiles={play.game.paving.tiles[..play.tiles_shown]}/>
   </svg>
   <svg viewBox={view_box} aria-hidden="true">
     <Forecast/>
     for at, fountain in play.game.fountains key at {
-      <Fountain place={fountain.place} is_flowing={fountain.reached_at is not none}/>
+      <Fountain place={fountain.place} is_flowing={play.is_flowing(fountain)}/>
     }
     <HeldTile/>
     <DeadEnds/>

@@ -8,11 +8,12 @@ pub view Forecast() {
   live paving = (play.preview else play.game).paving
 
   <g clip-path="url(#inside-walls)">
-    <path class="foreseen" d={drawing.outlines(@paving.tiles[play.game.paving.tiles.size..])}/>
+    <path class="foreseen" d={drawing.outlines(@paving.tiles[play.tiles_shown..])}/>
   </g>
 }
 
 pub view DeadEnds() {
+  if play.is_rushing { return }
   for at, side in (play.preview else play.game).paving.dead_ends() key at {
     <path class="dead-end" d={drawing.outline([side.start, side.end()])}/>
   }

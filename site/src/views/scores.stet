@@ -11,16 +11,17 @@ pub view Scores() {
       </div>
       <div>
         <dt>"Fountains"</dt>
-        <dd class="water">"{play.game.reached()}"<small>" of {play.game.fountains.size}"</small></dd>
+        <dd class="water">"{play.game.fountains.count(it => play.is_flowing(it))}"<small>" of {play.game.fountains.size}"</small></dd>
       </div>
     } else {
       <div><dt>"Choices made"</dt><dd>"{play.game.choices.size}"</dd></div>
     }
-    <div><dt>"Tiles"</dt><dd>"{play.game.paving.tiles.size}"</dd></div>
+    <div><dt>"Tiles"</dt><dd>"{play.tiles_shown}"</dd></div>
   </dl>
 }
 
 fn current_remark() -> Remark {
+  if play.is_rushing { return words.about_rush }
   if play.preview is some(next) { return words.about_preview(play.game, next) }
   words.about_game(play.game, play.courtyard)
 }

@@ -8,6 +8,8 @@ fn Remark.new(headline: Str, detail: Str, is_warning: Bool = false) -> Remark {
   Remark { headline, detail, is_warning }
 }
 
+pub const about_rush = Remark("Here they come", "Each of these tiles has become the only option.")
+
 // `next` is the game as it would be after one more choice.
 pub fn about_preview(game: Game, next: Game) -> Remark {
   choice = next.choices[game.choices.size]
