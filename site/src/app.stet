@@ -1,5 +1,7 @@
+import ./play
 import ./views/board { Board }
 import ./views/controls { Controls }
+import ./views/picker { Picker }
 import ./views/scores { Commentary, Scores }
 
 view Page() {
@@ -9,9 +11,10 @@ view Page() {
       <p>
         "Pave your way to every fountain. You choose a few tiles, and all that they force are free."
       </p>
+      <div class="row"><Picker/></div>
     </header>
     <Scores/>
-    <Board/>
+    <Board key={play.courtyard.id}/>
     <Commentary/>
     <Controls/>
   </main>

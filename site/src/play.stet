@@ -1,14 +1,20 @@
 // The game that's on the page, and everything that the player can do to it.
+import storage
 import ./geometry/point { Spot }
 import ./rules/atlas
-import ./rules/game { Fountain }
+import ./rules/courtyard { Courtyard }
+import ./rules/game { Fountain, Game }
 import ./rules/hand { Hand }
+import ./rules/progress { Progress }
 import ./rules/session { Session }
 import ./rules/tile { Shape, Tile }
 
-pub var courtyard = atlas.courtyards[0]
-var session = Session(@courtyard, [])
-pub var hand = Hand(@session.game.paving)
+live saved = storage.slot("progress", Progress {})
+pub live progress = @saved.value
+
+pub var courtyard = atlas.find(@progress.current) else atlas.courtyards[0]
+var session = Session(@courtyard, @progress.choices_in(@courtyard))
+pub var hand = first_hand(@session.game)
 
 // A mouse has to move this far to aim again, so a tremor can't undo a turn that a key has made.
 const tremor = 0.2
@@ -28,6 +34,21 @@ pub live can_redo = @session.can_redo()
 // The preview follows just the aim, so it isn't worked out again whenever the hand moves.
 live aim = @hand.aim
 pub live preview = if @aim is some(tile) { @game.after(tile) } else { none }
+
+// A game that's still going opens with a tile held out, to show what one can do.
+fn first_hand(opened: Game) -> Hand {
+  var held = Hand(opened.paving)
+  if opened.outcome() != :playing { held.put_away() }
+  held
+}
+
+pub fn visit(next: Courtyard) {
+  if next.id == @courtyard.id { return }
+  @courtyard = next
+  @session = Session(next, @progress.choices_in(next))
+  paving_changed()
+  @hand = first_hand(@game)
+}
 
 pub fn pick_up(shape: Shape) {
   if @can_aim { @hand.pick_up(shape, @game.paving) }
@@ -97,6 +118,9 @@ fn paving_changed() {
   show_rush.stop()
   @unshown = 0
   @hand.put_away()
+
+  (id, latest) = (@courtyard.id, @game)
+  @saved.change(it => it.record(id, latest))
 }
 
 action show_rush() {

@@ -1,6 +1,8 @@
 // Helpers that read the page back, and play on it.
-import test_tabs { BrowserTab, css, wait }
+import json
+import test_tabs { BrowserTab, css, open_tab, wait }
 import ./geometry/point { Spot }
+import ./rules/progress { Progress }
 import ./rules/tile { Tile }
 
 pub fn scores(tab: BrowserTab) -> List<Text> { tab.texts(css("main > dl dd")) }
@@ -45,4 +47,14 @@ pub fn lay_by_mouse(tab: BrowserTab, tile: Tile) {
   tab.click(if tile.shape == :kite { "Kite" } else { "Dart" })
   click_at(tab, inside(tile))
   wait(4s)
+}
+
+// Opens the page as someone would who had made these choices on an earlier visit.
+pub fn resume(id: Str, choices: [Tile]) -> BrowserTab {
+  var progress = Progress { current: id }
+  progress.choices[id] = choices
+  tab = open_tab("/")
+  tab.store(:local, "progress", json.encode(progress))
+  tab.reload()
+  tab
 }

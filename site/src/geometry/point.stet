@@ -1,4 +1,5 @@
 // Exact points. Every corner of the paving is a whole number of steps from the origin.
+import json { Json }
 import ./golden { Golden }
 
 // One of ten directions, in turns of 36° clockwise from the top of the page.
@@ -10,6 +11,7 @@ pub fn turned(heading: Heading, turns: Int) -> Heading { (heading + turns).floor
 // other six steps are sums of those four, and a point has just one such spelling, so `==` says
 // whether two corners are in the same place.
 pub data Point { a: Int = 0, b: Int = 0, c: Int = 0, d: Int = 0 }
+Point is Json
 
 pub const origin = Point {}
 

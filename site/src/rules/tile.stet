@@ -1,8 +1,10 @@
 // The kite and the dart.
+import json { Json }
 import ../geometry/convex { Convex }
 import ../geometry/point { Heading, Point, long_step, short_step, turned }
 
 pub type Shape = kite | dart
+Shape is Json
 
 pub table Shape.other(self) -> Shape {
   :kite => :dart
@@ -39,6 +41,7 @@ pub table Shape.corner(self, index: CornerIndex) -> Corner {
 // A tile fits in a circle of radius 1 about its center, and its heading runs from its tip through
 // that center.
 pub data Tile { shape: Shape, center: Point, heading: Heading }
+Tile is Json
 
 pub fn Tile.new(shape: Shape, center: Point, heading: Heading) -> Tile {
   Tile { shape, center, heading }

@@ -1,12 +1,13 @@
 // The buttons that hold, turn, lay and take back tiles.
 import icons { Icon }
 import ../play
+import ../rules/atlas
 import ../rules/tile { Shape }
 import ./pieces { TileFace }
 
 pub view Controls() {
   <div class="controls">
-    <HandControls/>
+    if play.outcome == :won and not play.is_rushing { <Victory/> } else { <HandControls/> }
     <div class="history">
       <button class="ghost" disabled={not play.can_undo} on.click={play.undo()}>
         <Icon name={icons.undo_2}/>"Undo"
@@ -18,6 +19,15 @@ pub view Controls() {
         <Icon name={icons.skip_back}/>"Start over"
       </button>
     </div>
+  </div>
+}
+
+view Victory() {
+  <div class="victory">
+    <Icon name={icons.star} class={if play.game.choices.size <= play.courtyard.par() { "prize earned" } else { "prize" }}/>
+    if atlas.following(play.courtyard.id) is some(next) {
+      <button class="primary" on.click={play.visit(next)}>"Next courtyard"<Icon name={icons.arrow_right}/></button>
+    }
   </div>
 }
 

@@ -1,0 +1,27 @@
+.current { flex: 1; height: 2.5rem; color: var(--ivory); background: #ffffff0d; border: 1px solid var(--line) }
+.current:hover, .plan:hover { background: #ffffff1f }
+strong { font: 1.1rem / 1.15 var(--font-heading) }
+small { color: var(--faded) }
+
+.picker { width: 38rem }
+.plans { display: grid; grid-template-columns: repeat(3, minmax(0, 1fr)); gap: 0.4rem }
+.plan {
+  display: grid;
+  justify-content: stretch;
+  justify-items: center;
+  align-content: start;
+  gap: 0.2rem;
+  padding: 0.7rem 0.2rem;
+  border: 1px solid transparent;
+  border-radius: 0.6rem;
+  text-align: center;
+}
+.plan[aria-current] { border-color: var(--gold) }
+.plan svg { width: 100%; height: min(6.5rem, 18vw) }
+
+.walls { fill: none; stroke: #b9714c; stroke-width: 5px; vector-effect: non-scaling-stroke }
+.floor { fill: #3b3029 }
+.start, .won .floor { fill: var(--ivory) }
+.basins { fill: #94a5a1 }
+.won .basins { fill: #1aa6dc }
+.star { color: var(--gold) }

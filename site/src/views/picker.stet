@@ -1,0 +1,62 @@
+// The name of the courtyard that's being paved, which opens a list of them all.
+import icons { Icon }
+import widgets/dialog { Dialog }
+import ../play
+import ../rules/atlas
+import ../rules/courtyard { Courtyard, basin }
+import ./drawing { Frame }
+
+pub view Picker() {
+  var is_open = false
+
+  <button class="current" aria-haspopup="dialog" on.click={@is_open = true}>
+    <strong>{play.courtyard.name}</strong>
+    if play.courtyard.par() > 0 { <small>" Par {play.courtyard.par()}"</small> }
+    <Icon name={icons.chevron_down} class="end"/>
+  </button>
+  if @is_open {
+    <Dialog class="picker" aria-label="Courtyards" on.close={@is_open = false}>
+      <header class="row">
+        <h2>"Courtyards"</h2>
+        <button class="ghost icon end" aria-label="Close" on.click={@is_open = false}>
+          <Icon name={icons.x}/>
+        </button>
+      </header>
+      <div class="plans">
+        for courtyard in atlas.courtyards {
+          <Plan
+            courtyard={courtyard}
+            on.choose={
+              @is_open = false
+              play.visit(courtyard)
+            }
+          />
+        }
+      </div>
+    </Dialog>
+  }
+}
+
+view Plan(courtyard: Courtyard, on.choose) {
+  live best = play.progress.fewest_to_win.get(courtyard.id)
+
+  <button
+    class="plain plan"
+    class.won={@best is not none}
+    aria-current={if courtyard.id == play.courtyard.id { "true" }}
+    on.click={on.choose()}
+  >
+    <svg viewBox={Frame.around(courtyard.rooms).view_box()} aria-hidden="true">
+      <path class="walls" d={drawing.floor_plan(courtyard.rooms)}/>
+      <path class="floor" d={drawing.floor_plan(courtyard.rooms)}/>
+      <path class="start" d={drawing.outlines(courtyard.first_tiles)}/>
+      <path class="basins" d={drawing.floor_plan(courtyard.fountains.map(basin))}/>
+    </svg>
+    <strong>{courtyard.name}</strong>
+    <small>
+      if courtyard.par() == 0 { "Free play" } else { "Par {courtyard.par()}" }
+      if @best is some(best) { ", won in {best}" }
+      if play.progress.has_star(courtyard) { <span class="star">" ★"</span> }
+    </small>
+  </button>
+}

@@ -1,0 +1,67 @@
+import json
+import test_tabs { BrowserTab, css, open_tab, wait }
+import ../reading { lay_by_mouse, remark, resume, scores, tiles_drawn }
+import ../rules/game { first_choice, second_choice }
+
+with test_tabs
+
+fn results(tab: BrowserTab) -> List<Text> {
+  tab.click(css(".current"))
+  found = tab.texts(css(".plan small"))
+  tab.click("Close")
+  found
+}
+
+test "every courtyard can be won with the mouse, one after another" {
+  set_time_limit(3m)
+  tab = open_tab("/")
+  tab.set_reduced_motion(true)
+  for at, tiles in [104, 250, 365, 308, 639, 130, 475, 253] {
+    for tile in atlas.courtyards[at].route { lay_by_mouse(tab, tile) }
+    expect tiles_drawn(tab) == tiles and tab.count(css(".prize.earned")) == 1
+    tab.double_click("Next courtyard")
+  }
+
+  expect scores(tab) == ["0", "15"]
+  expect results(tab)[6..] == ["Par 4, won in 4 ★", "Par 5, won in 5 ★", "Free play"]
+}
+
+test "each courtyard keeps its paving through a reload, and it can still be undone" {
+  tab = open_tab("/")
+  tab.click("Lay it")
+
+  // This leaves while the rush is still being shown.
+  tab.click(css(".current"))
+  tab.click(css(".plan:nth-child(2)"))
+  wait(4s)
+  expect scores(tab) == ["4 of 4", "0 of 4", "5"]
+
+  tab.reload()
+  expect tab.texts(css(".current")) == ["Star Court Par 3"]
+  tab.click(css(".current"))
+  tab.click(css(".plan:nth-child(1)"))
+  expect scores(tab) == ["3 of 4", "1 of 2", "27"]
+  tab.click("Undo")
+  expect tiles_drawn(tab) == 5
+}
+
+test "starting over keeps a best result" {
+  tab = resume("gate", [first_choice, second_choice])
+  expect tab.count(css(".held")) == 0
+  tab.click("Undo")
+  tab.click("Redo")
+  tab.click("Start over")
+  expect results(tab)[..2] == ["Par 2, won in 2 ★", "Par 3"]
+}
+
+test "saved choices are only followed while they're legal" {
+  expect tiles_drawn(resume("gate", [first_choice, first_choice, second_choice])) == 27
+}
+
+test "an unknown courtyard or a damaged save opens the first courtyard" {
+  tab = resume("atlantis", [first_choice])
+  expect scores(tab) == ["4 of 4", "0 of 2", "5"]
+  tab.store(:local, "progress", "[1, 2")
+  tab.reload()
+  expect scores(tab) == ["4 of 4", "0 of 2", "5"]
+}
