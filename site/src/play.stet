@@ -20,6 +20,10 @@ pub var hand = first_hand(@session.game)
 const tremor = 0.2
 var last_pointed: Spot? = none
 
+// These are positions in the paving.
+var under_pointer: Size? = none
+pub live inspected = if @hand.is_out { none } else { @under_pointer }
+
 // A whole rush joins the game at once, and is then shown a few tiles at a time.
 var unshown = 0
 
@@ -69,6 +73,7 @@ pub fn hover(spot: Spot) {
 // A tile that has found a place stays there, so that its button can lay it.
 pub fn leave() {
   @last_pointed = none
+  @under_pointer = none
   if @hand.aim is none { @hand.put_away() }
 }
 
@@ -84,8 +89,13 @@ pub fn click(spot: Spot) {
   if @hand.aim is none { point_at(spot) } else { lay() }
 }
 
+// Pointing at a laid tile asks why it's there, unless that's right beside a place for the held one.
 fn point_at(spot: Spot) {
+  if @is_rushing { return }
   if @can_aim { @hand.point_at(spot, @game.paving) }
+  is_beside_a_place = @hand.aim is not none and @hand.spot().distance_to(spot) < 1.3
+  @under_pointer = @game.paving.tiles.find_where(tile => tile.covers(spot))
+  if @under_pointer is not none and not is_beside_a_place { @hand.put_away() }
 }
 
 pub fn lay() {
@@ -117,6 +127,7 @@ pub fn start_over() {
 fn paving_changed() {
   show_rush.stop()
   @unshown = 0
+  @under_pointer = none
   @hand.put_away()
 
   (id, latest) = (@courtyard.id, @game)

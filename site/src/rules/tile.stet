@@ -1,7 +1,7 @@
 // The kite and the dart.
 import json { Json }
 import ../geometry/convex { Convex }
-import ../geometry/point { Heading, Point, long_step, short_step, turned }
+import ../geometry/point { Heading, Point, Spot, long_step, short_step, turned }
 
 pub type Shape = kite | dart
 Shape is Json
@@ -69,6 +69,17 @@ pub fn Tile.halves(self) -> [Convex; 2] {
 }
 
 pub fn Tile.touches(self, shape: Convex) -> Bool { @halves().any(half => half.touches(shape)) }
+
+// This is rounded, so it's only for finding what's under a pointer.
+pub fn Tile.covers(self, spot: Spot) -> Bool {
+  [first, second, third, fourth] = @sides().map(side => side.faces(spot)) else panic("four sides")
+  first and fourth and if @shape == :kite { second and third } else { second or third }
+}
+
+fn Side.faces(self, spot: Spot) -> Bool {
+  (along, away) = (@end().spot() - @start.spot(), spot - @start.spot())
+  along.x * away.y >= along.y * away.x
+}
 
 // One side of a tile, which has that tile on its right.
 pub data Side { start: Point, heading: Heading, is_long: Bool, starts_marked: Bool }

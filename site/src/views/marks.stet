@@ -1,4 +1,4 @@
-// What's drawn over the paving: the held tile, the tiles that it would force, and dead ends.
+// What's drawn over the paving: the held tile, what it would force, and notes on what's laid.
 import ../play
 import ../rules/tile { Side }
 import ./drawing
@@ -19,11 +19,40 @@ pub view DeadEnds() {
   }
 }
 
+pub view ChoiceNumbers() {
+  for at, choice in play.game.choices key at {
+    middle = (choice.tile.corner(0).spot() + choice.tile.corner(2).spot() * 2.0) / 3.0
+    <g class="choice" transform={drawing.moved_to(middle)}>
+      <circle r="0.36"/>
+      <text transform="scale(0.03)">"{at + 1}"</text>
+    </g>
+  }
+}
+
+// For a forced tile, this shows the other shape in its place, and the tile that ruled that out.
+pub view Explanation() {
+  at = play.inspected else return
+  tiles = play.game.paving.tiles
+
+  <path class="inspected" d={drawing.outline(tiles[at].corners())}/>
+  if play.game.paving.reasons[at] is some(reason) {
+    <path class="blocker" d={drawing.outline(tiles[reason.blocker].corners())}/>
+    <path class="rival" d={drawing.outline(reason.side.tile(tiles[at].shape.other()).corners())}/>
+  }
+}
+
 pub view HeldTile() {
   if not play.hand.is_out { return }
+
   spot = play.hand.spot()
 
-  <g class="held" class.loose={play.hand.aim is none} style.translate="{spot.x}px {spot.y}px" style.rotate="{36 * play.hand.turns}deg">
+  <g
+    class="held"
+    class.loose={play.hand.aim is none}
+    style.translate="{spot.x}px {spot.y}px"
+    style.rotate="{36 * play.hand.turns}deg"
+  >
+    <circle class="beacon" r="1.3"/>
     <path class="halo" d={drawing.outlines([drawing.upright(play.hand.shape)])}/>
     <TileFace shape={play.hand.shape}/>
   </g>

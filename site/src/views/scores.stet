@@ -22,6 +22,7 @@ pub view Scores() {
 
 fn current_remark() -> Remark {
   if play.is_rushing { return words.about_rush }
+  if play.inspected is some(at) { return words.about_tile(play.game, at) }
   if play.preview is some(next) { return words.about_preview(play.game, next) }
   words.about_game(play.game, play.courtyard)
 }

@@ -23,6 +23,19 @@ pub fn about_preview(game: Game, next: Game) -> Remark {
   }
 }
 
+pub fn about_tile(game: Game, at: Size) -> Remark {
+  shape = game.paving.tiles[at].shape
+  number = game.choices.count(choice => choice.at <= at)
+  if game.paving.reasons[at] is not none {
+    cause = if number == 0 { "The first tiles" } else { "Choice {number}" }
+    Remark("{cause} forced this {shape.name}", "The only other option, the dashed {shape.other().name}, was ruled out by the red tile.")
+  } else if number == 0 {
+    Remark("This {shape.name} was here at the start", "Point at the edge of the paving to add to it.")
+  } else {
+    Remark("This {shape.name} was your choice {number}", "It forced {tiles_forced(game.choices[number - 1])}.")
+  }
+}
+
 pub fn about_game(game: Game, courtyard: Courtyard) -> Remark {
   used = game.choices.size.with_noun("choice", "choices")
   dry = (game.fountains.size - game.reached()).with_noun("fountain is", "fountains are")
