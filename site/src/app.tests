@@ -1,7 +1,18 @@
-import test_tabs { css, open_tab, wait }
-import ./reading { remark, scores, tiles_drawn, tiles_foreseen }
+import test_tabs { BrowserTab, css, open_tab, wait }
+import ./geometry/point { Point }
+import ./reading { remark, resume, scores, tiles_drawn, tiles_foreseen }
+import ./rules/tile { Tile }
 
 with test_tabs
+
+// Presses each of these buttons, and lays the tile that it brings out.
+fn lay_after(tab: BrowserTab, buttons: [Str]) {
+  for button in buttons {
+    tab.click(button)
+    tab.click("Lay it")
+    wait(4s)
+  }
+}
 
 test "the page opens on a sun of five kites, and two dry fountains" {
   tab = open_tab("/")
@@ -82,4 +93,34 @@ test "with reduced motion, a rush is shown at once" {
   tab.set_reduced_motion(true)
   tab.click("Lay it")
   expect tiles_drawn(tab) == 27
+}
+
+test "hints lead to a star" {
+  tab = open_tab("/")
+  lay_after(tab, ["Hint", "Hint"])
+  expect scores(tab) == ["2 of 4", "2 of 2", "104"]
+  expect tab.count(css(".prize.earned")) == 1 and tab.is_disabled("Hint")
+}
+
+test "a win that's over par earns no star" {
+  tab = open_tab("/")
+  lay_after(tab, ["Dart", "Dart", "Dart"])
+  expect remark(tab)[1] == "You used 3 choices. Do it in 2 to earn a star."
+  expect (tab.count(css(".prize")), tab.count(css(".prize.earned"))) == (1, 0)
+}
+
+test "when the choices run out, a hint says how far to go back" {
+  tab = resume("gate", [
+    Tile(:kite, Point(1, 1, 0, -1), 4),  // Only this one is on the route.
+    Tile(:dart, Point(-1, 0, -1, 1), 0),
+    Tile(:kite, Point(4, -1, 3, -3), 2),
+    Tile(:kite, Point(-1, -2, -2, -3), 5),
+  ])
+  expect remark(tab) == ["Out of choices", "1 fountain is still dry. Undo gives a choice back."]
+  expect scores(tab) == ["0 of 4", "1 of 2", "84"]
+  expect tab.is_disabled("Kite") and tab.is_disabled("Lay it")
+
+  tab.click("Undo")
+  tab.click("Hint")
+  expect remark(tab)[1] == "To follow them, undo 2 choices and ask again."
 }

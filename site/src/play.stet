@@ -5,6 +5,7 @@ import ./rules/atlas
 import ./rules/courtyard { Courtyard }
 import ./rules/game { Fountain, Game }
 import ./rules/hand { Hand }
+import ./rules/hint { hint_for }
 import ./rules/progress { Progress }
 import ./rules/session { Session }
 import ./rules/tile { Shape, Tile }
@@ -24,6 +25,9 @@ var last_pointed: Spot? = none
 var under_pointer: Size? = none
 pub live inspected = if @hand.is_out { none } else { @under_pointer }
 
+// After a hint is asked for off its route, this is how many choices ago the player left that.
+pub var strayed: Int? = none
+
 // A whole rush joins the game at once, and is then shown a few tiles at a time.
 var unshown = 0
 
@@ -32,6 +36,7 @@ pub live outcome = @game.outcome()
 pub live tiles_shown = @game.paving.tiles.size - @unshown
 pub live is_rushing = @unshown > 0
 pub live can_aim = @outcome == :playing and not @is_rushing
+pub live can_hint = @courtyard.par() > 0 and @outcome != :won and not @is_rushing
 pub live can_undo = @session.can_undo()
 pub live can_redo = @session.can_redo()
 
@@ -98,6 +103,19 @@ fn point_at(spot: Spot) {
   if @under_pointer is not none and not is_beside_a_place { @hand.put_away() }
 }
 
+pub fn ask_for_hint() {
+  if not @can_hint { return }
+  advice = hint_for(@game, @courtyard) else return
+  match advice {
+    :lay(tile) => @hand.move_to(tile)
+    :undo(choices) => {
+      @strayed = choices
+      @under_pointer = none
+      @hand.put_away()
+    }
+  }
+}
+
 pub fn lay() {
   tile = @hand.aim else return
   if not @session.choose(tile) { return }
@@ -127,6 +145,7 @@ pub fn start_over() {
 fn paving_changed() {
   show_rush.stop()
   @unshown = 0
+  @strayed = none
   @under_pointer = none
   @hand.put_away()
 

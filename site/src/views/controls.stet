@@ -18,6 +18,9 @@ pub view Controls() {
       <button class="ghost" disabled={not play.can_undo} on.click={play.start_over()}>
         <Icon name={icons.skip_back}/>"Start over"
       </button>
+      <button class="ghost" disabled={not play.can_hint} on.click={play.ask_for_hint()}>
+        <Icon name={icons.lightbulb}/>"Hint"
+      </button>
     </div>
   </div>
 }

@@ -1,4 +1,3 @@
-import json
 import test_tabs { BrowserTab, css, open_tab, wait }
 import ../reading { lay_by_mouse, remark, resume, scores, tiles_drawn }
 import ../rules/game { first_choice, second_choice }

@@ -24,6 +24,7 @@ fn current_remark() -> Remark {
   if play.is_rushing { return words.about_rush }
   if play.inspected is some(at) { return words.about_tile(play.game, at) }
   if play.preview is some(next) { return words.about_preview(play.game, next) }
+  if play.strayed is some(choices) { return words.about_straying(choices) }
   words.about_game(play.game, play.courtyard)
 }
 

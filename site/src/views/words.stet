@@ -36,6 +36,10 @@ pub fn about_tile(game: Game, at: Size) -> Remark {
   }
 }
 
+pub fn about_straying(choices: Int) -> Remark {
+  Remark("The hints go another way", "To follow them, undo {choices.with_noun("choice", "choices")} and ask again.")
+}
+
 pub fn about_game(game: Game, courtyard: Courtyard) -> Remark {
   used = game.choices.size.with_noun("choice", "choices")
   dry = (game.fountains.size - game.reached()).with_noun("fountain is", "fountains are")
