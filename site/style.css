@@ -16,6 +16,9 @@
   --grout: #3a322b;
 }
 
+dialog { color: var(--ivory); background: #173433 }
+dialog h2 { font: 1.6rem var(--font-heading) }
+
 @media (prefers-reduced-motion: reduce) {
   * { animation: none !important; transition: none !important }
 }

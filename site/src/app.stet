@@ -1,17 +1,19 @@
+import ./keys
 import ./play
 import ./views/board { Board }
 import ./views/controls { Controls }
+import ./views/help { Help }
 import ./views/picker { Picker }
 import ./views/scores { Commentary, Scores }
 
 view Page() {
-  <main class="dark">
+  <main class="dark" on.keydown={keys.press(event)}>
     <header>
       <h1>"Kites and Darts " <span>"Courtyard"</span></h1>
       <p>
         "Pave your way to every fountain. You choose a few tiles, and all that they force are free."
       </p>
-      <div class="row"><Picker/></div>
+      <div class="row"><Picker/><Help/></div>
     </header>
     <Scores/>
     <Board key={play.courtyard.id}/>

@@ -69,6 +69,10 @@ pub fn turn(step: Int) {
   if @can_aim { @hand.turn(step, @game.paving) }
 }
 
+pub fn slide(steps: Int) {
+  if @can_aim { @hand.slide(steps, @game.paving) }
+}
+
 pub fn hover(spot: Spot) {
   if @last_pointed is some(last) and last.distance_to(spot) < tremor { return }
   @last_pointed = spot

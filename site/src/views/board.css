@@ -8,6 +8,7 @@
   user-select: none;
   -webkit-tap-highlight-color: transparent;
 }
+#board:focus-visible { outline: 1px solid var(--line) }
 #board.aiming { cursor: pointer }
 #board > svg { position: absolute; inset: 0; width: 100%; height: 100%; will-change: transform }
 

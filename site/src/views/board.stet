@@ -48,6 +48,10 @@ pub view Board() {
   <div class="board">
     <div
       id="board"
+      role="application"
+      aria-label="The courtyard. Arrow keys turn and move your tile, and Enter lays it."
+      tabindex="0"
+      on.keydown.enter={play.lay()}
       class.aiming={play.preview is not none}
       on.pointerdown={
         if event.button == 0 and not event.ctrl { @pointers.press(event) } else { play.swap() }

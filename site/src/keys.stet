@@ -1,0 +1,35 @@
+// The keyboard's shortcuts.
+import widgets/shortcuts { Command, Listener }
+import ./play
+
+pub type Order = kite | dart | turn(Int) | slide(Int) | undo | redo | hint
+
+pub const commands: List<Command<Order>> = [
+  Command { id: :kite, label: "Hold a kite", keys: "k" },
+  Command { id: :dart, label: "Hold a dart", keys: "d" },
+  Command { id: :turn(-1), label: "Turn it left", keys: "left" },
+  Command { id: :turn(1), label: "Turn it right", keys: "right" },
+  Command { id: :slide(1), label: "Try the next place", keys: "down" },
+  Command { id: :slide(-1), label: "Try the previous place", keys: "up" },
+  Command { id: :undo, label: "Undo", keys: "mod+z" },
+  Command { id: :redo, label: "Redo", keys: "mod+shift+z" },
+  Command { id: :hint, label: "Hint", keys: "h" },
+]
+
+var listener = Listener()
+
+pub fn press(key: KeyEvent) {
+  order = @listener.press(key, commands) else return
+  match order {
+    :kite => play.pick_up(:kite)
+    :dart => play.pick_up(:dart)
+    :turn(step) => play.turn(step)
+    :slide(steps) => play.slide(steps)
+    :undo => play.undo()
+    :redo => play.redo()
+    :hint => play.ask_for_hint()
+  }
+
+  // Enter now lays the tile, and doesn't press whichever button was last used.
+  Window.focus("board")
+}

@@ -1,0 +1,35 @@
+import test_tabs { css, open_tab, wait }
+import ./reading { scores, tiles_drawn }
+
+with test_tabs
+
+test "a courtyard can be won with the keyboard alone" {
+  tab = open_tab("/")
+  for key in ["h", "enter", "ctrl+z", "ctrl+shift+z", "h", "enter"] {
+    tab.press(key)
+    wait(3s)
+  }
+
+  expect scores(tab) == ["2 of 4", "2 of 2", "104"]
+}
+
+test "the arrows move the tile, and Enter lays it whichever button was last used" {
+  tab = open_tab("/")
+  tab.click("Dart")
+
+  // The kite starts at 216°, against the right half of the sun's top kite.
+  (key, ending) = each(("right", "(288)"), ("left", "(144)"), ("up", "(144)"), ("down", "(216)"))
+  for pressed in ["k", key, "enter", "enter"] { tab.press(pressed) }
+  wait(3s)
+  expect (tab.attribute(css(".tile:nth-child(6)"), "transform") else "").ends_with(ending)
+  expect scores(tab)[0] == "3 of 4"
+}
+
+test "keys do nothing behind the help" {
+  tab = open_tab("/")
+  tab.click("How to play")
+  expect tab.is_visible("Hold a dart")
+  tab.press("d")
+  tab.press("escape")
+  expect tab.attribute("Kite", "aria-pressed") == "true" and tiles_drawn(tab) == 5
+}

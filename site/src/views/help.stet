@@ -1,0 +1,65 @@
+// How to play.
+import icons { Icon }
+import widgets/dialog { Dialog }
+import widgets/shortcuts
+import ../geometry/point { Point, origin }
+import ../keys
+import ../rules/tile { Tile }
+import ./drawing
+import ./pieces { TileFace }
+
+const dart = Tile(:dart, origin, 0)
+const matched = [dart, dart.side(1).mate().tile(:kite), dart.side(2).mate().tile(:kite)]
+const mismatched = [dart, Tile(:kite, Point(0, 0, 1, -1), 5)]
+
+pub view Help() {
+  var is_open = false
+
+  <button class="ghost icon" aria-label="How to play" on.click={@is_open = true}>
+    <Icon name={icons.circle_question_mark}/>
+  </button>
+  if @is_open {
+    <Dialog class="help" aria-label="How to play" on.close={@is_open = false}>
+      <header class="row">
+        <h2>"How to play"</h2>
+        <button class="ghost icon end" aria-label="Close" on.click={@is_open = false}><Icon name={icons.x}/></button>
+      </header>
+      <Rules/>
+      <h3>"Moving a tile"</h3>
+      <p>
+        "Point at the edge of the paving, and your tile turns into place. Click to lay it, or "
+        "right-click for the other shape. With a finger, tap once to aim and again to lay. "
+        "With these keys, Enter lays it."
+      </p>
+      <shortcuts.Sheet commands={keys.commands}/>
+    </Dialog>
+  }
+}
+
+view Rules() {
+  <p>
+    "Touch every fountain with a tile before your choices run out. Do it in par, and you earn a star."
+  </p>
+  <div class="examples">
+    <Example tiles={matched} caption="The arcs join, so these fit."/>
+    <Example tiles={mismatched} caption="The arcs break, so these don't."/>
+  </div>
+  <p>
+    "These are Roger Penrose's tiles. As long as their arcs join, their pattern never repeats, "
+    "and there are only seven ways to close a corner. So a bare side often has room for just one "
+    "of the two shapes. That tile is " <strong>"forced"</strong> ": it's laid for free, and may force others. "
+    "Point at a laid tile to see why it's there."
+  </p>
+  <p>"A choice that fits can still lead to a side where neither shape does. Then you'll need Undo."</p>
+}
+
+view Example(tiles: [Tile], caption: Str) {
+  <figure>
+    <svg viewBox="-1.7 -1.7 3.4 2.8" aria-hidden="true">
+      for at, tile in tiles key at {
+        <g transform={drawing.placement(tile)}><TileFace shape={tile.shape}/></g>
+      }
+    </svg>
+    <figcaption>{caption}</figcaption>
+  </figure>
+}
