@@ -1,7 +1,7 @@
 import ./keys
 import ./play
 import ./views/board { Board }
-import ./views/controls { Controls }
+import ./views/controls { Controls, SoundSwitch }
 import ./views/help { Help }
 import ./views/picker { Picker }
 import ./views/scores { Commentary, Scores }
@@ -13,7 +13,7 @@ view Page() {
       <p>
         "Pave your way to every fountain. You choose a few tiles, and all that they force are free."
       </p>
-      <div class="row"><Picker/><Help/></div>
+      <div class="row"><Picker/><SoundSwitch/><Help/></div>
     </header>
     <Scores/>
     <Board key={play.courtyard.id}/>

@@ -1,5 +1,6 @@
 // The game that's on the page, and everything that the player can do to it.
 import storage
+import ./chimes
 import ./geometry/point { Spot }
 import ./rules/atlas
 import ./rules/courtyard { Courtyard }
@@ -161,13 +162,16 @@ action show_rush() {
   restart if running
 
   forced = @game.choices.last()?.forced else return
+  chimes.ring(0)
   if Window.matches_media("(prefers-reduced-motion: reduce)") { return }
   @unshown = forced
 
   // A larger rush lays more at each beat, so that none lasts much over two seconds.
-  while @unshown > 0 {
+  beats = min(forced, 48)
+  for beat in 1..=beats {
     await sleep(45ms)
-    @unshown = max(@unshown - forced.ceil_div(48), 0)
+    @unshown = forced - forced * beat / beats
+    chimes.ring(beat)
   }
 }
 

@@ -1,5 +1,6 @@
 // The buttons that hold, turn, lay and take back tiles.
 import icons { Icon }
+import ../chimes
 import ../play
 import ../rules/atlas
 import ../rules/tile { Shape }
@@ -23,6 +24,12 @@ pub view Controls() {
       </button>
     </div>
   </div>
+}
+
+pub view SoundSwitch() {
+  <button class="ghost icon" aria-label="Turn the sound {if chimes.is_on { "off" } else { "on" }}" on.click={chimes.toggle()}>
+    <Icon name={if chimes.is_on { icons.volume_2 } else { icons.volume_x }}/>
+  </button>
 }
 
 view Victory() {

@@ -1,0 +1,10 @@
+import test_tabs { open_tab }
+
+expect frequency(0) == 220.0 and frequency(20) == 440.0
+
+test "the sound stays off after a reload" with test_tabs {
+  tab = open_tab("/")
+  tab.click("Turn the sound off")
+  tab.reload()
+  expect tab.is_visible("Turn the sound on")
+}
