@@ -16,6 +16,8 @@
   --grout: #3a322b;
 }
 
+button.ghost:enabled:hover { background: #ffffff1f }
+kbd { color: var(--ivory); font-size: 0.9rem }
 dialog { color: var(--ivory); background: #173433 }
 dialog h2 { font: 1.6rem var(--font-heading) }
 

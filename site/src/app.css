@@ -19,16 +19,23 @@ main {
 header { grid-area: header; display: grid; gap: 0.9rem }
 h1 { margin: 0; font: 2.5rem / 1 var(--font-heading); letter-spacing: 0 }
 h1 span { display: block; color: var(--gold); font-style: italic }
+header .row { --gap: 0.25rem }
 header p { margin: 0; color: var(--faded) }
 
-@media (max-width: 700px) {
-  main {
-    grid-template: "header" "scores" "board" minmax(17rem, 1fr) "remark" "controls" / minmax(0, 1fr);
-    gap: 0.4rem;
-    padding: 0.75rem 0.9rem 0.25rem;
-  }
+@media (max-width: 700px), (max-height: 640px), (orientation: portrait) {
+  main { gap: 0.4rem 1rem; padding: 0.6rem 0.9rem 0.25rem }
   header { gap: 0.5rem }
   h1 { font-size: 1.5rem }
   h1 span { display: inline }
   header p { font-size: 0.8rem; line-height: 1.3 }
+}
+
+@media (orientation: portrait) {
+  main {
+    grid-template: "header" "scores" "board" minmax(16rem, 1fr) "remark" "controls" / minmax(0, 1fr);
+  }
+}
+
+@media (max-height: 460px) {
+  header p { display: none }
 }

@@ -99,6 +99,7 @@ test "hints lead to a star" {
   tab = open_tab("/")
   lay_after(tab, ["Hint", "Hint"])
   expect scores(tab) == ["2 of 4", "2 of 2", "104"]
+  expect tab.texts(css(".victory p")) == ["2 tiles chosen, 97 forced"]
   expect tab.count(css(".prize.earned")) == 1 and tab.is_disabled("Hint")
 }
 
@@ -123,4 +124,14 @@ test "when the choices run out, a hint says how far to go back" {
   tab.click("Undo")
   tab.click("Hint")
   expect remark(tab)[1] == "To follow them, undo 2 choices and ask again."
+}
+
+test "the courtyard and all its buttons fit the screen" {
+  tab = open_tab("/")
+  for (width, height) in [(360, 700), (844, 390), (768, 1024), (1366, 650)] {
+    tab.resize(width, height)
+    (board, last) = (tab.bounding_box(reading.board()), tab.bounding_box("Hint"))
+    expect min(board.width, board.height) > 250.0 and not board.overlaps(last)
+    expect last.y + last.height <= F64(height) and not tab.overflows_horizontally(css("html"))
+  }
 }

@@ -12,6 +12,11 @@
 #board.aiming { cursor: pointer }
 #board > svg { position: absolute; inset: 0; width: 100%; height: 100%; will-change: transform }
 
+.board :global(button) { background: #173433; border: 1px solid var(--line) }
+
 @media (max-width: 700px) {
   .board { margin-inline: -0.9rem }
+
+  /* The zoom buttons would cover a corner of the courtyard, and two fingers can do their job. */
+  .board :global(button) { display: none }
 }

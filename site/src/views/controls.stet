@@ -33,11 +33,17 @@ pub view SoundSwitch() {
 }
 
 view Victory() {
+  live chosen = play.game.choices.size
+  live forced = play.game.choices.sum(choice => choice.forced)
+
   <div class="victory">
-    <Icon name={icons.star} class={if play.game.choices.size <= play.courtyard.par() { "prize earned" } else { "prize" }}/>
     if atlas.following(play.courtyard.id) is some(next) {
       <button class="primary" on.click={play.visit(next)}>"Next courtyard"<Icon name={icons.arrow_right}/></button>
     }
+    <p>
+      <Icon name={icons.star} class={if @chosen <= play.courtyard.par() { "prize earned" } else { "prize" }}/>
+      "{@chosen} tiles chosen, {@forced} forced"
+    </p>
   </div>
 }
 

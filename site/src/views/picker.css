@@ -1,4 +1,10 @@
-.current { flex: 1; height: 2.5rem; color: var(--ivory); background: #ffffff0d; border: 1px solid var(--line) }
+.current {
+  flex: 1;
+  height: 2.5rem;
+  color: var(--ivory);
+  background: #ffffff0d;
+  border: 1px solid var(--line);
+}
 .current:hover, .plan:hover { background: #ffffff1f }
 strong { font: 1.1rem / 1.15 var(--font-heading) }
 small { color: var(--faded) }
