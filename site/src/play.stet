@@ -22,9 +22,11 @@ pub var hand = first_hand(@session.game)
 const tremor = 0.2
 var last_pointed: Spot? = none
 
-// These are positions in the paving.
+// This is a position in the paving.
 var under_pointer: Size? = none
-pub live inspected = if @hand.is_out { none } else { @under_pointer }
+
+// A note on one tile mustn't hide the news that the game is lost.
+pub live inspected = if @hand.is_out or @outcome is :dead_end | :out_of_choices { none } else { @under_pointer }
 
 // After a hint is asked for off its route, this is how many choices ago the player left that.
 pub var strayed: Int? = none

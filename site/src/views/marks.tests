@@ -43,6 +43,7 @@ test "a dead end is shown before it's made, and stops play until it's undone" {
   expect tab.count(css(".dead-end")) == 1
 
   lay_by_mouse(tab, mistake)
+  point_to(tab, Spot { x: 3.0, y: -3.0 })
   expect remark(tab)[0] == "A dead end" and tab.is_disabled("Kite")
   tab.click("Undo")
   expect tab.count(css(".dead-end")) == 0 and tab.is_enabled("Kite")
