@@ -1,6 +1,8 @@
 import test_tabs { BrowserTab, css, open_tab, wait }
 import ./geometry/point { Point }
 import ./reading { remark, resume, scores, tiles_drawn, tiles_foreseen }
+import ./rules/atlas
+import ./rules/game { Game }
 import ./rules/tile { Tile }
 
 with test_tabs
@@ -134,4 +136,26 @@ test "the courtyard and all its buttons fit the screen" {
     expect min(board.width, board.height) > 250.0 and not board.overlaps(last)
     expect last.y + last.height <= F64(height) and not tab.overflows_horizontally(css("html"))
   }
+}
+
+test "the plaza can be paved from wall to wall" {
+  var game = Game(atlas.courtyards[8])
+  while game.outcome() == :playing {
+    tile = game.paving.places(:kite).first_where(it => game.after(it)?.outcome() != :dead_end)
+    expect game.choose(tile else game.paving.places(:dart)[0])
+  }
+
+  tab = resume("plaza", game.choices.map(choice => choice.tile))
+  expect remark(tab)[0] == "Paved from wall to wall"
+
+  // The plaza's area is 752.4, a kite's is 1.539 and a dart's is 0.951. Some go under the wall.
+  (kites, darts) = (tab.count(css(".tile .kite")), tab.count(css(".tile .dart")))
+  expect 752.4 < 1.539 * F64(kites) + 0.951 * F64(darts) < 900.0
+}
+
+test "nothing that's pressed at random breaks the page" {
+  tab = open_tab("/")
+  tab.run_random_steps(80)
+  tab.reload()
+  expect scores(tab).last() == "{tiles_drawn(tab)}"
 }

@@ -87,3 +87,15 @@ test "a dragged finger moves the tile without laying it" {
   tab.tap("Lay it")
   expect tab.attribute(css(".tile:nth-child(6)"), "transform") == drawing.placement(first_choice)
 }
+
+test "a pinch zooms in, and lays nothing" {
+  tab = open_phone()
+  unit_before = pixel_of(tab, Spot { x: 1.0, y: 0.0 }).0 - pixel_of(tab, Spot { x: 0.0, y: 0.0 }).0
+  tab.finger_down(reading.board(), 170.0, 150.0)
+  tab.finger_down(reading.board(), 220.0, 150.0, finger: 2)
+  tab.finger_move(reading.board(), 270.0, 150.0, finger: 2)
+  tab.finger_up(finger: 2)
+  tab.finger_up()
+  unit = pixel_of(tab, Spot { x: 1.0, y: 0.0 }).0 - pixel_of(tab, Spot { x: 0.0, y: 0.0 }).0
+  expect (unit / unit_before).to_fixed(2) == "2.00" and tiles_drawn(tab) == 5
+}

@@ -64,3 +64,12 @@ test "an unknown courtyard or a damaged save opens the first courtyard" {
   tab.reload()
   expect scores(tab) == ["4 of 4", "0 of 2", "5"]
 }
+
+test "a second tab doesn't erase a star that the first has earned" {
+  first = resume("gate", [first_choice])
+  second = open_tab("/")
+  first.click("Hint")
+  first.click("Lay it")
+  second.click("Undo")
+  expect results(second)[0] == "Par 2, won in 2 ★"
+}
