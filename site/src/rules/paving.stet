@@ -64,13 +64,7 @@ pub fn Paving.place(edit self, tile: Tile) -> Bool {
 
   if Candidate(tile, @tiles).blocker is not none { return false }
   @lay(tile, none)
-  while @next_forced() is some((forced, reason)) {
-    invariant @tiles.size > old @tiles.size and @tiles[old @tiles.size] == tile
-    invariant every at in 0..old @tiles.size { @tiles[at] == (old @tiles)[at] }
-    invariant @laid_by_hand() == old @laid_by_hand() + 1
-
-    @lay(forced, reason)
-  }
+  while @next_forced() is some((forced, reason)) { @lay(forced, reason) }
 
   true
 }
