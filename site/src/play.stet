@@ -26,7 +26,11 @@ var last_pointed: Spot? = none
 var under_pointer: Size? = none
 
 // A note on one tile mustn't hide the news that the game is lost.
-pub live inspected = if @hand.is_out or @outcome is :dead_end | :out_of_choices { none } else { @under_pointer }
+pub live inspected = if @hand.is_out or @outcome is :dead_end | :out_of_choices {
+  none
+} else {
+  @under_pointer
+}
 
 // After a hint is asked for off its route, this is how many choices ago the player left that.
 pub var strayed: Int? = none
@@ -177,4 +181,6 @@ action show_rush() {
   }
 }
 
-pub fn is_flowing(fountain: Fountain) -> Bool { fountain.reached_at is some(at) and at < @tiles_shown }
+pub fn is_flowing(fountain: Fountain) -> Bool {
+  fountain.reached_at is some(at) and at < @tiles_shown
+}

@@ -14,7 +14,7 @@ pub data Courtyard {
   rooms: List<List<Point>>,
   first_tiles: List<Tile>,
   fountains: List<Point>,
-  allowance: Size?,  // This is none if there's no limit on choices.
+  allowance: Size?,   // This is none if there's no limit on choices.
   route: List<Tile>,  // These choices reach every fountain, and their number is the par.
 }
 

@@ -46,7 +46,8 @@ fn is_jarred(one: Tile, other: Tile) -> Bool {
   spots = outline(one)
   (outline(other) + arc_ends(other)).any(spot => {
     is_on_a_side = [0, 1, 2, 3].any(i => is_midway(spot, spots[i], spots[(i + 1) % 4]))
-    is_joined = not outline(other).has(spot) and arc_ends(one).any(it => it.distance_to(spot) < hair)
+    is_joined =
+      not outline(other).has(spot) and arc_ends(one).any(it => it.distance_to(spot) < hair)
     is_on_a_side and not is_joined
   })
 }

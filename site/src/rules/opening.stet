@@ -18,6 +18,7 @@ pub fn Candidate.new(tile: Tile, tiles: [Tile]) -> Candidate {
   // The newest tiles are the likeliest to be in the way.
   for at in reverse 0..tiles.size {
     invariant every later in at..tiles.size { agree(tiles[later], tile) }
+
     if not agree(tiles[at], tile) { return Candidate { tile, blocker: at } }
   }
 
@@ -36,14 +37,22 @@ fn Candidate.after(self, earlier: [Tile], laid: Tile) -> Candidate {
 pub data Opening { side: Side, kite: Candidate, dart: Candidate }
 
 pub spec fn Opening.is_right_about(self, tiles: [Tile]) -> Bool {
-  @kite.tile == @side.tile(:kite) and @kite.tile.shape == :kite and @kite.is_right_about(tiles)
-    and @dart.tile == @side.tile(:dart) and @dart.tile.shape == :dart and @dart.is_right_about(tiles)
+  @kite.tile == @side.tile(:kite)
+    and @kite.tile.shape == :kite
+    and @kite.is_right_about(tiles)
+    and @dart.tile == @side.tile(:dart)
+    and @dart.tile.shape == :dart
+    and @dart.is_right_about(tiles)
 }
 
 pub fn Opening.new(side: Side, tiles: [Tile]) -> Opening {
   claim result.side == side and result.is_right_about(tiles)
 
-  Opening { side, kite: Candidate(side.tile(:kite), tiles), dart: Candidate(side.tile(:dart), tiles) }
+  Opening {
+    side,
+    kite: Candidate(side.tile(:kite), tiles),
+    dart: Candidate(side.tile(:dart), tiles),
+  }
 }
 
 // What becomes of the opening when a tile is laid after the `earlier` ones.
@@ -61,7 +70,8 @@ pub fn Opening.legal(self, shape: Shape) -> Tile? {
 
 pub fn Opening.is_dead_end(self) -> Bool { @kite.blocker is not none and @dart.blocker is not none }
 
-// Why a tile had to be laid: `side` needed one, and the tile at `blocker` ruled out the other shape.
+// Why a tile had to be laid: `side` needed one, and the tile at `blocker` ruled out the other
+// shape.
 pub data Reason { side: Side, blocker: Size }
 
 pub fn Opening.forced(self) -> (Tile, Reason)? {

@@ -27,7 +27,11 @@ pub view Controls() {
 }
 
 pub view SoundSwitch() {
-  <button class="ghost icon" aria-label="Turn the sound {if chimes.is_on { "off" } else { "on" }}" on.click={chimes.toggle()}>
+  <button
+    class="ghost icon"
+    aria-label="Turn the sound {if chimes.is_on { "off" } else { "on" }}"
+    on.click={chimes.toggle()}
+  >
     <Icon name={if chimes.is_on { icons.volume_2 } else { icons.volume_x }}/>
   </button>
 }
@@ -38,10 +42,15 @@ view Victory() {
 
   <div class="victory">
     if atlas.following(play.courtyard.id) is some(next) {
-      <button class="primary" on.click={play.visit(next)}>"Next courtyard"<Icon name={icons.arrow_right}/></button>
+      <button class="primary" on.click={play.visit(next)}>
+        "Next courtyard"<Icon name={icons.arrow_right}/>
+      </button>
     }
     <p>
-      <Icon name={icons.star} class={if @chosen <= play.courtyard.par() { "prize earned" } else { "prize" }}/>
+      <Icon
+        name={icons.star}
+        class={if @chosen <= play.courtyard.par() { "prize earned" } else { "prize" }}
+      />
       "{@chosen} tiles chosen, {@forced} forced"
     </p>
   </div>
@@ -51,8 +60,12 @@ view HandControls() {
   <fieldset class="hand" aria-label="Your tile" disabled={play.outcome != :playing}>
     <ShapeButton shape={:kite} label="Kite"/>
     <ShapeButton shape={:dart} label="Dart"/>
-    <button aria-label="Turn left" on.click={play.turn(-1)}><Icon name={icons.rotate_ccw}/>"Turn"</button>
-    <button aria-label="Turn right" on.click={play.turn(1)}>"Turn"<Icon name={icons.rotate_cw}/></button>
+    <button aria-label="Turn left" on.click={play.turn(-1)}>
+      <Icon name={icons.rotate_ccw}/>"Turn"
+    </button>
+    <button aria-label="Turn right" on.click={play.turn(1)}>
+      "Turn"<Icon name={icons.rotate_cw}/>
+    </button>
     <button class="primary" disabled={play.hand.aim is none} on.click={play.lay()}>"Lay it"</button>
   </fieldset>
 }

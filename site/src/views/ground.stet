@@ -9,7 +9,13 @@ pub view Ground(rooms: [List<Point>], tiles: [Tile]) {
 
   <defs>
     <clipPath id="inside-walls"><path d={@plan}/></clipPath>
-    <pattern id="gravel" width="0.9" height="0.9" patternUnits="userSpaceOnUse" patternTransform="rotate(27)">
+    <pattern
+      id="gravel"
+      width="0.9"
+      height="0.9"
+      patternUnits="userSpaceOnUse"
+      patternTransform="rotate(27)"
+    >
       <path class="pebbles" d="M.1 .1h.01M.55 .25h.03M.3 .6v.02M.75 .72h.01"/>
     </pattern>
   </defs>
@@ -27,7 +33,11 @@ pub view Ground(rooms: [List<Point>], tiles: [Tile]) {
 }
 
 view LaidTile(tile: Tile) {
-  <g class="tile" transform={drawing.placement(tile)} style.--shade={(tile.heading - 4).abs() * 2 - 5}>
+  <g
+    class="tile"
+    transform={drawing.placement(tile)}
+    style.--shade={(tile.heading - 4).abs() * 2 - 5}
+  >
     <g class="landing"><TileFace shape={tile.shape}/></g>
   </g>
 }

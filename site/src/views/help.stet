@@ -22,7 +22,9 @@ pub view Help() {
     <Dialog class="help" aria-label="How to play" on.close={@is_open = false}>
       <header class="row">
         <h2>"How to play"</h2>
-        <button class="ghost icon end" aria-label="Close" on.click={@is_open = false}><Icon name={icons.x}/></button>
+        <button class="ghost icon end" aria-label="Close" on.click={@is_open = false}>
+          <Icon name={icons.x}/>
+        </button>
       </header>
       <Rules/>
       <h3>"Moving a tile"</h3>
@@ -47,10 +49,14 @@ view Rules() {
   <p>
     "These are Roger Penrose's tiles. As long as their arcs join, their pattern never repeats, "
     "and there are only seven ways to close a corner. So a bare side often has room for just one "
-    "of the two shapes. That tile is " <strong>"forced"</strong> ": it's laid for free, and may force others. "
+    "of the two shapes. That tile is "
+    <strong>"forced"</strong>
+    ": it's laid for free, and may force others. "
     "Point at a laid tile to see why it's there."
   </p>
-  <p>"A choice that fits can still lead to a side where neither shape does. Then you'll need Undo."</p>
+  <p>
+    "A choice that fits can still lead to a side where neither shape does. Then you'll need Undo."
+  </p>
 }
 
 view Example(tiles: [Tile], caption: Str) {

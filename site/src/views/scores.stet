@@ -11,7 +11,10 @@ pub view Scores() {
       </div>
       <div>
         <dt>"Fountains"</dt>
-        <dd class="water">"{play.game.fountains.count(it => play.is_flowing(it))}"<small>" of {play.game.fountains.size}"</small></dd>
+        <dd class="water">
+          "{play.game.fountains.count(it => play.is_flowing(it))}"
+          <small>" of {play.game.fountains.size}"</small>
+        </dd>
       </div>
     } else {
       <div><dt>"Choices made"</dt><dd>"{play.game.choices.size}"</dd></div>

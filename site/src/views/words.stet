@@ -16,9 +16,11 @@ pub fn about_preview(game: Game, next: Game) -> Remark {
   headline = "This {choice.tile.shape.name} forces {tiles_forced(choice)}"
   gained = next.reached() - game.reached()
   match next.outcome() {
-    :dead_end => Remark(headline, "But it would leave a gap that neither tile fits.", is_warning: true)
+    :dead_end =>
+      Remark(headline, "But it would leave a gap that neither tile fits.", is_warning: true)
     :won => Remark(headline, "That would set every fountain flowing.")
-    _ if gained > 0 => Remark(headline, "That would reach {gained.with_noun("dry fountain", "dry fountains")}.")
+    _ if gained > 0 =>
+      Remark(headline, "That would reach {gained.with_noun("dry fountain", "dry fountains")}.")
     else => Remark(headline, "Lay it here, or try another place or the other shape.")
   }
 }
@@ -28,16 +30,28 @@ pub fn about_tile(game: Game, at: Size) -> Remark {
   number = game.choices.count(choice => choice.at <= at)
   if game.paving.reasons[at] is not none {
     cause = if number == 0 { "The first tiles" } else { "Choice {number}" }
-    Remark("{cause} forced this {shape.name}", "The only other option, the dashed {shape.other().name}, was ruled out by the red tile.")
+    Remark(
+      "{cause} forced this {shape.name}",
+      "The only other option, the dashed {shape.other().name}, was ruled out by the red tile.",
+    )
   } else if number == 0 {
-    Remark("This {shape.name} was here at the start", "Point at the edge of the paving to add to it.")
+    Remark(
+      "This {shape.name} was here at the start",
+      "Point at the edge of the paving to add to it.",
+    )
   } else {
-    Remark("This {shape.name} was your choice {number}", "It forced {tiles_forced(game.choices[number - 1])}.")
+    Remark(
+      "This {shape.name} was your choice {number}",
+      "It forced {tiles_forced(game.choices[number - 1])}.",
+    )
   }
 }
 
 pub fn about_straying(choices: Int) -> Remark {
-  Remark("The hints go another way", "To follow them, undo {choices.with_noun("choice", "choices")} and ask again.")
+  Remark(
+    "The hints go another way",
+    "To follow them, undo {choices.with_noun("choice", "choices")} and ask again.",
+  )
 }
 
 pub fn about_game(game: Game, courtyard: Courtyard) -> Remark {
@@ -45,10 +59,19 @@ pub fn about_game(game: Game, courtyard: Courtyard) -> Remark {
   dry = (game.fountains.size - game.reached()).with_noun("fountain is", "fountains are")
   match game.outcome() {
     :playing => Remark(latest_news(game), courtyard.advice)
-    :won if game.choices.size <= courtyard.par() => Remark("Every fountain is flowing", "You used just {used}, which earns a star.")
-    :won => Remark("Every fountain is flowing", "You used {used}. Do it in {courtyard.par()} to earn a star.")
-    :dead_end => Remark("A dead end", "Neither tile fits at the red marks. Undo, and try another way.", is_warning: true)
-    :out_of_choices => Remark("Out of choices", "{dry} still dry. Undo gives a choice back.", is_warning: true)
+    :won if game.choices.size <= courtyard.par() =>
+      Remark("Every fountain is flowing", "You used just {used}, which earns a star.")
+    :won => Remark(
+      "Every fountain is flowing",
+      "You used {used}. Do it in {courtyard.par()} to earn a star.",
+    )
+    :dead_end => Remark(
+      "A dead end",
+      "Neither tile fits at the red marks. Undo, and try another way.",
+      is_warning: true,
+    )
+    :out_of_choices =>
+      Remark("Out of choices", "{dry} still dry. Undo gives a choice back.", is_warning: true)
     :fully_paved => Remark("Paved from wall to wall", "You made {used}, and the rest followed.")
   }
 }
