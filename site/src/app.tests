@@ -110,6 +110,8 @@ test "a win that's over par earns no star" {
   lay_after(tab, ["Dart", "Dart", "Dart"])
   expect remark(tab)[1] == "You used 3 choices. Do it in 2 to earn a star."
   expect (tab.count(css(".prize")), tab.count(css(".prize.earned"))) == (1, 0)
+  tab.click(css(".current"))
+  expect tab.texts(css(".plan small"))[0] == "Par 2, won in 3"
 }
 
 test "when the choices run out, a hint says how far to go back" {

@@ -1,4 +1,5 @@
 import ../geometry/point { origin }
+import ./atlas
 import ./courtyard { decagon, rosette }
 
 // The counts in these tests came from a separate program, which worked on polygons in floats.
@@ -60,4 +61,12 @@ test "with no fountains and no limit, play goes on until it's paved or stuck" (p
   }
 
   expect game.outcome() is :fully_paved | :dead_end
+}
+
+test "a dead end doesn't win, even with every fountain reached" {
+  var game = Game(Courtyard { ..atlas.courtyards[2], fountains: [Point(8, 0, -1, -4)] })
+  expect game.choose(Tile(:kite, Point(-1, 2, 0, 1), 8))
+  expect game.choose(Tile(:dart, Point(-3, 1, -1, 4), 3))
+  expect game.choose(Tile(:dart, Point(0, -1, 0, -1), 2))
+  expect game.reached() == 1 and game.outcome() == :dead_end
 }

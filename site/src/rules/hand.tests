@@ -1,3 +1,4 @@
+import ./atlas
 import ./game { first_choice, sample }
 import ./session { Session }
 
@@ -46,4 +47,17 @@ test "a tile jumps into place near the paving, and stays loose far from it" {
 
   hand.point_at(Spot { x: 0.0, y: 6.0 }, paving)
   expect hand.aim is none and hand.spot() == Spot { x: 0.0, y: 6.0 }
+}
+
+test "every place along every route can be pointed at" {
+  for courtyard in atlas.courtyards {
+    for made in 0..courtyard.par() {
+      paving = Session(courtyard, courtyard.route[..made]).game.paving
+      for tile in paving.places(:kite) + paving.places(:dart) {
+        var hand = Hand { shape: tile.shape }
+        hand.point_at(tile.middle(), paving)
+        expect hand.aim == tile
+      }
+    }
+  }
 }

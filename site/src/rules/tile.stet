@@ -70,6 +70,9 @@ pub fn Tile.halves(self) -> [Convex; 2] {
 
 pub fn Tile.touches(self, shape: Convex) -> Bool { @halves().any(half => half.touches(shape)) }
 
+// A spot that's well inside the tile, which a dart's center isn't.
+pub fn Tile.middle(self) -> Spot { (@corner(0).spot() + @corner(2).spot() * 2.0) / 3.0 }
+
 // This is rounded, so it's only for finding what's under a pointer.
 pub fn Tile.covers(self, spot: Spot) -> Bool {
   [first, second, third, fourth] = @sides().map(side => side.faces(spot)) else panic("four sides")

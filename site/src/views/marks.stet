@@ -21,8 +21,7 @@ pub view DeadEnds() {
 
 pub view ChoiceNumbers() {
   for at, choice in play.game.choices key at {
-    middle = (choice.tile.corner(0).spot() + choice.tile.corner(2).spot() * 2.0) / 3.0
-    <g class="choice" transform={drawing.moved_to(middle)}>
+    <g class="choice" transform={drawing.moved_to(choice.tile.middle())}>
       <circle r="0.36"/>
       <text transform="scale(0.03)">"{at + 1}"</text>
     </g>

@@ -30,6 +30,10 @@ test "a kite in a dart's notch is explained by that dart" {
   expect remark(tab)[0] == "The first tiles forced this kite"
   expect tab.attribute(css(".blocker"), "d")
     == "M0.000 0.000L-0.951 -1.309L0.000 -1.000L0.951 -1.309Z"
+
+  // The rival is that dart's mirror image in the side of its notch.
+  expect tab.attribute(css(".rival"), "d")
+    == "M-0.588 -1.809L0.951 -1.309L0.000 -1.000L-0.588 -0.191Z"
 }
 
 test "a dead end is shown before it's made, and stops play until it's undone" {
