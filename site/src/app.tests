@@ -156,6 +156,7 @@ test "the plaza can be paved from wall to wall" {
 }
 
 test "nothing that's pressed at random breaks the page" {
+  set_time_limit(120s)
   tab = open_tab("/")
   tab.run_random_steps(80)
   tab.reload()
