@@ -1,6 +1,8 @@
 // Which tiles may lie in one paving.
-import ../geometry/point { turned }
-import ./tile { Corner, CornerIndex, Tile }
+import ../geometry/point { Heading, Point, turned }
+import ./tile { Corner, CornerIndex, Shape, Tile, spoke }
+
+part proofs/matching
 
 // There are just seven ways to close a corner with every arc joined. Each is listed clockwise,
 // with the name that Conway gave it.
@@ -34,12 +36,22 @@ fn list_meetings() -> [[[Bool; 10]; 8]; 8] {
 }
 
 // Tiles can only touch if their centers are within 2. The rest of this is slack for rounding.
-const out_of_reach = 2.01
+fn is_out_of_reach(step: Point) -> Bool {
+  spot = step.spot()
+  spot.x * spot.x + spot.y * spot.y > 2.01 * 2.01
+}
 
 // Two tiles agree if they don't touch, or if they share corners and each of those can still be
 // closed. That rules out overlaps and broken arcs, and also gaps at a corner that nothing fills.
 pub fn agree(one: Tile, other: Tile) -> Bool {
-  one.center.spot().distance_to(other.center.spot()) > out_of_reach or agree_nearby(one, other)
+  is_out_of_reach(other.center.minus(one.center)) or agree_nearby(one, other)
+}
+
+// The claims' word for tiles that don't agree. It has an answer even where `agree` would overflow.
+pub spec fn clash(one: Tile, other: Tile) -> Bool {
+  opaque
+
+  not (agree(one, other) returns _ and agree(one, other))
 }
 
 fn agree_nearby(one: Tile, other: Tile) -> Bool {
@@ -60,4 +72,31 @@ fn can_meet(one: Tile, i: CornerIndex, other: Tile, j: CornerIndex) -> Bool {
   (ours, theirs) = (one.shape.corner(i), other.shape.corner(j))
   turns = turned(other.heading, theirs.side_turns - one.heading - ours.side_turns)
   meetings[Int(ours)][Int(theirs)][turns]
+}
+
+// Where tiles that agree share a corner, the angles that they fill there don't overlap.
+pub proof fn corners_never_overlap(one: Tile, i: CornerIndex, other: Tile, j: CornerIndex) {
+  require agree(one, other) and one.corner(i) == other.corner(j)
+
+  spec turns = turned(other.side(j).heading, -one.side(i).heading)
+  claim one.shape.corner(i).angle <= turns <= 10 - other.shape.corner(j).angle
+
+  shared_corners_can_meet(one, i, other, j)
+}
+
+// Where they run together from a corner, they share that whole side, and their arcs join on it.
+pub proof fn arcs_always_join(one: Tile, i: CornerIndex, other: Tile, j: CornerIndex) {
+  spec (ours, theirs) = (one.side(i), other.side(j))
+
+  require agree(one, other) and theirs.heading == turned(ours.heading, 5)
+  require ours.start == theirs.end() or ours.end() == theirs.start
+
+  claim theirs == ours.mate()
+
+  if ours.start == theirs.end() {
+    sides_from_a_corner_are_mates(one, i, other, j)
+  } else {
+    sides_from_a_corner_are_mates(other, j, one, i)
+    tile.mates_are_mutual(theirs)
+  }
 }

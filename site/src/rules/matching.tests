@@ -45,3 +45,25 @@ fn expect_closable(begun: [Tile], spares: [Tile]) {
 test "any tiles at a corner that agree in pairs can be closed into a ring" {
   expect_closable([], model.tiles_at(origin))
 }
+
+// Where two ends of a paving meet, their tiles can lie at any offset, with no corner in common.
+test "tiles that are out of step agree just when the model says so" {
+  first = Tile(each(Shape.kite, Shape.dart), origin, 0)
+  for center in model.points_within(2.3) {
+    for shape in Shape.all {
+      for heading in 0..10 {
+        second = Tile(shape, center, heading)
+        expect agree(first, second) == model.is_legal([first], second)
+      }
+    }
+  }
+}
+
+test "rounding doesn't let tiles overlap far from the origin" (shape: Shape, heading: Heading) {
+  far = Point(18_014_398_509_481_986, 0, 0, 0)
+  first = Tile(shape, origin, heading)
+  for second in model.tiles_at(first.corner(0)) {
+    moved = Tile { ..second, center: second.center.plus(far) }
+    expect agree(Tile(shape, far, heading), moved) == agree(first, second)
+  }
+}

@@ -58,6 +58,13 @@ pub fn arcs_match(one: Tile, other: Tile) -> Bool {
   not overlap(one, other) and not is_jarred(one, other) and not is_jarred(other, one)
 }
 
+// A dense scatter of points around the origin.
+pub fn points_within(radius: F64) -> List<Point> {
+  digits = List.filled_by(7.pow(4), n => Point(n % 7, n / 7 % 7, n / 49 % 7, n / 343))
+  points = digits.map(point => point.minus(Point(3, 3, 3, 3)))
+  points.filter(point => point.spot().distance_to(origin.spot()) < radius)
+}
+
 // All 80 ways to put a corner of a tile at this point.
 pub fn tiles_at(corner: Point) -> List<Tile> {
   var tiles = List<Tile>()

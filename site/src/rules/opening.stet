@@ -1,5 +1,5 @@
 // A bare side at the edge of the paving, and the two tiles that could go there.
-import ./matching { agree }
+import ./matching { agree, clash }
 import ./tile { Shape, Side, Tile }
 
 // `blocker` is the position in the paving of a tile that rules this one out, if any does.
@@ -7,8 +7,8 @@ pub data Candidate { tile: Tile, blocker: Size? }
 
 pub spec fn Candidate.is_right_about(self, tiles: [Tile]) -> Bool {
   match @blocker {
-    none => every laid in tiles { agree(laid, @tile) }
-    some(at) => at < tiles.size and not agree(tiles[at], @tile)
+    none => every laid in tiles { not clash(laid, @tile) }
+    some(at) => at < tiles.size and clash(tiles[at], @tile)
   }
 }
 
@@ -17,7 +17,7 @@ pub fn Candidate.new(tile: Tile, tiles: [Tile]) -> Candidate {
 
   // The newest tiles are the likeliest to be in the way.
   for at in reverse 0..tiles.size {
-    invariant every later in at..tiles.size { agree(tiles[later], tile) }
+    invariant every later in at..tiles.size { not clash(tiles[later], tile) }
 
     if not agree(tiles[at], tile) { return Candidate { tile, blocker: at } }
   }
@@ -37,6 +37,7 @@ fn Candidate.after(self, earlier: [Tile], laid: Tile) -> Candidate {
 pub data Opening { side: Side, kite: Candidate, dart: Candidate }
 
 pub spec fn Opening.is_right_about(self, tiles: [Tile]) -> Bool {
+  opaque
   @kite.tile == @side.tile(:kite)
     and @kite.tile.shape == :kite
     and @kite.is_right_about(tiles)

@@ -1,6 +1,6 @@
 // The tiles on the ground, and the rush of forced tiles that follows each choice.
 import ../geometry/convex { Convex }
-import ./matching { agree }
+import ./matching { clash }
 import ./opening { Candidate, Opening, Reason }
 import ./tile { Shape, Side, Tile }
 
@@ -22,7 +22,7 @@ pub type Paving {
 
 spec fn all_agree(tiles: [Tile]) -> Bool {
   every later in 0..tiles.size {
-    every earlier in 0..later { agree(tiles[earlier], tiles[later]) }
+    every earlier in 0..later { not clash(tiles[earlier], tiles[later]) }
   }
 }
 
@@ -30,11 +30,11 @@ spec fn all_agree(tiles: [Tile]) -> Bool {
 spec fn is_forced(tiles: [Tile], tile: Tile, reason: Reason) -> Bool {
   tile == reason.side.tile(tile.shape)
     and reason.blocker < tiles.size
-    and not agree(tiles[reason.blocker], reason.side.tile(tile.shape.other()))
+    and clash(tiles[reason.blocker], reason.side.tile(tile.shape.other()))
 }
 
 spec fn is_legal(tiles: [Tile], tile: Tile) -> Bool {
-  every laid in tiles { agree(laid, tile) }
+  every laid in tiles { not clash(laid, tile) }
 }
 
 // No opening has just one legal tile.

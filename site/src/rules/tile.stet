@@ -54,7 +54,7 @@ pub fn Tile.corner(self, index: CornerIndex) -> Point {
 pub fn Tile.corners(self) -> [Point; 4] { [@corner(0), @corner(1), @corner(2), @corner(3)] }
 
 // The step from a tile's center to one of its corners.
-table spoke(shape: Shape, heading: Heading, index: CornerIndex) -> Point {
+pub table spoke(shape: Shape, heading: Heading, index: CornerIndex) -> Point {
   _     | _ | 0 => short_step(turned(heading, 5))
   _     | _ | 1 => short_step(turned(heading, -2))
   :kite | _ | 2 => long_step(heading).minus(short_step(heading))
@@ -137,4 +137,8 @@ pub proof fn neighbors_meet_exactly(tile: Tile, index: CornerIndex, shape: Shape
 // So the kite and the dart that `Side.tile` gives are all the choices that a side has.
 pub proof fn no_other_tile_has_the_side(tile: Tile, index: CornerIndex) {
   claim tile.side(index).tile(tile.shape) == tile
+}
+
+pub proof fn mates_are_mutual(side: Side) {
+  claim side.mate().end() == side.start and side.mate().mate() == side by { cases side.heading }
 }
