@@ -1,6 +1,6 @@
 // Which tiles may lie in one paving.
 import ../geometry/point { Heading, Point, turned }
-import ./tile { Corner, CornerIndex, Shape, Tile, spoke }
+import ./tile { Corner, CornerIndex, Shape, Side, Tile, spoke }
 
 part proofs/matching
 
@@ -98,5 +98,17 @@ pub proof fn arcs_always_join(one: Tile, i: CornerIndex, other: Tile, j: CornerI
   } else {
     sides_from_a_corner_are_mates(other, j, one, i)
     tile.mates_are_mutual(theirs)
+  }
+}
+
+// So no side is covered twice, and no tile is laid twice.
+pub proof fn tiles_with_the_same_side_clash(one: Tile, other: Tile, side: Side) {
+  claim if one.has_side(side) and other.has_side(side) { clash(one, other) }
+
+  if one.has_side(side) and other.has_side(side) and not clash(one, other) {
+    if (one.sides().find(side), other.sides().find(side)) is (some(i), some(j)) {
+      prove one.side(i) == side and other.side(j) == side
+      corners_never_overlap(one, i, other, j)
+    }
   }
 }

@@ -59,7 +59,7 @@ pub fn Opening.new(side: Side, tiles: [Tile]) -> Opening {
 // What becomes of the opening when a tile is laid after the `earlier` ones.
 pub fn Opening.after(self, earlier: [Tile], laid: Tile) -> Opening {
   proved require @is_right_about(earlier)
-  claim result.is_right_about(earlier + [laid])
+  claim result.side == @side and result.is_right_about(earlier + [laid])
 
   Opening { side: @side, kite: @kite.after(earlier, laid), dart: @dart.after(earlier, laid) }
 }
@@ -80,5 +80,49 @@ pub fn Opening.forced(self) -> (Tile, Reason)? {
     (none, some(blocker)) => (@kite.tile, Reason { side: @side, blocker })
     (some(blocker), none) => (@dart.tile, Reason { side: @side, blocker })
     else => none
+  }
+}
+
+pub spec fn is_listed(openings: [Opening], side: Side) -> Bool {
+  any opening in openings { opening.side == side }
+}
+
+// The openings that a tile doesn't fill, as they are once it's been laid.
+pub fn still_open(openings: [Opening], earlier: [Tile], laid: Tile) -> List<Opening> {
+  proved require every opening in openings { opening.is_right_about(earlier) }
+  claim every kept in result { kept.is_right_about(earlier + [laid]) }
+  claim every side: Side {
+    is_listed(result, side) == (is_listed(openings, side) and not laid.has_side(side))
+  }
+
+  sides = laid.sides()
+  var open = List<Opening>()
+  for at, opening in openings {
+    invariant every kept in open { kept.is_right_about(earlier + [laid]) }
+    invariant every side: Side {
+      is_listed(open, side) == (is_listed(openings[..at], side) and not sides.has(side))
+    }
+
+    if not sides.has(opening.side) { open.push(opening.after(earlier, laid)) }
+  }
+
+  open
+}
+
+pub fn open_beside(edit openings: List<Opening>, bare: [Side], tiles: [Tile]) {
+  proved require every opening in openings { opening.is_right_about(tiles) }
+  claim every opening in openings { opening.is_right_about(tiles) }
+  claim every side: Side {
+    is_listed(openings, side) == (is_listed(old openings, side) or side.has_mate_in(bare))
+  }
+
+  for at, own in bare {
+    invariant every opening in openings { opening.is_right_about(tiles) }
+    invariant every side: Side {
+      is_listed(openings, side) == (is_listed(old openings, side) or side.has_mate_in(bare[..at]))
+    }
+
+    openings.push(Opening(own.mate(), tiles))
+    proof tile.a_side_has_one_mate(own)
   }
 }

@@ -1,8 +1,11 @@
 // The tiles on the ground, and the rush of forced tiles that follows each choice.
 import ../geometry/convex { Convex }
+import ../geometry/point { Point }
 import ./matching { clash }
-import ./opening { Candidate, Opening, Reason }
-import ./tile { Shape, Side, Tile }
+import ./opening { Candidate, Opening, Reason, is_listed, open_beside, still_open }
+import ./tile { Shape, Side, Tile, mates_are_mutual }
+
+part proofs/paving
 
 pub type Paving {
   rooms: List<Convex>,  // Tiles are laid against the sides that enter one of these.
@@ -12,13 +15,28 @@ pub type Paving {
 }
   claim all_agree(@tiles)
   claim @reasons.size == @tiles.size
-  // Each automatic tile was forced by one that had been laid before it.
-  claim every at in 0..@tiles.size {
-    if @reasons[at] is some(reason) {
-      reason.blocker < at and is_forced(@tiles, @tiles[at], reason)
-    }
-  }
+  claim all_forced(@rooms, @tiles, @reasons)
   claim every opening in @openings { opening.is_right_about(@tiles) }
+  // The openings are the bare sides, with none missing and none left over.
+  claim every side: Side {
+    is_listed(@openings, side) == is_wanted(@rooms, @tiles, side)
+  }
+
+// Whether a tile that had this side would cover a bare one: the side is inside the walls, a tile
+// lies against it, and no tile has it yet.
+spec fn is_wanted(rooms: [Convex], tiles: [Tile], side: Side) -> Bool {
+  opaque
+
+  (any tile in tiles { tile.lies_against(side) })
+    and (every tile in tiles { not tile.has_side(side) })
+    and is_inside(rooms, side.ends())
+}
+
+spec fn is_inside(rooms: [Convex], ends: [Point; 2]) -> Bool {
+  opaque
+
+  enters_a_room(rooms, ends) returns _ and enters_a_room(rooms, ends)
+}
 
 spec fn all_agree(tiles: [Tile]) -> Bool {
   every later in 0..tiles.size {
@@ -26,9 +44,20 @@ spec fn all_agree(tiles: [Tile]) -> Bool {
   }
 }
 
-// A tile is forced if the other shape, at the same side, is ruled out by a tile that's there.
-spec fn is_forced(tiles: [Tile], tile: Tile, reason: Reason) -> Bool {
-  tile == reason.side.tile(tile.shape)
+// Each automatic tile was forced by the tiles that had been laid before it.
+spec fn all_forced(rooms: [Convex], tiles: [Tile], reasons: [Reason?]) -> Bool {
+  require reasons.size == tiles.size
+
+  every at in 0..tiles.size {
+    if reasons[at] is some(reason) { is_forced(rooms, tiles[..at], tiles[at], reason) }
+  }
+}
+
+// A tile is forced if it fills a bare side, where a tile that's there rules out the other shape.
+spec fn is_forced(rooms: [Convex], tiles: [Tile], tile: Tile, reason: Reason) -> Bool {
+  opaque
+  is_wanted(rooms, tiles, reason.side)
+    and tile == reason.side.tile(tile.shape)
     and reason.blocker < tiles.size
     and clash(tiles[reason.blocker], reason.side.tile(tile.shape.other()))
 }
@@ -72,7 +101,7 @@ pub fn Paving.place(edit self, tile: Tile) -> Bool {
 // The oldest opening goes first, so a rush spreads outward from its choice.
 fn Paving.next_forced(self) -> (Tile, Reason)? {
   claim if result is some((tile, reason)) {
-    is_legal(@tiles, tile) and is_forced(@tiles, tile, reason)
+    is_legal(@tiles, tile) and is_forced(@rooms, @tiles, tile, reason)
   }
 
   claim if result is none { @is_settled() }
@@ -83,34 +112,36 @@ fn Paving.next_forced(self) -> (Tile, Reason)? {
 
 fn Paving.lay(edit self, tile: Tile, reason: Reason?) {
   proved require is_legal(@tiles, tile)
-  proved require if reason is some(given) { is_forced(@tiles, tile, given) }
+  proved require if reason is some(given) { is_forced(@rooms, @tiles, tile, given) }
   claim @tiles == old @tiles + [tile] and @reasons == old @reasons + [reason]
 
-  sides = tile.sides()
-  bare = sides.filter(side => @needs_neighbor(side))
-  var openings = List<Opening>()
-  for opening in @openings {
-    invariant every kept in openings { kept.is_right_about(@tiles + [tile]) }
-
-    if not sides.has(opening.side) { openings.push(opening.after(@tiles, tile)) }
-  }
+  bare = @bare_sides_of(tile)
+  var openings = still_open(@openings, @tiles, tile)
+  proof what_a_tile_leaves_bare(self, tile, openings, bare)
+  proof earlier_reasons_still_hold(self, tile, reason)
 
   @tiles.push(tile)
   @reasons.push(reason)
-  for side in bare {
-    invariant every kept in openings { kept.is_right_about(@tiles) }
-
-    openings.push(Opening(side.mate(), @tiles))
-  }
-
+  open_beside(edit openings, bare, @tiles)
   @openings = openings
+}
+
+fn Paving.bare_sides_of(self, tile: Tile) -> List<Side> {
+  claim @leaves_bare(tile, result)
+
+  tile.sides().filter(side => @needs_neighbor(side))
 }
 
 // A new tile's side needs no neighbor if it fills an opening, or if it's under the wall.
 fn Paving.needs_neighbor(self, side: Side) -> Bool {
-  if @openings.any(opening => opening.side == side) { return false }
-  line = Convex([side.start, side.end()])
-  @rooms.any(room => line.enters(room))
+  claim result == (not is_listed(@openings, side) and is_inside(@rooms, side.ends()))
+
+  not @openings.any(opening => opening.side == side) and enters_a_room(@rooms, side.ends())
+}
+
+fn enters_a_room(rooms: [Convex], ends: [Point; 2]) -> Bool {
+  line = Convex(ends)
+  rooms.any(room => line.enters(room))
 }
 
 // The legal places for a tile of this shape at the edge of the paving, each listed once.

@@ -103,6 +103,11 @@ pub fn Side.end(self) -> Point {
   @start.plus(if @is_long { long_step(@heading) } else { short_step(@heading) })
 }
 
+// These are in an order that's the same for a side and its mate.
+pub fn Side.ends(self) -> [Point; 2] {
+  if @heading < 5 { [@start, @end()] } else { [@end(), @start] }
+}
+
 // The side that a neighbor needs, to lie against this one with their arcs joined.
 pub fn Side.mate(self) -> Side {
   Side {
@@ -127,6 +132,20 @@ table side_index(is_long: Bool, starts_like_the_tip: Bool) -> CornerIndex {
   true  | false => 3
 }
 
+pub spec fn Tile.has_side(self, side: Side) -> Bool {
+  opaque
+  @sides() returns _ and @sides().has(side)
+}
+
+// Whether this tile is on the left of the side, with its arc in the same place.
+pub spec fn Tile.lies_against(self, side: Side) -> Bool {
+  side.mate() returns _ and @has_side(side.mate())
+}
+
+pub spec fn Side.has_mate_in(self, sides: [Side]) -> Bool {
+  @mate() returns _ and sides.has(@mate())
+}
+
 // No gap creeps in: a tile's sides close up, and a neighbor shares both ends of a side exactly.
 pub proof fn neighbors_meet_exactly(tile: Tile, index: CornerIndex, shape: Shape) {
   spec mate = tile.side(index).mate()
@@ -141,4 +160,18 @@ pub proof fn no_other_tile_has_the_side(tile: Tile, index: CornerIndex) {
 
 pub proof fn mates_are_mutual(side: Side) {
   claim side.mate().end() == side.start and side.mate().mate() == side by { cases side.heading }
+}
+
+pub proof fn a_side_has_one_mate(side: Side) {
+  require side.mate() returns _
+  claim every other: Side {
+    (other.mate() returns _ and other.mate() == side) == (other == side.mate())
+  } by {
+    mates_are_mutual(side)
+    if other.mate() returns _ { mates_are_mutual(other) }
+  }
+}
+
+pub proof fn no_tile_lies_against_itself(tile: Tile, side: Side) {
+  claim not (tile.has_side(side) and tile.lies_against(side))
 }
