@@ -31,7 +31,7 @@ pub const courtyards: List<Courtyard> = [
     id: "clover",
     name: "The Clover",
     advice: "With the right start, one choice can spill into every leaf.",
-    rooms: [decagon(origin, 4)] + bays([0, 3, 7], 7, 7),
+    rooms: clover(7),
     first_tiles: rosette(:kite, origin),
     fountains: [
       Point(-4, -1, 1, 8), Point(10, 0, 3, 0), Point(8, 0, -1, -4), Point(1, 1, 5, 1),
@@ -138,6 +138,12 @@ fn out(heading: Heading, distance: Int) -> Point { short_step(heading).scaled(di
 
 fn bays(headings: [Heading], distance: Int, radius: Int) -> List<List<Point>> {
   headings.map(heading => decagon(out(heading, distance), radius))
+}
+
+// Three leaves. The lower two share a wall, and the hub reaches exactly to the end of that seam.
+fn clover(radius: Int) -> List<List<Point>> {
+  hub = List.filled_by(10, way => long_step(way).minus(short_step(way)).scaled(radius))
+  [hub] + bays([0, 3, 7], radius, radius)
 }
 
 // Five rhombuses, with a decagon to cover the seams between them.

@@ -1,4 +1,5 @@
 import ../geometry/convex { Convex }
+import ../geometry/point { Spot }
 import ./courtyard { basin }
 import ./game { Game }
 import ./model
@@ -37,6 +38,24 @@ test "every wall runs along a heading" {
     for at, corner in room {
       wall = room[(at + 1) % room.size].minus(corner)
       expect wall.offsets().any(offset => offset.ones == 0 and offset.phis == 0)
+    }
+  }
+}
+
+// A side that ran along such a seam would enter neither room, and be taken for one under the wall.
+test "no two rooms meet wall to wall, unless a third covers the seam" {
+  courtyard = courtyards[each(0..courtyards.size)]
+  rooms = courtyard.rooms.map(room => room.map(corner => corner.spot()))
+  for room in rooms {
+    for at, from in room {
+      along = room[(at + 1) % room.size] - from
+      outward = Spot { x: along.y, y: -along.x } * 1e-7
+      for step in 0..200 {
+        spot = from + along * ((F64(step) + 0.37) / 200.0)
+        expect model.encloses(room, spot - outward)
+        beyond = rooms.filter(other => model.encloses(other, spot + outward))
+        expect beyond.is_empty() or beyond.any(other => model.encloses(other, spot - outward))
+      }
     }
   }
 }

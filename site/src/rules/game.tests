@@ -6,6 +6,13 @@ import ./courtyard { decagon, rosette }
 pub const first_choice = Tile(:kite, Point(1, 1, 0, -1), 4)
 pub const second_choice = Tile(:dart, Point(4, -1, 3, -3), 9)
 
+// In the Twin Courts, the last of these leaves one side that neither tile fits.
+pub const way_to_a_dead_end: List<Tile> = [
+  Tile(:kite, Point(-1, 0, -5, -2), 0),
+  Tile(:kite, Point(-4, 0, -5, -1), 9),
+  Tile(:kite, Point(-7, 3, -6, 3), 2),
+]
+
 pub fn sample(
   allowance: Size?,
   fountains: [Point] = [Point(1, 0, 4, 1), Point(-1, 0, -4, -1)],
@@ -64,9 +71,7 @@ test "with no fountains and no limit, play goes on until it's paved or stuck" (p
 }
 
 test "a dead end doesn't win, even with every fountain reached" {
-  var game = Game(Courtyard { ..atlas.courtyards[2], fountains: [Point(8, 0, -1, -4)] })
-  expect game.choose(Tile(:kite, Point(-1, 2, 0, 1), 8))
-  expect game.choose(Tile(:dart, Point(-3, 1, -1, 4), 3))
-  expect game.choose(Tile(:dart, Point(0, -1, 0, -1), 2))
+  var game = Game(Courtyard { ..atlas.courtyards[3], fountains: [Point(2, 0, 5, -1)] })
+  for tile in way_to_a_dead_end { expect game.choose(tile) }
   expect game.reached() == 1 and game.outcome() == :dead_end
 }

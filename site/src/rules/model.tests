@@ -1,7 +1,7 @@
 // A slow, plain account of the rules, for tests to compare with. It measures the drawing with
 // floats, and knows nothing of the seven figures, the bands or the marked corners.
 import ../geometry/point { Point, Spot, origin }
-import ./tile { Shape, Tile }
+import ./tile { Shape, Side, Tile }
 
 const phi = 1.618033988749895
 const hair = 1e-7
@@ -113,4 +113,62 @@ pub fn is_legal(tiles: [Tile], tile: Tile) -> Bool {
   near = tiles.filter(other => other.center.spot().distance_to(tile.center.spot()) < 4.0)
   near.all(other => arcs_match(other, tile))
     and tile.corners().all(corner => not ways_to_close(near + [tile], corner).is_empty())
+}
+
+// This is positive if the spot is on the inner side of a clockwise outline's edge.
+fn depth(corners: [Spot], edge: Int, spot: Spot) -> F64 {
+  (from, to) = (corners[edge], corners[(edge + 1) % corners.size])
+  (along, away) = (to - from, spot - from)
+  (along.x * away.y - along.y * away.x) / from.distance_to(to)
+}
+
+pub fn encloses(corners: [Spot], spot: Spot) -> Bool {
+  for edge in 0..corners.size {
+    if depth(corners, edge, spot) < 0.0 { return false }
+  }
+
+  true
+}
+
+pub fn covers(tile: Tile, spot: Spot) -> Bool {
+  tile.center.spot().distance_to(spot) < 2.0 and triangles(tile).any(it => encloses(it, spot))
+}
+
+// How far along a line, from 0 to 1, it comes into a convex room and leaves it again.
+fn stretch_in(room: [Point], from: Spot, to: Spot) -> (F64, F64)? {
+  corners = room.map(corner => corner.spot())
+  var comes = 0.0, leaves = 1.0
+  for edge in 0..corners.size {
+    (first, last) = (depth(corners, edge, from), depth(corners, edge, to))
+    if first < 0.0 and last < 0.0 { return none }
+    if first < 0.0 { comes = max(comes, first / (first - last)) }
+    if last < 0.0 { leaves = min(leaves, first / (first - last)) }
+  }
+
+  (comes, leaves)
+}
+
+// A side is inside the walls if some stretch of it has floor on both hands. Those may be in
+// different rooms, so a side that runs along a seam counts.
+fn is_inside(rooms: [List<Point>], side: Side) -> Bool {
+  (from, to) = (side.start.spot(), side.end().spot())
+  nudge = Spot { x: from.y - to.y, y: to.x - from.x } * hair
+  left = rooms.filter_map(room => stretch_in(room, from - nudge, to - nudge))
+  right = rooms.filter_map(room => stretch_in(room, from + nudge, to + nudge))
+  left.any(one => right.any(other => min(one.1, other.1) - max(one.0, other.0) > 100.0 * hair))
+}
+
+// The sides inside the walls that have a tile on just one hand, from the oldest tile's on.
+pub fn bare_sides(rooms: [List<Point>], tiles: [Tile]) -> List<Side> {
+  sides = tiles.flat_map(tile => tile.sides())
+  ends = Set.of(sides.map(side => (side.start, side.end())))
+  sides.filter(side => not ends.has((side.end(), side.start)) and is_inside(rooms, side))
+}
+
+// The legal tiles, out of all that could be put along a bare side with the arcs matched or not.
+pub fn fits_along(tiles: [Tile], bare: Side) -> List<Tile> {
+  tiles_at(bare.start).filter(tile => {
+    tile.sides().any(side => side.start == bare.end() and side.end() == bare.start)
+      and is_legal(tiles, tile)
+  })
 }

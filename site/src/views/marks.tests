@@ -1,8 +1,7 @@
 import test_tabs { css, open_tab, wait }
-import ../geometry/point { Point, Spot }
+import ../geometry/point { Spot }
 import ../reading { inside, lay_by_mouse, point_to, remark, resume, scores }
-import ../rules/game { first_choice, second_choice }
-import ../rules/tile { Tile }
+import ../rules/game { first_choice, second_choice, way_to_a_dead_end }
 
 with test_tabs
 
@@ -37,13 +36,12 @@ test "a kite in a dart's notch is explained by that dart" {
 }
 
 test "a dead end is shown before it's made, and stops play until it's undone" {
-  opening = [Tile(:kite, Point(-1, 2, 0, 1), 8), Tile(:dart, Point(-3, 1, -1, 4), 3)]
-  mistake = Tile(:dart, Point(0, -1, 0, -1), 2)
-  tab = resume("clover", opening)
-  tab.click("Dart")
+  mistake = way_to_a_dead_end[2]
+  tab = resume("twins", way_to_a_dead_end[..2])
+  tab.click("Kite")
   point_to(tab, inside(mistake))
   expect remark(tab)
-    == ["This dart forces 105 tiles", "But it would leave a gap that neither tile fits."]
+    == ["This kite forces 55 tiles", "But it would leave a gap that neither tile fits."]
   expect tab.count(css(".dead-end")) == 1
 
   lay_by_mouse(tab, mistake)
