@@ -74,3 +74,33 @@ test "each courtyard has its own id, and the last leads nowhere" {
   expect following("gate")?.name == "Star Court"
   expect following("plaza") is none
 }
+
+// Tries every choice, but follows each paving only once, however it was reached.
+fn fewest_choices_to_win(courtyard: Courtyard) -> Int? {
+  var games: List<Game> = [Game(courtyard)]
+  while not games.is_empty() {
+    var reached = Map<List<Tile>, Game>()
+    for game in games {
+      for tile in game.paving.places(:kite) + game.paving.places(:dart) {
+        next = game.after(tile) else continue
+        if next.outcome() == :won { return next.choices.size }
+        reached[in_fixed_order(next.paving.tiles)] = next
+      }
+    }
+
+    games = reached.values()
+  }
+
+  none
+}
+
+fn in_fixed_order(tiles: [Tile]) -> List<Tile> {
+  tiles.sorted_by(tile => (tile.center.a, tile.center.b, tile.center.c, tile.center.d))
+}
+
+test "par is the fewest choices that can win, but The Clover's can be beaten by one" {
+  set_time_limit(120s)
+  courtyard = courtyards[each(0..8)]
+  spare = if courtyard.id == "clover" { 1 } else { 0 }
+  expect fewest_choices_to_win(courtyard) == courtyard.par() - spare
+}
