@@ -38,9 +38,11 @@ pub data Opening { side: Side, kite: Candidate, dart: Candidate }
 
 pub spec fn Opening.is_right_about(self, tiles: [Tile]) -> Bool {
   opaque
-  @kite.tile == @side.tile(:kite)
+  @side.tile(:kite) returns _
+    and @kite.tile == @side.tile(:kite)
     and @kite.tile.shape == :kite
     and @kite.is_right_about(tiles)
+    and @side.tile(:dart) returns _
     and @dart.tile == @side.tile(:dart)
     and @dart.tile.shape == :dart
     and @dart.is_right_about(tiles)

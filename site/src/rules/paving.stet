@@ -8,7 +8,7 @@ import ./tile { Shape, Side, Tile, mates_are_mutual }
 part proofs/paving
 
 pub type Paving {
-  rooms: List<Convex>,  // Tiles are laid against the sides that enter one of these.
+  pub readonly rooms: List<Convex>,  // Tiles are laid against the sides that enter one of these.
   pub readonly tiles: List<Tile> = [],  // These are in the order that they were laid.
   pub readonly reasons: List<Reason?> = [],  // A tile has one if it was laid automatically.
   pub readonly openings: List<Opening> = [],
@@ -66,11 +66,50 @@ spec fn is_legal(tiles: [Tile], tile: Tile) -> Bool {
   every laid in tiles { not clash(laid, tile) }
 }
 
-// No opening has just one legal tile.
-spec fn Paving.is_settled(self) -> Bool {
-  every opening in @openings {
-    is_legal(@tiles, opening.side.tile(:kite)) == is_legal(@tiles, opening.side.tile(:dart))
+// A tile that had this side would cover a bare one.
+pub spec fn Paving.wants(self, side: Side) -> Bool { is_wanted(@rooms, @tiles, side) }
+
+pub spec fn Paving.allows(self, tile: Tile) -> Bool { is_legal(@tiles, tile) }
+
+// The tile of this shape that has this side is legal.
+pub spec fn Paving.fits(self, side: Side, shape: Shape) -> Bool {
+  opaque
+
+  side.tile(shape) returns _ and @allows(side.tile(shape))
+}
+
+// The tile is legal, and lies against a bare side.
+pub spec fn Paving.has_place_for(self, tile: Tile) -> Bool {
+  opaque
+
+  @allows(tile) and any side: Side { @wants(side) and side.gives(tile) }
+}
+
+pub spec fn Paving.is_dead_end(self, side: Side) -> Bool {
+  opaque
+
+  @wants(side) and not @fits(side, :kite) and not @fits(side, :dart)
+}
+
+// No bare side has just one legal tile.
+pub spec fn Paving.is_settled(self) -> Bool {
+  opaque
+
+  every side: Side {
+    if @wants(side) { @fits(side, :kite) == @fits(side, :dart) }
   }
+}
+
+// This is the earlier paving, then the tile, and after that only forced tiles.
+pub spec fn Paving.follows(self, earlier: Paving, tile: Tile) -> Bool {
+  at = earlier.tiles.size
+  @rooms == earlier.rooms
+    and @tiles.size > at
+    and @tiles[..at] == earlier.tiles
+    and @reasons[..at] == earlier.reasons
+    and @tiles[at] == tile
+    and @reasons[at] is none
+    and every later in at + 1..@reasons.size { @reasons[later] is not none }
 }
 
 pub fn Paving.new(take rooms: List<Convex>) -> Paving { Paving { rooms } }
@@ -79,16 +118,11 @@ pub fn Paving.laid_by_hand(self) -> Int { @reasons.count(reason => reason is non
 
 // Lays a tile and all that it forces. Returns false if the tile isn't legal.
 pub fn Paving.place(edit self, tile: Tile) -> Bool {
-  claim result == is_legal(old @tiles, tile)
-  claim if not result { identical(self, old self) }
-  claim if result {
-    @tiles.size > old @tiles.size and @tiles[old @tiles.size] == tile
-  }
-
-  claim every at in 0..old @tiles.size { @tiles[at] == (old @tiles)[at] }
-
-  // Every tile after that first one is forced, and the rush doesn't stop early.
+  claim result == (old self).allows(tile)
+  claim if result { @follows(old self, tile) } else { identical(self, old self) }
   claim if result { @laid_by_hand() == old @laid_by_hand() + 1 }
+
+  // The rush doesn't stop early.
   claim if result { @is_settled() }
 
   if Candidate(tile, @tiles).blocker is not none { return false }
@@ -106,6 +140,7 @@ fn Paving.next_forced(self) -> (Tile, Reason)? {
 
   claim if result is none { @is_settled() }
 
+  proof blockers_say_what_fits(self)
   opening = try @openings.first_where(it => it.forced() is not none)
   opening.forced()
 }
@@ -146,9 +181,21 @@ fn enters_a_room(rooms: [Convex], ends: [Point; 2]) -> Bool {
 
 // The legal places for a tile of this shape at the edge of the paving, each listed once.
 pub fn Paving.places(self, shape: Shape) -> List<Tile> {
+  claim every tile: Tile {
+    result.has(tile) == (tile.shape == shape and @has_place_for(tile))
+  }
+
   var found = List<Tile>()
-  for opening in @openings {
+  for at, opening in @openings {
+    invariant every tile: Tile { found.has(tile) == is_offered(@openings[..at], shape, tile) }
+
     if opening.legal(shape) is some(tile) and not found.has(tile) { found.push(tile) }
+  }
+
+  prove every tile: Tile {
+    is_offered(@openings, shape, tile) == (tile.shape == shape and @has_place_for(tile))
+  } by {
+    openings_offer_every_place(self, shape, tile)
   }
 
   found
@@ -156,5 +203,8 @@ pub fn Paving.places(self, shape: Shape) -> List<Tile> {
 
 // The sides where neither tile is legal. Matching the arcs doesn't always avoid these.
 pub fn Paving.dead_ends(self) -> List<Side> {
+  claim every side: Side { result.has(side) == @is_dead_end(side) }
+
+  proof blockers_say_what_fits(self)
   @openings.filter(opening => opening.is_dead_end()).map(opening => opening.side)
 }

@@ -142,6 +142,13 @@ pub spec fn Tile.lies_against(self, side: Side) -> Bool {
   side.mate() returns _ and @has_side(side.mate())
 }
 
+// This is `has_side` again, as `a_side_gives_its_tile` shows, but worked out from the side.
+pub spec fn Side.gives(self, tile: Tile) -> Bool {
+  opaque
+
+  @tile(tile.shape) returns _ and @tile(tile.shape) == tile
+}
+
 pub spec fn Side.has_mate_in(self, sides: [Side]) -> Bool {
   @mate() returns _ and sides.has(@mate())
 }
@@ -174,4 +181,14 @@ pub proof fn a_side_has_one_mate(side: Side) {
 
 pub proof fn no_tile_lies_against_itself(tile: Tile, side: Side) {
   claim not (tile.has_side(side) and tile.lies_against(side))
+}
+
+pub proof fn a_side_gives_its_tile(tile: Tile, side: Side) {
+  require tile.sides() returns _
+  claim tile.has_side(side) == side.gives(tile)
+
+  if tile.sides().find(side) is some(index) {
+    prove tile.side(index) == side
+    no_other_tile_has_the_side(tile, index)
+  }
 }

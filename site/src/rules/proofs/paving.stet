@@ -1,4 +1,4 @@
-// Why a paving's claims still hold after one more tile is laid.
+// Why a paving's claims still hold after one more tile, and what its openings say about it.
 part of paving
 
 spec fn Paving.leaves_bare(self, laid: Tile, bare: [Side]) -> Bool {
@@ -47,4 +47,43 @@ proof fn earlier_reasons_still_hold(paving: Paving, laid: Tile, reason: Reason?)
   claim all_forced(paving.rooms, paving.tiles + [laid], paving.reasons + [reason])
 
   prove every at in 0..=paving.tiles.size { (paving.tiles + [laid])[..at] == paving.tiles[..at] }
+}
+
+proof fn blockers_say_what_fits(paving: Paving) {
+  claim every opening in paving.openings {
+    (opening.kite.blocker is none) == paving.fits(opening.side, :kite)
+      and (opening.dart.blocker is none) == paving.fits(opening.side, :dart)
+  } by {
+    blockers_are_right(paving, opening)
+  }
+}
+
+proof fn blockers_are_right(paving: Paving, opening: Opening) {
+  require opening.is_right_about(paving.tiles)
+  claim (opening.kite.blocker is none) == paving.fits(opening.side, :kite)
+  claim (opening.dart.blocker is none) == paving.fits(opening.side, :dart)
+}
+
+spec fn is_offered(openings: [Opening], shape: Shape, tile: Tile) -> Bool {
+  any opening in openings { opening.legal(shape) == tile }
+}
+
+proof fn what_an_opening_offers(paving: Paving, opening: Opening, shape: Shape, held: Tile) {
+  require opening.is_right_about(paving.tiles)
+  claim (opening.legal(shape) == held)
+    == (held.shape == shape and paving.allows(held) and opening.side.gives(held))
+}
+
+proof fn openings_offer_every_place(paving: Paving, shape: Shape, held: Tile) {
+  claim is_offered(paving.openings, shape, held)
+    == (held.shape == shape and paving.has_place_for(held))
+
+  prove every opening in paving.openings {
+    (opening.legal(shape) == held)
+      == (held.shape == shape and paving.allows(held) and opening.side.gives(held))
+  } by {
+    what_an_opening_offers(paving, opening, shape, held)
+  }
+
+  unfold paving.has_place_for(held)
 }
