@@ -21,6 +21,8 @@ pub data Courtyard {
 pub fn Courtyard.par(self) -> Size { @route.size }
 
 pub fn Courtyard.first_paving(self) -> Paving {
+  claim result.is_settled()
+
   var paving = Paving(@rooms.map(room => Convex(room)))
   for tile in @first_tiles {
     if not paving.tiles.has(tile) and not paving.place(tile) { panic("the first tiles clash") }

@@ -23,8 +23,30 @@ pub type Game {
   // Each tile that the player lays costs one choice, and a forced tile costs nothing.
   claim @choices.size == @paving.laid_by_hand() - @given
   claim if @allowance is some(allowed) { @choices.size <= allowed }
+  // No forced tile is ever left for the player to spend a choice on.
+  claim @paving.is_settled()
+
+// The game is still going, and the tile is legal and lies against a bare side.
+pub spec fn Game.can_choose(self, tile: Tile) -> Bool {
+  @outcome() == :playing and @paving.has_place_for(tile)
+}
+
+// This is the earlier game, with that very tile laid for one choice, and what it forced.
+pub spec fn Game.follows(self, earlier: Game, tile: Tile) -> Bool {
+  opaque
+
+  latest = @choices.last() else return false
+  @paving.follows(earlier.paving, tile)
+    and @choices == earlier.choices + [latest]
+    and latest.tile == tile
+    and latest.at == earlier.paving.tiles.size
+    and latest.at + 1 + latest.forced == @paving.tiles.size
+    and @allowance == earlier.allowance
+}
 
 pub fn Game.new(courtyard: Courtyard) -> Game {
+  claim result.choices.is_empty() and result.allowance == courtyard.allowance
+
   paving = courtyard.first_paving()
   var fountains = courtyard.fountains.map(place => Fountain { place })
   mark_reached(edit fountains, paving.tiles)
@@ -34,7 +56,8 @@ pub fn Game.new(courtyard: Courtyard) -> Game {
 // Lays a tile at the edge of the paving, with all that it forces. Returns false if it can't go
 // there, or if the game is over.
 pub fn Game.choose(edit self, tile: Tile) -> Bool {
-  claim if result { @choices.size == old @choices.size + 1 } else { identical(self, old self) }
+  claim result == (old self).can_choose(tile)
+  claim if result { @follows(old self, tile) } else { identical(self, old self) }
 
   if @outcome() != :playing or not @paving.places(tile.shape).has(tile) { return false }
   at = @paving.tiles.size
@@ -46,6 +69,9 @@ pub fn Game.choose(edit self, tile: Tile) -> Bool {
 
 // What the game would be after this choice, or none if it would be refused.
 pub fn Game.after(self, tile: Tile) -> Game? {
+  claim (result is not none) == @can_choose(tile)
+  claim if result is some(game) { game.follows(self, tile) }
+
   var next = self
   if next.choose(tile) { next } else { none }
 }
