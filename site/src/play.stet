@@ -4,7 +4,8 @@ import ./chimes
 import ./geometry/point { Spot }
 import ./rules/atlas
 import ./rules/courtyard { Courtyard }
-import ./rules/game { Fountain, Game }
+import ./rules/fountain { Fountain }
+import ./rules/game { Game }
 import ./rules/hand { Hand }
 import ./rules/hint { hint_for }
 import ./rules/progress { Progress }

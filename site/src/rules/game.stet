@@ -1,15 +1,11 @@
 // One attempt at a courtyard: the choices that have been made, and what they've reached.
-import ../geometry/convex { Convex }
-import ../geometry/point { Point }
-import ./courtyard { Courtyard, basin }
+import ./courtyard { Courtyard }
+import ./fountain { Fountain, is_reached, mark_reached }
 import ./paving { Paving }
-import ./tile { Tile }
+import ./tile { Side, Tile }
 
 // `at` is the tile's position in the paving, and `forced` counts the tiles that followed from it.
 pub data Choice { tile: Tile, at: Size, forced: Int }
-
-// `reached_at` is the position in the paving of the first tile that touched its basin.
-pub data Fountain { place: Point, reached_at: Size? = none }
 
 pub type Outcome = playing | won | dead_end | out_of_choices | fully_paved
 
@@ -25,6 +21,19 @@ pub type Game {
   claim if @allowance is some(allowed) { @choices.size <= allowed }
   // No forced tile is ever left for the player to spend a choice on.
   claim @paving.is_settled()
+  claim every fountain in @fountains { fountain.is_right_about(@paving.tiles) }
+
+spec fn Game.has_dead_end(self) -> Bool {
+  any side: Side { @paving.is_dead_end(side) }
+}
+
+// There are fountains, a tile touches the basin of each, and no bare side is left that nothing
+// fits.
+pub spec fn Game.is_won(self) -> Bool {
+  not @fountains.is_empty()
+    and (every fountain in @fountains { is_reached(fountain.place, @paving.tiles) })
+    and not @has_dead_end()
+}
 
 // The game is still going, and the tile is legal and lies against a bare side.
 pub spec fn Game.can_choose(self, tile: Tile) -> Bool {
@@ -42,10 +51,12 @@ pub spec fn Game.follows(self, earlier: Game, tile: Tile) -> Bool {
     and latest.at == earlier.paving.tiles.size
     and latest.at + 1 + latest.forced == @paving.tiles.size
     and @allowance == earlier.allowance
+    and @fountains.map(it => it.place) == earlier.fountains.map(it => it.place)
 }
 
 pub fn Game.new(courtyard: Courtyard) -> Game {
   claim result.choices.is_empty() and result.allowance == courtyard.allowance
+  claim result.fountains.map(it => it.place) == courtyard.fountains
 
   paving = courtyard.first_paving()
   var fountains = courtyard.fountains.map(place => Fountain { place })
@@ -76,19 +87,9 @@ pub fn Game.after(self, tile: Tile) -> Game? {
   if next.choose(tile) { next } else { none }
 }
 
-fn mark_reached(edit fountains: List<Fountain>, tiles: [Tile]) {
-  for edit fountain in fountains {
-    if fountain.reached_at is not none { continue }
-    (middle, rim) = (fountain.place.spot(), Convex(basin(fountain.place)))
-
-    // A tile and a basin each have a radius of 1, so most tiles are too far away to need a look.
-    fountain.reached_at = tiles.find_where(tile => {
-      tile.center.spot().distance_to(middle) < 2.01 and tile.touches(rim)
-    })
-  }
-}
-
 pub fn Game.reached(self) -> Int {
+  claim result == @fountains.count(it => is_reached(it.place, @paving.tiles))
+
   @fountains.count(fountain => fountain.reached_at is not none)
 }
 
@@ -96,6 +97,14 @@ pub fn Game.choices_left(self) -> Int? { (try @allowance) - @choices.size }
 
 // A paving with a gap that can't be filled doesn't win, whatever it has reached.
 pub fn Game.outcome(self) -> Outcome {
+  spec is_undecided = not @has_dead_end() and not @is_won()
+  spec is_spent = @allowance == @choices.size
+  spec has_bare_side = any side: Side { @paving.wants(side) }
+  claim (result == :dead_end) == @has_dead_end()
+  claim (result == :won) == @is_won()
+  claim (result == :out_of_choices) == (is_undecided and is_spent)
+  claim (result == :fully_paved) == (is_undecided and not is_spent and not has_bare_side)
+
   if not @paving.dead_ends().is_empty() { return :dead_end }
   if not @fountains.is_empty() and @reached() == @fountains.size { return :won }
   if @choices_left() == 0 { return :out_of_choices }

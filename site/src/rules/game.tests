@@ -1,4 +1,4 @@
-import ../geometry/point { origin }
+import ../geometry/point { Point, origin }
 import ./atlas
 import ./courtyard { decagon, rosette }
 

@@ -134,6 +134,20 @@ pub fn covers(tile: Tile, spot: Spot) -> Bool {
   tile.center.spot().distance_to(spot) < 2.0 and triangles(tile).any(it => encloses(it, spot))
 }
 
+// Whether a tile has any point in common with a convex outline.
+pub fn touches(tile: Tile, corners: [Spot]) -> Bool {
+  triangles(tile)
+    .any(it => not is_beyond_an_edge(it, corners) and not is_beyond_an_edge(corners, it))
+}
+
+fn is_beyond_an_edge(spots: [Spot], corners: [Spot]) -> Bool {
+  for edge in 0..corners.size {
+    if spots.all(spot => depth(corners, edge, spot) < -hair) { return true }
+  }
+
+  false
+}
+
 // How far along a line, from 0 to 1, it comes into a convex room and leaves it again.
 fn stretch_in(room: [Point], from: Spot, to: Spot) -> (F64, F64)? {
   corners = room.map(corner => corner.spot())
