@@ -12,7 +12,7 @@ import ./rules/progress { Progress }
 import ./rules/session { Session }
 import ./rules/tile { Shape, Tile }
 
-live saved = storage.slot("progress", Progress {})
+live saved = storage.slot("progress", Progress())
 pub live progress = @saved.value
 
 pub var courtyard = atlas.find(@progress.current) else atlas.courtyards[0]

@@ -51,7 +51,8 @@ pub fn lay_by_mouse(tab: BrowserTab, tile: Tile) {
 
 // Opens the page as someone would who had made these choices on an earlier visit.
 pub fn resume(id: Str, choices: [Tile]) -> BrowserTab {
-  var progress = Progress { current: id }
+  var progress = Progress()
+  progress.current = id
   progress.choices[id] = choices
   tab = open_tab("/")
   tab.store(:local, "progress", json.encode(progress))

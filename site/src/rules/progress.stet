@@ -5,18 +5,33 @@ import ./game { Game }
 import ./tile { Tile }
 
 // Its maps are keyed by the courtyards' ids.
-pub data Progress {
-  current: Text = "",
-  choices: Map<Text, List<Tile>> = Map(),
-  fewest_to_win: Map<Text, Int> = Map(),
+pub type Progress {
+  pub current: Text = "",
+  pub choices: Map<Text, List<Tile>> = Map(),
+  pub readonly fewest_to_win: Map<Text, Int> = Map(),
 }
 
-Progress is Json
+pub Progress is Json
+
+pub fn Progress.new() -> Progress { Progress {} }
 
 pub fn Progress.record(edit self, id: Str, game: Game) {
   // Nothing that's played later can spoil a best result.
   claim every won, fewest in old @fewest_to_win {
     @fewest_to_win.get(won) is some(now) and now <= fewest
+  }
+
+  // A best result comes only from a win, and is the fewest choices that any win there has used.
+  spec best = min(game.choices.size, (old @fewest_to_win).get(id) else game.choices.size)
+  claim if game.is_won() { @fewest_to_win.get(id) == best }
+  claim every other: Text {
+    (game.is_won() and other == id) or @fewest_to_win.get(other) == (old @fewest_to_win).get(other)
+  }
+
+  // This game's choices are kept, and every other courtyard's are left alone.
+  claim @current == id and @choices.get(id) == game.choices.map(choice => choice.tile)
+  claim every other: Text {
+    other == id or @choices.get(other) == (old @choices).get(other)
   }
 
   @current = id

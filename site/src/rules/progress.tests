@@ -1,0 +1,23 @@
+import ./game { first_choice, sample, second_choice }
+import ./session { Session }
+
+test "a star takes a win, in that courtyard, in par or better" {
+  courtyard = sample(4)
+  var progress = Progress()
+  progress.record(courtyard.id, Session(courtyard, [first_choice]).game)
+  expect progress.fewest_to_win.is_empty() and not progress.has_star(courtyard)
+
+  progress.record(courtyard.id, Session(courtyard, [first_choice, second_choice]).game)
+  by_par = [1, 2, 3].map(par => Courtyard { ..courtyard, route: List.filled(par, first_choice) })
+  expect by_par.map(it => progress.has_star(it)) == [false, true, true]
+  expect not progress.has_star(Courtyard { ..courtyard, id: "another" })
+}
+
+test "what earlier visits have saved can still be read" {
+  tile = `{"shape":"kite","center":{"a":1,"b":1,"c":0,"d":-1},"heading":4}`
+  progress = json.decode<Progress>(
+    `{"current":"sample","choices":{"sample":[` + tile + `]},"fewest_to_win":{"sample":2}}`
+  )
+  expect progress.current == "sample" and progress.has_star(sample(4))
+  expect progress.choices_in(sample(4)) == [first_choice]
+}
