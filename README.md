@@ -57,7 +57,8 @@ These hold for every call that returns. "Clash" means what `agree` in site/src/r
 
 In site/src, geometry/ has exact numbers and points, and rules/ has the game, with no vars or views. Start at rules/paving.stet. play.stet has the page's state, and views/ draws it.
 
-It uses Stet's look, icons, dialog, shortcuts, extra/undo and extra/gestures, and the rules and buttons of extra/zoomable. It leaves these parts:
+It uses Stet's look, icons, dialog, shortcuts and extra/gestures, and the rules and buttons of extra/zoomable. It leaves these parts:
 
 - The `Zoomable` view, which takes the double tap and the arrow keys that lay and turn a tile here.
 - Toasts and tooltips, since they would cover the paving. One status line beside the board says what's happening.
+- extra/undo, whose steps are private, so a claim can't name what a long run of Undo brings back. Two lists in rules/session.stet keep the same whole games.

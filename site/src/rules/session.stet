@@ -1,16 +1,33 @@
 // A game, with its Undo and Redo.
-import extra/undo { History }
 import ./courtyard { Courtyard }
 import ./game { Game }
 import ./tile { Tile }
 
-pub type Session { pub readonly game: Game, history: History<Game> }
-  claim @history.max_steps > 0
+// Undo brings back the last of `earlier`, and Redo the last of `undone`.
+pub type Session { pub readonly game: Game, earlier: List<Game> = [], undone: List<Game> = [] }
+  // Every choice can be undone, and each step either way is one choice with all that it forced.
+  claim @earlier.size == @game.choices.size
+  claim every at in 1..@earlier.size { leads_to(@earlier[at - 1], @earlier[at]) }
+  claim if @earlier.last() is some(previous) { leads_to(previous, @game) }
+  claim if @undone.last() is some(next) { leads_to(@game, next) }
+  claim every at in 1..@undone.size { leads_to(@undone[at], @undone[at - 1]) }
+
+spec fn leads_to(game: Game, next: Game) -> Bool {
+  opaque
+
+  next.choices.last() is some(choice) and next.follows(game, choice.tile)
+}
 
 // Starts a courtyard and makes these choices, as far as the first that's refused.
 pub fn Session.new(courtyard: Courtyard, choices: [Tile]) -> Session {
-  var session = Session { game: Game(courtyard), history: History<Game>.new() }
-  for tile in choices {
+  spec made = result.game.choices.map(choice => choice.tile)
+  claim made.size <= choices.size and made == choices[..made.size]
+  claim if choices.get(made.size) is some(refused) { not result.game.can_choose(refused) }
+
+  var session = Session { game: Game(courtyard) }
+  for at, tile in choices {
+    invariant session.game.choices.map(choice => choice.tile) == choices[..at]
+
     if not session.choose(tile) { break }
   }
 
@@ -18,22 +35,66 @@ pub fn Session.new(courtyard: Courtyard, choices: [Tile]) -> Session {
 }
 
 pub fn Session.choose(edit self, tile: Tile) -> Bool {
+  claim result == (old @game).can_choose(tile)
+  claim if result { @game.follows(old @game, tile) } else { identical(self, old self) }
+
+  // Undo still goes all the way back, but what had been undone can't come back on top of this.
+  claim if result {
+    @earlier == old @earlier + [old @game] and @undone.is_empty()
+  }
+
   next = @game.after(tile) else return false
-  @history.record(replace(edit @game, next))
+  @earlier.push(replace(edit @game, next))
+  @undone.clear()
   true
 }
 
-pub fn Session.can_undo(self) -> Bool { @history.can_undo() }
-pub fn Session.can_redo(self) -> Bool { @history.can_redo() }
-pub fn Session.undo(edit self) { @history.undo(edit @game) }
-pub fn Session.redo(edit self) { @history.redo(edit @game) }
+pub fn Session.can_undo(self) -> Bool {
+  claim result == not @game.choices.is_empty()
 
-// Undo removes a choice together with everything that it forced, and gives the choice back. Nothing
-// calls this, which is here because a claim by itself can't make calls that edit.
-pub fn undo_restores_the_game(take session: Session, tile: Tile) -> Bool {
-  claim result
+  not @earlier.is_empty()
+}
 
-  before = copy session.game
-  if session.choose(tile) { session.undo() }
-  session.game == before
+pub fn Session.can_redo(self) -> Bool { not @undone.is_empty() }
+
+pub fn Session.undo(edit self) {
+  claim if old @can_undo() {
+    @earlier + [@game] == old @earlier and @undone == old @undone + [old @game]
+  } else {
+    identical(self, old self)
+  }
+
+  previous = @earlier.pop() else return
+  @undone.push(replace(edit @game, previous))
+}
+
+pub fn Session.redo(edit self) {
+  claim if old @can_redo() {
+    @undone + [@game] == old @undone and @earlier == old @earlier + [old @game]
+  } else {
+    identical(self, old self)
+  }
+
+  next = @undone.pop() else return
+  @earlier.push(replace(edit @game, next))
+}
+
+// Undo removes each choice together with everything that it forced, and gives the choice back.
+// Nothing calls these two, which are here because a claim by itself can't make calls that edit.
+pub fn undo_restores_the_game(edit session: Session, tiles: [Tile]) {
+  claim session.game == old session.game and session.earlier == old session.earlier
+
+  tile = tiles.first() else return
+  is_laid = session.choose(tile)
+  undo_restores_the_game(edit session, tiles[1..])
+  if is_laid { session.undo() }
+}
+
+pub fn redo_restores_the_session(edit session: Session, steps: Size) {
+  claim session == old session
+
+  if steps == 0 or not session.can_undo() { return }
+  session.undo()
+  redo_restores_the_session(edit session, steps - 1)
+  session.redo()
 }
