@@ -51,6 +51,31 @@ test "undo takes back a choice with all that it forced, and redo lays them again
   expect scores(tab) == ["3 of 4", "1 of 2", "27"] and tiles_drawn(tab) == 27
 }
 
+test "starting over undoes every choice, and a new one leaves nothing to redo" {
+  tab = resume("great", atlas.courtyards[4].route[..3])
+  tab.set_reduced_motion(true)
+  tab.click("Start over")
+  expect tiles_drawn(tab) == 5 and tab.is_disabled("Undo")
+  tab.click("Redo")
+  tab.click("Redo")
+  expect tiles_drawn(tab) == 171 and tab.is_enabled("Redo")
+
+  tab.click("Start over")
+  lay_after(tab, ["Dart"])
+  expect scores(tab) == ["4 of 5", "0 of 6", "6"] and tab.is_disabled("Redo")
+  tab.reload()
+  expect scores(tab) == ["4 of 5", "0 of 6", "6"]
+}
+
+test "a win that's only previewed is no best result" {
+  tab = open_tab("/")
+  lay_after(tab, ["Hint"])
+  tab.click("Hint")
+  expect remark(tab)[1] == "That would set every fountain flowing."
+  tab.click(css(".current"))
+  expect tab.texts(css(".plan small"))[0] == "Par 2"
+}
+
 test "a tile is laid the way that it was turned" {
   tab = open_tab("/")
 

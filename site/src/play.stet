@@ -52,6 +52,13 @@ pub live can_redo = @session.can_redo()
 live aim = @hand.aim
 pub live preview = if @aim is some(tile) { @game.after(tile) } else { none }
 
+// A result is saved under the courtyard's id, so the game has to be that courtyard's.
+tested claim @game.fountains.map(it => it.place) == @courtyard.fountains
+tested claim @game.allowance == @courtyard.allowance
+
+// The hand never offers a tile that would be refused.
+tested claim (@hand.aim is none) == (@preview is none)
+
 // A game that's still going opens with a tile held out, to show what one can do.
 fn first_hand(opened: Game) -> Hand {
   var held = Hand(opened.paving)

@@ -20,8 +20,12 @@ pub data Courtyard {
 
 pub fn Courtyard.par(self) -> Size { @route.size }
 
+pub spec fn Courtyard.is_plan_of(self, paving: Paving) -> Bool {
+  paving.rooms == @rooms.map(room => Convex(room))
+}
+
 pub fn Courtyard.first_paving(self) -> Paving {
-  claim result.is_settled()
+  claim result.is_settled() and @is_plan_of(result)
 
   var paving = Paving(@rooms.map(room => Convex(room)))
   for tile in @first_tiles {

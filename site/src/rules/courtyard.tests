@@ -18,6 +18,16 @@ fn expect_edge_as_modeled(paving: Paving, courtyard: Courtyard) {
 
   offered = paving.places(:kite) + paving.places(:dart)
   expect Set.of(offered) == places and offered.size == places.size
+
+  // The spec speaks of corners: none that's open, on the floor, has a tile that it must have.
+  if not dead_ends.is_empty() { return }
+  for corner in Set.of(bare.map(side => side.start)) {
+    if not paving.rooms.any(room => Convex([corner]).enters(room)) { continue }
+    ways = model.ways_to_close(paving.tiles, corner)
+    for tile in ways[0] {
+      expect paving.tiles.has(tile) or ways.any(ring => not ring.has(tile))
+    }
+  }
 }
 
 // Each spot of a fine grid that's on the floor is under just one tile.

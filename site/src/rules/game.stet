@@ -57,6 +57,7 @@ pub spec fn Game.follows(self, earlier: Game, tile: Tile) -> Bool {
 pub fn Game.new(courtyard: Courtyard) -> Game {
   claim result.choices.is_empty() and result.allowance == courtyard.allowance
   claim result.fountains.map(it => it.place) == courtyard.fountains
+  claim courtyard.is_plan_of(result.paving)
 
   paving = courtyard.first_paving()
   var fountains = courtyard.fountains.map(place => Fountain { place })
