@@ -97,7 +97,6 @@ pub proof fn arcs_always_join(one: Tile, i: CornerIndex, other: Tile, j: CornerI
     sides_from_a_corner_are_mates(one, i, other, j)
   } else {
     sides_from_a_corner_are_mates(other, j, one, i)
-    tile.mates_are_mutual(theirs)
   }
 }
 

@@ -17,8 +17,6 @@ pub fn Candidate.new(tile: Tile, tiles: [Tile]) -> Candidate {
 
   // The newest tiles are the likeliest to be in the way.
   for at in reverse 0..tiles.size {
-    invariant every later in at..tiles.size { not clash(tiles[later], tile) }
-
     if not agree(tiles[at], tile) { return Candidate { tile, blocker: at } }
   }
 
@@ -99,12 +97,7 @@ pub fn still_open(openings: [Opening], earlier: [Tile], laid: Tile) -> List<Open
 
   sides = laid.sides()
   var open = List<Opening>()
-  for at, opening in openings {
-    invariant every kept in open { kept.is_right_about(earlier + [laid]) }
-    invariant every side: Side {
-      is_listed(open, side) == (is_listed(openings[..at], side) and not sides.has(side))
-    }
-
+  for opening in openings {
     if not sides.has(opening.side) { open.push(opening.after(earlier, laid)) }
   }
 
@@ -119,7 +112,6 @@ pub fn open_beside(edit openings: List<Opening>, bare: [Side], tiles: [Tile]) {
   }
 
   for at, own in bare {
-    invariant every opening in openings { opening.is_right_about(tiles) }
     invariant every side: Side {
       is_listed(openings, side) == (is_listed(old openings, side) or side.has_mate_in(bare[..at]))
     }

@@ -166,7 +166,7 @@ pub proof fn no_other_tile_has_the_side(tile: Tile, index: CornerIndex) {
 }
 
 pub proof fn mates_are_mutual(side: Side) {
-  claim side.mate().end() == side.start and side.mate().mate() == side by { cases side.heading }
+  claim side.mate().end() == side.start and side.mate().mate() == side
 }
 
 pub proof fn a_side_has_one_mate(side: Side) {

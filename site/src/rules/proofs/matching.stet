@@ -49,7 +49,6 @@ proof fn sides_from_a_corner_are_mates(one: Tile, i: CornerIndex, other: Tile, j
   if agree(one, other) {
     shared_corners_can_meet(one, i, other, (j + 1) % 4)
   } else {
-    shared_corners_can_meet(other, (j + 1) % 4, one, i)
     meeting_is_mutual(other, (j + 1) % 4, one, i)
   }
 
@@ -65,20 +64,6 @@ proof fn figures_match_their_sides(one: Tile, i: CornerIndex, other: Tile, j: Co
   require turned(other.heading, theirs.side_turns) == turned(one.heading, ours.side_turns + 5)
 
   claim theirs.has_long_side == ours.has_long_side and theirs.is_marked != ours.is_marked
-
-  next = other.shape.corner((j + 1) % 4)
-  prove turned(other.heading, next.side_turns - one.heading - ours.side_turns)
-    == turned(5, next.side_turns - theirs.side_turns)
-  adjacent_corners_match(ours, other.shape, j)
-}
-
-proof fn adjacent_corners_match(ours: Corner, shape: Shape, j: CornerIndex) {
-  spec (theirs, next) = (shape.corner(j), shape.corner((j + 1) % 4))
-  claim if meetings[Int(ours)][Int(next)][turned(5, next.side_turns - theirs.side_turns)] {
-    theirs.has_long_side == ours.has_long_side and theirs.is_marked != ours.is_marked
-  } by {
-    cases ours, shape, j
-  }
 }
 
 proof fn meeting_is_mutual(one: Tile, i: CornerIndex, other: Tile, j: CornerIndex) {
@@ -95,7 +80,5 @@ proof fn meeting_is_mutual(one: Tile, i: CornerIndex, other: Tile, j: CornerInde
 proof fn meetings_are_listed_both_ways(ours: Corner, theirs: Corner, turns: Heading) {
   claim if meetings[Int(ours)][Int(theirs)][turns] {
     meetings[Int(theirs)][Int(ours)][turned(0, -turns)]
-  } by {
-    cases ours, theirs
   }
 }

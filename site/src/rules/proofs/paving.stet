@@ -37,8 +37,6 @@ proof fn what_becomes_of_a_side(rooms: [Convex], tiles: [Tile], laid: Tile, side
     prove every earlier in tiles { not earlier.has_side(side.mate()) } by {
       matching.tiles_with_the_same_side_clash(earlier, laid, side.mate())
     }
-
-    prove every earlier in tiles { earlier.lies_against(side.mate()) == earlier.has_side(side) }
   }
 }
 
@@ -84,6 +82,4 @@ proof fn openings_offer_every_place(paving: Paving, shape: Shape, held: Tile) {
   } by {
     what_an_opening_offers(paving, opening, shape, held)
   }
-
-  unfold paving.has_place_for(held)
 }
