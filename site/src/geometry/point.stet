@@ -76,6 +76,18 @@ pub fn Point.spot(self) -> Spot {
   }
 }
 
+// This subtracts before it rounds, so it's as accurate far from the origin as near it. A rush calls
+// it for most pairs of tiles, and is slower if it goes through `minus` and `spot`.
+pub fn Point.squared_distance_to(self, other: Point) -> F64 {
+  squared_length(F64(other.a - @a), F64(other.b - @b), F64(other.c - @c), F64(other.d - @d))
+}
+
+fn squared_length(a: F64, b: F64, c: F64, d: F64) -> F64 {
+  across = b * sin_36 + (c + d) * sin_72
+  down = (d - c) * cos_72 - b * cos_36 - a
+  across * across + down * down
+}
+
 pub fn Spot.distance_to(self, other: Spot) -> F64 {
   (across, down) = (other.x - @x, other.y - @y)
   (across * across + down * down).sqrt()

@@ -32,3 +32,9 @@ test "offsets agree with trigonometry" (a: i8, b: i8, c: i8, d: i8) {
     expect (exact - (along.x * spot.y - along.y * spot.x)).abs() < 1e-9
   }
 }
+
+test "a squared distance agrees with the drawing" (from: [i8; 4], to: [i8; 4]) {
+  one = Point(from[0], from[1], from[2], from[3])
+  other = Point(to[0], to[1], to[2], to[3])
+  expect (one.squared_distance_to(other).sqrt() - one.spot().distance_to(other.spot())).abs() < 1e-9
+}

@@ -36,15 +36,15 @@ fn list_meetings() -> [[[Bool; 10]; 8]; 8] {
 }
 
 // Tiles can only touch if their centers are within 2. The rest of this is slack for rounding.
-fn is_out_of_reach(step: Point) -> Bool {
-  spot = step.spot()
-  spot.x * spot.x + spot.y * spot.y > 2.01 * 2.01
+fn are_far_apart(one: Point, other: Point) -> Bool {
+  squared = one.squared_distance_to(other)  // `spokes_are_in_reach` isn't proved without this name.
+  squared > 2.01 * 2.01
 }
 
 // Two tiles agree if they don't touch, or if they share corners and each of those can still be
 // closed. That rules out overlaps and broken arcs, and also gaps at a corner that nothing fills.
 pub fn agree(one: Tile, other: Tile) -> Bool {
-  is_out_of_reach(other.center.minus(one.center)) or agree_nearby(one, other)
+  are_far_apart(one.center, other.center) or agree_nearby(one, other)
 }
 
 // The claims' word for tiles that don't agree. It has an answer even where `agree` would overflow.

@@ -56,6 +56,7 @@ spec fn all_forced(rooms: [Convex], tiles: [Tile], reasons: [Reason?]) -> Bool {
 // A tile is forced if it fills a bare side, where a tile that's there rules out the other shape.
 spec fn is_forced(rooms: [Convex], tiles: [Tile], tile: Tile, reason: Reason) -> Bool {
   opaque
+
   is_wanted(rooms, tiles, reason.side)
     and tile == reason.side.tile(tile.shape)
     and reason.blocker < tiles.size

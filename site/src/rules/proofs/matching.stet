@@ -28,7 +28,7 @@ spec fn spoke_number(one: Tile, index: CornerIndex) -> SpokeNumber {
 }
 
 proof fn spokes_are_in_reach(ours: SpokeNumber, theirs: SpokeNumber) {
-  spec is_in_reach = not is_out_of_reach(numbered_spoke(ours).minus(numbered_spoke(theirs)))
+  spec is_in_reach = not are_far_apart(numbered_spoke(theirs), numbered_spoke(ours))
   claim is_in_reach
 
   // All 441 cases at once are too many for one search.
@@ -40,15 +40,17 @@ proof fn spokes_are_in_reach(ours: SpokeNumber, theirs: SpokeNumber) {
 proof fn sides_from_a_corner_are_mates(one: Tile, i: CornerIndex, other: Tile, j: CornerIndex) {
   spec (ours, theirs) = (one.side(i), other.side(j))
 
-  require agree(one, other) or agree(other, one)
+  require not clash(one, other) or not clash(other, one)
   require ours.start == theirs.end() and theirs.heading == turned(ours.heading, 5)
 
   claim theirs == ours.mate()
 
   tile.neighbors_meet_exactly(other, j, :kite)
-  if agree(one, other) {
+  if not clash(one, other) {
     shared_corners_can_meet(one, i, other, (j + 1) % 4)
   } else {
+    // The corners can meet the other way round, and so they can this way.
+    shared_corners_can_meet(other, (j + 1) % 4, one, i)
     meeting_is_mutual(other, (j + 1) % 4, one, i)
   }
 
