@@ -26,36 +26,65 @@ Undo and hints are free. Your choices and best results are kept in the browser.
 ## The rules
 
 - A tile is **legal** if it overlaps no other, its arcs join its neighbors', and each of its corners can still be closed in one of the seven possible ways. A choice has to lie against a bare side.
-- A bare side can take one kite or one dart. If just one of them is legal, it's **forced**, and is laid without costing a choice.
+- A side is **bare** if some of it is inside the walls, and it has a tile on just one hand. It can take one kite or one dart. If just one of them is legal, it's **forced**, and is laid without costing a choice.
 - Paving stops at the wall, where tiles are cut to fit. The wall never makes a tile illegal, so it never forces one.
 - A fountain is **reached** when a tile touches its basin. Reaching them all wins, and doing that in par earns a star.
 - Legal tiles can still lead to a side where neither shape fits. That's a **dead end**, which doesn't win, and stops play until it's undone. The preview warns of it.
-- Undo removes a choice together with everything that it forced.
+- Undo removes a choice together with everything that it forced. Redo brings it back, until another choice is made.
+
+One question is open: should The Clover's par be 3? It's 4, and it's the only par that can be beaten. Lowering it would take away stars that players have earned.
 
 A corner is four whole numbers, which count steps in four directions, so nothing drifts. Floats are used to draw, to follow the pointer, and to skip tiles that are too far apart to touch.
 
 ## What's proved
 
-These hold for every call that returns. "Clash" means what `agree` in site/src/rules/matching.stet says, and that function is only tested.
+These hold for every call that returns. They rest on three pieces of geometry that are only tested: whether two tiles clash (`agree`), whether a side is inside the walls (`enters_a_room`), and whether a tile touches a basin (`Basin.touches`). Here, a tile is legal if it clashes with none that's been laid.
+
+**Tiles**
 
 - A tile's sides close up, and the tile that's laid against a side shares both its ends exactly.
 - One kite and one dart are the only tiles that have a given side, with its arc in the same place.
 - No tile clashes with one that was laid before it.
-- A tile is laid automatically only if the other shape, at the same side, clashes with an earlier tile.
-- After a rush, no side on the paving's list of bare sides has just one legal tile. That the list has exactly the bare sides is only tested.
+- If two tiles share a corner and don't clash, their angles there don't overlap. If they run together from it, they share that whole side, and agree on which end of it the arc is nearer. That's all that's proved of `agree`.
+
+**The paving**
+
+- Its list of openings has every bare side, and nothing else.
+- A tile is laid automatically only at a side that was bare just then, and only if the other shape there clashed with an earlier tile.
+- No game has a bare side with just one legal tile, at its start or after a choice.
+- The places that it lists are exactly the legal tiles against bare sides. Its dead ends are exactly the bare sides where neither shape is legal.
+
+**A game**
+
+- A choice is taken if the game is still going and the tile is legal and against a bare side. Otherwise it's refused, and nothing changes.
+- The tile that's laid is the one that was chosen. Every tile after it is forced, and those before it stay as they were.
 - Each tile that you lay costs one choice, a forced tile costs none, and the allowance is never exceeded.
-- Undo, straight after a choice, brings back the very game that was there before it. Longer runs of Undo and Redo are only tested.
-- Recording a game never makes a best result worse.
+- A fountain is reached just when some tile touches its basin, and it remembers the first that did.
+- A game is won just when it has fountains, all are reached, and there's no dead end.
+- If it's neither won nor at a dead end, it's out of choices just when the allowance is used up. Failing that, it's "paved from wall to wall" just when no side is bare.
+
+**Undo and results**
+
+- Every choice can be undone, and each Undo or Redo moves one choice with all that it forced.
+- Undoing any number of choices brings back the very game that was there before them, and redoing as many puts everything back.
+- A new choice leaves nothing to redo, and a refused one leaves Undo and Redo alone.
+- Recording a game sets a best result only if that game is won, and then to the fewest choices so far. It changes nothing for another courtyard. What's read from the browser's storage is taken on trust.
+- Saved choices are made again in order, as far as the first that's refused.
 
 ## What's only tested
 
-- That clashes are what the rules above say. `agree` is compared with a slow model that measures polygons and arcs, and finds the seven kinds of corner by trying them all. The same model checks every tile of random games, and that no open corner is left with a tile that it must have.
-- That rushes end, that fountains and dead ends are noticed, and that each courtyard can be won in par. Nothing here checks that par is the fewest possible.
-- All that the page draws and does: previews, counts, explanations, hints, saving, and play by mouse, finger and keys. No test listens to the chimes.
+- The three pieces of geometry. Each is compared with a slow model that measures polygons and arcs, and finds the seven kinds of corner by trying them all. So are the bare sides, forced tiles and dead ends of whole games in every courtyard, including The Cloister's two ends meeting in step and out of it.
+- That no open corner is left with a tile that it must have, that no floor shows once no side is bare, and that rushes end.
+- That the courtyards are sound: their rooms leave no seam uncovered, each route wins in par, and a search of every choice finds no shorter win, except in The Clover.
+- That a star takes a win in par or better.
+- That the page plays the courtyard that it names, and only aims a tile where it can be laid. Those are checked after each event of a page test.
+- All that the page draws and does: arcs, previews, counts, explanations, hints, saving, Start over, and play by mouse, finger and keys. No test listens to the chimes.
+
+Two things are checked as the page runs, and would panic: that a courtyard's first tiles don't clash, and that the route which hints follow is legal.
 
 ## The code
 
-In site/src, geometry/ has exact numbers and points, and rules/ has the game, with no vars or views. Start at rules/paving.stet. play.stet has the page's state, and views/ draws it.
+In site/src, geometry/ has exact numbers and points, and rules/ has the game, with no vars or views. Start at rules/paving.stet. Claims are beside the code that they're about, and the longer proofs are in rules/proofs/. play.stet has the page's state, and views/ draws it.
 
 It uses Stet's look, icons, dialog, shortcuts and extra/gestures, and the rules and buttons of extra/zoomable. It leaves these parts:
 
