@@ -1,6 +1,6 @@
 // Nothing that a player has made is lost.
 import test_tabs { BrowserTab, css, open_tab, wait }
-import ./reading { resume, tiles_drawn }
+import ./reading { resume, scores, tiles_drawn }
 
 with test_tabs
 
@@ -24,4 +24,71 @@ test "after Start over, Redo outlasts a reload and a look at another courtyard" 
   tab.click("Redo")
   wait(3s)
   expect tiles_drawn(tab) == 104
+}
+
+type Step = lay_kite | lay_dart | undo | redo | start_over | reload | change_courtyard
+
+// What a courtyard showed at its start and after each choice, and how many choices now stand.
+data History { pictures: List<List<Text>>, made: Int = 0 }
+
+fn picture(tab: BrowserTab) -> List<Text> {
+  scores(tab) + [tab.attribute(css(".tile:last-child"), "transform") else ""]
+}
+
+fn take_step(tab: BrowserTab, step: Step, edit history: History) {
+  match step {
+    :lay_kite | :lay_dart => {
+      tab.press(if step == :lay_kite { "k" } else { "d" })
+      if not tab.is_visible(css(".hand .primary:enabled")) { return }
+      tab.press("enter")
+      wait(3s)
+      history.made += 1
+      history.pictures = history.pictures[..history.made] + [picture(tab)]
+    }
+    :undo => {
+      tab.press("ctrl+z")
+      history.made = max(history.made - 1, 0)
+    }
+    :redo => {
+      tab.press("ctrl+shift+z")
+      wait(3s)
+      history.made = min(history.made + 1, history.pictures.size - 1)
+    }
+    :start_over => {
+      if history.made > 0 { tab.click("Start over") }
+      history.made = 0
+    }
+    :reload => tab.reload()
+    :change_courtyard => {}
+  }
+}
+
+fn expect_to_show(tab: BrowserTab, history: History) {
+  expect picture(tab) == history.pictures[history.made]
+  expect tab.is_enabled("Undo") == (history.made > 0)
+  expect tab.is_enabled("Redo") == (history.made + 1 < history.pictures.size)
+}
+
+test "whatever is done, each courtyard keeps its choices, both made and undone" (
+  steps: [Step; 16],
+) {
+  set_time_limit(120s)
+  tab = open_tab("/")
+  tab.click("Turn the sound off")
+  var histories = List<History>()
+  for number in [2, 1] {
+    go_to(tab, number)
+    histories.insert(0, History { pictures: [picture(tab)] })
+  }
+
+  var here = 0
+  for step in steps {
+    if step == :change_courtyard {
+      here = 1 - here
+      go_to(tab, here + 1)
+    }
+
+    take_step(tab, step, edit histories[here])
+    expect_to_show(tab, histories[here])
+  }
 }
