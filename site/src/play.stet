@@ -16,7 +16,7 @@ live saved = storage.slot("progress", Progress())
 pub live progress = @saved.value
 
 pub var courtyard = atlas.find(@progress.current) else atlas.courtyards[0]
-var session = Session(@courtyard, @progress.choices_in(@courtyard))
+var session = Session.resume(@courtyard, @progress.trail_in(@courtyard.id))
 pub var hand = first_hand(@session.game)
 
 // A mouse has to move this far to aim again, so a tremor can't undo a turn that a key has made.
@@ -69,7 +69,7 @@ fn first_hand(opened: Game) -> Hand {
 pub fn visit(next: Courtyard) {
   if next.id == @courtyard.id { return }
   @courtyard = next
-  @session = Session(next, @progress.choices_in(next))
+  @session = Session.resume(next, @progress.trail_in(next.id))
   paving_changed()
   @hand = first_hand(@game)
 }
@@ -168,7 +168,7 @@ fn paving_changed() {
   @under_pointer = none
   @hand.put_away()
 
-  (id, latest) = (@courtyard.id, @game)
+  (id, latest) = (@courtyard.id, @session)
   @saved.change(it => it.record(id, latest))
 }
 

@@ -1,4 +1,5 @@
 // Nothing that a player has made is lost.
+import random
 import test_tabs { BrowserTab, css, open_tab, wait }
 import ./reading { resume, scores, tiles_drawn }
 
@@ -69,10 +70,9 @@ fn expect_to_show(tab: BrowserTab, history: History) {
   expect tab.is_enabled("Redo") == (history.made + 1 < history.pictures.size)
 }
 
-test "whatever is done, each courtyard keeps its choices, both made and undone" (
-  steps: [Step; 16],
-) {
+test "whatever is done, each courtyard keeps its choices, both made and undone" {
   set_time_limit(120s)
+  var dice = random.new(each(1, 2, 3, 4))
   tab = open_tab("/")
   tab.click("Turn the sound off")
   var histories = List<History>()
@@ -82,7 +82,8 @@ test "whatever is done, each courtyard keeps its choices, both made and undone" 
   }
 
   var here = 0
-  for step in steps {
+  for _ in 0..60 {
+    step = Step.all[dice.below(Step.all.size)]
     if step == :change_courtyard {
       here = 1 - here
       go_to(tab, here + 1)

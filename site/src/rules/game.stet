@@ -94,6 +94,8 @@ pub fn Game.reached(self) -> Int {
   @fountains.count(fountain => fountain.reached_at is not none)
 }
 
+pub fn Game.chosen(self) -> List<Tile> { @choices.map(choice => choice.tile) }
+
 pub fn Game.choices_left(self) -> Int? { (try @allowance) - @choices.size }
 
 // A paving with a gap that can't be filled doesn't win, whatever it has reached.

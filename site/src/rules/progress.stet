@@ -1,13 +1,14 @@
 // What's kept between visits. It has just the choices, since the rest follows from them.
 import json { Json }
 import ./courtyard { Courtyard }
-import ./game { Game }
+import ./session { Session, Trail }
 import ./tile { Tile }
 
 // Its maps are keyed by the courtyards' ids.
 pub type Progress {
   pub current: Text = "",
   pub choices: Map<Text, List<Tile>> = Map(),
+  undone: Map<Text, List<Tile>> = Map(),
   pub readonly fewest_to_win: Map<Text, Int> = Map(),
 }
 
@@ -15,7 +16,9 @@ pub Progress is Json
 
 pub fn Progress.new() -> Progress { Progress {} }
 
-pub fn Progress.record(edit self, id: Str, game: Game) {
+pub fn Progress.record(edit self, id: Str, session: Session) {
+  spec game = session.game
+
   // Nothing that's played later can spoil a best result.
   claim every won, fewest in old @fewest_to_win {
     @fewest_to_win.get(won) is some(now) and now <= fewest
@@ -28,22 +31,24 @@ pub fn Progress.record(edit self, id: Str, game: Game) {
     (game.is_won() and other == id) or @fewest_to_win.get(other) == (old @fewest_to_win).get(other)
   }
 
-  // This game's choices are kept, and every other courtyard's are left alone.
-  claim @current == id and @choices.get(id) == game.choices.map(choice => choice.tile)
+  // Its choices are kept, both made and undone, and every other courtyard's are left alone.
+  claim @current == id and @trail_in(id) == session.trail()
   claim every other: Text {
-    other == id or @choices.get(other) == (old @choices).get(other)
+    other == id or @trail_in(other) == (old self).trail_in(other)
   }
 
   @current = id
-  @choices[id] = game.choices.map(choice => choice.tile)
-  if game.outcome() == :won {
-    used = game.choices.size
+  trail = session.trail()
+  @choices[id] = trail.made
+  @undone[id] = trail.undone
+  if session.game.outcome() == :won {
+    used = session.game.choices.size
     @fewest_to_win[id] = min(used, @fewest_to_win.get(id) else used)
   }
 }
 
-pub fn Progress.choices_in(self, courtyard: Courtyard) -> List<Tile> {
-  @choices.get(courtyard.id) else []
+pub fn Progress.trail_in(self, id: Str) -> Trail {
+  Trail { made: @choices.get(id) else [], undone: @undone.get(id) else [] }
 }
 
 pub fn Progress.has_star(self, courtyard: Courtyard) -> Bool {

@@ -1,13 +1,13 @@
 import ./game { first_choice, sample, second_choice }
-import ./session { Session }
+import ./session { Session, Trail }
 
 test "a star takes a win, in that courtyard, in par or better" {
   courtyard = sample(4)
   var progress = Progress()
-  progress.record(courtyard.id, Session(courtyard, [first_choice]).game)
+  progress.record(courtyard.id, Session(courtyard, [first_choice]))
   expect progress.fewest_to_win.is_empty() and not progress.has_star(courtyard)
 
-  progress.record(courtyard.id, Session(courtyard, [first_choice, second_choice]).game)
+  progress.record(courtyard.id, Session(courtyard, [first_choice, second_choice]))
   by_par = [1, 2, 3].map(par => Courtyard { ..courtyard, route: List.filled(par, first_choice) })
   expect by_par.map(it => progress.has_star(it)) == [false, true, true]
   expect not progress.has_star(Courtyard { ..courtyard, id: "another" })
@@ -19,5 +19,5 @@ test "what earlier visits have saved can still be read" {
     `{"current":"sample","choices":{"sample":[` + tile + `]},"fewest_to_win":{"sample":2}}`
   )
   expect progress.current == "sample" and progress.has_star(sample(4))
-  expect progress.choices_in(sample(4)) == [first_choice]
+  expect progress.trail_in("sample") == Trail { made: [first_choice] }
 }

@@ -18,15 +18,61 @@ spec fn leads_to(game: Game, next: Game) -> Bool {
   next.choices.last() is some(choice) and next.follows(game, choice.tile)
 }
 
+// All that it takes to open a session again. Redo makes `undone` from its first tile on.
+pub data Trail { made: List<Tile> = [], undone: List<Tile> = [] }
+
+// The game that redoing everything would bring back.
+fn Session.furthest(self) -> read Game {
+  if @undone.is_empty() { @game } else { @undone[0] }
+}
+
+pub fn Session.trail(self) -> Trail {
+  claim result.made == @game.chosen()
+  claim result.made + result.undone == @furthest().chosen()
+
+  proof redo_only_adds_choices(self, 0)
+  Trail { made: @game.chosen(), undone: @furthest().chosen()[@game.choices.size..] }
+}
+
+// Follows a trail as far as the first choice that's refused, and undoes those that were undone.
+pub fn Session.resume(courtyard: Courtyard, trail: Trail) -> Session {
+  spec saved = trail.made + trail.undone
+  spec kept = result.furthest().chosen()
+  claim kept.size <= saved.size and kept == saved[..kept.size]
+  claim if saved.get(kept.size) is some(refused) { not result.furthest().can_choose(refused) }
+  claim result.game.chosen() == kept[..min(kept.size, trail.made.size)]
+
+  var session = Session(courtyard, trail.made + trail.undone)
+  spec replayed = session.game
+  while session.game.choices.size > trail.made.size {
+    invariant session.furthest() == replayed
+    invariant session.game.choices.size >= min(replayed.choices.size, trail.made.size)
+
+    session.undo()
+  }
+
+  proof redo_only_adds_choices(session, 0)
+  session
+}
+
+proof fn redo_only_adds_choices(session: Session, at: Size) {
+  spec later = session.undone.get(at) else session.game
+  spec made = session.game.choices
+  claim made.size <= later.choices.size and later.choices[..made.size] == made
+
+  if at < session.undone.size { redo_only_adds_choices(session, at + 1) }
+}
+
 // Starts a courtyard and makes these choices, as far as the first that's refused.
 pub fn Session.new(courtyard: Courtyard, choices: [Tile]) -> Session {
-  spec made = result.game.choices.map(choice => choice.tile)
+  spec made = result.game.chosen()
   claim made.size <= choices.size and made == choices[..made.size]
   claim if choices.get(made.size) is some(refused) { not result.game.can_choose(refused) }
+  claim not result.can_redo()
 
   var session = Session { game: Game(courtyard) }
   for at, tile in choices {
-    invariant session.game.choices.map(choice => choice.tile) == choices[..at]
+    invariant session.game.chosen() == choices[..at]
 
     if not session.choose(tile) { break }
   }

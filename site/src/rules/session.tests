@@ -31,6 +31,11 @@ test "a new choice after an undo leaves nothing to redo, but a refused one doesn
   expect session.game == replayed(sample(4), [first_choice])
 }
 
+test "undone choices aren't resumed once a choice before them is refused" {
+  trail = Trail { made: [first_choice, first_choice], undone: [second_choice] }
+  expect Session.resume(sample(4), trail).trail() == Trail { made: [first_choice] }
+}
+
 fn replayed(courtyard: Courtyard, choices: [Tile]) -> Game {
   var game = Game(courtyard)
   for tile in choices { expect game.choose(tile) }
@@ -67,5 +72,7 @@ test "after any steps, the game is what its remaining choices would make" (steps
 
     expect session.game == replayed(courtyard, chosen[..kept])
     expect (session.can_undo(), session.can_redo()) == (kept > 0, kept < chosen.size)
+    expect session.trail() == Trail { made: chosen[..kept], undone: chosen[kept..] }
+    expect Session.resume(courtyard, session.trail()) == session
   }
 }
