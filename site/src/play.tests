@@ -1,7 +1,7 @@
 // Nothing that a player has made is lost.
 import random
 import test_tabs { BrowserTab, css, open_tab, wait }
-import ./reading { resume, scores, tiles_drawn }
+import ./reading { resume, saved_game, scores, tiles_drawn }
 
 with test_tabs
 
@@ -25,6 +25,34 @@ test "after Start over, Redo outlasts a reload and a look at another courtyard" 
   tab.click("Redo")
   wait(3s)
   expect tiles_drawn(tab) == 104
+}
+
+test "a move in a tab that was left open doesn't erase what was played in another" {
+  idle = resume("star", atlas.courtyards[1].route[..1])
+  busy = open_tab("/")
+  for _ in 0..2 {
+    busy.click("Hint")
+    busy.click("Lay it")
+    wait(3s)
+  }
+
+  idle.click("Undo")
+  busy.reload()
+  expect tiles_drawn(busy) == 55
+  busy.click("Redo")
+  wait(3s)
+  expect tiles_drawn(busy) == 250
+}
+
+test "nor does one in a tab that was asleep, which catches up instead" {
+  route = atlas.courtyards[1].route
+  tab = resume("star", route[..1])
+  tab.store(:local, "progress", saved_game("star", route), is_heard: false)
+  tab.click(each("Undo", "Start over", "Lay it"))
+  wait(3s)
+  expect tiles_drawn(tab) == 250
+  tab.reload()
+  expect tiles_drawn(tab) == 250
 }
 
 type Step = lay_kite | lay_dart | undo | redo | start_over | reload | change_courtyard

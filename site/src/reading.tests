@@ -2,7 +2,6 @@
 import json
 import test_tabs { BrowserTab, css, open_tab, wait }
 import ./geometry/point { Spot }
-import ./rules/progress { Progress }
 import ./rules/tile { Tile }
 
 pub fn scores(tab: BrowserTab) -> List<Text> { tab.texts(css("main > dl dd")) }
@@ -49,13 +48,14 @@ pub fn lay_by_mouse(tab: BrowserTab, tile: Tile) {
   wait(4s)
 }
 
+pub fn saved_game(id: Str, choices: [Tile]) -> Text {
+  `{"current":"` + id + `","choices":{"` + id + `":` + json.encode(copy choices) + "}}"
+}
+
 // Opens the page as someone would who had made these choices on an earlier visit.
 pub fn resume(id: Str, choices: [Tile]) -> BrowserTab {
-  var progress = Progress()
-  progress.current = id
-  progress.choices[id] = choices
   tab = open_tab("/")
-  tab.store(:local, "progress", json.encode(progress))
+  tab.store(:local, "progress", saved_game(id, choices))
   tab.reload()
   tab
 }
