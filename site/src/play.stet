@@ -16,7 +16,10 @@ live saved = storage.slot("progress", Progress())
 pub live progress = @saved.value
 
 pub var courtyard = atlas.find(@progress.current) else atlas.courtyards[0]
-var session = Session.resume(@courtyard, @progress.trail_in(@courtyard.id))
+
+// This is what was saved for the courtyard when this tab last read it or wrote it.
+var seen = @progress.trail_in(@courtyard.id)
+var session = Session.resume(@courtyard, @seen)
 pub var hand = first_hand(@session.game)
 
 // A mouse has to move this far to aim again, so a tremor can't undo a turn that a key has made.
@@ -69,7 +72,8 @@ fn first_hand(opened: Game) -> Hand {
 pub fn visit(next: Courtyard) {
   if next.id == @courtyard.id { return }
   @courtyard = next
-  @session = Session.resume(next, @progress.trail_in(next.id))
+  @seen = @progress.trail_in(next.id)
+  @session = Session.resume(next, @seen)
   paving_changed()
   @hand = first_hand(@game)
 }
@@ -168,8 +172,9 @@ fn paving_changed() {
   @under_pointer = none
   @hand.put_away()
 
-  (id, latest) = (@courtyard.id, @session)
-  @saved.change(it => it.record(id, latest))
+  (id, latest, known) = (@courtyard.id, @session, @seen)
+  @saved.change(it => it.record(id, latest, known))
+  @seen = @session.trail()
 }
 
 action show_rush() {

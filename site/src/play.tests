@@ -55,7 +55,7 @@ test "nor does one in a tab that was asleep, which catches up instead" {
   expect tiles_drawn(tab) == 250
 }
 
-type Step = lay_kite | lay_dart | undo | redo | start_over | reload | change_courtyard
+type Step = lay_kite | lay_dart | undo | redo | start_over | reload | change_courtyard | change_tab
 
 // What a courtyard showed at its start and after each choice, and how many choices now stand.
 data History { pictures: List<List<Text>>, made: Int = 0 }
@@ -88,7 +88,7 @@ fn take_step(tab: BrowserTab, step: Step, edit history: History) {
       history.made = 0
     }
     :reload => tab.reload()
-    :change_courtyard => {}
+    :change_courtyard | :change_tab => {}
   }
 }
 
@@ -98,10 +98,14 @@ fn expect_to_show(tab: BrowserTab, history: History) {
   expect tab.is_enabled("Redo") == (history.made + 1 < history.pictures.size)
 }
 
-test "whatever is done, each courtyard keeps its choices, both made and undone" {
+fn courtyard_in(tab: BrowserTab) -> Int {
+  if tab.has_text(css(".current"), "Garden Gate") { 0 } else { 1 }
+}
+
+test "whatever two tabs do, each courtyard keeps its choices, both made and undone" {
   set_time_limit(120s)
   var dice = random.new(each(1, 2, 3, 4))
-  tab = open_tab("/")
+  var tab = open_tab("/")
   tab.click("Turn the sound off")
   var histories = List<History>()
   for number in [2, 1] {
@@ -109,15 +113,12 @@ test "whatever is done, each courtyard keeps its choices, both made and undone" 
     histories.insert(0, History { pictures: [picture(tab)] })
   }
 
-  var here = 0
+  var other = open_tab("/")
   for _ in 0..60 {
     step = Step.all[dice.below(Step.all.size)]
-    if step == :change_courtyard {
-      here = 1 - here
-      go_to(tab, here + 1)
-    }
-
-    take_step(tab, step, edit histories[here])
-    expect_to_show(tab, histories[here])
+    if step == :change_tab { tab = replace(edit other, tab) }
+    if step == :change_courtyard { go_to(tab, 2 - courtyard_in(tab)) }
+    take_step(tab, step, edit histories[courtyard_in(tab)])
+    expect_to_show(tab, histories[courtyard_in(tab)])
   }
 }

@@ -7,7 +7,7 @@ import ./tile { Tile }
 // Its maps are keyed by the courtyards' ids.
 pub type Progress {
   pub current: Text = "",
-  pub choices: Map<Text, List<Tile>> = Map(),
+  choices: Map<Text, List<Tile>> = Map(),
   undone: Map<Text, List<Tile>> = Map(),
   pub readonly fewest_to_win: Map<Text, Int> = Map(),
 }
@@ -16,7 +16,8 @@ pub Progress is Json
 
 pub fn Progress.new() -> Progress { Progress {} }
 
-pub fn Progress.record(edit self, id: Str, session: Session) {
+// `seen` is the trail that was saved there when this tab last looked.
+pub fn Progress.record(edit self, id: Str, session: Session, seen: Trail) {
   spec game = session.game
 
   // Nothing that's played later can spoil a best result.
@@ -31,8 +32,9 @@ pub fn Progress.record(edit self, id: Str, session: Session) {
     (game.is_won() and other == id) or @fewest_to_win.get(other) == (old @fewest_to_win).get(other)
   }
 
-  // Its choices are kept, both made and undone, and every other courtyard's are left alone.
-  claim @current == id and @trail_in(id) == session.trail()
+  // Its choices are kept, both made and undone, but never in place of any that it hasn't seen.
+  spec before = (old self).trail_in(id)
+  claim @current == id and @trail_in(id) == if before == seen { session.trail() } else { before }
   claim every other: Text {
     other == id or @trail_in(other) == (old self).trail_in(other)
   }

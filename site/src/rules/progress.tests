@@ -4,10 +4,11 @@ import ./session { Session, Trail }
 test "a star takes a win, in that courtyard, in par or better" {
   courtyard = sample(4)
   var progress = Progress()
-  progress.record(courtyard.id, Session(courtyard, [first_choice]))
+  progress.record(courtyard.id, Session(courtyard, [first_choice]), Trail {})
   expect progress.fewest_to_win.is_empty() and not progress.has_star(courtyard)
 
-  progress.record(courtyard.id, Session(courtyard, [first_choice, second_choice]))
+  won = Session(courtyard, [first_choice, second_choice])
+  progress.record(courtyard.id, won, Trail { made: [first_choice] })
   by_par = [1, 2, 3].map(par => Courtyard { ..courtyard, route: List.filled(par, first_choice) })
   expect by_par.map(it => progress.has_star(it)) == [false, true, true]
   expect not progress.has_star(Courtyard { ..courtyard, id: "another" })
