@@ -21,7 +21,7 @@ Pick a kite or a dart, and point at the edge of the paving. The tile turns into 
 | Lay | click | tap again | Enter |
 | Zoom | wheel | pinch | zoom buttons |
 
-Undo and hints are free. Your choices, even those that you've undone, and your best results are kept in the browser.
+Undo and hints are free. Your choices, even those that you've undone, and your best results are kept in the browser. Tabs that show the same courtyard follow one another. One that slept through another's moves drops its next move, and catches up.
 
 ## The rules
 
@@ -69,7 +69,8 @@ These hold for every call that returns. They rest on three pieces of geometry th
 - Undoing any number of choices brings back the very game that was there before them, and redoing as many puts everything back.
 - A new choice leaves nothing to redo, and a refused one leaves Undo and Redo alone.
 - Recording a game sets a best result only if that game is won, and then to the fewest choices so far. It changes nothing for another courtyard. What's read from the browser's storage is taken on trust.
-- Recording keeps the choices that stand and those that Redo would bring back. Resuming makes them again in order, as far as the first that's refused, and undoes just those that were undone.
+- Recording keeps the choices that stand and those that Redo would bring back, unless the saved ones aren't those that the tab says it last saw. Then they stay as they are.
+- Resuming makes the saved choices again in order, as far as the first that's refused, and undoes just those that were undone.
 
 ## What's only tested
 

@@ -12,7 +12,7 @@ import ./rules/progress { Progress }
 import ./rules/session { Session }
 import ./rules/tile { Shape, Tile }
 
-live saved = storage.slot("progress", Progress())
+live saved = storage.slot("progress", Progress(), on.outside_change: catch_up())
 pub live progress = @saved.value
 
 pub var courtyard = atlas.find(@progress.current) else atlas.courtyards[0]
@@ -72,10 +72,27 @@ fn first_hand(opened: Game) -> Hand {
 pub fn visit(next: Courtyard) {
   if next.id == @courtyard.id { return }
   @courtyard = next
-  @seen = @progress.trail_in(next.id)
-  @session = Session.resume(next, @seen)
-  paving_changed()
+  open_saved()
+  save()
   @hand = first_hand(@game)
+}
+
+fn open_saved() {
+  @seen = @progress.trail_in(@courtyard.id)
+  @session = Session.resume(@courtyard, @seen)
+  paving_changed()
+}
+
+fn catch_up() {
+  if @progress.trail_in(@courtyard.id) != @seen { open_saved() }
+}
+
+// A tab that was asleep may have missed another's moves. It then drops its own, and returns false.
+fn save() -> ignorable Bool {
+  (id, latest, known) = (@courtyard.id, @session, @seen)
+  is_kept = @saved.change(it => it.record(id, latest, known))
+  if is_kept { @seen = @session.trail() } else { open_saved() }
+  is_kept
 }
 
 pub fn pick_up(shape: Shape) {
@@ -143,26 +160,28 @@ pub fn lay() {
   tile = @hand.aim else return
   if not @session.choose(tile) { return }
   paving_changed()
-  show_rush()
+  if save() { show_rush() }
 }
 
 pub fn undo() {
   if not @can_undo { return }
   @session.undo()
   paving_changed()
+  save()
 }
 
 pub fn redo() {
   if not @can_redo { return }
   @session.redo()
   paving_changed()
-  show_rush()
+  if save() { show_rush() }
 }
 
 // This undoes every choice, so Redo can still bring them back.
 pub fn start_over() {
   while @session.can_undo() { @session.undo() }
   paving_changed()
+  save()
 }
 
 fn paving_changed() {
@@ -171,10 +190,6 @@ fn paving_changed() {
   @strayed = none
   @under_pointer = none
   @hand.put_away()
-
-  (id, latest, known) = (@courtyard.id, @session, @seen)
-  @saved.change(it => it.record(id, latest, known))
-  @seen = @session.trail()
 }
 
 action show_rush() {

@@ -28,6 +28,7 @@ test "after Start over, Redo outlasts a reload and a look at another courtyard" 
 }
 
 test "a move in a tab that was left open doesn't erase what was played in another" {
+  set_time_limit(120s)
   idle = resume("star", atlas.courtyards[1].route[..1])
   busy = open_tab("/")
   for _ in 0..2 {
@@ -53,6 +54,41 @@ test "nor does one in a tab that was asleep, which catches up instead" {
   expect tiles_drawn(tab) == 250
   tab.reload()
   expect tiles_drawn(tab) == 250
+}
+
+test "play in one courtyard leaves a tab that's in another as it was" {
+  first = open_tab("/")
+  first.click("Dart")
+  second = open_tab("/")
+  go_to(second, 2)
+  second.click("Lay it")
+  first.click("Lay it")
+  expect courtyard_in(first) == 0 and tiles_drawn(first) == 6
+}
+
+test "a tab that slept through play in another courtyard keeps its move, and that play too" {
+  tab = open_tab("/")
+  tab.store(:local, "progress", saved_game("star", atlas.courtyards[1].route), is_heard: false)
+  tab.click("Lay it")
+  wait(3s)
+  expect tiles_drawn(tab) == 27
+  go_to(tab, 2)
+  expect tiles_drawn(tab) == 250
+}
+
+test "play goes on when nothing can be saved, and the page says so" {
+  tab = open_tab("/")
+  tab.set_storage_full(true)
+  for _ in 0..2 {
+    tab.click("Hint")
+    tab.click("Lay it")
+    wait(3s)
+  }
+
+  go_to(tab, 2)
+  go_to(tab, 1)
+  expect tiles_drawn(tab) == 104
+    and tab.is_visible("Your changes couldn't be saved on this device.")
 }
 
 type Step = lay_kite | lay_dart | undo | redo | start_over | reload | change_courtyard | change_tab

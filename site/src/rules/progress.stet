@@ -16,8 +16,9 @@ pub Progress is Json
 
 pub fn Progress.new() -> Progress { Progress {} }
 
-// `seen` is the trail that was saved there when this tab last looked.
-pub fn Progress.record(edit self, id: Str, session: Session, seen: Trail) {
+// `seen` is the trail that was saved there when this tab last looked. Returns false if another tab
+// has played there since, and then keeps that tab's choices.
+pub fn Progress.record(edit self, id: Str, session: Session, seen: Trail) -> Bool {
   spec game = session.game
 
   // Nothing that's played later can spoil a best result.
@@ -34,19 +35,23 @@ pub fn Progress.record(edit self, id: Str, session: Session, seen: Trail) {
 
   // Its choices are kept, both made and undone, but never in place of any that it hasn't seen.
   spec before = (old self).trail_in(id)
-  claim @current == id and @trail_in(id) == if before == seen { session.trail() } else { before }
+  claim result == (before == seen)
+  claim @current == id and @trail_in(id) == if result { session.trail() } else { before }
   claim every other: Text {
     other == id or @trail_in(other) == (old self).trail_in(other)
   }
 
   @current = id
-  trail = session.trail()
-  @choices[id] = trail.made
-  @undone[id] = trail.undone
   if session.game.outcome() == :won {
     used = session.game.choices.size
     @fewest_to_win[id] = min(used, @fewest_to_win.get(id) else used)
   }
+
+  if @trail_in(id) != seen { return false }
+  trail = session.trail()
+  @choices[id] = trail.made
+  @undone[id] = trail.undone
+  true
 }
 
 pub fn Progress.trail_in(self, id: Str) -> Trail {

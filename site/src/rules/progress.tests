@@ -4,11 +4,11 @@ import ./session { Session, Trail }
 test "a star takes a win, in that courtyard, in par or better" {
   courtyard = sample(4)
   var progress = Progress()
-  progress.record(courtyard.id, Session(courtyard, [first_choice]), Trail {})
+  expect progress.record(courtyard.id, Session(courtyard, [first_choice]), Trail {})
   expect progress.fewest_to_win.is_empty() and not progress.has_star(courtyard)
 
   won = Session(courtyard, [first_choice, second_choice])
-  progress.record(courtyard.id, won, Trail { made: [first_choice] })
+  expect progress.record(courtyard.id, won, Trail { made: [first_choice] })
   by_par = [1, 2, 3].map(par => Courtyard { ..courtyard, route: List.filled(par, first_choice) })
   expect by_par.map(it => progress.has_star(it)) == [false, true, true]
   expect not progress.has_star(Courtyard { ..courtyard, id: "another" })
@@ -21,4 +21,13 @@ test "what earlier visits have saved can still be read" {
   )
   expect progress.current == "sample" and progress.has_star(sample(4))
   expect progress.trail_in("sample") == Trail { made: [first_choice] }
+}
+
+test "a win in a tab that's behind earns its star, and leaves the other tab's choices" {
+  courtyard = sample(4)
+  var progress = Progress()
+  expect progress.record(courtyard.id, Session(courtyard, [first_choice]), Trail {})
+  expect not progress.record(courtyard.id, Session(courtyard, courtyard.route), Trail {})
+  expect progress.has_star(courtyard)
+  expect progress.trail_in(courtyard.id) == Trail { made: [first_choice] }
 }
