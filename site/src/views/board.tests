@@ -99,3 +99,10 @@ test "a pinch zooms in, and lays nothing" {
   unit = pixel_of(tab, Spot { x: 1.0, y: 0.0 }).0 - pixel_of(tab, Spot { x: 0.0, y: 0.0 }).0
   expect (unit / unit_before).to_fixed(2) == "2.00" and tiles_drawn(tab) == 5
 }
+
+test "a first tap only aims, even on the tile that a courtyard opens with" {
+  tab = open_phone()
+  touch(tab, Spot { x: 0.5, y: -2.0 })
+  tab.finger_up()
+  expect tab.is_disabled("Undo") and tab.is_enabled("Lay it")
+}

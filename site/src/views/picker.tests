@@ -73,3 +73,10 @@ test "a second tab doesn't erase a star that the first has earned" {
   second.click("Undo")
   expect results(second)[0] == "Par 2, won in 2 ★"
 }
+
+test "a double click on a plan opens its courtyard, and lays nothing there" {
+  tab = open_tab("/")
+  tab.click(css(".current"))
+  tab.double_click(css(".plan:nth-child(3)"))
+  expect scores(tab) == ["5 of 5", "0 of 5", "5"] and tab.is_disabled("Undo")
+}
