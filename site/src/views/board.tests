@@ -2,7 +2,9 @@ import test_tabs { BrowserTab, css, open_blank_tab, open_tab, wait }
 import ../reading {
   click_at, inside, lay_by_mouse, pixel_of, point_to, remark, scores, tiles_drawn,
 }
+import ../rules/atlas
 import ../rules/game { first_choice, second_choice }
+import ../rules/hand { Hand }
 
 with test_tabs
 
@@ -105,4 +107,48 @@ test "a first tap only aims, even on the tile that a courtyard opens with" {
   touch(tab, Spot { x: 0.5, y: -2.0 })
   tab.finger_up()
   expect tab.is_disabled("Undo") and tab.is_enabled("Lay it")
+}
+
+// A dialog lies over the board, and is gone by the second press.
+test "two presses on any button of a dialog lay no tile" {
+  set_time_limit(120s)
+  is_finger = each(false, true)
+  tab = if is_finger { open_phone() } else { open_tab("/") }
+  plans = List.filled_by(9, at => (css(".current"), css(".plan:nth-child({9 - at})")))
+  for (opener, button) in plans + [(css(".current"), "Close"), ("How to play", "Close")] {
+    if is_finger {
+      tab.tap(opener)
+      tap_twice(tab, button)
+    } else {
+      tab.click(opener)
+      tab.double_click(button)
+    }
+
+    expect tab.is_disabled("Undo")
+  }
+}
+
+fn tap_twice(tab: BrowserTab, button: Str) {
+  place = tab.bounding_box(button)
+  tab.tap(button)
+  ground = tab.bounding_box(reading.board())
+  x = place.x + place.width / 2.0 - ground.x
+  y = place.y + place.height / 2.0 - ground.y
+  if not (0.0 < y < ground.height) { return }
+  tab.finger_down(reading.board(), x, y)
+  tab.finger_up()
+}
+
+test "in any courtyard, it takes two taps on the held tile to lay it" {
+  set_time_limit(120s)
+  tab = open_phone()
+  for at, courtyard in atlas.courtyards {
+    tab.tap(css(".current"))
+    tab.tap(css(".plan:nth-child({at + 1})"))
+    for is_laid in [false, true] {
+      touch(tab, Hand(courtyard.first_paving()).spot())
+      tab.finger_up()
+      expect tab.is_enabled("Undo") == is_laid
+    }
+  }
 }
