@@ -6,6 +6,7 @@ It's a web page of HTML and SVG, written in Stet. Stet's pages are experimental,
 
     stet run --watch    # serves the page, and needs Node 22.15 or later
     stet test           # runs the tests, some of which need Chromium
+    stet test --scripts # also tries a pen and a slipping mouse, and needs Python
     stet prove          # proves the claims
     stet release        # writes the site to site/dist
 
@@ -13,13 +14,15 @@ It's a web page of HTML and SVG, written in Stet. Stet's pages are experimental,
 
 Pick a kite or a dart, and point at the edge of the paving. The tile turns into place, and gold outlines show all that it would force. Turning it yourself takes it to the nearest place where it fits that way round. Point at a laid tile to see why it was forced.
 
-| | Mouse | Finger | Keys |
+| | Mouse | Finger or pen | Keys |
 |-|-|-|-|
 | Aim | point | tap or drag | ↑ ↓ |
 | Turn | Turn buttons | Turn buttons | ← → |
 | Change shape | right-click | Kite and Dart buttons | K, D |
 | Lay | click | tap again | Enter |
 | Zoom | wheel | pinch | zoom buttons |
+
+A double click counts as one click. A tap only lays a tile that an earlier tap, a drag or a hovering pen has aimed.
 
 Undo and hints are free. Your choices, even those that you've undone, and your best results are kept in the browser. Tabs that show the same courtyard follow one another. One that slept through another's moves drops its next move, and catches up.
 

@@ -26,6 +26,9 @@ pub var hand = first_hand(@session.game)
 const tremor = 0.2
 var last_pointed: Spot? = none
 
+// A pointer last aimed the tile here. The page and its buttons can hold it out somewhere else.
+var pointed_out: Tile? = none
+
 // This is a position in the paving.
 var under_pointer: Size? = none
 
@@ -124,7 +127,7 @@ pub fn leave() {
 
 // A finger can't hover, so its first tap aims the tile, and a second in the same place lays it.
 pub fn tap(spot: Spot) {
-  before = copy @hand.aim
+  before = if @hand.aim == @pointed_out { copy @hand.aim } else { none }
   point_at(spot)
   if @hand.aim == before { lay() }
 }
@@ -141,6 +144,7 @@ fn point_at(spot: Spot) {
   is_beside_a_place = @hand.aim is not none and @hand.spot().distance_to(spot) < 1.3
   @under_pointer = @game.paving.tiles.find_where(tile => tile.covers(spot))
   if @under_pointer is not none and not is_beside_a_place { @hand.put_away() }
+  @pointed_out = @hand.aim
 }
 
 pub fn ask_for_hint() {
@@ -188,6 +192,7 @@ fn paving_changed() {
   show_rush.stop()
   @unshown = 0
   @strayed = none
+  @pointed_out = none
   @under_pointer = none
   @hand.put_away()
 }

@@ -1,4 +1,4 @@
-// The picture of the courtyard, and what a mouse or a finger does there.
+// The picture of the courtyard, and what a mouse, a finger or a pen does there.
 import page
 import extra/gestures { Motion }
 import extra/zoomable/buttons { Buttons }
@@ -16,6 +16,9 @@ pub view Board() {
   var lens = Zoom.new()
   live frame = Frame.around(play.courtyard.rooms)
 
+  // A double click may have begun on a dialog over the board, so only a first click counts.
+  var is_repeated_click = false
+
   fn camera_for(pointer: PointerEvent) -> Camera {
     Camera { frame: @frame, width: pointer.width, height: pointer.height }
   }
@@ -29,14 +32,18 @@ pub view Board() {
     drag = @pointers.move(pointer)
     if drag is some(motion) and (@lens.scale > 1.0 or motion.pointer_count > 1) {
       camera_for(pointer).follow(motion, edit @lens)
-    } else if not pointer.touch or drag is not none {
+    } else if @pointers.count() == 0 or drag is not none {
       play.hover(spot_under(pointer))
     }
   }
 
   fn lift(pointer: PointerEvent) {
     if not @pointers.lift(pointer) { return }
-    if pointer.touch { play.tap(spot_under(pointer)) } else { play.click(spot_under(pointer)) }
+    if may_not_hover(pointer) {
+      play.tap(spot_under(pointer))
+    } else if not @is_repeated_click {
+      play.click(spot_under(pointer))
+    }
   }
 
   fn zoom_by(scale: F64) {
@@ -56,10 +63,11 @@ pub view Board() {
       on.pointerdown={
         if event.button == 0 and not event.ctrl { @pointers.press(event) } else { play.swap() }
       }
+      on.mousedown={@is_repeated_click = event.click_count > 1}
       on.pointermove={move(event)}
       on.pointerup={lift(event)}
       on.pointercancel={@pointers.cancel(event)}
-      on.pointerleave={if not event.touch { play.leave() }}
+      on.pointerleave={if not may_not_hover(event) { play.leave() }}
       on.contextmenu={event.prevent_default()}
       on.wheel.prevent={camera_for(event)
         .follow(gestures.wheel(event, always_zooms: true), edit @lens)}
@@ -73,6 +81,8 @@ pub view Board() {
     />
   </div>
 }
+
+fn may_not_hover(pointer: PointerEvent) -> Bool { pointer.touch or pointer.pen }
 
 // What moves has a layer of its own, so that hundreds of tiles needn't be painted again.
 view Scene(view_box: Str) {
