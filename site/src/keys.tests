@@ -1,5 +1,6 @@
 import test_tabs { css, open_tab, wait }
-import ./reading { scores, tiles_drawn }
+import ./reading { remark, resume, scores, tiles_drawn }
+import ./rules/game { first_choice }
 
 with test_tabs
 
@@ -32,4 +33,12 @@ test "keys do nothing behind the help" {
   tab.press("d")
   tab.press("escape")
   expect tab.attribute("Kite", "aria-pressed") == "true" and tiles_drawn(tab) == 5
+}
+
+test "a key asks why a tile was laid, as pointing at it does" {
+  tab = resume("gate", [first_choice])
+  tab.press("w")
+  expect remark(tab) == ["This kite was your choice 1", "It forced 21 tiles."]
+  tab.press("w")
+  expect remark(tab)[0].starts_with("Choice 1 forced this") and tab.count(css(".rival")) == 1
 }
