@@ -1,6 +1,10 @@
-import test_tabs { css, open_tab, wait }
+import test_tabs { BrowserTab, css, open_tab, wait }
 import ./reading { remark, resume, scores, tiles_drawn }
+import ./rules/atlas
 import ./rules/game { first_choice }
+import ./rules/session { Session }
+import ./views/drawing
+import ./rules/tile
 
 with test_tabs
 
@@ -41,4 +45,34 @@ test "a key asks why a tile was laid, as pointing at it does" {
   expect remark(tab) == ["This kite was your choice 1", "It forced 21 tiles."]
   tab.press("w")
   expect remark(tab)[0].starts_with("Choice 1 forced this") and tab.count(css(".rival")) == 1
+}
+
+// What one mark on the board is after each of these presses.
+fn outlines_after(tab: BrowserTab, key: Str, presses: Int, mark: Str) -> Set<Text> {
+  var found = Set<Text>()
+  for _ in 0..presses {
+    tab.press(key)
+    expect tab.count(css(mark)) == 1
+    found.add(tab.attribute(css(mark), "d") else panic("a path has an outline"))
+  }
+
+  found
+}
+
+test "the keys reach all that a pointer can: each laid tile, and each place for a new one" {
+  set_time_limit(120s)
+  courtyard = atlas.courtyards[0]
+  choices = courtyard.route[..each(0, 1, 2)]
+  game = Session(courtyard, choices).game
+  tab = resume(courtyard.id, choices)
+
+  laid = Set.of(game.paving.tiles.map(tile => drawing.outlines([tile])))
+  expect outlines_after(tab, each("w", "shift+w"), laid.size, ".inspected") == laid
+
+  for (key, shape) in [("k", tile.Shape.kite), ("d", tile.Shape.dart)] {
+    previews = game.paving.places(shape).filter_map(tile => game.after(tile))
+    rushes = previews.map(next => drawing.outlines(next.paving.tiles[laid.size..]))
+    tab.press(key)
+    expect outlines_after(tab, "down", rushes.size, ".foreseen") == Set.of(rushes)
+  }
 }
