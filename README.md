@@ -12,7 +12,7 @@ It's a web page of HTML and SVG, written in Stet. Stet's pages are experimental,
 
 ## How to play
 
-Pick a kite or a dart, and point at the edge of the paving. The tile turns into place, and gold outlines show all that it would force. Turning it yourself takes it to the nearest place where it fits that way round. Point at a laid tile to see why it was forced.
+Pick a kite or a dart, and point at the edge of the paving. The tile turns into place, and gold outlines show all that it would force. Turning it yourself takes it to the nearest place where it fits that way round. Point at a laid tile to see why it was forced, unless the game is lost, when that news stays up.
 
 | | Mouse | Finger or pen | Keys |
 |-|-|-|-|
@@ -20,6 +20,7 @@ Pick a kite or a dart, and point at the edge of the paving. The tile turns into 
 | Turn | Turn buttons | Turn buttons | ← → |
 | Change shape | right-click | Kite and Dart buttons | K, D |
 | Lay | click | tap again | Enter |
+| Ask why | point | tap | W, Shift+W |
 | Zoom | wheel | pinch | zoom buttons |
 
 A double click counts as one click. A tap only lays a tile that an earlier tap, a drag or a hovering pen has aimed.

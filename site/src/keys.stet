@@ -2,7 +2,7 @@
 import widgets/shortcuts { Command, Listener }
 import ./play
 
-pub type Order = kite | dart | turn(Int) | slide(Int) | undo | redo | hint
+pub type Order = kite | dart | turn(Int) | slide(Int) | undo | redo | hint | why(Int)
 
 pub const commands: List<Command<Order>> = [
   Command { id: :kite, label: "Hold a kite", keys: "k" },
@@ -11,6 +11,8 @@ pub const commands: List<Command<Order>> = [
   Command { id: :turn(1), label: "Turn it right", keys: "right" },
   Command { id: :slide(1), label: "Try the next place", keys: "down" },
   Command { id: :slide(-1), label: "Try the previous place", keys: "up" },
+  Command { id: :why(1), label: "Ask why the next tile was laid", keys: "w" },
+  Command { id: :why(-1), label: "Ask about the one before", keys: "shift+w" },
   Command { id: :undo, label: "Undo", keys: "mod+z" },
   Command { id: :redo, label: "Redo", keys: "mod+shift+z" },
   Command { id: :hint, label: "Hint", keys: "h" },
@@ -25,6 +27,7 @@ pub fn press(key: KeyEvent) {
     :dart => play.pick_up(:dart)
     :turn(step) => play.turn(step)
     :slide(steps) => play.slide(steps)
+    :why(step) => play.ask_why(step)
     :undo => play.undo()
     :redo => play.redo()
     :hint => play.ask_for_hint()

@@ -29,14 +29,14 @@ var last_pointed: Spot? = none
 // A pointer last aimed the tile here. The page and its buttons can hold it out somewhere else.
 var pointed_out: Tile? = none
 
-// This is a position in the paving.
-var under_pointer: Size? = none
+// This is the position in the paving of a tile that a pointer or a key has picked out.
+var asked_about: Size? = none
 
 // A note on one tile mustn't hide the news that the game is lost.
 pub live inspected = if @hand.is_out or @outcome is :dead_end | :out_of_choices {
   none
 } else {
-  @under_pointer
+  @asked_about
 }
 
 // After a hint is asked for off its route, this is how many choices ago the player left that.
@@ -121,7 +121,7 @@ pub fn hover(spot: Spot) {
 // A tile that has found a place stays there, so that its button can lay it.
 pub fn leave() {
   @last_pointed = none
-  @under_pointer = none
+  @asked_about = none
   if @hand.aim is none { @hand.put_away() }
 }
 
@@ -142,9 +142,20 @@ fn point_at(spot: Spot) {
   if @is_rushing { return }
   if @can_aim { @hand.point_at(spot, @game.paving) }
   is_beside_a_place = @hand.aim is not none and @hand.spot().distance_to(spot) < 1.3
-  @under_pointer = @game.paving.tiles.find_where(tile => tile.covers(spot))
-  if @under_pointer is not none and not is_beside_a_place { @hand.put_away() }
+  @asked_about = @game.paving.tiles.find_where(tile => tile.covers(spot))
+  if @asked_about is not none and not is_beside_a_place { @hand.put_away() }
   @pointed_out = @hand.aim
+}
+
+// Goes through the tiles in the order that they were laid, starting at the latest choice.
+pub fn ask_why(step: Int) {
+  if @is_rushing { return }
+  @asked_about = match @inspected {
+    some(at) => (at + step).floor_mod(@game.paving.tiles.size)
+    none => @game.choices.last()?.at else 0
+  }
+
+  @hand.put_away()
 }
 
 pub fn ask_for_hint() {
@@ -154,7 +165,7 @@ pub fn ask_for_hint() {
     :lay(tile) => @hand.move_to(tile)
     :undo(choices) => {
       @strayed = choices
-      @under_pointer = none
+      @asked_about = none
       @hand.put_away()
     }
   }
@@ -193,7 +204,7 @@ fn paving_changed() {
   @unshown = 0
   @strayed = none
   @pointed_out = none
-  @under_pointer = none
+  @asked_about = none
   @hand.put_away()
 }
 
