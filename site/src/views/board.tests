@@ -1,6 +1,6 @@
 import test_tabs { BrowserTab, css, open_blank_tab, open_tab, wait }
 import ../reading {
-  click_at, inside, lay_by_mouse, pixel_of, point_to, remark, scores, tiles_drawn,
+  click_at, inside, lay_by_mouse, pixel_of, point_to, remark, resume, scores, tiles_drawn,
 }
 import ../rules/atlas
 import ../rules/game { first_choice, second_choice }
@@ -151,4 +151,19 @@ test "in any courtyard, it takes two taps on the held tile to lay it" {
       expect tab.is_enabled("Undo") == is_laid
     }
   }
+}
+
+fn is_on_the_board(tab: BrowserTab, mark: Str) -> Bool {
+  (ground, box) = (tab.bounding_box(reading.board()), tab.bounding_box(css(mark)))
+  ground.x <= box.x <= ground.x + ground.width - box.width
+    and ground.y <= box.y <= ground.y + ground.height - box.height
+}
+
+test "on a zoomed board, a hint's tile is brought into view" {
+  tab = resume("great", atlas.courtyards[4].route[..2])
+  tab.set_reduced_motion(true)
+  tab.click("Zoom in")
+  tab.click("Zoom in")
+  tab.press("h")
+  expect is_on_the_board(tab, ".held .glaze")
 }
