@@ -1,3 +1,4 @@
+import random
 import test_tabs { BrowserTab, css, open_blank_tab, open_tab, wait }
 import ../reading {
   click_at, inside, lay_by_mouse, pixel_of, point_to, remark, resume, scores, tiles_drawn,
@@ -166,4 +167,22 @@ test "on a zoomed board, a hint's tile is brought into view" {
   tab.click("Zoom in")
   tab.press("h")
   expect is_on_the_board(tab, ".held .glaze")
+}
+
+test "whatever a key picks out is in view, at any zoom and in a window of any shape" {
+  set_time_limit(120s)
+  (width, height, zooms) = each((1280, 800, 1), (1280, 800, 2), (720, 1100, 2), (1000, 400, 2))
+  tab = resume("twins", atlas.courtyards[3].route[..1])
+  tab.set_reduced_motion(true)
+  tab.resize(width, height)
+  for _ in 0..zooms { tab.click("Zoom in") }
+  expect is_on_the_board(tab, ".held .glaze")
+
+  keys = ["k", "d", "h", "left", "right", "up", "down", "down", "w", "shift+w"]
+  var dice = random.new(width)
+  for _ in 0..30 {
+    key = keys[dice.below(keys.size)]
+    tab.press(key)
+    expect is_on_the_board(tab, if key.ends_with("w") { ".inspected" } else { ".held .glaze" })
+  }
 }
