@@ -22,6 +22,7 @@ Pick a kite or a dart, and point at the edge of the paving. The tile turns into 
 | Lay | click | tap again | Enter |
 | Ask why | point | tap | W, Shift+W |
 | Zoom | wheel | pinch | zoom buttons |
+| Pan, once zoomed | drag | drag | follows the tile |
 
 A double click counts as one click. A tap only lays a tile that an earlier tap, a drag or a hovering pen has aimed.
 

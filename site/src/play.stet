@@ -39,6 +39,10 @@ pub live inspected = if @hand.is_out or @outcome is :dead_end | :out_of_choices 
   @asked_about
 }
 
+// A key or a button can pick out a tile that's off a zoomed board, which follows this count.
+pub var picks = 0
+pub live picked = if @inspected is some(at) { some(@game.paving.tiles[at]) } else { @hand.aim }
+
 // After a hint is asked for off its route, this is how many choices ago the player left that.
 pub var strayed: Int? = none
 
@@ -99,17 +103,23 @@ fn save() -> ignorable Bool {
 }
 
 pub fn pick_up(shape: Shape) {
-  if @can_aim { @hand.pick_up(shape, @game.paving) }
+  if not @can_aim { return }
+  @hand.pick_up(shape, @game.paving)
+  @picks += 1
 }
 
 pub fn swap() { pick_up(@hand.shape.other()) }
 
 pub fn turn(step: Int) {
-  if @can_aim { @hand.turn(step, @game.paving) }
+  if not @can_aim { return }
+  @hand.turn(step, @game.paving)
+  @picks += 1
 }
 
 pub fn slide(steps: Int) {
-  if @can_aim { @hand.slide(steps, @game.paving) }
+  if not @can_aim { return }
+  @hand.slide(steps, @game.paving)
+  @picks += 1
 }
 
 pub fn hover(spot: Spot) {
@@ -156,13 +166,17 @@ pub fn ask_why(step: Int) {
   }
 
   @hand.put_away()
+  @picks += 1
 }
 
 pub fn ask_for_hint() {
   if not @can_hint { return }
   advice = hint_for(@game, @courtyard) else return
   match advice {
-    :lay(tile) => @hand.move_to(tile)
+    :lay(tile) => {
+      @hand.move_to(tile)
+      @picks += 1
+    }
     :undo(choices) => {
       @strayed = choices
       @asked_about = none

@@ -46,10 +46,30 @@ pub view Board() {
     }
   }
 
+  fn measured_camera() -> Camera? {
+    box = try page.rect("#board")
+    Camera { frame: @frame, width: box.width, height: box.height }
+  }
+
+  // A zoom keeps the tile in view, unless the board has been dragged away from it.
   fn zoom_by(scale: F64) {
-    box = page.rect("#board") else return
-    motion = Motion { x: box.width / 2.0, y: box.height / 2.0, scale }
-    Camera { frame: @frame, width: box.width, height: box.height }.follow(motion, edit @lens)
+    viewer = measured_camera() else return
+    was_in_view = play.picked is some(tile) and viewer.shows(tile.center.spot(), @lens)
+    viewer.follow(Motion { x: viewer.width / 2.0, y: viewer.height / 2.0, scale }, edit @lens)
+    if was_in_view { show_picked_tile() }
+  }
+
+  fn show_picked_tile() {
+    if @lens.scale == 1.0 { return }
+    tile = play.picked else return
+    viewer = measured_camera() else return
+    viewer.bring_into_view(tile.center.spot(), edit @lens)
+  }
+
+  task follow_the_keys {
+    restart on play.picks
+
+    show_picked_tile()
   }
 
   <div class="board">

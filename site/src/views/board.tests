@@ -186,3 +186,20 @@ test "whatever a key picks out is in view, at any zoom and in a window of any sh
     expect is_on_the_board(tab, if key.ends_with("w") { ".inspected" } else { ".held .glaze" })
   }
 }
+
+test "a zoomed board that's been dragged away from the held tile stays there until a hint" {
+  tab = resume("great", [])
+  tab.set_reduced_motion(true)
+  tab.click("Zoom in")
+  tab.point_at(reading.board(), 400.0, 20.0)
+  tab.press("h")
+  tab.pointer_down()
+  tab.point_at(reading.board(), 400.0, 700.0)
+  tab.pointer_up()
+  expect not is_on_the_board(tab, ".held .glaze")
+
+  tab.press_in("Zoom in", "enter")
+  expect not is_on_the_board(tab, ".held .glaze")
+  tab.press("h")
+  expect is_on_the_board(tab, ".held .glaze")
+}

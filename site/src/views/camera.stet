@@ -1,6 +1,6 @@
 // What part of the courtyard is showing, and what's under a pixel of the board.
 import extra/gestures { Motion }
-import extra/zoomable/zoom { Extent, Zoom, point_at }
+import extra/zoomable/zoom { Extent, Zoom, drawn_at, point_at }
 import ../geometry/point { Spot }
 import ./drawing { Frame }
 
@@ -26,6 +26,26 @@ pub fn Camera.spot_under(self, x: F64, y: F64, lens: Zoom) -> Spot {
 pub fn Camera.follow(self, motion: Motion, edit lens: Zoom) {
   (across, down) = @extents()
   lens.follow(motion, across, down, closest)
+}
+
+fn Camera.pixel_of(self, spot: Spot, lens: Zoom) -> (F64, F64) {
+  (across, down) = @extents()
+  x = drawn_at((spot.x - @frame.left) / @frame.width, lens.x, lens.scale, across)
+  y = drawn_at((spot.y - @frame.top) / @frame.height, lens.y, lens.scale, down)
+  (x, y)
+}
+
+pub fn Camera.shows(self, spot: Spot, lens: Zoom) -> Bool {
+  (x, y) = @pixel_of(spot, lens)
+  0.0 <= x <= @width and 0.0 <= y <= @height
+}
+
+// Pans no farther than it takes to show the whole of a tile whose center is at this spot.
+pub fn Camera.bring_into_view(self, spot: Spot, edit lens: Zoom) {
+  (x, y) = @pixel_of(spot, lens)
+  margin = @pixel_of(spot + Spot { x: 1.5, y: 0.0 }, lens).0 - x
+  (to_x, to_y) = (min(max(x, margin), @width - margin), min(max(y, margin), @height - margin))
+  @follow(Motion { x: to_x, y: to_y, dx: to_x - x, dy: to_y - y }, edit lens)
 }
 
 pub fn zoomed(frame: Frame, lens: Zoom) -> Frame {
