@@ -203,3 +203,11 @@ test "a zoomed board that's been dragged away from the held tile stays there unt
   tab.press("h")
   expect is_on_the_board(tab, ".held .glaze")
 }
+
+test "a narrow window has zoom buttons, unless there are fingers to pinch it" {
+  tab = open_tab("/")
+  tab.resize(640, 800)
+  expect tab.is_visible("Zoom in")
+  tab.close()
+  expect not open_phone().is_visible("Zoom in")
+}
