@@ -76,3 +76,14 @@ test "the keys reach all that a pointer can: each laid tile, and each place for 
     expect outlines_after(tab, "down", rushes.size, ".foreseen") == Set.of(rushes)
   }
 }
+
+test "without a touch screen, no size of window hides a button" {
+  tab = open_tab("/")
+  buttons = tab.count(css("button"))
+  for width in [320, 700, 701, 1920] {
+    for height in [320, 640, 1100] {
+      tab.resize(width, height)
+      expect tab.bounding_boxes(css("button")).size == buttons
+    }
+  }
+}
