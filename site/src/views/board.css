@@ -16,7 +16,9 @@
 
 @media (max-width: 700px) {
   .board { margin-inline: -0.9rem }
+}
 
-  /* The zoom buttons would cover a corner of the courtyard, and two fingers can do their job. */
+/* The zoom buttons would cover a corner of the courtyard, and two fingers can do their job. */
+@media (max-width: 700px) and (pointer: coarse) {
   .board :global(button) { display: none }
 }
