@@ -61,6 +61,7 @@ These hold for every call that returns. They rest on three pieces of geometry th
 
 **A game**
 
+- A new game has its courtyard's walls, fountains, allowance and first tiles. A resumed one has the same walls, fountains and allowance.
 - A choice is taken if the game is still going and the tile is legal and against a bare side. Otherwise it's refused, and nothing changes.
 - The tile that's laid is the one that was chosen. Every tile after it is forced, and those before it stay as they were.
 - Each tile that you lay costs one choice, a forced tile costs none, and the allowance is never exceeded.

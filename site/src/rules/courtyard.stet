@@ -26,6 +26,7 @@ pub spec fn Courtyard.is_plan_of(self, paving: Paving) -> Bool {
 
 pub fn Courtyard.first_paving(self) -> Paving {
   claim result.is_settled() and @is_plan_of(result)
+  claim every tile in @first_tiles { result.tiles.has(tile) }
 
   var paving = Paving(@rooms.map(room => Convex(room)))
   for tile in @first_tiles {

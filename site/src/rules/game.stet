@@ -54,10 +54,15 @@ pub spec fn Game.follows(self, earlier: Game, tile: Tile) -> Bool {
     and @fountains.map(it => it.place) == earlier.fountains.map(it => it.place)
 }
 
+pub spec fn Game.is_played_in(self, courtyard: Courtyard) -> Bool {
+  @allowance == courtyard.allowance
+    and @fountains.map(it => it.place) == courtyard.fountains
+    and courtyard.is_plan_of(@paving)
+}
+
 pub fn Game.new(courtyard: Courtyard) -> Game {
-  claim result.choices.is_empty() and result.allowance == courtyard.allowance
-  claim result.fountains.map(it => it.place) == courtyard.fountains
-  claim courtyard.is_plan_of(result.paving)
+  claim result.choices.is_empty() and result.is_played_in(courtyard)
+  claim every tile in courtyard.first_tiles { result.paving.tiles.has(tile) }
 
   paving = courtyard.first_paving()
   var fountains = courtyard.fountains.map(place => Fountain { place })

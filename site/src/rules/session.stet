@@ -41,11 +41,12 @@ pub fn Session.resume(courtyard: Courtyard, trail: Trail) -> Session {
   claim kept.size <= saved.size and kept == saved[..kept.size]
   claim if saved.get(kept.size) is some(refused) { not result.furthest().can_choose(refused) }
   claim result.game.chosen() == kept[..min(kept.size, trail.made.size)]
+  claim result.game.is_played_in(courtyard)
 
   var session = Session(courtyard, trail.made + trail.undone)
   spec replayed = session.game
   while session.game.choices.size > trail.made.size {
-    invariant session.furthest() == replayed
+    invariant session.furthest() == replayed and session.game.is_played_in(courtyard)
     invariant session.game.choices.size >= min(replayed.choices.size, trail.made.size)
 
     session.undo()
@@ -68,7 +69,7 @@ pub fn Session.new(courtyard: Courtyard, choices: [Tile]) -> Session {
   spec made = result.game.chosen()
   claim made.size <= choices.size and made == choices[..made.size]
   claim if choices.get(made.size) is some(refused) { not result.game.can_choose(refused) }
-  claim not result.can_redo()
+  claim not result.can_redo() and result.game.is_played_in(courtyard)
 
   var session = Session { game: Game(courtyard) }
   for at, tile in choices {
