@@ -10,6 +10,13 @@ It's a web page of HTML and SVG, written in Stet. Stet's pages are experimental,
     stet prove          # proves the claims
     stet release        # writes the site to site/dist
 
+## Open questions
+
+- Should The Clover's par be 3? It's 4, and it's the only par that can be beaten. Lowering it would take away stars that players have earned.
+- Should a clash that's wholly under the wall count? It does, so a tile can be forced, or a game can reach a dead end, for a reason that's out of sight. Such dead ends came up in about one random game in 650. Ignoring those clashes would change the rushes, and so perhaps the pars and saved games.
+- Should a best result have to be backed by the choices that won it? Only the number is saved, so one that's edited by hand is believed, even "won in -3". Checking would void the results that are saved already.
+- Should a lost game still say why each tile was laid? It doesn't, so that the news of the loss stays up.
+
 ## How to play
 
 Pick a kite or a dart, and point at the edge of the paving. The tile turns into place, and gold outlines show all that it would force. Turning it yourself takes it to the nearest place where it fits that way round. Point at a laid tile to see why it was forced, unless the game is lost, when that news stays up.
@@ -19,7 +26,7 @@ Pick a kite or a dart, and point at the edge of the paving. The tile turns into 
 | Aim | point | tap or drag | ↑ ↓ |
 | Turn | Turn buttons | Turn buttons | ← → |
 | Change shape | right-click | Kite and Dart buttons | K, D |
-| Lay | click | tap again | Enter |
+| Lay | click | tap again | Enter, once a key has aimed |
 | Ask why | point | tap | W, Shift+W |
 | Zoom | wheel | pinch | zoom buttons |
 | Pan, once zoomed | drag | drag | follows the tile |
@@ -32,12 +39,10 @@ Undo and hints are free. Your choices, even those that you've undone, and your b
 
 - A tile is **legal** if it overlaps no other, its arcs join its neighbors', and each of its corners can still be closed in one of the seven possible ways. A choice has to lie against a bare side.
 - A side is **bare** if some of it is inside the walls, and it has a tile on just one hand. It can take one kite or one dart. If just one of them is legal, it's **forced**, and is laid without costing a choice.
-- Paving stops at the wall, where tiles are cut to fit. The wall never makes a tile illegal, so it never forces one.
+- Paving stops at the wall, where tiles are drawn cut to fit. The wall never makes a tile illegal, but the parts of tiles that lie under it still have to match.
 - A fountain is **reached** when a tile touches its basin. Reaching them all wins, and doing that in par earns a star.
 - Legal tiles can still lead to a side where neither shape fits. That's a **dead end**, which doesn't win, and stops play until it's undone. The preview warns of it.
 - Undo removes a choice together with everything that it forced. Redo brings it back, until another choice is made.
-
-One question is open: should The Clover's par be 3? It's 4, and it's the only par that can be beaten. Lowering it would take away stars that players have earned.
 
 A corner is four whole numbers, which count steps in four directions, so nothing drifts. Floats are used to draw, to follow the pointer, and to skip tiles that are too far apart to touch.
 
@@ -74,7 +79,7 @@ These hold for every call that returns. They rest on three pieces of geometry th
 - Every choice can be undone, and each Undo or Redo moves one choice with all that it forced.
 - Undoing any number of choices brings back the very game that was there before them, and redoing as many puts everything back.
 - A new choice leaves nothing to redo, and a refused one leaves Undo and Redo alone.
-- Recording a game sets a best result only if that game is won, and then to the fewest choices so far. It changes nothing for another courtyard. What's read from the browser's storage is taken on trust.
+- Recording a game sets a best result only if that game is won, and then to the fewest choices so far. It changes nothing for another courtyard. A best result that's read from the browser's storage is taken on trust.
 - Recording keeps the choices that stand and those that Redo would bring back, unless the saved ones aren't those that the tab says it last saw. Then they stay as they are.
 - Resuming makes the saved choices again in order, as far as the first that's refused, and undoes just those that were undone.
 
@@ -85,7 +90,8 @@ These hold for every call that returns. They rest on three pieces of geometry th
 - That the courtyards are sound: their rooms leave no seam uncovered, each route wins in par, and a search of every choice finds no shorter win, except in The Clover.
 - That a star takes a win in par or better.
 - That the page plays the courtyard that it names, and only aims a tile where it can be laid. Those are checked after each event of a page test.
-- All that the page draws and does: arcs, previews, counts, explanations, hints, saving, Start over, and play by mouse, finger and keys. No test listens to the chimes.
+- That the page saves each move, says truly what it last saw, and follows other tabs. Runs of random steps in two tabs are compared with a plain history. Two tabs that save within a few milliseconds can still lose one move.
+- All that the page draws and does: arcs, previews, counts, explanations, hints, Start over, zooming, and play by mouse, finger, pen and keys. No test listens to the chimes.
 
 Two things are checked as the page runs, and would panic: that a courtyard's first tiles don't clash, and that the route which hints follow is legal.
 
