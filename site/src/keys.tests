@@ -87,3 +87,38 @@ test "without a touch screen, no size of window hides a button" {
     }
   }
 }
+
+test "Enter lays the kite that a new page holds out, and then has nothing to lay" {
+  tab = open_tab("/")
+  expect remark(tab)[0] == "This kite forces 21 tiles"
+  for _ in 0..2 {
+    tab.press("enter")
+    wait(3s)
+    expect scores(tab) == ["3 of 4", "1 of 2", "27"]
+  }
+}
+
+fn tab_to(tab: BrowserTab, target: Str) {
+  for _ in 0..20 {
+    if not tab.is_focused(target) { tab.press("tab") }
+  }
+
+  expect tab.is_focused(target)
+}
+
+test "Enter opens the help and chooses a courtyard without laying a tile" {
+  tab = open_tab("/")
+  tab_to(tab, "How to play")
+  tab.press("enter")
+  expect tab.is_visible("Hold a dart") and tiles_drawn(tab) == 5
+
+  tab.press("escape")
+  for target in [css(".current"), css(".plan:nth-child(2)")] {
+    tab_to(tab, target)
+    tab.press("enter")
+  }
+
+  wait(3s)
+  expect tab.texts(css(".current")) == ["Star Court Par 3"]
+  expect scores(tab) == ["4 of 4", "0 of 4", "5"]
+}
