@@ -1,7 +1,7 @@
 import test_tabs { BrowserTab, css, open_tab, wait }
-import ./reading { remark, resume, scores, tiles_drawn }
+import ./reading { inside, point_to, remark, resume, scores, tiles_drawn, tiles_foreseen }
 import ./rules/atlas
-import ./rules/game { first_choice }
+import ./rules/game { first_choice, second_choice }
 import ./rules/session { Session }
 import ./views/drawing
 import ./rules/tile
@@ -121,4 +121,74 @@ test "Enter opens the help and chooses a courtyard without laying a tile" {
   wait(3s)
   expect tab.texts(css(".current")) == ["Star Court Par 3"]
   expect scores(tab) == ["4 of 4", "0 of 4", "5"]
+}
+
+// Ways to come to a preview with no shortcut. Each leaves the focus somewhere other than a button.
+type Arrival = reload | pointing | click_on_text | focus_on_board | button_disabled | button_removed
+
+fn arrive(way: Arrival) -> BrowserTab {
+  tab = resume("gate", [first_choice, second_choice][..if way == :button_removed { 2 } else { 1 }])
+  match way {
+    :reload => {}
+    :pointing => point_to(tab, inside(second_choice))
+    :click_on_text => {
+      tab.click("Dart")
+      tab.click(css("h1"))
+    }
+    :focus_on_board => tab.focus(reading.board())
+    :button_disabled => {
+      tab.click("Undo")
+      point_to(tab, inside(first_choice))
+    }
+    :button_removed => tab.click("Next courtyard")
+  }
+
+  tab
+}
+
+test "however a preview came to be showing, Enter lays just that, for one choice" {
+  tab = arrive(Arrival.all[each(0..Arrival.all.size)])
+  (laid, foreseen, made) = (tiles_drawn(tab), tiles_foreseen(tab), tab.count(css(".choice")))
+  expect foreseen > 0
+  tab.press("enter")
+  wait(3s)
+  expect tiles_drawn(tab) == laid + foreseen and tab.count(css(".choice")) == made + 1
+}
+
+test "on any button, Enter does just what a click does, though a tile is held out" {
+  set_time_limit(120s)
+  (clicked, entered) = (open_tab("/", browser: "mouse"), open_tab("/", browser: "keyboard"))
+  buttons: List<Text> = [
+    css(".current"), "Turn the sound off", "How to play", "Zoom in", "Zoom out", "Kite", "Dart",
+    "Turn left", "Turn right", "Hint", "Lay it", "Undo", "Redo", "Start over",
+  ]
+  for button in buttons {
+    for tab in [clicked, entered] {
+      tab.set_reduced_motion(true)
+      tab.press("escape")
+      tab.press("k")
+    }
+
+    expect entered.is_enabled("Lay it")
+    clicked.click(button)
+    entered.press_in(button, "enter")
+    expect entered.screen() == clicked.screen()
+  }
+}
+
+test "an Enter that's held down on Next courtyard lays nothing there" {
+  tab = resume("gate", [first_choice, second_choice])
+  tab.focus("Next courtyard")
+  tab.key_down("enter")
+  tab.key_repeat("enter")
+  tab.key_up("enter")
+  expect scores(tab) == ["4 of 4", "0 of 4", "5"]
+}
+
+test "Enter lays nothing behind a dialog, even when no button there has the focus" {
+  tab = open_tab("/")
+  tab.click(each("How to play", css(".current")))
+  tab.click(css("dialog h2"))
+  tab.press("enter")
+  expect tab.is_visible(css("dialog")) and tab.count(css(".choice")) == 0
 }
