@@ -26,12 +26,12 @@ Pick a kite or a dart, and point at the edge of the paving. The tile turns into 
 | Aim | point | tap or drag | ↑ ↓ |
 | Turn | Turn buttons | Turn buttons | ← → |
 | Change shape | right-click | Kite and Dart buttons | K, D |
-| Lay | click | tap again | Enter, once a key has aimed |
+| Lay | click | tap again | Enter |
 | Ask why | point | tap | W, Shift+W |
 | Zoom | wheel | pinch | zoom buttons |
 | Pan, once zoomed | drag | drag | follows the tile |
 
-A double click counts as one click. A tap only lays a tile that an earlier tap, a drag or a hovering pen has aimed.
+A double click counts as one click. A tap only lays a tile that an earlier tap, a drag or a hovering pen has aimed. Enter lays the tile whose preview is showing, unless a dialog is open or a button has the focus, when it just presses that button.
 
 Undo and hints are free. Your choices, even those that you've undone, and your best results are kept in the browser. Tabs that show the same courtyard follow one another. One that slept through another's moves drops its next move, and catches up.
 

@@ -20,6 +20,12 @@ pub const commands: List<Command<Order>> = [
 
 var listener = Listener()
 
+// The page is a key's target when nothing in it has the focus. An Enter that repeats may have begun
+// on a button that's now gone.
+pub fn press_enter(key: KeyEvent) {
+  if key.target_is_self and not key.repeat { play.lay() }
+}
+
 pub fn press(key: KeyEvent) {
   order = @listener.press(key, commands) else return
   match order {

@@ -31,7 +31,7 @@ pub view Help() {
       <p>
         "Point at the edge of the paving, and your tile turns into place. Click to lay it, or "
         "right-click for the other shape. With a finger, tap once to aim and again to lay. "
-        "With these keys, Enter lays it."
+        "Enter lays it too, and these keys do the rest."
       </p>
       <shortcuts.Sheet commands={keys.commands}/>
     </Dialog>
