@@ -1,9 +1,7 @@
 import test_tabs { BrowserTab, css, open_tab, wait }
-import ./geometry/point { Point }
 import ./reading { remark, resume, scores, tiles_drawn, tiles_foreseen }
 import ./rules/atlas
-import ./rules/game { Game }
-import ./rules/tile { Tile }
+import ./rules/game { Game, way_to_run_out }
 
 with test_tabs
 
@@ -140,12 +138,7 @@ test "a win that's over par earns no star" {
 }
 
 test "when the choices run out, a hint says how far to go back" {
-  tab = resume("gate", [
-    Tile(:kite, Point(1, 1, 0, -1), 4),  // Only this one is on the route.
-    Tile(:dart, Point(-1, 0, -1, 1), 0),
-    Tile(:kite, Point(4, -1, 3, -3), 2),
-    Tile(:kite, Point(-1, -2, -2, -3), 5),
-  ])
+  tab = resume("gate", way_to_run_out)
   expect remark(tab) == ["Out of choices", "1 fountain is still dry. Undo gives a choice back."]
   expect scores(tab) == ["0 of 4", "1 of 2", "84"]
   expect tab.is_disabled("Kite") and tab.is_disabled("Lay it")

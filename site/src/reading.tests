@@ -1,6 +1,6 @@
 // Helpers that read the page back, and play on it.
 import json
-import test_tabs { BrowserTab, css, open_tab, wait }
+import test_tabs { BrowserTab, css, open_blank_tab, open_tab, wait }
 import ./geometry/point { Spot }
 import ./rules/tile { Tile }
 
@@ -46,6 +46,25 @@ pub fn lay_by_mouse(tab: BrowserTab, tile: Tile) {
   tab.click(if tile.shape == :kite { "Kite" } else { "Dart" })
   click_at(tab, inside(tile))
   wait(4s)
+}
+
+pub fn open_phone() -> BrowserTab {
+  tab = open_blank_tab()
+  tab.add_touch_screen()
+  tab.resize(390, 800)
+  tab.visit("/")
+  tab
+}
+
+pub fn touch(tab: BrowserTab, spot: Spot) {
+  (x, y) = pixel_of(tab, spot)
+  tab.finger_down(board(), x, y)
+}
+
+pub fn is_on_the_board(tab: BrowserTab, mark: Str) -> Bool {
+  (ground, box) = (tab.bounding_box(board()), tab.bounding_box(css(mark)))
+  ground.x <= box.x <= ground.x + ground.width - box.width
+    and ground.y <= box.y <= ground.y + ground.height - box.height
 }
 
 pub fn saved_game(id: Str, choices: [Tile]) -> Text {

@@ -13,6 +13,14 @@ pub const way_to_a_dead_end: List<Tile> = [
   Tile(:kite, Point(-7, 3, -6, 3), 2),
 ]
 
+// These use up Garden Gate's allowance. Only the first is on its route.
+pub const way_to_run_out: List<Tile> = [
+  first_choice,
+  Tile(:dart, Point(-1, 0, -1, 1), 0),
+  Tile(:kite, Point(4, -1, 3, -3), 2),
+  Tile(:kite, Point(-1, -2, -2, -3), 5),
+]
+
 pub fn sample(
   allowance: Size?,
   fountains: [Point] = [Point(1, 0, 4, 1), Point(-1, 0, -4, -1)],

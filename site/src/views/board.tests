@@ -1,26 +1,14 @@
 import random
-import test_tabs { BrowserTab, css, open_blank_tab, open_tab, wait }
+import test_tabs { BrowserTab, css, open_tab, wait }
 import ../reading {
-  click_at, inside, lay_by_mouse, pixel_of, point_to, remark, resume, scores, tiles_drawn,
+  click_at, inside, is_on_the_board, lay_by_mouse, open_phone, pixel_of, point_to, remark, resume,
+  scores, tiles_drawn, touch,
 }
 import ../rules/atlas
 import ../rules/game { first_choice, second_choice }
 import ../rules/hand { Hand }
 
 with test_tabs
-
-fn open_phone() -> BrowserTab {
-  tab = open_blank_tab()
-  tab.add_touch_screen()
-  tab.resize(390, 800)
-  tab.visit("/")
-  tab
-}
-
-fn touch(tab: BrowserTab, spot: Spot) {
-  (x, y) = pixel_of(tab, spot)
-  tab.finger_down(reading.board(), x, y)
-}
 
 test "two clicks win the first courtyard" {
   tab = open_tab("/")
@@ -152,12 +140,6 @@ test "in any courtyard, it takes two taps on the held tile to lay it" {
       expect tab.is_enabled("Undo") == is_laid
     }
   }
-}
-
-fn is_on_the_board(tab: BrowserTab, mark: Str) -> Bool {
-  (ground, box) = (tab.bounding_box(reading.board()), tab.bounding_box(css(mark)))
-  ground.x <= box.x <= ground.x + ground.width - box.width
-    and ground.y <= box.y <= ground.y + ground.height - box.height
 }
 
 test "on a zoomed board, a hint's tile is brought into view" {
