@@ -54,6 +54,12 @@ class Tab:
         while not self.ask("!!document.querySelector('.held')"):
             pass
 
+    def reload(self):
+        self.post("Page.reload")
+        self.wait_for("method", "Page.loadEventFired")
+        while not self.ask("!!document.querySelector('.tile')"):
+            pass
+
     def middle_of(self, selector):
         box = self.ask(f"document.querySelector('{selector}').getBoundingClientRect().toJSON()")
         return box["x"] + box["width"] / 2, box["y"] + box["height"] / 2
@@ -76,6 +82,9 @@ class Tab:
     def choices_made(self):
         return self.ask("document.querySelectorAll('.choice').length")
 
+    def remark(self):
+        return self.ask("[...document.querySelectorAll('.remark p')].map(it => it.textContent)")
+
 
 def a_pen_that_cannot_hover_aims_first_and_then_lays(tab):
     for spot in [(0, 6), (2, 0.5), (-2, 0.5)]:
@@ -89,6 +98,20 @@ def a_pen_that_hovers_lays_at_one_tap(tab):
     tab.pointer("mouseMoved", *tab.pixel_of(2, 0.5), pointerType="pen")
     tab.press(*tab.pixel_of(2, 0.5), kind="pen")
     assert tab.choices_made() == 1
+
+
+def a_pen_asks_why_after_a_loss(tab):
+    choices = [{"shape": shape, "center": dict(zip("abcd", center)), "heading": heading}
+               for shape, center, heading in [
+                   ("kite", (1, 1, 0, -1), 4), ("dart", (-1, 0, -1, 1), 0),
+                   ("kite", (4, -1, 3, -3), 2), ("kite", (-1, -2, -2, -3), 5)]]
+    tab.ask(f"localStorage.setItem('progress', '{json.dumps({'choices': {'gate': choices}})}')")
+    tab.reload()
+    tab.press(*tab.middle_of(".choice + .choice"), kind="pen")
+    assert tab.remark()[:2] == ["Out of choices", "This dart was your choice 2"], tab.remark()
+    tab.pointer("mouseMoved", *tab.middle_of(".choice"), pointerType="pen")
+    assert tab.remark()[:2] == ["Out of choices", "This kite was your choice 1"], tab.remark()
+    assert tab.choices_made() == 4
 
 
 def a_double_click_on_a_plan_lays_nothing_even_if_it_slips(tab):
@@ -113,6 +136,7 @@ with tempfile.TemporaryDirectory(ignore_cleanup_errors=True) as profile:
     tab = Tab(profile)
     for test in [a_pen_that_cannot_hover_aims_first_and_then_lays,
                  a_pen_that_hovers_lays_at_one_tap,
+                 a_pen_asks_why_after_a_loss,
                  a_double_click_on_a_plan_lays_nothing_even_if_it_slips]:
         tab.start_afresh(f"http://127.0.0.1:{server.server_port}")
         try:

@@ -1,10 +1,15 @@
 // A lost game says why its tiles were laid, and still says that it's lost.
-import test_tabs { BrowserTab, css }
+import random
+import test_tabs { BoundingBox, BrowserTab, css, open_tab }
+import ../geometry/point { Spot }
 import ../reading {
-  inside, is_on_the_board, open_phone, point_to, remark, resume, saved_game, scores, tiles_drawn,
-  touch,
+  click_at, inside, is_on_the_board, open_phone, point_to, remark, resume, saved_game, scores,
+  tiles_drawn, touch,
 }
 import ../rules/game { way_to_a_dead_end, way_to_run_out }
+import ../rules/atlas
+import ../rules/session { Session }
+import ../rules/tile { Tile }
 import ./drawing
 
 with test_tabs
@@ -64,4 +69,118 @@ test "a hint doesn't hide the news that the game is lost" {
     "The hints go another way",
     "To follow them, undo 3 choices and ask again.",
   ]
+}
+
+data Loss { id: Text, choices: List<Tile>, headline: Text, red_marks: Int }
+
+const losses: List<Loss> = [
+  Loss { id: "twins", choices: way_to_a_dead_end, headline: "A dead end", red_marks: 1 },
+  Loss { id: "gate", choices: way_to_run_out, headline: "Out of choices", red_marks: 0 },
+]
+
+fn expect_news_of(loss: Loss, tab: BrowserTab) {
+  expect remark(tab)[0] == loss.headline and tab.count(css(".dead-end")) == loss.red_marks
+}
+
+// The outline of the tile that's asked about, then its other marks, and its two lines of words.
+fn answer(tab: BrowserTab) -> List<Text> {
+  marks = [".inspected", ".rival", ".blocker"].filter(mark => tab.count(css(mark)) > 0)
+  lines = remark(tab)
+  marks.filter_map(mark => tab.attribute(css(mark), "d")) + lines[lines.size - 2..]
+}
+
+fn answers_by_key(tab: BrowserTab, key: Str) -> Set<List<Text>> {
+  var answers = Set<List<Text>>()
+  for _ in 0..tiles_drawn(tab) {
+    tab.press(key)
+    answers.add(answer(tab))
+  }
+
+  answers
+}
+
+test "after a loss, the keys reach every tile, and get the answers that they did before it" {
+  set_time_limit(120s)
+  (loss, key) = each((losses[0], "w"), (losses[1], "shift+w"))
+  tab = resume(loss.id, loss.choices)
+  after = answers_by_key(tab, key)
+  expect after.size == tiles_drawn(tab)
+
+  tab.click("Undo")
+  for before in answers_by_key(tab, key) { expect after.has(before) }
+}
+
+test "after a loss, a mouse and a finger get the answers that the keys do" {
+  set_time_limit(120s)
+  (loss, is_finger) = (losses[each(0, 1)], each(false, true))
+  tab = if is_finger { open_phone() } else { open_tab("/") }
+  tab.store(:local, "progress", saved_game(loss.id, loss.choices))
+  tab.reload()
+  tiles = Session(atlas.find(loss.id) else panic("it's there"), loss.choices).game.paving.tiles
+  for at in 0..tiles.size by 11 {
+    if is_finger {
+      touch(tab, inside(tiles[at]))
+      tab.finger_up()
+    } else {
+      point_to(tab, inside(tiles[at]))
+    }
+
+    pointed_out = answer(tab)
+    expect pointed_out[0] == drawing.outlines([tiles[at]])
+    expect_news_of(loss, tab)
+    tab.press("w")
+    tab.press("shift+w")
+    expect answer(tab) == pointed_out
+  }
+}
+
+test "whatever is pointed at or asked, a lost game says so, and stays as it is" {
+  set_time_limit(120s)
+  loss = losses[each(0, 1)]
+  tab = resume(loss.id, loss.choices)
+  before = (scores(tab), tab.stored(:local, "progress"))
+  keys = ["w", "shift+w", "h", "enter", "k", "d", "left", "down"]
+  var dice = random.new(1)
+  for _ in 0..80 {
+    spot = Spot { x: dice.float() * 14.0 - 7.0, y: dice.float() * 14.0 - 7.0 }
+    match dice.below(8) {
+      0 => point_to(tab, spot)
+      1 => click_at(tab, spot)
+      2 => tab.right_click(reading.board())
+      3 => tab.hover(css("h1"))
+      else => tab.press(keys[dice.below(keys.size)])
+    }
+
+    expect_news_of(loss, tab)
+    expect (scores(tab), tab.stored(:local, "progress")) == before
+  }
+}
+
+fn layout(tab: BrowserTab) -> List<BoundingBox> {
+  [reading.board(), "Undo"].map(part => tab.bounding_box(part))
+}
+
+test "in a window of any shape, a loss and its notes can be read, and nothing moves for them" {
+  set_time_limit(120s)
+  loss = losses[each(0, 1)]
+  tab = resume(loss.id, loss.choices)
+  tab.set_reduced_motion(true)
+  for (width, height) in [(320, 700), (360, 700), (844, 390), (768, 1024), (1366, 650)] {
+    tab.resize(width, height)
+    tab.click("Undo")
+    before = layout(tab)
+
+    // These give the loss's own words, a hint's, a choice's and a forced tile's.
+    for key in ["ctrl+shift+z", "h", "w", "w"] {
+      tab.press(key)
+      expect_news_of(loss, tab)
+      expect layout(tab) == before and has_every_button_in_view(tab, width, height)
+      expect not tab.overflows_horizontally(css(".remark"))
+      lines = tab.bounding_boxes(css(".remark p"))
+      for at, line in lines {
+        others = lines[..at] + tab.bounding_boxes(css("button, #board"))
+        expect line.height > 16.0 and not others.any(other => other.overlaps(line))
+      }
+    }
+  }
 }
