@@ -15,11 +15,10 @@ It's a web page of HTML and SVG, written in Stet. Stet's pages are experimental,
 - Should The Clover's par be 3? It's 4, and it's the only par that can be beaten. Lowering it would take away stars that players have earned.
 - Should a clash that's wholly under the wall count? It does, so a tile can be forced, or a game can reach a dead end, for a reason that's out of sight. Such dead ends came up in about one random game in 650. Ignoring those clashes would change the rushes, and so perhaps the pars and saved games.
 - Should a best result have to be backed by the choices that won it? Only the number is saved, so one that's edited by hand is believed, even "won in -3". Checking would void the results that are saved already.
-- Should a lost game still say why each tile was laid? It doesn't, so that the news of the loss stays up.
 
 ## How to play
 
-Pick a kite or a dart, and point at the edge of the paving. The tile turns into place, and gold outlines show all that it would force. Turning it yourself takes it to the nearest place where it fits that way round. Point at a laid tile to see why it was forced, unless the game is lost, when that news stays up.
+Pick a kite or a dart, and point at the edge of the paving. The tile turns into place, and gold outlines show all that it would force. Turning it yourself takes it to the nearest place where it fits that way round. Point at a laid tile to see why it was forced. That works in a lost game too, where the headline of the loss stays up, and a note or a hint takes the place of its second line.
 
 | | Mouse | Finger or pen | Keys |
 |-|-|-|-|

@@ -1,4 +1,5 @@
 main {
+  --extra-line: 0rem;
   display: grid;
   grid-template:
     ".        board" 1fr
@@ -15,6 +16,9 @@ main {
   color: var(--ivory);
   background: radial-gradient(circle at 62% 48%, #27564e, var(--garden) 70%);
 }
+
+/* A loss needs one more line for a note. The shapes' buttons give it up, so the board stays still. */
+main.lost { --extra-line: 1.25rem }
 
 header { grid-area: header; display: grid; gap: 0.9rem }
 h1 { margin: 0; font: 2.5rem / 1 var(--font-heading); letter-spacing: 0 }

@@ -31,13 +31,7 @@ var pointed_out: Tile? = none
 
 // This is the position in the paving of a tile that a pointer or a key has picked out.
 var asked_about: Size? = none
-
-// A note on one tile mustn't hide the news that the game is lost.
-pub live inspected = if @hand.is_out or @outcome is :dead_end | :out_of_choices {
-  none
-} else {
-  @asked_about
-}
+pub live inspected = if @hand.is_out { none } else { @asked_about }
 
 // A key or a button can pick out a tile that's off a zoomed board, which follows this count.
 pub var picks = 0
@@ -53,6 +47,7 @@ pub live game = @session.game
 pub live outcome = @game.outcome()
 pub live tiles_shown = @game.paving.tiles.size - @unshown
 pub live is_rushing = @unshown > 0
+pub live shows_loss = not @is_rushing and @outcome is :dead_end | :out_of_choices
 pub live can_aim = @outcome == :playing and not @is_rushing
 pub live can_hint = @courtyard.par() > 0 and @outcome != :won and not @is_rushing
 pub live can_undo = @session.can_undo()

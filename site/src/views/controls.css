@@ -2,7 +2,7 @@
 
 .hand {
   display: grid;
-  grid-template: 5.5rem 2.75rem / repeat(4, minmax(0, 1fr));
+  grid-template: calc(5.5rem - var(--extra-line)) 2.75rem / repeat(4, minmax(0, 1fr));
   gap: 0.5rem;
   margin: 0;
   padding: 0;
@@ -59,5 +59,5 @@
 @media (max-width: 700px), (max-height: 640px), (orientation: portrait) {
   .controls { gap: 0.25rem }
   .victory { height: 6.5rem }
-  .hand { grid-template-rows: 3.25rem 2.75rem }
+  .hand { grid-template-rows: calc(3.25rem - var(--extra-line)) 2.75rem }
 }

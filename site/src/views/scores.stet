@@ -23,19 +23,24 @@ pub view Scores() {
   </dl>
 }
 
-fn current_remark() -> Remark {
+// What there is to say in place of how the game stands.
+fn current_note() -> Remark? {
   if play.is_rushing { return words.about_rush }
   if play.inspected is some(at) { return words.about_tile(play.game, at) }
   if play.preview is some(next) { return words.about_preview(play.game, next) }
-  if play.strayed is some(choices) { return words.about_straying(choices) }
-  words.about_game(play.game, play.courtyard)
+  words.about_straying(try play.strayed)
 }
 
 pub view Commentary() {
-  live remark = current_remark()
+  live standing = words.about_game(play.game, play.courtyard)
+  live note = current_note()
 
-  <div class="remark" class.bad={@remark.is_warning} role="status">
-    <p class="headline">{@remark.headline}</p>
-    <p>{@remark.detail}</p>
+  // No note replaces the headline of a loss.
+  live lead = if play.shows_loss { @standing } else { @note else @standing }
+
+  <div class="remark" class.bad={@lead.is_warning} role="status">
+    <p class="headline">{@lead.headline}</p>
+    if play.shows_loss and @note is some(note) { <p class="subheading">{note.headline}</p> }
+    <p>{(@note else @standing).detail}</p>
   </div>
 }
