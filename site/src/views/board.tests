@@ -5,7 +5,7 @@ import ../reading {
   scores, tiles_drawn, touch,
 }
 import ../rules/atlas
-import ../rules/game { first_choice, second_choice }
+import ../rules/game { first_choice, second_choice, way_to_a_dead_end }
 import ../rules/hand { Hand }
 
 with test_tabs
@@ -184,6 +184,16 @@ test "a zoomed board that's been dragged away from the held tile stays there unt
   expect not is_on_the_board(tab, ".held .glaze")
   tab.press("h")
   expect is_on_the_board(tab, ".held .glaze")
+}
+
+test "on a zoomed board, asking about a far tile leaves a dead end's red mark in view" {
+  tab = resume("twins", way_to_a_dead_end)
+  tab.click("Zoom in")
+  tab.click("Zoom in")
+  tab.press("w")
+  expect is_on_the_board(tab, ".dead-end")
+  tab.press("shift+w")
+  expect is_on_the_board(tab, ".inspected") and is_on_the_board(tab, ".dead-end")
 }
 
 test "a narrow window has zoom buttons, unless there are fingers to pinch it" {
