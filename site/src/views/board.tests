@@ -1,5 +1,6 @@
 import random
 import test_tabs { BrowserTab, css, open_tab, wait }
+import ../geometry/point { Point }
 import ../reading {
   click_at, inside, is_on_the_board, lay_by_mouse, open_phone, pixel_of, point_to, remark, resume,
   scores, tiles_drawn, touch,
@@ -7,6 +8,7 @@ import ../reading {
 import ../rules/atlas
 import ../rules/game { first_choice, second_choice, way_to_a_dead_end }
 import ../rules/hand { Hand }
+import ../rules/tile { Tile }
 
 with test_tabs
 
@@ -194,6 +196,36 @@ test "on a zoomed board, asking about a far tile leaves a dead end's red mark in
   expect is_on_the_board(tab, ".dead-end")
   tab.press("shift+w")
   expect is_on_the_board(tab, ".inspected") and is_on_the_board(tab, ".dead-end")
+}
+
+// This leaves two red marks in The Cloister, at the far end of the paving.
+const way_to_two_dead_ends: List<Tile> = [
+  Tile(:kite, Point(-8, -1, 2, -1), 6),
+  Tile(:kite, Point(-11, 0, -2, 1), 0),
+  Tile(:kite, Point(-7, 1, 4, -1), 5),
+]
+
+test "at a dead end, every red mark is in view with whichever tile W picks out, at any zoom" {
+  set_time_limit(120s)
+  (width, height, zooms) = each((1280, 800, 2), (360, 700, 1), (1000, 400, 2))
+  tab = resume("cloister", way_to_two_dead_ends)
+  tab.resize(width, height)
+  for _ in 0..zooms { tab.click("Zoom in") }
+  for _ in 0..tiles_drawn(tab) {
+    tab.press("w")
+    for mark in [".inspected", ".dead-end:has(+ .dead-end)", ".dead-end + .dead-end"] {
+      expect is_on_the_board(tab, mark)
+    }
+  }
+}
+
+test "the buttons zoom right in on a tile that's far from a red mark, and W keeps a zoom that fits" {
+  tab = resume("twins", way_to_a_dead_end)
+  for key in ["w", "shift+w"] { tab.press(key) }
+  for _ in 0..2 { tab.click("Zoom in") }
+  expect tab.is_disabled("Zoom in") and is_on_the_board(tab, ".inspected")
+  tab.press("w")
+  expect tab.is_disabled("Zoom in") and is_on_the_board(tab, ".dead-end")
 }
 
 test "a narrow window has zoom buttons, unless there are fingers to pinch it" {
