@@ -18,7 +18,7 @@ It's a web page of HTML and SVG, written in Stet. Stet's pages are experimental,
 
 ## How to play
 
-Pick a kite or a dart, and point at the edge of the paving. The tile turns into place, and gold outlines show all that it would force. Turning it yourself takes it to the nearest place where it fits that way round. Point at a laid tile to see why it was forced. That works in a lost game too, where the headline of the loss stays up, and a note or a hint takes the place of its second line.
+Pick a kite or a dart, and point at the edge of the paving. The tile turns into place, and gold outlines show all that it would force. Turning it yourself takes it to the nearest place where it fits that way round. Point at a laid tile to see why it was forced. That works in a lost game too, where the headline of the loss stays up, and a note or a hint takes the place of its second line. If W picks out a tile that a zoomed board can't show together with a dead end's red marks, the board zooms out until it can.
 
 | | Mouse | Finger or pen | Keys |
 |-|-|-|-|

@@ -1,6 +1,6 @@
 // The picture of the courtyard, and what a mouse, a finger or a pen does there.
 import page
-import extra/gestures { Motion }
+import extra/gestures
 import extra/zoomable/buttons { Buttons }
 import extra/zoomable/zoom { Zoom }
 import ../geometry/point { Spot }
@@ -55,21 +55,22 @@ pub view Board() {
   fn zoom_by(scale: F64) {
     viewer = measured_camera() else return
     was_in_view = play.picked is some(tile) and viewer.shows(tile.center.spot(), @lens)
-    viewer.follow(Motion { x: viewer.width / 2.0, y: viewer.height / 2.0, scale }, edit @lens)
-    if was_in_view { show_picked_tile() }
+    viewer.zoom_by(scale, edit @lens)
+    if was_in_view { show_picked_tile(marks: []) }
   }
 
-  fn show_picked_tile() {
+  fn show_picked_tile(marks: [Spot]) {
     if @lens.scale == 1.0 { return }
     tile = play.picked else return
     viewer = measured_camera() else return
-    viewer.bring_into_view(tile.center.spot(), edit @lens)
+    viewer.bring_into_view(tile.center.spot(), marks, edit @lens)
   }
 
   task follow_the_keys {
     restart on play.picks
 
-    show_picked_tile()
+    red_marks = play.game.paving.dead_ends().flat_map(side => side.ends().map(end => end.spot()))
+    show_picked_tile(red_marks)
   }
 
   <div class="board">

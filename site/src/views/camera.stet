@@ -28,6 +28,10 @@ pub fn Camera.follow(self, motion: Motion, edit lens: Zoom) {
   lens.follow(motion, across, down, closest)
 }
 
+pub fn Camera.zoom_by(self, scale: F64, edit lens: Zoom) {
+  @follow(Motion { x: @width / 2.0, y: @height / 2.0, scale }, edit lens)
+}
+
 fn Camera.pixel_of(self, spot: Spot, lens: Zoom) -> (F64, F64) {
   (across, down) = @extents()
   x = drawn_at((spot.x - @frame.left) / @frame.width, lens.x, lens.scale, across)
@@ -41,11 +45,21 @@ pub fn Camera.shows(self, spot: Spot, lens: Zoom) -> Bool {
 }
 
 // Pans no farther than it takes to show the whole of a tile whose center is at this spot.
-pub fn Camera.bring_into_view(self, spot: Spot, edit lens: Zoom) {
+fn Camera.pan_to(self, spot: Spot, edit lens: Zoom) {
   (x, y) = @pixel_of(spot, lens)
   margin = @pixel_of(spot + Spot { x: 1.5, y: 0.0 }, lens).0 - x
   (to_x, to_y) = (min(max(x, margin), @width - margin), min(max(y, margin), @height - margin))
   @follow(Motion { x: to_x, y: to_y, dx: to_x - x, dy: to_y - y }, edit lens)
+}
+
+// Shows a tile together with some marks, and zooms out if they can't all be seen otherwise.
+pub fn Camera.bring_into_view(self, spot: Spot, marks: [Spot], edit lens: Zoom) {
+  while lens.scale > 1.0 {
+    for mark in marks { @pan_to(mark, edit lens) }
+    @pan_to(spot, edit lens)
+    if marks.all(mark => @shows(mark, lens)) { return }
+    @zoom_by(0.5, edit lens)
+  }
 }
 
 pub fn zoomed(frame: Frame, lens: Zoom) -> Frame {
