@@ -10,12 +10,6 @@ It's a web page of HTML and SVG, written in Stet. Stet's pages are experimental,
     stet prove          # proves the claims
     stet release        # writes the site to site/dist
 
-## Open questions
-
-- Should The Clover's par be 3? It's 4, and it's the only par that can be beaten. Lowering it would take away stars that players have earned.
-- Should a clash that's wholly under the wall count? It does, so a tile can be forced, or a game can reach a dead end, for a reason that's out of sight. Such dead ends came up in about one random game in 650. Ignoring those clashes would change the rushes, and so perhaps the pars and saved games.
-- Should a best result have to be backed by the choices that won it? Only the number is saved, so one that's edited by hand is believed, even "won in -3". Checking would void the results that are saved already.
-
 ## How to play
 
 Pick a kite or a dart, and point at the edge of the paving. The tile turns into place, and gold outlines show all that it would force. Turning it yourself takes it to the nearest place where it fits that way round. Point at a laid tile to see why it was forced. That works in a lost game too, where the headline of the loss stays up, and a note or a hint takes the place of its second line. If W picks out a tile that a zoomed board can't show together with a dead end's red marks, the board zooms out until it can.
@@ -32,14 +26,15 @@ Pick a kite or a dart, and point at the edge of the paving. The tile turns into 
 
 A double click counts as one click. A tap only lays a tile that an earlier tap, a drag or a hovering pen has aimed. Enter lays the tile whose preview is showing, unless a dialog is open or a button has the focus, when it just presses that button.
 
-Undo and hints are free. Your choices, even those that you've undone, and your best results are kept in the browser. Tabs that show the same courtyard follow one another. One that slept through another's moves drops its next move, and catches up.
+Undo and hints are free. Your choices, even those that you've undone, and your best results are kept in the browser. A saved best result is believed, since only its own player can edit it. Tabs that show the same courtyard follow one another. One that slept through another's moves drops its next move, and catches up.
 
 ## The rules
 
 - A tile is **legal** if it overlaps no other, its arcs join its neighbors', and each of its corners can still be closed in one of the seven possible ways. A choice has to lie against a bare side.
 - A side is **bare** if some of it is inside the walls, and it has a tile on just one hand. It can take one kite or one dart. If just one of them is legal, it's **forced**, and is laid without costing a choice.
-- Paving stops at the wall, where tiles are drawn cut to fit. The wall never makes a tile illegal, but the parts of tiles that lie under it still have to match.
+- Paving stops at the wall, where tiles are drawn cut to fit. The wall never makes a tile illegal, but the parts of tiles that lie under it still have to match. So a tile can be forced, or a game can reach a dead end, for a reason that's out of sight.
 - A fountain is **reached** when a tile touches its basin. Reaching them all wins, and doing that in par earns a star.
+- **Par** is the fewest choices that can win, and following the hints from the start takes just that many. A star goes by today's par, so a best result that's above it still shows, but has no star.
 - Legal tiles can still lead to a side where neither shape fits. That's a **dead end**, which doesn't win, and stops play until it's undone. The preview warns of it.
 - Undo removes a choice together with everything that it forced. Redo brings it back, until another choice is made.
 
