@@ -81,7 +81,7 @@ These hold for every call that returns. They rest on three pieces of geometry th
 
 - The three pieces of geometry. Each is compared with a slow model that measures polygons and arcs, and finds the seven kinds of corner by trying them all. So are the bare sides, forced tiles and dead ends of whole games in every courtyard, including The Cloister's two ends meeting in step and out of it.
 - That no open corner is left with a tile that it must have, that no floor shows once no side is bare, and that rushes end.
-- That the courtyards are sound: their rooms leave no seam uncovered, each route wins in par, and a search of every choice finds no shorter win, except in The Clover.
+- That the courtyards are sound: their rooms leave no seam uncovered, each route wins in par, and a search of every choice finds no shorter win. Following the hints earns each star.
 - That a star takes a win in par or better.
 - That the page plays the courtyard that it names, and only aims a tile where it can be laid. Those are checked after each event of a page test.
 - That the page saves each move, says truly what it last saw, and follows other tabs. Runs of random steps in two tabs are compared with a plain history. Two tabs that save within a few milliseconds can still lose one move.

@@ -39,8 +39,8 @@ pub const courtyards: List<Courtyard> = [
     ],
     allowance: 5,
     route: [
-      Tile(:kite, Point(1, 1, 0, -1), 4), Tile(:dart, Point(-1, 1, 0, 1), 8),
-      Tile(:kite, Point(-2, 3, 1, 4), 5), Tile(:kite, Point(7, 0, 4, -5), 8),
+      Tile(:dart, Point(-1, 0, -1, 1), 0), Tile(:kite, Point(1, 0, -1, -1), 4),
+      Tile(:kite, Point(-4, -1, -4, 1), 7),
     ],
   },
   Courtyard {

@@ -5,11 +5,11 @@ import ./game { Game }
 import ./model
 
 // How many tiles there are at the start of each route, and after each of its choices. These came
-// from a separate program, which worked on polygons in floats.
+// from a separate program, which worked on polygons in floats, but The Clover's are the owner's.
 const sizes: List<List<Int>> = [
   [5, 27, 104],
   [5, 27, 55, 250],
-  [5, 27, 55, 318, 365],
+  [5, 6, 55, 301],
   [5, 27, 156, 308],
   [5, 27, 171, 588, 639],
   [5, 6, 54, 130],
@@ -98,9 +98,25 @@ fn in_fixed_order(tiles: [Tile]) -> List<Tile> {
   tiles.sorted_by(tile => (tile.center.a, tile.center.b, tile.center.c, tile.center.d))
 }
 
-test "par is the fewest choices that can win, but The Clover's can be beaten by one" {
+test "par is the fewest choices that can win, in every courtyard that has a fountain" {
   set_time_limit(120s)
-  courtyard = courtyards[each(0..8)]
-  spare = if courtyard.id == "clover" { 1 } else { 0 }
-  expect fewest_choices_to_win(courtyard) == courtyard.par() - spare
+  winnable = courtyards.filter(courtyard => not courtyard.fountains.is_empty())
+  courtyard = winnable[each(0..winnable.size)]
+  expect fewest_choices_to_win(courtyard) == courtyard.par()
+}
+
+test "as The Clover's advice says, one choice on its route spills into every leaf" {
+  courtyard = courtyards[2]
+  var game = Game(courtyard)
+  for tile in courtyard.route { expect game.choose(tile) }
+
+  rush = game.paving.tiles[game.choices[2].at + 1..]
+  rooms = courtyard.rooms.map(room => room.map(corner => corner.spot()))
+  for leaf in 1..=3 {
+    in_just_that_leaf = rush.count(tile => {
+      rooms.filter(room => model.encloses(room, tile.middle())) == [rooms[leaf]]
+    })
+
+    expect in_just_that_leaf > 10
+  }
 }

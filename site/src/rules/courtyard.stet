@@ -15,7 +15,7 @@ pub data Courtyard {
   first_tiles: List<Tile>,
   fountains: List<Point>,
   allowance: Size?,   // This is none if there's no limit on choices.
-  route: List<Tile>,  // These choices reach every fountain, and their number is the par.
+  route: List<Tile>,  // These choices win, and no fewer can. Their number is the par.
 }
 
 pub fn Courtyard.par(self) -> Size { @route.size }
