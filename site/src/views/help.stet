@@ -40,7 +40,9 @@ pub view Help() {
 
 view Rules() {
   <p>
-    "Touch every fountain with a tile before your choices run out. Do it in par, and you earn a star."
+    "Touch every fountain with a tile before your choices run out. "
+    <strong>"Par"</strong>
+    " is the fewest choices that can win a courtyard. Win in par, and you earn a star."
   </p>
   <div class="examples">
     <Example tiles={matched} caption="The arcs join, so these fit."/>
@@ -55,7 +57,8 @@ view Rules() {
     "Point at a laid tile to see why it's there."
   </p>
   <p>
-    "A choice that fits can still lead to a side where neither shape does. Then you'll need Undo."
+    "A choice that fits can still lead to a side where neither shape does. Then you'll need Undo. "
+    "Tiles carry on under the wall, and have to match there too, so the cause may be out of sight."
   </p>
 }
 
