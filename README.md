@@ -6,7 +6,7 @@ It's a web page of HTML and SVG, written in Stet. Stet's pages are experimental,
 
     stet run --watch    # serves the page, and needs Node 22.15 or later
     stet test           # runs the tests, some of which need Chromium
-    stet test --scripts # also tries a pen and a slipping mouse, and needs Python
+    stet test --scripts # also listens to the chimes, tries a pen and a slipping mouse, and needs Python
     stet prove          # proves the claims
     stet release        # writes the site to site/dist
 
@@ -25,6 +25,8 @@ Pick a kite or a dart, and point at the edge of the paving. The tile turns into 
 | Pan, once zoomed | drag | drag | follows the tile |
 
 A double click counts as one click. A tap only lays a tile that an earlier tap, a drag or a hovering pen has aimed. Enter lays the tile whose preview is showing, unless a dialog is open or a button has the focus, when it just presses that button.
+
+A rush chimes. With the sound off, no note starts, even in a rush that's under way.
 
 Undo and hints are free. Your choices, even those that you've undone, and your best results are kept in the browser. A saved best result is believed, since only its own player can edit it. Tabs that show the same courtyard follow one another. One that slept through another's moves drops its next move, and catches up.
 
@@ -85,7 +87,9 @@ These hold for every call that returns. They rest on three pieces of geometry th
 - That a star takes a win in par or better.
 - That the page plays the courtyard that it names, and only aims a tile where it can be laid. Those are checked after each event of a page test.
 - That the page saves each move, says truly what it last saw, and follows other tabs. Runs of random steps in two tabs are compared with a plain history. Two tabs that save within a few milliseconds can still lose one move.
-- All that the page draws and does: arcs, previews, counts, explanations, hints, Start over, zooming, and play by mouse, finger, pen and keys. No test listens to the chimes.
+- All that the page draws and does: arcs, previews, counts, explanations, hints, Start over, zooming, and play by mouse, finger, pen and keys.
+- That a lost game says so once its rush has been shown, whatever is pointed at or asked, and that asking changes nothing.
+- That no note starts with the sound off, and that a rush can be heard with it on. test/chimes.py counts the notes in Chromium, and measures what goes to the speakers. It doesn't check the tune.
 
 Two things are checked as the page runs, and would panic: that a courtyard's first tiles don't clash, and that the route which hints follow is legal.
 

@@ -49,6 +49,7 @@ class Tab:
 
     def start_afresh(self, url):
         self.send("Storage.clearDataForOrigin", origin=url, storageTypes="all")
+        self.send("Emulation.setEmulatedMedia", features=[])
         self.send("Page.navigate", url=url)
         while not self.ask("!!document.querySelector('.held')"):
             pass
