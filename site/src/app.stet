@@ -7,7 +7,12 @@ import ./views/picker { Picker }
 import ./views/scores { Commentary, Scores }
 
 view Page() {
-  <main class="dark" class.lost={play.shows_loss} on.keydown={keys.press(event)} on.keydown.enter={keys.press_enter(event)}>
+  <main
+    class="dark"
+    class.lost={play.shows_loss}
+    on.keydown={keys.press(event)}
+    on.keydown.enter={keys.press_enter(event)}
+  >
     <header>
       <h1>"Kites and Darts " <span>"Courtyard"</span></h1>
       <p>
