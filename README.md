@@ -1,6 +1,6 @@
 # Kites and Darts Courtyard
 
-A puzzle played with Penrose's two tiles. Pave your way to every fountain with a small allowance of choices. After each one, the page lays every tile that has become the only option, and one good choice can bring four hundred more. There are eight courtyards, and an open plaza with no limit.
+A puzzle played with Penrose's two tiles. Pave your way to every fountain with a small allowance of choices. After each one, the page lays every tile that has become the only option, and one good choice can bring four hundred more. There are eight courtyards, an open plaza with no limit, and as many more as you care to make or share.
 
 It's a web page of HTML and SVG, written in Stet. Stet's pages are experimental, and this one has only been tried in Chromium.
 
@@ -12,7 +12,7 @@ It's a web page of HTML and SVG, written in Stet. Stet's pages are experimental,
 
 ## How to play
 
-Pick a kite or a dart, and point at the edge of the paving. The tile turns into place, and gold outlines show all that it would force. Turning it yourself takes it to the nearest place where it fits that way round. Point at a laid tile to see why it was forced. That works in a lost game too, where the headline of the loss stays up, and a note or a hint takes the place of its second line. If W picks out a tile that a zoomed board can't show together with a dead end's red marks, the board zooms out until it can.
+Pick a kite or a dart. Each place where it fits is faintly marked, so point at one. The tile turns into place, and gold outlines show all that it would force. Turning it yourself takes it to the nearest place where it fits that way round. Point at a laid tile to see why it was forced. That works in a lost game too, where the headline of the loss stays up, and a note or a hint takes the place of its second line. If W picks out a tile that a zoomed board can't show together with a dead end's red marks, the board zooms out until it can.
 
 | | Mouse | Finger or pen | Keys |
 |-|-|-|-|
@@ -30,6 +30,30 @@ A rush chimes. With the sound off, no note starts, even in a rush that's under w
 
 Undo and hints are free. Your choices, even those that you've undone, and your best results are kept in the browser. A saved best result is believed, since only its own player can edit it. Tabs that show the same courtyard follow one another. One that slept through another's moves drops its next move, and catches up.
 
+## Courtyards of your own
+
+**Make your own,** in the list of courtyards, opens the designer. Pick the walls of any of the nine, five kites or five darts to start, one to eight fountains, and a name. Click or tap the board to place a fountain, and do the same on a fountain to remove it. With keys, the arrows move an outline, and Enter or Space does what a click would there. Done finds the par and opens the courtyard, and Cancel changes nothing.
+
+**Surprise me** makes and opens a random one that you don't have, with three to six fountains and a par of 3 or 4. Its walls are never those of your newest one.
+
+Yours follow the nine in the list, where each has **Copy link** and **Remove.** Remove asks first, and then deletes the courtyard with its game and result. Any tab that's showing it goes to Garden Gate.
+
+- The first five tiles have the tips and headings of that courtyard's own, and what they force is laid too.
+- A basin's corners must all be strictly inside the walls. It mustn't touch another basin, or a tile that's there at the start.
+- Four choices must be able to win. The allowance is par plus one.
+- A name has up to 30 characters, counted as Unicode code points, and is kept as it was typed. A blank one becomes "My courtyard".
+- Two of yours are the same if their walls, start and fountains match, in any order and under any name. Making or receiving one that you have just opens yours.
+
+A link looks like `?walls=gate&start=kites&fountains=1.0.4.1_-1.0.-4.-1&name=Two%20Wells`. The walls are gate, star, clover, twins, great, kite, rose, cloister or plaza, and the start is kites or darts. A fountain is its center's four whole numbers, each from -99 to 99. The name is optional, and other parameters are ignored. A link that's malformed, or that the designer would refuse, says why and changes nothing. Either way it's taken out of the address at once, so a reload doesn't open it again.
+
+While the page searches for a par or a hint, it says so, and Stop or Escape ends the search. Changing the game drops the search for its hint, and changing a design drops the search for its par. Going to another courtyard or to the designer drops a link or a surprise that's still on its way. A par is saved with its courtyard, which opens again with no search.
+
+These must always hold:
+
+- Every courtyard of yours, however it came, can be won in its par, and in no fewer choices.
+- From any game with fountains that isn't yet won, following the hints, and undoing when they say to, earns the star.
+- Making, opening or removing a courtyard never changes another's game or best result, in any tab.
+
 ## The rules
 
 - A tile is **legal** if it overlaps no other, its arcs join its neighbors', and each of its corners can still be closed in one of the seven possible ways. A choice has to lie against a bare side.
@@ -37,6 +61,7 @@ Undo and hints are free. Your choices, even those that you've undone, and your b
 - Paving stops at the wall, where tiles are drawn cut to fit. The wall never makes a tile illegal, but the parts of tiles that lie under it still have to match. So a tile can be forced, or a game can reach a dead end, for a reason that's out of sight.
 - A fountain is **reached** when a tile touches its basin. Reaching them all wins, and doing that in par earns a star.
 - **Par** is the fewest choices that can win, and following the hints from the start takes just that many. A star goes by today's par, so a best result that's above it still shows, but has no star.
+- A **hint** holds out a tile that leads to a win in par, whenever there is one. Otherwise it says that par can't be made from here, and gives the fewest choices to undo so that it can.
 - Legal tiles can still lead to a side where neither shape fits. That's a **dead end**, which doesn't win, and stops play until it's undone. The preview warns of it.
 - Undo removes a choice together with everything that it forced. Redo brings it back, until another choice is made.
 
