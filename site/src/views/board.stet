@@ -8,7 +8,7 @@ import ../play
 import ./camera { Camera }
 import ./drawing { Frame }
 import ./ground { Ground }
-import ./marks { ChoiceNumbers, DeadEnds, Explanation, Forecast, HeldTile }
+import ./marks { ChoiceNumbers, DeadEnds, Explanation, Forecast, HeldTile, Places }
 import ./pieces { Fountain }
 
 pub view Board() {
@@ -115,6 +115,7 @@ view Scene(view_box: Str) {
     for at, fountain in play.game.fountains key at {
       <Fountain place={fountain.place} is_flowing={play.is_flowing(fountain)}/>
     }
+    <Places/>
     <Explanation/>
     <ChoiceNumbers/>
     <HeldTile/>

@@ -4,6 +4,16 @@ import ../rules/tile { Side }
 import ./drawing
 import ./pieces { TileFace }
 
+// A dot for each place where the held shape fits. Their outlines would cross the forecast's.
+pub view Places() {
+  live shape = play.hand.shape
+  live places = if play.can_aim { play.game.paving.places(@shape) } else { [] }
+
+  for at, tile in @places key at {
+    <circle class="place" r="0.15" transform={drawing.moved_to(tile.middle())}/>
+  }
+}
+
 pub view Forecast() {
   live paving = (play.preview else play.game).paving
 

@@ -1,7 +1,11 @@
 import test_tabs { css, open_tab, wait }
 import ../geometry/point { Spot }
 import ../reading { inside, lay_by_mouse, point_to, remark, resume, scores }
-import ../rules/game { first_choice, second_choice, way_to_a_dead_end }
+import ../rules/game { first_choice, second_choice, way_to_a_dead_end, way_to_run_out }
+import ../rules/atlas
+import ../rules/session { Session }
+import ../rules/tile { Shape }
+import ./drawing
 
 with test_tabs
 
@@ -49,4 +53,36 @@ test "a dead end is shown before it's made, and stops play until it's undone" {
   expect remark(tab)[0] == "A dead end" and tab.is_disabled("Kite")
   tab.click("Undo")
   expect tab.count(css(".dead-end")) == 0 and tab.is_enabled("Kite")
+}
+
+test "each place where the held shape fits is marked" {
+  tab = resume("gate", [])
+  expect tab.count(css(".place")) == 10
+  tab.click("Dart")
+  expect tab.count(css(".place")) == 5
+
+  tab.store(:local, "progress", reading.saved_game("gate", [first_choice]))
+  paving = Session(atlas.courtyards[0], [first_choice]).game.paving
+  for (button, shape) in [("Dart", Shape.dart), ("Kite", Shape.kite)] {
+    tab.click(button)
+    expect tab.count(css(".place")) == paving.places(shape).size
+    for tile in paving.places(shape) {
+      expect tab.count(css(".place[transform='{drawing.moved_to(tile.middle())}']")) == 1
+    }
+  }
+}
+
+test "no place is marked in a rush, or once the game is over" {
+  tab = resume("gate", way_to_run_out)
+  expect tab.count(css(".place")) == 0
+  tab.click("Start over")
+  tab.click("Redo")
+  expect tab.count(css(".place")) == 0
+  wait(3s)
+  expect tab.count(css(".place")) > 0
+}
+
+test "the held tile is drawn above the fountains" {
+  tab = open_tab("/")
+  expect (tab.count(css(".fountain ~ .held")), tab.count(css(".held ~ .fountain"))) == (1, 0)
 }

@@ -15,6 +15,8 @@ import ./drawing
 with test_tabs
 
 const still_dry = "1 fountain is still dry. Undo gives a choice back."
+const invitation: Text = "Point at the edge of the paving to add to it."
+const no_invitation: Text = "It cost no choice, and Undo leaves it there."
 
 test "at a dead end, W says which choice forced a tile" {
   tab = resume("twins", way_to_a_dead_end)
@@ -107,7 +109,20 @@ test "after a loss, the keys reach every tile, and get the answers that they did
   expect after.size == tiles_drawn(tab)
 
   tab.click("Undo")
-  for before in answers_by_key(tab, key) { expect after.has(before) }
+  for before in answers_by_key(tab, key) {
+    expect after.has(before.map(line => if line == invitation { no_invitation } else { line }))
+  }
+}
+
+test "in a lost game, a first tile's note doesn't invite the player to add to the paving" {
+  loss = losses[each(0, 1)]
+  tab = resume(loss.id, loss.choices)
+  first_tile = (atlas.find(loss.id) else panic("it's there")).first_tiles[0]
+  point_to(tab, inside(first_tile))
+  expect remark(tab) == [loss.headline, "This kite was here at the start", no_invitation]
+  tab.click("Undo")
+  point_to(tab, inside(first_tile))
+  expect remark(tab) == ["This kite was here at the start", invitation]
 }
 
 test "after a loss, a mouse and a finger get the answers that the keys do" {

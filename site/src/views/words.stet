@@ -35,10 +35,12 @@ pub fn about_tile(game: Game, at: Size) -> Remark {
       "The only other option, the dashed {shape.other().name}, was ruled out by the red tile.",
     )
   } else if number == 0 {
-    Remark(
-      "This {shape.name} was here at the start",
-      "Point at the edge of the paving to add to it.",
-    )
+    detail = match game.outcome() {
+      :dead_end | :out_of_choices => "It cost no choice, and Undo leaves it there."
+      else => "Point at the edge of the paving to add to it."
+    }
+
+    Remark("This {shape.name} was here at the start", detail)
   } else {
     Remark(
       "This {shape.name} was your choice {number}",
