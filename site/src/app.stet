@@ -1,3 +1,4 @@
+import widgets/toasts { ToastList }
 import ./keys
 import ./play
 import ./views/board { Board }
@@ -12,6 +13,7 @@ view Page() {
     class.lost={play.shows_loss}
     on.keydown={keys.press(event)}
     on.keydown.enter={keys.press_enter(event)}
+    on.keydown.escape={play.stop_seeking()}
   >
     <header>
       <h1>"Kites and Darts " <span>"Courtyard"</span></h1>
@@ -24,5 +26,6 @@ view Page() {
     <Board key={play.courtyard.id}/>
     <Commentary/>
     <Controls/>
+    <ToastList/>
   </main>
 }

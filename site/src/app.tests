@@ -1,5 +1,5 @@
 import test_tabs { BrowserTab, css, open_tab, wait }
-import ./reading { remark, resume, scores, tiles_drawn, tiles_foreseen }
+import ./reading { ask_for_hint, remark, resume, scores, tiles_drawn, tiles_foreseen }
 import ./rules/atlas
 import ./rules/game { Game, way_to_run_out }
 
@@ -144,8 +144,8 @@ test "when the choices run out, a hint says how far to go back" {
   expect tab.is_disabled("Kite") and tab.is_disabled("Lay it")
 
   tab.click("Undo")
-  tab.click("Hint")
-  expect remark(tab)[1] == "To follow them, undo 2 choices and ask again."
+  ask_for_hint(tab)
+  expect remark(tab)[1] == "To make it, undo 2 choices and ask again."
 }
 
 test "the courtyard and all its buttons fit the screen" {

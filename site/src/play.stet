@@ -1,13 +1,15 @@
 // The game that's on the page, and everything that the player can do to it.
 import storage
+import worker
 import ./chimes
 import ./geometry/point { Spot }
+import ./notices
 import ./rules/atlas
 import ./rules/courtyard { Courtyard }
 import ./rules/fountain { Fountain }
 import ./rules/game { Game }
 import ./rules/hand { Hand }
-import ./rules/hint { hint_for }
+import ./rules/hint { Hint, hint_for, next_on_route }
 import ./rules/progress { Progress }
 import ./rules/session { Session }
 import ./rules/tile { Shape, Tile }
@@ -37,8 +39,9 @@ pub live inspected = if @hand.is_out { none } else { @asked_about }
 pub var picks = 0
 pub live picked = if @inspected is some(at) { some(@game.paving.tiles[at]) } else { @hand.aim }
 
-// After a hint is asked for off its route, this is how many choices ago the player left that.
+// If a hint has found that par can't be made, this is how many choices ago it still could.
 pub var strayed: Int? = none
+pub live is_seeking_hint = seek_hint.running
 
 // A whole rush joins the game at once, and is then shown a few tiles at a time.
 var unshown = 0
@@ -166,7 +169,23 @@ pub fn ask_why(step: Int) {
 
 pub fn ask_for_hint() {
   if not @can_hint { return }
-  advice = hint_for(@game, @courtyard) else return
+  if next_on_route(@game, @courtyard) is some(tile) { show_hint(:lay(tile)) } else { seek_hint() }
+}
+
+// Any change to the paving stops this, so its answer is for the game that's showing.
+action seek_hint() {
+  skip if running
+
+  (asked, plan) = (@game, @courtyard)
+  match await worker.run(() => hint_for(asked, plan)) {
+    some(advice) => show_hint(advice)
+    none => notices.say_search_failed()
+  }
+}
+
+pub fn stop_seeking() { seek_hint.stop() }
+
+fn show_hint(advice: Hint) {
   match advice {
     :lay(tile) => {
       @hand.move_to(tile)
@@ -210,6 +229,7 @@ pub fn start_over() {
 
 fn paving_changed() {
   show_rush.stop()
+  seek_hint.stop()
   @unshown = 0
   @strayed = none
   @pointed_out = none

@@ -48,6 +48,19 @@ pub fn lay_by_mouse(tab: BrowserTab, tile: Tile) {
   wait(4s)
 }
 
+pub fn ask_for_hint(tab: BrowserTab) {
+  tab.click("Hint")
+  wait(100ms)
+}
+
+pub fn follow_hints(tab: BrowserTab, choices: Int) {
+  for _ in 0..choices {
+    ask_for_hint(tab)
+    tab.click("Lay it")
+    wait(3s)
+  }
+}
+
 pub fn open_phone() -> BrowserTab {
   tab = open_blank_tab()
   tab.add_touch_screen()

@@ -3,6 +3,7 @@ import ../geometry/point { Spot }
 import ./courtyard { basin }
 import ./game { Game }
 import ./model
+import ./slow_search { fewest_choices_to_win }
 
 // How many tiles there are at the start of each route, and after each of its choices. These came
 // from a separate program, which worked on polygons in floats, but The Clover's are the owner's.
@@ -75,34 +76,11 @@ test "each courtyard has its own id, and the last leads nowhere" {
   expect following("plaza") is none
 }
 
-// Tries every choice, but follows each paving only once, however it was reached.
-fn fewest_choices_to_win(courtyard: Courtyard) -> Int? {
-  var games: List<Game> = [Game(courtyard)]
-  while not games.is_empty() {
-    var reached = Map<List<Tile>, Game>()
-    for game in games {
-      for tile in game.paving.places(:kite) + game.paving.places(:dart) {
-        next = game.after(tile) else continue
-        if next.outcome() == :won { return next.choices.size }
-        reached[in_fixed_order(next.paving.tiles)] = next
-      }
-    }
-
-    games = reached.values()
-  }
-
-  none
-}
-
-fn in_fixed_order(tiles: [Tile]) -> List<Tile> {
-  tiles.sorted_by(tile => (tile.center.a, tile.center.b, tile.center.c, tile.center.d))
-}
-
 test "par is the fewest choices that can win, in every courtyard that has a fountain" {
   set_time_limit(120s)
   winnable = courtyards.filter(courtyard => not courtyard.fountains.is_empty())
   courtyard = winnable[each(0..winnable.size)]
-  expect fewest_choices_to_win(courtyard) == courtyard.par()
+  expect fewest_choices_to_win(Game(courtyard)) == courtyard.par()
 }
 
 test "as The Clover's advice says, one choice on its route spills into every leaf" {

@@ -55,6 +55,7 @@
   padding: 0.45rem 0;
   font-size: 0.8rem;
 }
+.history .stop { color: var(--gold); box-shadow: inset 0 0 0 1px var(--gold) }
 
 @media (max-width: 700px), (max-height: 640px), (orientation: portrait) {
   .controls { gap: 0.25rem }

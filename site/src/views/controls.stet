@@ -19,11 +19,30 @@ pub view Controls() {
       <button class="ghost" disabled={not play.can_undo} on.click={play.start_over()}>
         <Icon name={icons.skip_back}/>"Start over"
       </button>
-      <button class="ghost" disabled={not play.can_hint} on.click={play.ask_for_hint()}>
-        <Icon name={icons.lightbulb}/>"Hint"
-      </button>
+      <HintOrStop/>
     </div>
   </div>
+}
+
+// One button does both, so that it keeps the focus. A double click mustn't stop its own search.
+view HintOrStop() {
+  live is_searching = play.is_seeking_hint
+
+  <button
+    class="ghost"
+    class.stop={@is_searching}
+    disabled={not @is_searching and not play.can_hint}
+    on.click={
+      if event.click_count > 1 { return }
+      if @is_searching { play.stop_seeking() } else { play.ask_for_hint() }
+    }
+  >
+    if @is_searching {
+      <Icon name={icons.circle_stop}/>"Stop"
+    } else {
+      <Icon name={icons.lightbulb}/>"Hint"
+    }
+  </button>
 }
 
 pub view SoundSwitch() {

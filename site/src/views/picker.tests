@@ -1,7 +1,7 @@
 import json
 import test_tabs { BrowserTab, css, open_tab, wait }
 import ../geometry/point { Point }
-import ../reading { lay_by_mouse, remark, resume, scores, tiles_drawn }
+import ../reading { follow_hints, lay_by_mouse, remark, resume, scores, tiles_drawn }
 import ../rules/game { first_choice, second_choice }
 import ../rules/tile { Tile }
 
@@ -82,14 +82,6 @@ test "a double click on a plan opens its courtyard, and lays nothing there" {
   tab.click(css(".current"))
   tab.double_click(css(".plan:nth-child(3)"))
   expect scores(tab) == ["5 of 5", "0 of 5", "5"] and tab.is_disabled("Undo")
-}
-
-fn follow_hints(tab: BrowserTab, choices: Int) {
-  for _ in 0..choices {
-    tab.click("Hint")
-    tab.click("Lay it")
-    wait(3s)
-  }
 }
 
 test "in every courtyard, the hints earn its star" {

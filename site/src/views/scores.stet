@@ -25,6 +25,7 @@ pub view Scores() {
 
 // What there is to say in place of how the game stands.
 fn current_note() -> Remark? {
+  if play.is_seeking_hint { return words.about_seeking }
   if play.is_rushing { return words.about_rush }
   if play.inspected is some(at) { return words.about_tile(play.game, at) }
   if play.preview is some(next) { return words.about_preview(play.game, next) }

@@ -3,8 +3,8 @@ import random
 import test_tabs { BoundingBox, BrowserTab, css, open_tab }
 import ../geometry/point { Spot }
 import ../reading {
-  click_at, inside, is_on_the_board, open_phone, point_to, remark, resume, saved_game, scores,
-  tiles_drawn, touch,
+  ask_for_hint, click_at, inside, is_on_the_board, open_phone, point_to, remark, resume, saved_game,
+  scores, tiles_drawn, touch,
 }
 import ../rules/game { way_to_a_dead_end, way_to_run_out }
 import ../rules/atlas
@@ -65,11 +65,11 @@ test "on a phone, a tap gives the same note, and leaves every button on the scre
 
 test "a hint doesn't hide the news that the game is lost" {
   tab = resume("gate", way_to_run_out)
-  tab.click("Hint")
+  ask_for_hint(tab)
   expect remark(tab) == [
     "Out of choices",
-    "The hints go another way",
-    "To follow them, undo 3 choices and ask again.",
+    "Par can't be made from here",
+    "To make it, undo 3 choices and ask again.",
   ]
 }
 

@@ -9,6 +9,7 @@ fn Remark.new(headline: Str, detail: Str, is_warning: Bool = false) -> Remark {
 }
 
 pub const about_rush = Remark("Here they come", "Each of these tiles has become the only option.")
+pub const about_seeking = Remark("Looking for a hint…", "Press Stop if you'd rather not wait.")
 
 // `next` is the game as it would be after one more choice.
 pub fn about_preview(game: Game, next: Game) -> Remark {
@@ -51,8 +52,8 @@ pub fn about_tile(game: Game, at: Size) -> Remark {
 
 pub fn about_straying(choices: Int) -> Remark {
   Remark(
-    "The hints go another way",
-    "To follow them, undo {choices.with_noun("choice", "choices")} and ask again.",
+    "Par can't be made from here",
+    "To make it, undo {choices.with_noun("choice", "choices")} and ask again.",
   )
 }
 

@@ -1,0 +1,81 @@
+// Hints from off a courtyard's route, which take a search.
+import test_tabs { BrowserTab, css, open_tab, wait }
+import ./geometry/point { Point }
+import ./reading {
+  ask_for_hint, follow_hints, lay_by_mouse, remark, resume, saved_game, tiles_drawn,
+}
+import ./rules/game { way_to_run_out }
+import ./rules/tile { Tile }
+
+with test_tabs
+
+const good_start = Tile(:kite, Point(6, -1, 0, -1), 3)
+
+const undo_one: List<Text> = [
+  "Par can't be made from here",
+  "To make it, undo 1 choice and ask again.",
+]
+
+fn shows_a_hint(tab: BrowserTab) -> Bool {
+  tab.count(css(".held")) > 0 or remark(tab).has(undo_one[0])
+}
+
+test "in Star Court, hints go on from another start, and say when par is out of reach" {
+  set_time_limit(120s)
+  tab = resume("star", [])
+  lay_by_mouse(tab, good_start)
+  follow_hints(tab, 2)
+  expect remark(tab)[1] == "You used just 3 choices, which earns a star."
+
+  tab.click("Undo")
+  tab.click("Undo")
+  lay_by_mouse(tab, Tile(:dart, Point(4, 1, 0, 1), 7))
+  ask_for_hint(tab)
+  expect tiles_drawn(tab) == 52 and remark(tab) == undo_one
+
+  tab.click("Start over")
+  lay_by_mouse(tab, Tile(:kite, Point(5, 0, 1, -2), 5))
+  ask_for_hint(tab)
+  expect remark(tab) == undo_one
+}
+
+test "the page says that it's looking for a hint, and can be stopped" {
+  tab = resume("star", [good_start])
+  before = tab.screen()
+  tab.click("Hint")
+  expect remark(tab)[0] == "Looking for a hint…"
+  if each(true, false) { tab.click("Stop") } else { tab.press("escape") }
+  wait(10s)
+  expect tab.screen() == before
+
+  tab.press("w")
+  expect not shows_a_hint(tab)
+  ask_for_hint(tab)
+  expect shows_a_hint(tab) and not tab.is_visible("Stop")
+}
+
+test "a lost game keeps its headline during the search" {
+  tab = resume("gate", way_to_run_out)
+  tab.click("Hint")
+  expect remark(tab)[..2] == ["Out of choices", "Looking for a hint…"]
+}
+
+test "a hint for a game that has since changed is dropped" {
+  tab = resume("star", [good_start])
+  tab.click("Hint")
+  match each("Undo", "Start over", "Lay it", "another tab") {
+    "another tab" => tab.store(:local, "progress", saved_game("star", []))
+    button => tab.click(button)
+  }
+
+  expect not tab.is_visible("Stop")
+  wait(10s)
+  expect not shows_a_hint(tab)
+}
+
+test "a double click on Hint doesn't stop its own search" {
+  tab = resume("gate", way_to_run_out)
+  tab.double_click("Hint")
+  wait(100ms)
+  expect shows_a_hint(tab)
+}
