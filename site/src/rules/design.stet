@@ -1,0 +1,113 @@
+// A courtyard of the player's own: what they pick, what may be wrong with it, and its par.
+import json { Json }
+import unicode
+import ../geometry/convex { Convex }
+import ../geometry/point { Point }
+import ./atlas
+import ./courtyard { Courtyard, basin }
+import ./game { Game }
+import ./search { shortest_win }
+import ./tile { Shape, Tile }
+
+pub const most_fountains = 8
+pub const longest_name = 30
+pub const highest_par = 4
+
+// Each is the id of one of the nine courtyards.
+pub type Walls = gate | star | clover | twins | great | kite | rose | cloister | plaza
+pub Walls is Json
+
+pub fn Walls.original(self) -> Courtyard { atlas.find(@name) else panic("it's in the atlas") }
+
+// A point that a link can spell.
+pub type Center = Point
+  where -99 <= it.a <= 99 and -99 <= it.b <= 99 and -99 <= it.c <= 99 and -99 <= it.d <= 99
+
+pub data Design { walls: Walls, start: Shape, fountains: List<Center> = [], name: Text = "" }
+Design is Json
+
+pub fn Design.title(self) -> Text {
+  if unicode.trim(@name).is_empty() { "My courtyard" } else { @name }
+}
+
+const id_prefix = "mine/"
+
+// Two designs have the same id just when their walls, start and fountains match, in any order.
+pub fn Design.id(self) -> Text {
+  centers = @fountains.map(it => "{it.a}.{it.b}.{it.c}.{it.d}").sorted()
+  "{id_prefix}{@walls.name}/{@start.name}/{centers.join("_")}"
+}
+
+// It has no par or allowance yet. A kite and a dart with one center and heading have the same tip.
+pub fn Design.draft(self) -> Courtyard {
+  original = @walls.original()
+  Courtyard {
+    id: @id(),
+    name: @title(),
+    advice: "This one is yours. To share it, copy its link from the list of courtyards.",
+    rooms: original.rooms,
+    first_tiles: original.first_tiles.map(tile => Tile { ..tile, shape: @start }),
+    fountains: @fountains,
+    allowance: none,
+    route: [],
+  }
+}
+
+// `at` and `other` are positions in the design's fountains.
+pub type Fault =
+  | long_name
+  | no_fountains
+  | too_many_fountains
+  | outside_walls(at: Size)
+  | touches_tile(at: Size)
+  | touches_basin(at: Size, other: Size)
+
+pub fn Fault.fountain(self) -> Size? {
+  match self {
+    :outside_walls(at) | :touches_tile(at) | :touches_basin(at, _) => at
+    else => none
+  }
+}
+
+// Each fountain that's wrong gets one fault. Of two basins that touch, the later is wrong.
+pub fn Design.faults(self) -> List<Fault> {
+  var faults = List<Fault>()
+  if @title().char_count() > longest_name { faults.push(:long_name) }
+  if @fountains.is_empty() { faults.push(:no_fountains) }
+  if @fountains.size > most_fountains { return faults + [:too_many_fountains] }
+
+  start = Game(@draft())
+  for at, fountain in start.fountains {
+    if not is_inside(fountain.place, start.paving.rooms) {
+      faults.push(:outside_walls(at))
+    } else if fountain.reached_at is not none {
+      faults.push(:touches_tile(at))
+    } else if @fountains[..at].find_where(it => basins_touch(it, fountain.place)) is some(other) {
+      faults.push(:touches_basin(at, other))
+    }
+  }
+
+  faults
+}
+
+fn is_inside(fountain: Point, rooms: [Convex]) -> Bool {
+  basin(fountain).all(corner => rooms.any(room => Convex([corner]).enters(room)))
+}
+
+fn basins_touch(one: Point, other: Point) -> Bool {
+  Convex(basin(one)).touches(Convex(basin(other)))
+}
+
+// A design with a shortest way to win it. Only `solve` makes one.
+pub type Puzzle { pub readonly design: Design, route: List<Tile> }
+pub Puzzle is Json
+
+pub fn Puzzle.courtyard(self) -> Courtyard {
+  Courtyard { ..@design.draft(), allowance: @route.size + 1, route: @route }
+}
+
+// This is none if the design has a fault, or if four choices can't win it. It may take seconds.
+pub fn solve(design: Design) -> Puzzle? {
+  if not design.faults().is_empty() { return none }
+  Puzzle { design, route: try shortest_win(Game(design.draft()), highest_par) }
+}
