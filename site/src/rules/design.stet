@@ -38,6 +38,8 @@ pub fn Design.id(self) -> Text {
   "{id_prefix}{@walls.name}/{@start.name}/{centers.join("_")}"
 }
 
+pub fn is_design_id(id: Str) -> Bool { id.starts_with(id_prefix) }
+
 // It has no par or allowance yet. A kite and a dart with one center and heading have the same tip.
 pub fn Design.draft(self) -> Courtyard {
   original = @walls.original()

@@ -1,3 +1,5 @@
+import ../geometry/point { Point }
+import ./design { Design, solved, two_wells }
 import ./game { first_choice, sample, second_choice }
 import ./session { Session, Trail }
 
@@ -30,4 +32,36 @@ test "a win in a tab that's behind earns its star, and leaves the other tab's ch
   expect not progress.record(courtyard.id, Session(courtyard, courtyard.route), Trail {})
   expect progress.has_star(courtyard)
   expect progress.trail_in(courtyard.id) == Trail { made: [first_choice] }
+}
+
+fn titles(progress: Progress) -> List<Text> { progress.mine.values().map(it => it.design.title()) }
+
+test "the player's courtyards are saved in the order that they came, and each just once" {
+  others = [Point(5, 0, 0, 0), Point(3, 0, 0, 0)].map(center => Design {
+    ..two_wells,
+    fountains: [center],
+    name: "At {center.a}",
+  })
+
+  again = Design { ..two_wells, fountains: two_wells.fountains.reversed(), name: "Other" }
+  var progress = Progress()
+  for design in [two_wells, others[0], again, others[1]] { progress.add(solved(design)) }
+  expect titles(progress) == ["Two Wells", "At 5", "At 3"]
+
+  progress.remove(again.id())
+  read = json.decode<Progress>(json.encode(progress))
+  expect read == progress and titles(read) == ["At 5", "At 3"]
+  expect read.find(others[0].id())?.par() == 1 and read.find(two_wells.id()) is none
+}
+
+test "a removed courtyard leaves nothing behind, even if a tab that's behind wins there" {
+  puzzle = solved(two_wells)
+  (id, won) = (two_wells.id(), Session(puzzle.courtyard(), [first_choice, second_choice]))
+  var progress = Progress()
+  progress.add(puzzle)
+  expect progress.record(id, won, Trail {}) and progress.has_star(puzzle.courtyard())
+
+  progress.remove(id)
+  expect not progress.record(id, won, Trail {})
+  expect progress == Progress()
 }
