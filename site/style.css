@@ -24,3 +24,6 @@ dialog h2 { font: 1.6rem var(--font-heading) }
 @media (prefers-reduced-motion: reduce) {
   * { animation: none !important; transition: none !important }
 }
+
+/* At the top, a toast covers the title, and leaves the paving and the buttons clear. */
+.toasts { --toasts-inset: 0.6rem 0.6rem auto auto }

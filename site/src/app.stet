@@ -1,5 +1,6 @@
 import widgets/toasts { ToastList }
 import ./keys
+import ./mine
 import ./play
 import ./views/board { Board }
 import ./views/controls { Controls, SoundSwitch }
@@ -13,7 +14,7 @@ view Page() {
     class.lost={play.shows_loss}
     on.keydown={keys.press(event)}
     on.keydown.enter={keys.press_enter(event)}
-    on.keydown.escape={play.stop_seeking()}
+    on.keydown.escape={mine.stop_searching()}
   >
     <header>
       <h1>"Kites and Darts " <span>"Courtyard"</span></h1>

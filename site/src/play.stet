@@ -3,9 +3,11 @@ import storage
 import worker
 import ./chimes
 import ./geometry/point { Spot }
+import ./mine
 import ./notices
 import ./rules/atlas
 import ./rules/courtyard { Courtyard }
+import ./rules/design { Puzzle }
 import ./rules/fountain { Fountain }
 import ./rules/game { Game }
 import ./rules/hand { Hand }
@@ -17,7 +19,7 @@ import ./rules/tile { Shape, Tile }
 live saved = storage.slot("progress", Progress(), on.outside_change: catch_up())
 pub live progress = @saved.value
 
-pub var courtyard = atlas.find(@progress.current) else atlas.courtyards[0]
+pub var courtyard = @progress.find(@progress.current) else atlas.courtyards[0]
 
 // This is what was saved for the courtyard when this tab last read it or wrote it.
 var seen = @progress.trail_in(@courtyard.id)
@@ -76,10 +78,16 @@ fn first_hand(opened: Game) -> Hand {
 
 pub fn visit(next: Courtyard) {
   if next.id == @courtyard.id { return }
+  mine.stop_searching()
   @courtyard = next
   open_saved()
   save()
   @hand = first_hand(@game)
+}
+
+pub fn add_and_visit(puzzle: Puzzle) {
+  @saved.change(it => it.add(puzzle))
+  visit(@progress.find(puzzle.design.id()) else panic("it was just added"))
 }
 
 fn open_saved() {

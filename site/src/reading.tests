@@ -14,6 +14,16 @@ pub fn tiles_foreseen(tab: BrowserTab) -> Int {
   path.bytes.count(letter => letter == 'M')
 }
 
+pub fn title(tab: BrowserTab) -> Text { tab.texts(css(".current")).join("") }
+
+// What the list says under each courtyard's name.
+pub fn results(tab: BrowserTab) -> List<Text> {
+  tab.click(css(".current"))
+  found = tab.texts(css(".plan small"))
+  tab.click("Close")
+  found
+}
+
 pub fn board() -> Text { css("#board") }
 
 // Where the browser draws this spot on the board, going by the picture's viewBox.

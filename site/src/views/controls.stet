@@ -1,6 +1,7 @@
 // The buttons that hold, turn, lay and take back tiles.
 import icons { Icon }
 import ../chimes
+import ../mine
 import ../play
 import ../rules/atlas
 import ../rules/tile { Shape }
@@ -26,18 +27,16 @@ pub view Controls() {
 
 // One button does both, so that it keeps the focus. A double click mustn't stop its own search.
 view HintOrStop() {
-  live is_searching = play.is_seeking_hint
-
   <button
     class="ghost"
-    class.stop={@is_searching}
-    disabled={not @is_searching and not play.can_hint}
+    class.stop={mine.is_searching}
+    disabled={not mine.is_searching and not play.can_hint}
     on.click={
       if event.click_count > 1 { return }
-      if @is_searching { play.stop_seeking() } else { play.ask_for_hint() }
+      if mine.is_searching { mine.stop_searching() } else { play.ask_for_hint() }
     }
   >
-    if @is_searching {
+    if mine.is_searching {
       <Icon name={icons.circle_stop}/>"Stop"
     } else {
       <Icon name={icons.lightbulb}/>"Hint"

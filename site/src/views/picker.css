@@ -6,7 +6,15 @@
   border: 1px solid var(--line);
 }
 .current:hover, .plan:hover { background: #ffffff1f }
-strong { font: 1.1rem / 1.15 var(--font-heading) }
+strong { font: 1.1rem / 1.15 var(--font-heading); white-space: pre-wrap; overflow-wrap: anywhere }
+.current strong {
+  display: -webkit-box;
+  -webkit-box-orient: vertical;
+  -webkit-line-clamp: 2;
+  overflow: hidden;
+  line-height: 1.1;
+  text-align: start;
+}
 small { color: var(--faded) }
 
 .picker { width: 38rem }
@@ -22,6 +30,7 @@ small { color: var(--faded) }
   border-radius: 0.6rem;
   text-align: center;
 }
+.mine { display: grid; grid-template: 1fr auto / minmax(0, 1fr) }
 .plan[aria-current] { border-color: var(--gold) }
 .plan svg { width: 100%; height: min(6.5rem, 18vw) }
 

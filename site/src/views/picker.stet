@@ -9,6 +9,11 @@ import ./drawing { Frame }
 pub view Picker() {
   var is_open = false
 
+  fn choose(courtyard: Courtyard) {
+    @is_open = false
+    play.visit(courtyard)
+  }
+
   <button class="current" aria-haspopup="dialog" on.click={@is_open = true}>
     <strong>{play.courtyard.name}</strong>
     if play.courtyard.par() > 0 { <small>" Par {play.courtyard.par()}"</small> }
@@ -24,13 +29,12 @@ pub view Picker() {
       </header>
       <div class="plans">
         for courtyard in atlas.courtyards {
-          <Plan
-            courtyard={courtyard}
-            on.choose={
-              @is_open = false
-              play.visit(courtyard)
-            }
-          />
+          <Plan courtyard={courtyard} on.choose={choose(courtyard)}/>
+        }
+        for id, puzzle in play.progress.mine key id {
+          <div class="mine">
+            <Plan courtyard={puzzle.courtyard()} on.choose={choose(puzzle.courtyard())}/>
+          </div>
         }
       </div>
     </Dialog>

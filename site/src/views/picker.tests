@@ -1,18 +1,11 @@
 import json
-import test_tabs { BrowserTab, css, open_tab, wait }
+import test_tabs { css, open_tab, wait }
 import ../geometry/point { Point }
-import ../reading { follow_hints, lay_by_mouse, remark, resume, scores, tiles_drawn }
+import ../reading { follow_hints, lay_by_mouse, remark, results, resume, scores, tiles_drawn }
 import ../rules/game { first_choice, second_choice }
 import ../rules/tile { Tile }
 
 with test_tabs
-
-fn results(tab: BrowserTab) -> List<Text> {
-  tab.click(css(".current"))
-  found = tab.texts(css(".plan small"))
-  tab.click("Close")
-  found
-}
 
 test "every courtyard can be won with the mouse, one after another" {
   set_time_limit(3m)

@@ -1,4 +1,5 @@
 // How the game stands.
+import ../mine
 import ../play
 import ./words { Remark }
 
@@ -25,6 +26,7 @@ pub view Scores() {
 
 // What there is to say in place of how the game stands.
 fn current_note() -> Remark? {
+  if mine.is_opening_link { return words.about_opening }
   if play.is_seeking_hint { return words.about_seeking }
   if play.is_rushing { return words.about_rush }
   if play.inspected is some(at) { return words.about_tile(play.game, at) }

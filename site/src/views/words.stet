@@ -1,6 +1,8 @@
-// What the page says about a game.
+// What the page says about a game or a design.
 import ../rules/courtyard { Courtyard }
+import ../rules/design { Fault, Walls, longest_name, most_fountains }
 import ../rules/game { Choice, Game }
+import ../rules/link { Malformed }
 
 pub data Remark { headline: Text, detail: Text, is_warning: Bool = false }
 
@@ -9,7 +11,10 @@ fn Remark.new(headline: Str, detail: Str, is_warning: Bool = false) -> Remark {
 }
 
 pub const about_rush = Remark("Here they come", "Each of these tiles has become the only option.")
-pub const about_seeking = Remark("Looking for a hint…", "Press Stop if you'd rather not wait.")
+
+pub const stop_advice = "Press Stop if you'd rather not wait."
+pub const about_seeking = Remark("Looking for a hint…", stop_advice)
+pub const about_opening = Remark("Finding the link's par…", stop_advice)
 
 // `next` is the game as it would be after one more choice.
 pub fn about_preview(game: Game, next: Game) -> Remark {
@@ -86,4 +91,25 @@ fn latest_news(game: Game) -> Text {
 
 fn tiles_forced(choice: Choice) -> Text {
   if choice.forced == 0 { "nothing" } else { choice.forced.with_noun("tile", "tiles") }
+}
+
+pub const too_hard = "Four choices can't win it."
+
+pub fn about_fault(fault: Fault) -> Text {
+  match fault {
+    :long_name => "The name is longer than {longest_name} characters."
+    :no_fountains => "A courtyard needs at least one fountain."
+    :too_many_fountains => "A courtyard can't have more than {most_fountains} fountains."
+    :outside_walls(at) => "Fountain {at + 1} has a corner on or outside the walls."
+    :touches_tile(at) => "Fountain {at + 1} touches a tile that's there at the start."
+    :touches_basin(at, other) => "Fountain {at + 1} touches fountain {other + 1}."
+  }
+}
+
+pub fn about_malformed(flaw: Malformed) -> Text {
+  match flaw {
+    :walls => "Its walls have to be one of {Walls.all.map(it => it.name).join(", ")}."
+    :start => "Its start has to be kites or darts."
+    :fountain(at) => "Fountain {at + 1} has to be four whole numbers, each from -99 to 99."
+  }
 }

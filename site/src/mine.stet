@@ -1,0 +1,67 @@
+// How the player comes by courtyards of their own, and shares them.
+import router
+import worker
+import ./notices
+import ./play
+import ./rules/design { Design, solve }
+import ./rules/link { Query }
+import ./views/words
+
+pub type Verdict = opened | too_hard | not_searched
+
+// Opens a design that has no faults. It waits for a search, unless the player has it already.
+pub fn adopt(design: Design) -> Verdict {
+  if play.progress.find(design.id()) is some(known) {
+    play.visit(known)
+    return :opened
+  }
+
+  answer = await worker.run(() => solve(design)) else {
+    notices.say_search_failed()
+    return :not_searched
+  }
+
+  play.add_and_visit(answer else return :too_hard)
+  :opened
+}
+
+// The page's address, with no query or fragment.
+fn bare_address() -> Href { Href.on_this_site(router.url.cut('#').0.cut('?').0) else "/" }
+
+task read_link {
+  query = Query {
+    walls: router.query("walls"),
+    start: router.query("start"),
+    fountains: router.query("fountains"),
+    name: router.query("name"),
+  }
+
+  if query == Query {} { return }
+  router.replace(bare_address())
+  design = query.design() catch flaw {
+    refuse_link(words.about_malformed(flaw))
+    return
+  }
+
+  if design.faults().first() is some(fault) {
+    refuse_link(words.about_fault(fault))
+  } else {
+    open_link(design)
+  }
+}
+
+fn refuse_link(reason: Str) { notices.say_problem("That link can't be opened. {reason}") }
+
+action open_link(design: Design) {
+  restart if running
+
+  if await adopt(design) == :too_hard { refuse_link(words.too_hard) }
+}
+
+pub live is_opening_link = open_link.running
+pub live is_searching = @is_opening_link or play.is_seeking_hint
+
+pub fn stop_searching() {
+  open_link.stop()
+  play.stop_seeking()
+}

@@ -1,0 +1,155 @@
+import test_tabs { BrowserTab, css, open_tab, wait }
+import ./geometry/point { Point }
+import ./reading {
+  ask_for_hint, follow_hints, lay_by_mouse, remark, results, scores, tiles_drawn, title,
+}
+import ./rules/game { first_choice, second_choice }
+import ./rules/tile { Tile }
+
+with test_tabs
+
+const two_wells = "/?walls=gate&start=kites&fountains=1.0.4.1_-1.0.-4.-1&name=Two%20Wells"
+
+fn follow(tab: BrowserTab, link: Str) {
+  tab.visit(link)
+  wait(100ms)
+}
+
+pub fn opened(link: Str, browser: Str = "tab") -> BrowserTab {
+  tab = open_tab(link, browser: browser)
+  wait(100ms)
+  tab
+}
+
+fn go_to(tab: BrowserTab, name: Str) {
+  tab.click(css(".current"))
+  tab.click(css(".plan", showing: name))
+}
+
+test "a link adds its courtyard once, and leaves Garden Gate's game alone" {
+  set_time_limit(120s)
+  tab = open_tab("/")
+  tab.click("Lay it")
+  follow(tab, two_wells)
+  expect title(tab) == "Two Wells Par 2" and scores(tab) == ["3 of 3", "0 of 2", "5"]
+
+  for tile in [first_choice, second_choice] { lay_by_mouse(tab, tile) }
+  expect remark(tab)[0] == "Every fountain is flowing" and tiles_drawn(tab) == 104
+  expect results(tab)[0] == "Par 2" and results(tab)[8..] == ["Free play", "Par 2, won in 2 ★"]
+
+  go_to(tab, "Garden Gate")
+  tab.reload()
+  wait(100ms)
+  expect title(tab) == "Garden Gate Par 2" and scores(tab) == ["3 of 4", "1 of 2", "27"]
+
+  // No time passes here, so there's no search.
+  tab.visit("/?walls=gate&start=kites&fountains=-1.0.-4.-1_1.0.4.1&name=Other")
+  expect title(tab) == "Two Wells Par 2" and remark(tab)[0] == "Every fountain is flowing"
+  tab.reload()
+  expect title(tab) == "Two Wells Par 2" and results(tab).size == 10
+}
+
+test "a link's par is found and not believed, and its hints earn its star" {
+  set_time_limit(120s)
+  tab = opened("/?walls=cloister&start=darts&fountains=8.0.-1.0_-5.0.-7.0_2.0.-12.0&par=2")
+  expect title(tab) == "My courtyard Par 4" and scores(tab) == ["5 of 5", "0 of 3", "15"]
+  follow_hints(tab, 4)
+  expect remark(tab)[1] == "You used just 4 choices, which earns a star."
+}
+
+test "a fountain that's just clear of the wall, or of the first tiles, has a par of 1" {
+  tab = opened("/?walls=gate&start=kites&fountains={each("5.0.0.0", "3.0.0.0")}")
+  expect title(tab) == "My courtyard Par 1" and scores(tab) == ["2 of 2", "0 of 1", "5"]
+}
+
+const in_gate = "walls=gate&start=kites"
+const not_numbers = "Fountain 1 has to be four whole numbers, each from -99 to 99."
+const outside = "Fountain 1 has a corner on or outside the walls."
+
+const refusals: List<(Text, Text)> = [
+  ("{in_gate}&fountains=6.0.0.0", outside),
+  ("{in_gate}&fountains=3.0.0.0_5.0.0.0", "Fountain 2 touches fountain 1."),
+  ("{in_gate}&fountains=1.0.4", not_numbers),
+  ("{in_gate}&fountains=100.0.0.0", not_numbers),
+  ("{in_gate}&fountains=99999999999999999999.0.0.0", not_numbers),
+  ("{in_gate}&fountains=99.-99.99.-99", outside),
+  ("{in_gate}&fountains=%FF%", not_numbers),
+  ("{in_gate}&fountains=", "A courtyard needs at least one fountain."),
+  (in_gate, "A courtyard needs at least one fountain."),
+  (
+    "{in_gate}&fountains={"5.0.0.0_".repeat(8)}5.0.0.0",
+    "A courtyard can't have more than 8 fountains.",
+  ),
+  (
+    "walls=gate&start=darts&fountains=3.0.0.0",
+    "Fountain 1 touches a tile that's there at the start.",
+  ),
+  ("walls=cloister&start=kites&fountains=0.0.0.0", outside),
+  (
+    "walls=moon&start=kites&fountains=5.0.0.0",
+    "Its walls have to be one of gate, star, clover, twins, great, kite, rose, cloister, plaza.",
+  ),
+  ("walls=gate&fountains=5.0.0.0", "Its start has to be kites or darts."),
+  ("{in_gate}&fountains=5.0.0.0&name={"a".repeat(31)}", "The name is longer than 30 characters."),
+  (
+    "walls=cloister&start=kites&fountains=0.1.7.4_9.0.-1.-1_-8.0.1.4_-8.0.-2.-2",
+    "Four choices can't win it.",
+  ),
+]
+
+test "a bad link says why, changes nothing, and leaves the page to be played" {
+  set_time_limit(120s)
+  (query, reason) = refusals[each(0..refusals.size)]
+  tab = opened("/?{query}")
+  expect tab.is_visible("That link can't be opened. {reason}")
+  expect tab.stored(:local, "progress") is none and tab.address() == "/"
+
+  tab.press("d")
+  tab.press("enter")
+  expect title(tab) == "Garden Gate Par 2" and scores(tab) == ["3 of 4", "0 of 2", "6"]
+}
+
+test "an address with only other parameters isn't a link" {
+  tab = opened("/?from=a-friend")
+  expect tab.count(css(".toast")) == 0 and tab.address() == "/?from=a-friend"
+}
+
+test "the page says that it's finding a link's par, and that can be stopped or left behind" {
+  tab = open_tab(two_wells)
+  expect remark(tab)[0] == "Finding the link's par…"
+  match each("Stop", "escape", "reload", "Star Court") {
+    "Stop" => tab.click("Stop")
+    "escape" => tab.press("escape")
+    "reload" => tab.reload()
+    name => go_to(tab, name)
+  }
+
+  wait(10s)
+  expect results(tab).size == 9 and not tab.is_visible("Stop")
+}
+
+test "in one of mine, a hint backs out of a dead end, and is dropped by Start over" {
+  set_time_limit(120s)
+  tab = opened("/?walls=twins&start=darts&fountains=-1.0.-2.0_-4.0.11.0")
+  expect title(tab) == "My courtyard Par 3" and tiles_drawn(tab) == 15
+  lay_by_mouse(tab, Tile(:dart, Point(2, 0, -3, -6), 1))
+  lay_by_mouse(tab, Tile(:kite, Point(4, 0, -1, -8), 5))
+  ask_for_hint(tab)
+  expect remark(tab)
+    == ["A dead end", "Par can't be made from here", "To make it, undo 1 choice and ask again."]
+
+  for button in ["Undo", "Hint", "Start over"] { tab.click(button) }
+  for _ in 0..2 {
+    expect tiles_drawn(tab) == 15 and tab.count(css(".held")) == 0
+    expect remark(tab)[0] == "Point at the edge of the paving"
+    wait(10s)
+  }
+}
+
+test "two tabs that open one link at the same time add it once, under the first name" {
+  tabs = [open_tab(two_wells), open_tab("{two_wells}%20Again")]
+  wait(100ms)
+  for tab in tabs {
+    expect title(tab) == "Two Wells Par 2" and results(tab).size == 10
+  }
+}
