@@ -5,6 +5,7 @@ import ./notices
 import ./play
 import ./rules/design { Design, solve }
 import ./rules/link { Query }
+import ./rules/surprise { surprise }
 import ./views/words
 
 pub type Verdict = opened | too_hard | not_searched
@@ -58,10 +59,23 @@ action open_link(design: Design) {
   if await adopt(design) == :too_hard { refuse_link(words.too_hard) }
 }
 
+pub action surprise_me() {
+  skip if running
+
+  open_link.stop()
+  (seed, owned) = (Random.below(1_000_000_000), play.progress.mine.values().map(it => it.design))
+  match await worker.run(() => surprise(seed, owned)) {
+    some(puzzle) => play.add_and_visit(puzzle)
+    none => notices.say_search_failed()
+  }
+}
+
 pub live is_opening_link = open_link.running
-pub live is_searching = @is_opening_link or play.is_seeking_hint
+pub live is_making_surprise = surprise_me.running
+pub live is_searching = @is_opening_link or @is_making_surprise or play.is_seeking_hint
 
 pub fn stop_searching() {
   open_link.stop()
+  surprise_me.stop()
   play.stop_seeking()
 }

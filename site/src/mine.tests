@@ -153,3 +153,38 @@ test "two tabs that open one link at the same time add it once, under the first 
     expect title(tab) == "Two Wells Par 2" and results(tab).size == 10
   }
 }
+
+fn ask_for_a_surprise(tab: BrowserTab) {
+  tab.click(css(".current"))
+  tab.click(css("dialog button", text: "Surprise me"))
+}
+
+test "Surprise me says that it's searching, and can be stopped" {
+  tab = open_tab("/")
+  ask_for_a_surprise(tab)
+  expect remark(tab)[0] == "Searching for a surprise…"
+  tab.click("Stop")
+  wait(10s)
+  expect title(tab) == "Garden Gate Par 2" and results(tab).size == 9
+}
+
+test "five surprises are added and kept, and the hints earn each one's star" {
+  set_time_limit(240s)
+  tab = open_tab("/")
+  tab.set_reduced_motion(true)
+  ask_for_a_surprise(tab)
+  var stars = List<Text>()
+  for number in 1..=5 {
+    wait(100ms)
+    par = if title(tab).ends_with("Par 3") { 3 } else { 4 }
+    expect title(tab).starts_with("Surprise") and title(tab).ends_with("Par {par}")
+    expect tab.count(css(".fountain")) is 3..=6 and scores(tab)[0] == "{par + 1} of {par + 1}"
+
+    follow_hints(tab, par)
+    stars.push("Par {par}, won in {par} ★")
+    if number < 5 { tab.double_click("Surprise me") }
+  }
+
+  tab.reload()
+  expect results(tab)[9..] == stars
+}

@@ -60,7 +60,7 @@ pub fn Point.offsets(self) -> [Golden; 5] {
   ]
 }
 
-// A rounded place on the page, where y grows downward. No Point is ever made from one.
+// A rounded place on the page, where y grows downward. No tile's corner is ever made from one.
 pub data Spot { x: F64, y: F64 }
 pub Spot is vector
 
@@ -75,6 +75,24 @@ pub fn Point.spot(self) -> Spot {
     y: F64(@d - @c) * cos_72 - F64(@b) * cos_36 - F64(@a),
   }
 }
+
+// Points lie as close together as you like, so this picks from those that have small numbers. One
+// is always within a third of a short side.
+pub fn Spot.nearby_point(self) -> Point {
+  var options = List<Point>()
+  for b in [0, 1, -1] {
+    column = whole((@x - F64(b) * sin_36) / sin_72)
+    for lean in [0, 1, -1] {
+      c = column / 2 + lean
+      level = Point(0, b, c, column - c)
+      options.push(Point { ..level, a: whole(level.spot().y - @y) })
+    }
+  }
+
+  options.min_by(option => option.spot().distance_to(self)) else panic("there are nine")
+}
+
+fn whole(number: F64) -> Int { number.round().to_int() else panic("it's on the board") }
 
 // This subtracts before it rounds, so it's as accurate far from the origin as near it. A rush calls
 // it for most pairs of tiles, and is slower if it goes through `minus` and `spot`.

@@ -38,3 +38,16 @@ test "a squared distance agrees with the drawing" (from: [i8; 4], to: [i8; 4]) {
   other = Point(to[0], to[1], to[2], to[3])
   expect (one.squared_distance_to(other).sqrt() - one.spot().distance_to(other.spot())).abs() < 1e-9
 }
+
+test "any spot on a board has a point within a third of a short side, with small numbers" {
+  for across in -150..=150 {
+    for down in -150..=150 {
+      spot = Spot { x: F64(across) * 0.137, y: F64(down) * 0.131 }
+      found = spot.nearby_point()
+      expect found.spot().distance_to(spot) < 0.33
+      expect [found.a, found.b, found.c, found.d].all(number => number.abs() < 30)
+    }
+  }
+
+  expect Spot { x: 0.0, y: -5.0 }.nearby_point() == Point(5, 0, 0, 0)
+}

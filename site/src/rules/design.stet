@@ -104,8 +104,10 @@ fn basins_touch(one: Point, other: Point) -> Bool {
 pub type Puzzle { pub readonly design: Design, route: List<Tile> }
 pub Puzzle is Json
 
+pub fn Puzzle.par(self) -> Size { @route.size }
+
 pub fn Puzzle.courtyard(self) -> Courtyard {
-  Courtyard { ..@design.draft(), allowance: @route.size + 1, route: @route }
+  Courtyard { ..@design.draft(), allowance: @par() + 1, route: @route }
 }
 
 // This is none if the design has a fault, or if four choices can't win it. It may take seconds.

@@ -63,6 +63,10 @@ view Victory() {
       <button class="primary" on.click={play.visit(next)}>
         "Next courtyard"<Icon name={icons.arrow_right}/>
       </button>
+    } else if play.progress.mine.has(play.courtyard.id) {
+      <button class="primary" on.click={mine.surprise_me()}>
+        <Icon name={icons.dices}/>"Surprise me"
+      </button>
     }
     <p>
       <Icon

@@ -1,11 +1,11 @@
-.current {
+.current, .makers button {
   flex: 1;
   height: 2.5rem;
   color: var(--ivory);
   background: #ffffff0d;
   border: 1px solid var(--line);
 }
-.current:hover, .plan:hover { background: #ffffff1f }
+.current:hover, .makers button:hover, .plan:hover { background: #ffffff1f }
 strong { font: 1.1rem / 1.15 var(--font-heading); white-space: pre-wrap; overflow-wrap: anywhere }
 .current strong {
   display: -webkit-box;
@@ -18,6 +18,7 @@ strong { font: 1.1rem / 1.15 var(--font-heading); white-space: pre-wrap; overflo
 small { color: var(--faded) }
 
 .picker { width: 38rem }
+.makers { display: flex; gap: 0.4rem }
 .plans { display: grid; grid-template-columns: repeat(3, minmax(0, 1fr)); gap: 0.4rem }
 .plan {
   display: grid;

@@ -1,6 +1,7 @@
 // The name of the courtyard that's being paved, which opens a list of them all.
 import icons { Icon }
 import widgets/dialog { Dialog }
+import ../mine
 import ../play
 import ../rules/atlas
 import ../rules/courtyard { Courtyard, basin }
@@ -27,6 +28,16 @@ pub view Picker() {
           <Icon name={icons.x}/>
         </button>
       </header>
+      <div class="makers">
+        <button
+          on.click={
+            @is_open = false
+            mine.surprise_me()
+          }
+        >
+          <Icon name={icons.dices}/>"Surprise me"
+        </button>
+      </div>
       <div class="plans">
         for courtyard in atlas.courtyards {
           <Plan courtyard={courtyard} on.choose={choose(courtyard)}/>

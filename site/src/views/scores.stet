@@ -27,6 +27,7 @@ pub view Scores() {
 // What there is to say in place of how the game stands.
 fn current_note() -> Remark? {
   if mine.is_opening_link { return words.about_opening }
+  if mine.is_making_surprise { return words.about_surprise }
   if play.is_seeking_hint { return words.about_seeking }
   if play.is_rushing { return words.about_rush }
   if play.inspected is some(at) { return words.about_tile(play.game, at) }

@@ -14,6 +14,7 @@ pub const about_rush = Remark("Here they come", "Each of these tiles has become 
 
 pub const stop_advice = "Press Stop if you'd rather not wait."
 pub const about_seeking = Remark("Looking for a hint…", stop_advice)
+pub const about_surprise = Remark("Searching for a surprise…", stop_advice)
 pub const about_opening = Remark("Finding the link's par…", stop_advice)
 
 // `next` is the game as it would be after one more choice.

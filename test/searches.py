@@ -1,0 +1,63 @@
+#!/usr/bin/env python3
+"""The longest searches, in a real worker. A page test runs them on the page's own thread."""
+import json, time
+from support.chromium import run
+
+# This takes eight fountains, the largest walls and all four choices.
+HARDEST = ("?walls=plaza&start=kites&fountains=14.0.0.0_0.14.0.0_0.0.14.0_0.0.0.14"
+           "_-14.0.0.0_0.-14.0.0_0.0.-14.0_0.0.0.-14")
+
+
+def follow(tab, query):
+    tab.post("Page.navigate", url=tab.ask("location.origin") + "/" + query)
+    tab.wait_for("method", "Page.loadEventFired")
+    while not tab.remark():
+        pass
+
+
+def title(tab):
+    return tab.ask("document.querySelector('.current').textContent")
+
+
+def frames_while_searching(tab):
+    """Waits for the search to end, and counts the times that the page drew and answered."""
+    began, frames = time.monotonic(), 0
+    while tab.ask("!!document.querySelector('.stop')"):
+        frames += 1
+    print(f"searched for {time.monotonic() - began:.1f} s, and answered {frames} times")
+    return frames
+
+
+def the_page_answers_all_through_the_longest_search(tab):
+    follow(tab, HARDEST)
+    assert frames_while_searching(tab) > 5
+    assert title(tab) == "My courtyard Par 4", title(tab)
+    tab.reload()
+    assert frames_while_searching(tab) == 0 and title(tab) == "My courtyard Par 4"
+
+
+def a_search_that_is_stopped_adds_nothing_and_the_next_one_works(tab):
+    follow(tab, HARDEST)
+    tab.press(*tab.middle_of(".stop"))
+    assert frames_while_searching(tab) == 0
+    tab.press(*tab.middle_of(".current"))
+    tab.press(*tab.middle_of(".makers button:last-child"))
+    frames_while_searching(tab)
+    assert title(tab).startswith("Surprise"), title(tab)
+    assert tab.ask("Object.keys(JSON.parse(localStorage.progress).mine).length") == 1
+
+
+def a_hint_searches_back_through_the_longest_par(tab):
+    choices = [{"shape": "kite", "center": dict(zip("abcd", center)), "heading": heading}
+               for center, heading in [((-8, -1, 2, -1), 6), ((-11, 0, -2, 1), 0), ((-7, 1, 4, -1), 5)]]
+    saved = {"current": "cloister", "choices": {"cloister": choices}}
+    tab.ask(f"localStorage.setItem('progress', '{json.dumps(saved)}')")
+    tab.reload()
+    tab.press(*tab.middle_of(".history button:last-child"))
+    frames_while_searching(tab)
+    assert tab.remark()[:2] == ["A dead end", "Par can't be made from here"], tab.remark()
+
+
+run([the_page_answers_all_through_the_longest_search,
+     a_search_that_is_stopped_adds_nothing_and_the_next_one_works,
+     a_hint_searches_back_through_the_longest_par])
