@@ -19,7 +19,7 @@
 button.ghost:enabled:hover { background: #ffffff1f }
 kbd { color: var(--ivory); font-size: 0.9rem }
 dialog { color: var(--ivory); background: #173433 }
-dialog h2 { font: 1.6rem var(--font-heading) }
+dialog h2 { font: 1.6rem var(--font-heading); overflow-wrap: anywhere }
 
 @media (prefers-reduced-motion: reduce) {
   * { animation: none !important; transition: none !important }

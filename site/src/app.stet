@@ -1,3 +1,4 @@
+import widgets/dialog { ConfirmDialog }
 import widgets/toasts { ToastList }
 import ./keys
 import ./mine
@@ -7,6 +8,9 @@ import ./views/controls { Controls, SoundSwitch }
 import ./views/help { Help }
 import ./views/picker { Picker }
 import ./views/scores { Commentary, Scores }
+
+// Nothing removes a courtyard without asking first.
+claim before play.remove(_) { dialog.confirm returned true }
 
 view Page() {
   <main
@@ -27,6 +31,7 @@ view Page() {
     <Board key={play.courtyard.id}/>
     <Commentary/>
     <Controls/>
+    <ConfirmDialog/>
     <ToastList/>
   </main>
 }

@@ -1,10 +1,12 @@
 // How the player comes by courtyards of their own, and shares them.
+import browser
 import router
 import worker
+import widgets/dialog
 import ./notices
 import ./play
 import ./rules/design { Design, solve }
-import ./rules/link { Query }
+import ./rules/link { Query, query_for }
 import ./rules/surprise { surprise }
 import ./views/words
 
@@ -78,4 +80,19 @@ pub fn stop_searching() {
   open_link.stop()
   surprise_me.stop()
   play.stop_seeking()
+}
+
+pub fn link_to(design: Design) -> Text { "{window.origin}{bare_address()}?{query_for(design)}" }
+
+pub action ask_to_remove(design: Design) {
+  skip if running
+
+  is_sure = await dialog.confirm(
+    "Remove {design.title()}?",
+    detail: "Its game and its best result will be deleted too.",
+    accept: "Remove",
+    is_destructive: true,
+  )
+
+  if is_sure { play.remove(design.id()) }
 }

@@ -21,6 +21,16 @@ pub fn opened(link: Str, browser: Str = "tab") -> BrowserTab {
   tab
 }
 
+// The link to the newest of the player's courtyards, without its origin.
+pub fn copied_link(tab: BrowserTab) -> Text {
+  tab.click(css(".current"))
+  tab.click(css(".mine:last-child button", text: "Copy link"))
+  tab.click("Close")
+  (page, query) = (tab.copied() else panic("it was copied")).cut('?')
+  expect page.starts_with("http") and page.ends_with("/") and page.split('/').list().size == 4
+  "/?{query else panic("it has a query")}"
+}
+
 fn go_to(tab: BrowserTab, name: Str) {
   tab.click(css(".current"))
   tab.click(css(".plan", showing: name))
@@ -168,7 +178,7 @@ test "Surprise me says that it's searching, and can be stopped" {
   expect title(tab) == "Garden Gate Par 2" and results(tab).size == 9
 }
 
-test "five surprises are added and kept, and the hints earn each one's star" {
+test "five surprises are added and kept, and each has a link with its par, and hints to its star" {
   set_time_limit(240s)
   tab = open_tab("/")
   tab.set_reduced_motion(true)
@@ -176,6 +186,10 @@ test "five surprises are added and kept, and the hints earn each one's star" {
   var stars = List<Text>()
   for number in 1..=5 {
     wait(100ms)
+    friend = opened(copied_link(tab), browser: "friend")
+    expect title(friend) == title(tab)
+    friend.close()
+
     par = if title(tab).ends_with("Par 3") { 3 } else { 4 }
     expect title(tab).starts_with("Surprise") and title(tab).ends_with("Par {par}")
     expect tab.count(css(".fountain")) is 3..=6 and scores(tab)[0] == "{par + 1} of {par + 1}"
@@ -187,4 +201,84 @@ test "five surprises are added and kept, and the hints earn each one's star" {
 
   tab.reload()
   expect results(tab)[9..] == stars
+}
+
+test "Copy link gives the page's address with just the courtyard's query" {
+  tab = opened("{two_wells}&par=1#top")
+  expect copied_link(tab) == two_wells and tab.is_visible("Link copied")
+}
+
+fn remove(tab: BrowserTab, name: Str, answer: Str = "Remove") {
+  tab.click(css(".current"))
+  tab.click("Remove {name}")
+  expect tab.is_visible("Remove {name}?")
+  tab.click(css("dialog.confirm button", text: answer))
+  tab.click("Close")
+}
+
+test "removing a courtyard sends each tab that shows it to Garden Gate, and leaves nothing of it" {
+  set_time_limit(120s)
+  first = opened(two_wells)
+  follow_hints(first, 2)
+  second = open_tab("/")
+  remove(first, "Two Wells", answer: "Cancel")
+  expect title(second) == "Two Wells Par 2" and results(first)[9] == "Par 2, won in 2 ★"
+
+  remove(first, "Two Wells")
+  for tab in [first, second] {
+    expect title(tab) == "Garden Gate Par 2" and tiles_drawn(tab) == 5 and results(tab).size == 9
+    tab.reload()
+    wait(100ms)
+    expect title(tab) == "Garden Gate Par 2" and results(tab).size == 9
+  }
+
+  follow(second, two_wells)
+  expect title(second) == "Two Wells Par 2" and tiles_drawn(second) == 5
+  expect results(second)[9] == "Par 2" and second.is_disabled("Redo")
+}
+
+test "a tab that slept through a removal brings nothing back, and lays nothing in Garden Gate" {
+  tab = opened(two_wells)
+  follow_hints(tab, 1)
+  ask_for_hint(tab)
+  tab.store(:local, "progress", "\{}", is_heard: false)
+  tab.click(each("Lay it", "Undo"))
+  wait(3s)
+  expect title(tab) == "Garden Gate Par 2" and tiles_drawn(tab) == 5
+  expect not (tab.stored(:local, "progress") else "").contains("mine/")
+}
+
+test "courtyards come and go in one tab, and no other game or result changes in any" {
+  set_time_limit(120s)
+  links = ["3", "5"].map(it => "/?{in_gate}&fountains={it}.0.0.0&name=At{it}")
+  in_mine = opened(two_wells)
+  follow_hints(in_mine, 2)
+  in_mine.click("Undo")
+  in_star = open_tab("/")
+  go_to(in_star, "Star Court")
+  follow_hints(in_star, 1)
+  before = [in_mine.screen(), in_star.screen()]
+
+  busy = open_tab("/")
+  for link in links {
+    follow(busy, link)
+    follow_hints(busy, 1)
+  }
+
+  for name in ["At3", "At5"] { remove(busy, name) }
+  expect [in_mine.screen(), in_star.screen()] == before
+  expect results(busy)[..2] == ["Par 2", "Par 3"] and results(busy)[9..] == ["Par 2, won in 2 ★"]
+  for name in ["Two Wells", "Star Court"] {
+    go_to(busy, name)
+    expect tiles_drawn(busy) == 27 and busy.is_enabled("Redo") == (name == "Two Wells")
+  }
+}
+
+test "when nothing can be saved, a link still opens, and its courtyard can be removed" {
+  tab = open_tab("/")
+  tab.set_storage_full(true)
+  follow(tab, two_wells)
+  expect title(tab) == "Two Wells Par 2"
+  remove(tab, "Two Wells")
+  expect title(tab) == "Garden Gate Par 2"
 }

@@ -87,17 +87,28 @@ pub fn visit(next: Courtyard) {
 
 pub fn add_and_visit(puzzle: Puzzle) {
   @saved.change(it => it.add(puzzle))
+  catch_up()
   visit(@progress.find(puzzle.design.id()) else panic("it was just added"))
 }
 
+pub fn remove(id: Str) {
+  @saved.change(it => it.remove(id))
+  catch_up()
+}
+
+// If the courtyard has been removed, here or in another tab, this opens the first.
 fn open_saved() {
+  found = @progress.find(@courtyard.id)
+  @courtyard = found else atlas.courtyards[0]
   @seen = @progress.trail_in(@courtyard.id)
   @session = Session.resume(@courtyard, @seen)
   paving_changed()
+  if found is none { @hand = first_hand(@game) }
 }
 
 fn catch_up() {
-  if @progress.trail_in(@courtyard.id) != @seen { open_saved() }
+  id = @courtyard.id
+  if @progress.trail_in(id) != @seen or @progress.find(id) != @courtyard { open_saved() }
 }
 
 // A tab that was asleep may have missed another's moves. It then drops its own, and returns false.

@@ -32,6 +32,9 @@ small { color: var(--faded) }
   text-align: center;
 }
 .mine { display: grid; grid-template: 1fr auto / minmax(0, 1fr) }
+.owner { display: flex; flex-wrap: wrap; justify-content: center }
+.owner label { width: 100% }
+.plans:focus-visible { outline: none }
 .plan[aria-current] { border-color: var(--gold) }
 .plan svg { width: 100%; height: min(6.5rem, 18vw) }
 

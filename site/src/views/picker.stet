@@ -1,10 +1,12 @@
 // The name of the courtyard that's being paved, which opens a list of them all.
 import icons { Icon }
 import widgets/dialog { Dialog }
+import widgets/toasts
 import ../mine
 import ../play
 import ../rules/atlas
 import ../rules/courtyard { Courtyard, basin }
+import ../rules/design { Design }
 import ./drawing { Frame }
 
 pub view Picker() {
@@ -38,18 +40,49 @@ pub view Picker() {
           <Icon name={icons.dices}/>"Surprise me"
         </button>
       </div>
-      <div class="plans">
+      <div class="plans" tabindex="-1">
         for courtyard in atlas.courtyards {
           <Plan courtyard={courtyard} on.choose={choose(courtyard)}/>
         }
         for id, puzzle in play.progress.mine key id {
           <div class="mine">
             <Plan courtyard={puzzle.courtyard()} on.choose={choose(puzzle.courtyard())}/>
+            <OwnerButtons design={puzzle.design}/>
           </div>
         }
       </div>
     </Dialog>
   }
+}
+
+view OwnerButtons(design: Design) {
+  // If the browser won't copy the link, it's shown for the player to copy.
+  var uncopied: Text? = none
+
+  action copy_link() {
+    skip if running
+
+    address = mine.link_to(design)
+    is_copied = await Clipboard.write(address)
+    @uncopied = if is_copied { none } else { address }
+    if is_copied { toasts.show("Link copied", kind: :success) }
+  }
+
+  <div class="owner">
+    <button class="ghost small" aria-label="Copy link to {design.title()}" on.click={copy_link()}>
+      "Copy link"
+    </button>
+    <button
+      class="ghost small"
+      aria-label="Remove {design.title()}"
+      on.click={mine.ask_to_remove(design)}
+    >
+      "Remove"
+    </button>
+    if @uncopied is some(address) {
+      <label>"Copy it from here" <input readonly autofocus value={address}/></label>
+    }
+  </div>
 }
 
 view Plan(courtyard: Courtyard, on.choose) {
