@@ -26,4 +26,5 @@ dialog h2 { font: 1.6rem var(--font-heading); overflow-wrap: anywhere }
 }
 
 /* At the top, a toast covers the title, and leaves the paving and the buttons clear. */
-.toasts { --toasts-inset: 0.6rem 0.6rem auto auto }
+.toasts { --toasts-inset: 0 auto auto 0 }
+.toast { padding-block: 0.35rem; font-size: 0.85rem; line-height: 1.3 }

@@ -25,6 +25,7 @@ pub fn opened(link: Str, browser: Str = "tab") -> BrowserTab {
 pub fn copied_link(tab: BrowserTab) -> Text {
   tab.click(css(".current"))
   tab.click(css(".mine:last-child button", text: "Copy link"))
+  expect tab.is_visible("Link copied")
   tab.click("Close")
   (page, query) = (tab.copied() else panic("it was copied")).cut('?')
   expect page.starts_with("http") and page.ends_with("/") and page.split('/').list().size == 4
@@ -119,6 +120,14 @@ test "a bad link says why, changes nothing, and leaves the page to be played" {
   expect title(tab) == "Garden Gate Par 2" and scores(tab) == ["3 of 4", "0 of 2", "6"]
 }
 
+test "on a phone, the longest reason covers no button" {
+  tab = reading.open_phone()
+  tab.resize(360, 700)
+  follow(tab, "/?walls=moon")
+  wait(1s)
+  expect not tab.bounding_box(css(".toast")).overlaps(tab.bounding_box(css(".current")))
+}
+
 test "an address with only other parameters isn't a link" {
   tab = opened("/?from=a-friend")
   expect tab.count(css(".toast")) == 0 and tab.address() == "/?from=a-friend"
@@ -205,7 +214,7 @@ test "five surprises are added and kept, and each has a link with its par, and h
 
 test "Copy link gives the page's address with just the courtyard's query" {
   tab = opened("{two_wells}&par=1#top")
-  expect copied_link(tab) == two_wells and tab.is_visible("Link copied")
+  expect copied_link(tab) == two_wells
 }
 
 fn remove(tab: BrowserTab, name: Str, answer: Str = "Remove") {

@@ -27,11 +27,11 @@ pub fn results(tab: BrowserTab) -> List<Text> {
 pub fn board() -> Text { css("#board") }
 
 // Where the browser draws this spot on the board, going by the picture's viewBox.
-pub fn pixel_of(tab: BrowserTab, spot: Spot) -> (F64, F64) {
-  view_box = tab.attribute(css("#board > svg:first-child"), "viewBox") else panic("no viewBox")
+pub fn pixel_of(tab: BrowserTab, spot: Spot, within: Str = "#board") -> (F64, F64) {
+  view_box = tab.attribute(css("{within} > svg:first-child"), "viewBox") else panic("no viewBox")
   numbers = view_box.split(' ').list().filter_map(word => word.to_float())
   [left, top, width, height] = numbers else panic("a viewBox has four numbers")
-  box = tab.bounding_box(board())
+  box = tab.bounding_box(css(within))
   unit = min(box.width / width, box.height / height)
   x = box.width / 2.0 + (spot.x - left - width / 2.0) * unit
   y = box.height / 2.0 + (spot.y - top - height / 2.0) * unit

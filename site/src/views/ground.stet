@@ -4,13 +4,14 @@ import ../rules/tile { Tile }
 import ./drawing
 import ./pieces { TileFace }
 
-pub view Ground(rooms: [List<Point>], tiles: [Tile]) {
+// A second picture on the page needs an `id_prefix`, or it would be cut to the first one's walls.
+pub view Ground(rooms: [List<Point>], tiles: [Tile], id_prefix: Literal = "") {
   live plan = drawing.floor_plan(rooms)
 
   <defs>
-    <clipPath id="inside-walls"><path d={@plan}/></clipPath>
+    <clipPath id="{id_prefix}inside-walls"><path d={@plan}/></clipPath>
     <pattern
-      id="gravel"
+      id="{id_prefix}gravel"
       width="0.9"
       height="0.9"
       patternUnits="userSpaceOnUse"
@@ -26,8 +27,8 @@ pub view Ground(rooms: [List<Point>], tiles: [Tile]) {
   <path class="wall coping" d={@plan}/>
   <path class="wall kerb" d={@plan}/>
   <path class="earth" d={@plan}/>
-  <path d={@plan} fill="url(#gravel)"/>
-  <g clip-path="url(#inside-walls)">
+  <path d={@plan} fill="url(#{id_prefix}gravel)"/>
+  <g clip-path="url(#{id_prefix}inside-walls)">
     for at, tile in tiles key at { <LaidTile tile={tile}/> }
   </g>
 }

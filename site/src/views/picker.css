@@ -18,7 +18,8 @@ strong { font: 1.1rem / 1.15 var(--font-heading); white-space: pre-wrap; overflo
 small { color: var(--faded) }
 
 .picker { width: 38rem }
-.makers { display: flex; gap: 0.4rem }
+.makers { display: flex; flex-wrap: wrap; gap: 0.4rem }
+.makers button { gap: 0.3rem; padding-inline: 0.4rem; font-size: 0.875rem }
 .plans { display: grid; grid-template-columns: repeat(3, minmax(0, 1fr)); gap: 0.4rem }
 .plan {
   display: grid;
@@ -33,7 +34,8 @@ small { color: var(--faded) }
 }
 .mine { display: grid; grid-template: 1fr auto / minmax(0, 1fr) }
 .owner { display: flex; flex-wrap: wrap; justify-content: center }
-.owner label { width: 100% }
+.owner button { padding-inline: 0.5rem }
+.owner small, .owner label { width: 100%; min-height: 1.2rem; text-align: center }
 .plans:focus-visible { outline: none }
 .plan[aria-current] { border-color: var(--gold) }
 .plan svg { width: 100%; height: min(6.5rem, 18vw) }

@@ -1,16 +1,17 @@
 // The name of the courtyard that's being paved, which opens a list of them all.
 import icons { Icon }
 import widgets/dialog { Dialog }
-import widgets/toasts
 import ../mine
 import ../play
 import ../rules/atlas
 import ../rules/courtyard { Courtyard, basin }
 import ../rules/design { Design }
+import ./designer { Designer }
 import ./drawing { Frame }
 
 pub view Picker() {
   var is_open = false
+  var is_designing = false
 
   fn choose(courtyard: Courtyard) {
     @is_open = false
@@ -34,6 +35,15 @@ pub view Picker() {
         <button
           on.click={
             @is_open = false
+            @is_designing = true
+            mine.stop_searching()
+          }
+        >
+          <Icon name={icons.pencil}/>"Make your own"
+        </button>
+        <button
+          on.click={
+            @is_open = false
             mine.surprise_me()
           }
         >
@@ -53,19 +63,19 @@ pub view Picker() {
       </div>
     </Dialog>
   }
+  if @is_designing { <Designer on.close={@is_designing = false}/> }
 }
 
 view OwnerButtons(design: Design) {
-  // If the browser won't copy the link, it's shown for the player to copy.
-  var uncopied: Text? = none
+  var was_copied: Bool? = none
 
   action copy_link() {
-    skip if running
+    restart if running
 
-    address = mine.link_to(design)
-    is_copied = await Clipboard.write(address)
-    @uncopied = if is_copied { none } else { address }
-    if is_copied { toasts.show("Link copied", kind: :success) }
+    @was_copied = await Clipboard.write(mine.link_to(design))
+    if @was_copied == false { return }
+    await sleep(3s)
+    @was_copied = none
   }
 
   <div class="owner">
@@ -79,8 +89,9 @@ view OwnerButtons(design: Design) {
     >
       "Remove"
     </button>
-    if @uncopied is some(address) {
-      <label>"Copy it from here" <input readonly autofocus value={address}/></label>
+    <small role="status">if @was_copied == true { "Link copied" }</small>
+    if @was_copied == false {
+      <label>"Copy it from here" <input readonly autofocus value={mine.link_to(design)}/></label>
     }
   </div>
 }

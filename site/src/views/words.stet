@@ -1,6 +1,6 @@
 // What the page says about a game or a design.
 import ../rules/courtyard { Courtyard }
-import ../rules/design { Fault, Walls, longest_name, most_fountains }
+import ../rules/design { Design, Fault, Walls, longest_name, most_fountains }
 import ../rules/game { Choice, Game }
 import ../rules/link { Malformed }
 
@@ -15,6 +15,7 @@ pub const about_rush = Remark("Here they come", "Each of these tiles has become 
 pub const stop_advice = "Press Stop if you'd rather not wait."
 pub const about_seeking = Remark("Looking for a hint…", stop_advice)
 pub const about_surprise = Remark("Searching for a surprise…", stop_advice)
+pub const about_finding_par = Remark("Finding its par…", stop_advice)
 pub const about_opening = Remark("Finding the link's par…", stop_advice)
 
 // `next` is the game as it would be after one more choice.
@@ -95,6 +96,27 @@ fn tiles_forced(choice: Choice) -> Text {
 }
 
 pub const too_hard = "Four choices can't win it."
+
+pub fn about_design(design: Design, faults: [Fault], is_too_hard: Bool) -> Remark {
+  placed = "{design.fountains.size} of {most_fountains} fountains"
+  if faults == [:no_fountains] {
+    Remark(
+      "Place a fountain",
+      "Click or tap the board, or go to it with Tab and use the arrows and Enter.",
+    )
+  } else if not faults.is_empty() {
+    Remark("That won't do yet", faults.map(about_fault).join(" "), is_warning: true)
+  } else if is_too_hard {
+    Remark(too_hard, "Remove a fountain, or bring one nearer to the first tiles.", is_warning: true)
+  } else if design.fountains.size == most_fountains {
+    Remark(placed, "That's the most. To remove one, click or tap it, or press Enter on it.")
+  } else {
+    Remark(
+      placed,
+      "Place another, or press Done. To remove one, click or tap it, or press Enter on it.",
+    )
+  }
+}
 
 pub fn about_fault(fault: Fault) -> Text {
   match fault {
