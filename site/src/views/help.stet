@@ -29,11 +29,12 @@ pub view Help() {
       <Rules/>
       <h3>"Moving a tile"</h3>
       <p>
-        "Point at the edge of the paving, and your tile turns into place. Click to lay it, or "
-        "right-click for the other shape. With a finger, tap once to aim and again to lay. "
-        "Enter lays it too, and these keys do the rest."
+        "Faint dots mark where your tile fits. Point at one, and the tile turns into place. "
+        "Click to lay it, or right-click for the other shape. With a finger, tap once to aim and "
+        "again to lay. Enter lays it too, and these keys do the rest."
       </p>
       <shortcuts.Sheet commands={keys.commands}/>
+      <Extras/>
     </Dialog>
   }
 }
@@ -59,6 +60,31 @@ view Rules() {
   <p>
     "A choice that fits can still lead to a side where neither shape does. Then you'll need Undo. "
     "Tiles carry on under the wall, and have to match there too, so the cause may be out of sight."
+  </p>
+}
+
+view Extras() {
+  <h3>"Hints"</h3>
+  <p>
+    "Hint holds out a tile that leads to a win in par. If par can't be made from here, it says how "
+    "many choices to undo. A search can take a few seconds, and Stop or Escape ends it."
+  </p>
+  <h3>"Courtyards of your own"</h3>
+  <p>
+    "In the list of courtyards, "
+    <strong>"Make your own"</strong>
+    " lets you pick the walls and the first tiles, and place up to eight fountains. Each has to be "
+    "inside the walls, and clear of those tiles and of the others. The page finds the par, which "
+    "can be at most 4. "
+    <strong>"Surprise me"</strong>
+    " makes one at random."
+  </p>
+  <p>
+    "Yours follow the nine in the list. "
+    <strong>"Copy link"</strong>
+    " gives an address that adds one to a friend's list, and "
+    <strong>"Remove"</strong>
+    " deletes it with its game and result."
   </p>
 }
 
