@@ -5,8 +5,10 @@ import ../geometry/convex { Convex }
 import ../geometry/point { Point }
 import ./atlas
 import ./courtyard { Courtyard, basin }
+import ./fountain { is_reached }
 import ./game { Game }
-import ./search { shortest_win }
+import ./paving { Paving }
+import ./search { shortest_win, wins }
 import ./tile { Shape, Tile }
 
 pub const most_fountains = 8
@@ -71,15 +73,36 @@ pub fn Fault.fountain(self) -> Size? {
   }
 }
 
+pub spec fn Design.is_sound(self) -> Bool {
+  @title().char_count() <= 30
+    and 1 <= @fountains.size <= 8
+    and every at in 0..@fountains.size { @has_room_for(at, Game(@draft()).paving) }
+}
+
+spec fn Design.has_room_for(self, at: Size, start: Paving) -> Bool {
+  require at < @fountains.size
+
+  is_inside(@fountains[at], start.rooms)
+    and not is_reached(@fountains[at], start.tiles)
+    and every other in 0..at { not basins_touch(@fountains[other], @fountains[at]) }
+}
+
 // Each fountain that's wrong gets one fault. Of two basins that touch, the later is wrong.
 pub fn Design.faults(self) -> List<Fault> {
+  claim result.is_empty() == @is_sound()
+
   var faults = List<Fault>()
   if @title().char_count() > longest_name { faults.push(:long_name) }
   if @fountains.is_empty() { faults.push(:no_fountains) }
   if @fountains.size > most_fountains { return faults + [:too_many_fountains] }
 
   start = Game(@draft())
+  spec is_fine_so_far = faults.is_empty()
   for at, fountain in start.fountains {
+    invariant faults.is_empty()
+      == (is_fine_so_far and every done in 0..at { @has_room_for(done, start.paving) })
+
+    prove fountain.place == @fountains[at]
     if not is_inside(fountain.place, start.paving.rooms) {
       faults.push(:outside_walls(at))
     } else if fountain.reached_at is not none {
@@ -107,11 +130,21 @@ pub Puzzle is Json
 pub fn Puzzle.par(self) -> Size { @route.size }
 
 pub fn Puzzle.courtyard(self) -> Courtyard {
+  claim result.route == @route and result.allowance == result.par() + 1
+  claim Courtyard { ..result, allowance: none, route: [] } == @design.draft()
+
   Courtyard { ..@design.draft(), allowance: @par() + 1, route: @route }
 }
 
 // This is none if the design has a fault, or if four choices can't win it. It may take seconds.
 pub fn solve(design: Design) -> Puzzle? {
+  claim if result is some(puzzle) {
+    puzzle.design == design
+      and design.is_sound()
+      and wins(Game(design.draft()), puzzle.route)
+      and 1 <= puzzle.par() <= 4
+  }
+
   if not design.faults().is_empty() { return none }
   Puzzle { design, route: try shortest_win(Game(design.draft()), highest_par) }
 }

@@ -17,6 +17,12 @@ spec fn played(game: Game, route: [Tile]) -> Game? {
 
 data Attempt { route: List<Tile>, game: Game }
 
+spec fn all_follow(attempts: [Attempt], game: Game, choices: Int) -> Bool {
+  every attempt in attempts {
+    attempt.route.size == choices and played(game, attempt.route) == attempt.game
+  }
+}
+
 // The fewest further choices that win a game that's still going, if that's no more than `most`.
 //
 // What can follow a paving depends on its tiles, and not on the order that they were laid in. So
@@ -27,10 +33,18 @@ pub fn shortest_win(game: Game, most: Int) -> List<Tile>? {
   var attempts: List<Attempt> = [Attempt { route: [], game }]
   var seen = Set<List<Tile>>()
   for made in 1..=most {
+    invariant all_follow(attempts, game, made - 1)
+
     var longer = List<Attempt>()
     for attempt in attempts {
+      invariant all_follow(longer, game, made)
+
       for (tile, next) in distinct_choices(attempt.game) {
+        invariant all_follow(longer, game, made)
+
         route = attempt.route + [tile]
+        prove route[..route.size - 1] == attempt.route
+        prove played(game, route) == next
         if next.outcome() == :won { return route }
         if made == most or next.outcome() != :playing { continue }
 
@@ -53,6 +67,10 @@ fn sorted_by_place(tiles: [Tile]) -> List<Tile> {
 // A choice for each paving that can come next. A long edge has dozens of tiles that all force one
 // another, so it takes about a twelfth of the time to lay just one of those.
 fn distinct_choices(game: Game) -> List<(Tile, Game)> {
+  claim every choice in result {
+    game.after(choice.0) returns _ and game.after(choice.0) == choice.1
+  }
+
   places = game.paving.places(:kite) + game.paving.places(:dart)
   var found = List<(Tile, Game)>(), covered = List<Tile>()
   for tile in places {

@@ -10,6 +10,7 @@ const reach = 18.0
 // It's none of the `owned` ones, and its walls aren't those of the last. It may take seconds.
 pub fn surprise(seed: Int, owned: [Design]) -> Puzzle {
   claim 3 <= result.design.fountains.size <= 6 and 3 <= result.par() <= 4
+  claim result.design.is_sound()
   claim every design in owned { design.id() != result.design.id() }
   claim owned.last()?.walls != result.design.walls
 

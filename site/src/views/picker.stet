@@ -89,7 +89,9 @@ view OwnerButtons(design: Design) {
     >
       "Remove"
     </button>
-    <small role="status">if @was_copied == true { "Link copied" }</small>
+    <small role="status">
+      if @was_copied == true { "Link copied" }
+    </small>
     if @was_copied == false {
       <label>"Copy it from here" <input readonly autofocus value={mine.link_to(design)}/></label>
     }
