@@ -1,6 +1,8 @@
 import ./atlas
 import ./courtyard { Courtyard }
+import ./design { Design, Walls }
 import ./game { sample }
+import ./tile { Shape }
 
 test "the search finds each courtyard's par, and nothing within one choice fewer" {
   set_time_limit(120s)
@@ -42,4 +44,29 @@ test "the choices that are skipped lead to no paving that the others don't" (
   }
 
   expect pavings_of(distinct_choices(game).map(it => it.1)) == pavings_of(after_every_choice(game))
+}
+
+// Fountains only decide where a search stops, so this covers every design with these walls and this
+// start. It compares the first way found to each paving with the last, in case their order matters.
+fn expect_no_paving_to_be_missed(walls: Walls, start: Shape, choices: Int) {
+  opening = Game(Design { walls, start }.draft())
+  var pairs: List<(Game, Game)> = [(opening, opening)]
+  for _ in 0..choices {
+    var reached = Map<List<Tile>, (Game, Game)>()
+    for (first, last) in pairs {
+      games = after_every_choice(first)
+      expect pavings_of(distinct_choices(last).map(it => it.1)) == pavings_of(games)
+      for game in games.filter(it => it.outcome() == :playing) {
+        reached.get_or_insert(sorted_by_place(game.paving.tiles), (game, game)).1 = game
+      }
+    }
+
+    pairs = reached.values()
+  }
+}
+
+// slow/every_paving.sh goes on to the highest par.
+test "in any walls, the search misses no paving that three choices can make" {
+  set_time_limit(120s)
+  expect_no_paving_to_be_missed(Walls.all[each(0..9)], each(Shape.kite, Shape.dart), 3)
 }
