@@ -4,15 +4,21 @@ A puzzle played with Penrose's two tiles. Pave your way to every fountain with a
 
 It's a web page of HTML and SVG, written in Stet. Stet's pages are experimental, and this one has only been tried in Chromium.
 
-    stet run --watch    # serves the page, and needs Node 22.15 or later
-    stet test           # runs the tests, some of which need Chromium
-    stet test --scripts # also listens to the chimes, tries a pen and a slipping mouse, and needs Python
-    stet prove          # proves the claims
-    stet release        # writes the site to site/dist
+    stet run --watch      # serves the page, and needs Node 22.15 or later
+    stet test             # runs the tests, some of which need Chromium
+    stet test --scripts   # also listens to the chimes, tries a pen, a slipping mouse and real workers, and needs Python
+    slow/every_paving.sh  # checks the search against trying every choice, in some minutes
+    stet prove            # proves the claims
+    stet release          # writes the site to site/dist
+
+## Open questions
+
+- Should a name's 30 characters be counted as a reader sees them? They're counted as code points, so a flag takes two.
+- Should a first tile's note stop inviting play in a game that's won or fully paved, too? Only a lost game's has changed.
 
 ## How to play
 
-Pick a kite or a dart. Each place where it fits is faintly marked, so point at one. The tile turns into place, and gold outlines show all that it would force. Turning it yourself takes it to the nearest place where it fits that way round. Point at a laid tile to see why it was forced. That works in a lost game too, where the headline of the loss stays up, and a note or a hint takes the place of its second line. If W picks out a tile that a zoomed board can't show together with a dead end's red marks, the board zooms out until it can.
+Pick a kite or a dart. A faint dot marks each place where it fits, so point at one. The tile turns into place, and gold outlines show all that it would force. Turning it yourself takes it to the nearest place where it fits that way round. Point at a laid tile to see why it was forced. That works in a lost game too, where the headline of the loss stays up, and a note or a hint takes the place of its second line. If W picks out a tile that a zoomed board can't show together with a dead end's red marks, the board zooms out until it can.
 
 | | Mouse | Finger or pen | Keys |
 |-|-|-|-|
@@ -28,13 +34,13 @@ A double click counts as one click. A tap only lays a tile that an earlier tap, 
 
 A rush chimes. With the sound off, no note starts, even in a rush that's under way.
 
-Undo and hints are free. Your choices, even those that you've undone, and your best results are kept in the browser. A saved best result is believed, since only its own player can edit it. Tabs that show the same courtyard follow one another. One that slept through another's moves drops its next move, and catches up.
+Undo and hints are free. Your choices, even those that you've undone, and your best results are kept in the browser. A saved best result or par is believed, since only its own player can edit it. Tabs that show the same courtyard follow one another. One that slept through another's moves drops its next move, and catches up.
 
 ## Courtyards of your own
 
-**Make your own,** in the list of courtyards, opens the designer. Pick the walls of any of the nine, five kites or five darts to start, one to eight fountains, and a name. Click or tap the board to place a fountain, and do the same on a fountain to remove it. With keys, the arrows move an outline, and Enter or Space does what a click would there. Done finds the par and opens the courtyard, and Cancel changes nothing.
+**Make your own,** in the list of courtyards, opens the designer. Pick the walls of any of the nine, five kites or five darts to start, one to eight fountains, and a name. Click or tap the board to place a fountain, and do the same on a fountain to remove it. With keys, the arrows move an outline, and Enter or Space does what a click would there. A fountain that's wrong turns red, and the designer says why. Changing the walls or the start leaves the fountains where they are. Done finds the par and opens the courtyard, and Cancel changes nothing.
 
-**Surprise me** makes and opens a random one that you don't have, with three to six fountains and a par of 3 or 4. Its walls are never those of your newest one.
+**Surprise me** makes and opens a random one that you don't have, with three to six fountains and a par of 3 or 4. Its walls are never those of your newest one, and seldom Garden Gate's or Kite Yard's, where such a par is rare.
 
 Yours follow the nine in the list, where each has **Copy link** and **Remove.** Remove asks first, and then deletes the courtyard with its game and result. Any tab that's showing it goes to Garden Gate.
 
@@ -44,9 +50,9 @@ Yours follow the nine in the list, where each has **Copy link** and **Remove.** 
 - A name has up to 30 characters, counted as Unicode code points, and is kept as it was typed. A blank one becomes "My courtyard".
 - Two of yours are the same if their walls, start and fountains match, in any order and under any name. Making or receiving one that you have just opens yours.
 
-A link looks like `?walls=gate&start=kites&fountains=1.0.4.1_-1.0.-4.-1&name=Two%20Wells`. The walls are gate, star, clover, twins, great, kite, rose, cloister or plaza, and the start is kites or darts. A fountain is its center's four whole numbers, each from -99 to 99. The name is optional, and other parameters are ignored. A link that's malformed, or that the designer would refuse, says why and changes nothing. Either way it's taken out of the address at once, so a reload doesn't open it again.
+A link looks like `?walls=gate&start=kites&fountains=1.0.4.1_-1.0.-4.-1&name=Two%20Wells`. The walls are gate, star, clover, twins, great, kite, rose, cloister or plaza, and the start is kites or darts. A fountain is its center's four whole numbers, each from -99 to 99. The name is optional, a line break in it becomes a space, and other parameters are ignored. A link that's malformed, or that the designer would refuse, says why and changes nothing. Either way it's taken out of the address at once, so a reload doesn't open it again.
 
-While the page searches for a par or a hint, it says so, and Stop or Escape ends the search. Changing the game drops the search for its hint, and changing a design drops the search for its par. Going to another courtyard or to the designer drops a link or a surprise that's still on its way. A par is saved with its courtyard, which opens again with no search.
+While the page searches for a par or a hint, it says so, and Stop, which takes Hint's place, or Escape ends the search. That takes up to a few seconds, in a worker, so play can go on. Changing the game drops the search for its hint, and changing a design drops the search for its par. Going to another courtyard or to the designer drops a link or a surprise that's still on its way. A par is saved with its courtyard, which opens again with no search.
 
 These must always hold:
 
@@ -100,30 +106,43 @@ These hold for every call that returns. They rest on three pieces of geometry th
 - Every choice can be undone, and each Undo or Redo moves one choice with all that it forced.
 - Undoing any number of choices brings back the very game that was there before them, and redoing as many puts everything back.
 - A new choice leaves nothing to redo, and a refused one leaves Undo and Redo alone.
-- Recording a game sets a best result only if that game is won, and then to the fewest choices so far. It changes nothing for another courtyard. A best result that's read from the browser's storage is taken on trust.
-- Recording keeps the choices that stand and those that Redo would bring back, unless the saved ones aren't those that the tab says it last saw. Then they stay as they are.
+- Recording a game sets a best result only if that game is won, and then to the fewest choices so far. It changes nothing for another courtyard, and nothing at all if its own has been removed. A best result that's read from the browser's storage is taken on trust.
+- Recording keeps the choices that stand and those that Redo would bring back, unless the courtyard has been removed, or the saved ones aren't those that the tab says it last saw. Then they stay as they are.
 - Resuming makes the saved choices again in order, as far as the first that's refused, and undoes just those that were undone.
+
+**Your own courtyards, and hints**
+
+- A design has no fault just when its name has at most 30 characters, it has one to eight fountains, and each is inside the walls and touches no first tile and no other basin. Whether a basin is inside the walls, and whether two touch, are only tested.
+- A design only gets a par if it has no fault. That par is from 1 to 4, and is the length of a route that wins the design when it's played with no limit. Its allowance is one more. That no shorter route wins, and that a design is refused only if four choices can't win it, are only tested.
+- A surprise has no fault, three to six fountains and a par of 3 or 4. It has the id of none that it was told you own, nor the walls of the last of those. That one is always found is only tested.
+- A hint's tile is the next on the courtyard's known route, or else begins a route that wins in par. A hint never says to undo more choices than were made.
+- Adding a courtyard to what's saved changes no game and no best result, and leaves one with the same id as it was. Removing one deletes it with its game and result, and changes no other's.
+- The page only removes a courtyard after a yes to its question.
 
 ## What's only tested
 
 - The three pieces of geometry. Each is compared with a slow model that measures polygons and arcs, and finds the seven kinds of corner by trying them all. So are the bare sides, forced tiles and dead ends of whole games in every courtyard, including The Cloister's two ends meeting in step and out of it.
 - That no open corner is left with a tile that it must have, that no floor shows once no side is bare, and that rushes end.
 - That the courtyards are sound: their rooms leave no seam uncovered, each route wins in par, and a search of every choice finds no shorter win. Following the hints earns each star.
+- That the search finds the fewest choices. It follows each paving once, and lays just one of a set of tiles that force one another. In all nine walls and from both starts, it misses no paving that trying every choice makes within three choices. slow/every_paving.sh takes that to four, and to five in The Cloister. Pars of random designs are compared with a slow search too.
+- That the hints earn the star from any game, and undo no more than they must. That's tried after every first choice in the eight puzzles, and from random games in the five whose par is 2 or 3.
+- That two designs have the same id just when their walls, start and fountains match, and that a link reads back as its design.
+- That the page drops a search that's stopped or out of date, and follows a removal in another tab. test/searches.py sees it keep drawing through a long search.
 - That a star takes a win in par or better.
 - That the page plays the courtyard that it names, and only aims a tile where it can be laid. Those are checked after each event of a page test.
 - That the page saves each move, says truly what it last saw, and follows other tabs. Runs of random steps in two tabs are compared with a plain history. Two tabs that save within a few milliseconds can still lose one move.
-- All that the page draws and does: arcs, previews, counts, explanations, hints, Start over, zooming, and play by mouse, finger, pen and keys.
+- All that the page draws and does: arcs, previews, counts, explanations, hints, the designer, links, Start over, zooming, and play by mouse, finger, pen and keys.
 - That a lost game says so once its rush has been shown, whatever is pointed at or asked, and that asking changes nothing.
 - That no note starts with the sound off, and that a rush can be heard with it on. test/chimes.py counts the notes in Chromium, and measures what goes to the speakers. It doesn't check the tune.
 
-Two things are checked as the page runs, and would panic: that a courtyard's first tiles don't clash, and that the route which hints follow is legal.
+Two things are checked as the page runs, and would panic: that a courtyard's first tiles don't clash, and that undoing every choice brings par within reach.
 
 ## The code
 
-In site/src, geometry/ has exact numbers and points, and rules/ has the game, with no vars or views. Start at rules/paving.stet. Claims are beside the code that they're about, and the longer proofs are in rules/proofs/. play.stet has the page's state, and views/ draws it.
+In site/src, geometry/ has exact numbers and points, and rules/ has the game, with no vars or views. Start at rules/paving.stet. Claims are beside the code that they're about, and the longer proofs are in rules/proofs/. rules/search.stet finds pars and hints. play.stet has the page's state, mine.stet opens links and surprises, and views/ draws it all.
 
-It uses Stet's look, icons, dialog, shortcuts and extra/gestures, and the rules and buttons of extra/zoomable. It leaves these parts:
+It uses Stet's look, icons, dialog, toasts, shortcuts and extra/gestures, and the rules and buttons of extra/zoomable. It leaves these parts:
 
-- The `Zoomable` view, which takes the double tap and the arrow keys that lay and turn a tile here.
-- Toasts and tooltips, since they would cover the paving. One status line beside the board says what's happening.
+- The `Zoomable` view, which takes the double tap and the arrow keys that lay and turn a tile here, and that place a fountain in the designer. The designer has no zoom of its own.
+- Tooltips, and toasts for news of the game, since they would cover the paving. One status line beside the board says what's happening. A toast over the title says why a link was refused, or that a search couldn't start.
 - extra/undo, whose steps are private, so a claim can't name what a long run of Undo brings back. Two lists in rules/session.stet keep the same whole games.

@@ -1,5 +1,5 @@
 #!/usr/bin/env python3
-"""The longest searches, in a real worker. A page test runs them on the page's own thread."""
+"""What a page test fakes: long searches in a real worker, and a worker or a clipboard that fails."""
 import json, time
 from support.chromium import run
 
@@ -58,6 +58,28 @@ def a_hint_searches_back_through_the_longest_par(tab):
     assert tab.remark()[:2] == ["A dead end", "Par can't be made from here"], tab.remark()
 
 
+def without_a_worker_the_page_says_so_and_adds_nothing(tab):
+    tab.ask("(window.Worker = class extends Worker { constructor() { super('/missing.js') } }, 0)")
+    tab.press(*tab.middle_of(".current"))
+    tab.press(*tab.middle_of(".makers button:last-child"))
+    frames_while_searching(tab)
+    assert "The search couldn't start" in tab.ask("document.body.innerText")
+    assert title(tab) == "Garden Gate Par 2"
+
+
+def a_link_that_the_browser_will_not_copy_is_shown(tab):
+    query = "?walls=gate&start=kites&fountains=5.0.0.0&name=Well"
+    follow(tab, query)
+    frames_while_searching(tab)
+    tab.ask("(navigator.clipboard.writeText = () => Promise.reject(new Error()), 0)")
+    tab.press(*tab.middle_of(".current"))
+    tab.ask("document.querySelector('.owner').scrollIntoView()")
+    tab.press(*tab.middle_of(".owner button"))
+    assert tab.ask("document.querySelector('.owner input').value") == tab.ask("location.href") + query
+
+
 run([the_page_answers_all_through_the_longest_search,
      a_search_that_is_stopped_adds_nothing_and_the_next_one_works,
-     a_hint_searches_back_through_the_longest_par])
+     a_hint_searches_back_through_the_longest_par,
+     without_a_worker_the_page_says_so_and_adds_nothing,
+     a_link_that_the_browser_will_not_copy_is_shown])

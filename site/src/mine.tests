@@ -217,6 +217,12 @@ test "Copy link gives the page's address with just the courtyard's query" {
   expect copied_link(tab) == two_wells
 }
 
+test "a name comes through its link as it was typed, whatever is in it" {
+  name = each("a+b & c=d? #1 100%25", "🌸".repeat(30), "\"'<script>")
+  tab = opened("/?{in_gate}&fountains=5.0.0.0&name={name.percent_encode()}")
+  expect title(opened(copied_link(tab), browser: "friend")) == "{name} Par 1"
+}
+
 fn remove(tab: BrowserTab, name: Str, answer: Str = "Remove") {
   tab.click(css(".current"))
   tab.click("Remove {name}")
