@@ -117,7 +117,7 @@ These hold for every call that returns. They rest on three pieces of geometry th
 - A surprise has no fault, three to six fountains and a par of 3 or 4. It has the id of none that it was told you own, nor the walls of the last of those. That one is always found is only tested.
 - A hint's tile is the next on the courtyard's known route, or else begins a route that wins in par. A hint never says to undo more choices than were made.
 - Adding a courtyard to what's saved changes no game and no best result, and leaves one with the same id as it was. Removing one deletes it with its game and result, and changes no other's.
-- The page only removes a courtyard after a yes to its question.
+- The Remove button only removes a courtyard after a yes to its question.
 
 ## What's only tested
 
@@ -139,7 +139,7 @@ Two things are checked as the page runs, and would panic: that a courtyard's fir
 
 ## The code
 
-In site/src, geometry/ has exact numbers and points, and rules/ has the game, with no vars or views. Start at rules/paving.stet. Claims are beside the code that they're about, and the longer proofs are in rules/proofs/. rules/search.stet finds pars and hints. play.stet has the page's state, mine.stet opens links and surprises, and views/ draws it all.
+In site/src, geometry/ has exact numbers and points, and rules/ has the game, with no vars or views. Start at rules/paving.stet. Claims are beside the code that they're about, and the longer proofs are in rules/proofs/. rules/search.stet finds pars and hints, and searches.stet is how workers call it, as Wasm. play.stet has the page's state, mine.stet opens links and surprises, and views/ draws it all.
 
 It uses Stet's look, icons, dialog, toasts, shortcuts and extra/gestures, and the rules and buttons of extra/zoomable. It leaves these parts:
 

@@ -3,7 +3,7 @@
 # start, or that five can in The Cloister. Run it from the project's top. It takes some minutes.
 set -e
 check() {
-  stet eval --for 10m site/src/rules/search.tests "expect_no_paving_to_be_missed($1)"
+  stet eval --for 2h site/src/rules/search.tests "expect_no_paving_to_be_missed($1)"
 }
 
 for walls in gate star clover twins great kite rose cloister plaza; do

@@ -38,7 +38,7 @@ def the_page_answers_all_through_the_longest_search(tab):
 
 def a_search_that_is_stopped_adds_nothing_and_the_next_one_works(tab):
     follow(tab, HARDEST)
-    tab.press(*tab.middle_of(".stop"))
+    tab.ask("document.querySelector('.stop').click()")
     assert frames_while_searching(tab) == 0
     tab.press(*tab.middle_of(".current"))
     tab.press(*tab.middle_of(".makers button:last-child"))

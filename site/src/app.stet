@@ -1,3 +1,4 @@
+import site
 import widgets/dialog { ConfirmDialog }
 import widgets/toasts { ToastList }
 import ./keys
@@ -9,8 +10,7 @@ import ./views/help { Help }
 import ./views/picker { Picker }
 import ./views/scores { Commentary, Scores }
 
-// Nothing removes a courtyard without asking first.
-claim before play.remove(_) { dialog.confirm returned true }
+const config = site.Config { wasm: ["site/src/searches"] }
 
 view Page() {
   <main

@@ -5,9 +5,9 @@ import worker
 import widgets/dialog
 import ./notices
 import ./play
-import ./rules/design { Design, solve }
+import ./rules/design { Design }
 import ./rules/link { Query, query_for }
-import ./rules/surprise { surprise }
+import ./searches { find_par, find_surprise }
 import ./views/words
 
 pub type Verdict = opened | too_hard | not_searched
@@ -19,7 +19,7 @@ pub fn adopt(design: Design) -> Verdict {
     return :opened
   }
 
-  answer = await worker.run(() => solve(design)) else {
+  answer = await worker.run(() => find_par(design)) else {
     notices.say_search_failed()
     return :not_searched
   }
@@ -66,7 +66,7 @@ pub action surprise_me() {
 
   open_link.stop()
   (seed, owned) = (Random.below(1_000_000_000), play.progress.mine.values().map(it => it.design))
-  match await worker.run(() => surprise(seed, owned)) {
+  match await worker.run(() => find_surprise(seed, owned)) {
     some(puzzle) => play.add_and_visit(puzzle)
     none => notices.say_search_failed()
   }
@@ -86,6 +86,8 @@ pub fn link_to(design: Design) -> Text { "{window.origin}{bare_address()}?{query
 
 pub action ask_to_remove(design: Design) {
   skip if running
+
+  claim before play.remove(_) { dialog.confirm returned true }
 
   is_sure = await dialog.confirm(
     "Remove {design.title()}?",

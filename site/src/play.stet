@@ -11,10 +11,11 @@ import ./rules/design { Puzzle }
 import ./rules/fountain { Fountain }
 import ./rules/game { Game }
 import ./rules/hand { Hand }
-import ./rules/hint { Hint, hint_for, next_on_route }
+import ./rules/hint { Hint, next_on_route }
 import ./rules/progress { Progress }
 import ./rules/session { Session }
 import ./rules/tile { Shape, Tile }
+import ./searches { find_hint }
 
 live saved = storage.slot("progress", Progress(), on.outside_change: catch_up())
 pub live progress = @saved.value
@@ -195,8 +196,8 @@ pub fn ask_for_hint() {
 action seek_hint() {
   skip if running
 
-  (asked, plan) = (@game, @courtyard)
-  match await worker.run(() => hint_for(asked, plan)) {
+  (plan, chosen) = (@courtyard, @game.chosen())
+  match await worker.run(() => find_hint(plan, chosen)) {
     some(advice) => show_hint(advice)
     none => notices.say_search_failed()
   }

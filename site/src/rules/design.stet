@@ -123,9 +123,9 @@ fn basins_touch(one: Point, other: Point) -> Bool {
   Convex(basin(one)).touches(Convex(basin(other)))
 }
 
-// A design with a shortest way to win it. Only `solve` makes one.
-pub type Puzzle { pub readonly design: Design, route: List<Tile> }
-pub Puzzle is Json
+// A design with a shortest way to win it.
+pub data Puzzle { design: Design, route: List<Tile> }
+Puzzle is Json
 
 pub fn Puzzle.par(self) -> Size { @route.size }
 
