@@ -117,7 +117,6 @@ These hold for every call that returns. They rest on three pieces of geometry th
 - A surprise has no fault, three to six fountains and a par of 3 or 4. It has the id of none that it was told you own, nor the walls of the last of those. That one is always found is only tested.
 - A hint's tile is the next on the courtyard's known route, or else begins a route that wins in par. A hint never says to undo more choices than were made.
 - Adding a courtyard to what's saved changes no game and no best result, and leaves one with the same id as it was. Removing one deletes it with its game and result, and changes no other's.
-- The Remove button only removes a courtyard after a yes to its question.
 
 ## What's only tested
 
@@ -127,7 +126,7 @@ These hold for every call that returns. They rest on three pieces of geometry th
 - That the search finds the fewest choices. It follows each paving once, and lays just one of a set of tiles that force one another. In all nine walls and from both starts, it misses no paving that trying every choice makes within three choices. slow/every_paving.sh takes that to four, and to five in The Cloister. Pars of random designs are compared with a slow search too.
 - That the hints earn the star from any game, and undo no more than they must. That's tried after every first choice in the eight puzzles, and from random games in the five whose par is 2 or 3.
 - That two designs have the same id just when their walls, start and fountains match, and that a link reads back as its design.
-- That the page drops a search that's stopped or out of date, and follows a removal in another tab. test/searches.py sees it keep drawing through a long search.
+- That Remove asks first. That the page drops a search that's stopped or out of date, and follows a removal in another tab. test/searches.py sees it keep drawing through a long search.
 - That a star takes a win in par or better.
 - That the page plays the courtyard that it names, and only aims a tile where it can be laid. Those are checked after each event of a page test.
 - That the page saves each move, says truly what it last saw, and follows other tabs. Runs of random steps in two tabs are compared with a plain history. Two tabs that save within a few milliseconds can still lose one move.

@@ -87,8 +87,6 @@ pub fn link_to(design: Design) -> Text { "{window.origin}{bare_address()}?{query
 pub action ask_to_remove(design: Design) {
   skip if running
 
-  claim before play.remove(_) { dialog.confirm returned true }
-
   is_sure = await dialog.confirm(
     "Remove {design.title()}?",
     detail: "Its game and its best result will be deleted too.",
