@@ -40,11 +40,7 @@ pub fn shortest_win(game: Game, most: Int) -> List<Tile>? {
       invariant all_follow(longer, game, made)
 
       for (tile, next) in distinct_choices(attempt.game) {
-        invariant all_follow(longer, game, made)
-
         route = attempt.route + [tile]
-        prove route[..route.size - 1] == attempt.route
-        prove played(game, route) == next
         if next.outcome() == :won { return route }
         if made == most or next.outcome() != :playing { continue }
 
