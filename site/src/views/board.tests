@@ -116,6 +116,7 @@ test "two presses on any button of a dialog lay no tile" {
     }
 
     expect tab.is_disabled("Undo")
+    wait(1s)  // Otherwise the next press, if it's in the same place, is dropped as part of these.
   }
 }
 
