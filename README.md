@@ -115,7 +115,7 @@ These hold for every call that returns. They rest on three pieces of geometry th
 - A design has no fault just when its name has at most 30 characters, it has one to eight fountains, and each is inside the walls and touches no first tile and no other basin. Whether a basin is inside the walls, and whether two touch, are only tested.
 - A design only gets a par if it has no fault. That par is from 1 to 4, and is the length of a route that wins the design when it's played with no limit. Its allowance is one more. That no shorter route wins, and that a design is refused only if four choices can't win it, are only tested.
 - A surprise has no fault, three to six fountains and a par of 3 or 4. It has the id of none that it was told you own, nor the walls of the last of those. That one is always found is only tested.
-- A hint's tile is the next on the courtyard's known route, or else begins a route that wins in par. A hint never says to undo more choices than were made.
+- A hint's tile is the next on the courtyard's known route, or else begins a route that wins in par. Telling whether a game is on the known route is only tested. A hint never says to undo more choices than were made.
 - Adding a courtyard to what's saved changes no game and no best result, and leaves one with the same id as it was. Removing one deletes it with its game and result, and changes no other's.
 
 ## What's only tested

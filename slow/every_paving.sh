@@ -1,13 +1,19 @@
 #!/bin/sh
 # Checks that the search misses no paving that four choices can make, in any walls and from either
-# start, or that five can in The Cloister. Run it from the project's top. It takes some minutes.
+# start, or that five can in The Cloister. Run it from the project's top. It takes some minutes, so
+# its test is added to a copy of the project, where the gate won't find it.
 set -e
-check() {
-  stet eval --for 2h site/src/rules/search.tests "expect_no_paving_to_be_missed($1)"
-}
+copy=$(mktemp -d)
+trap 'rm -rf "$copy"' EXIT
+git ls-files | tar -cf - -T - | tar -xf - -C "$copy"
+cd "$copy"
 
-for walls in gate star clover twins great kite rose cloister plaza; do
-  check "Walls.$walls, Shape.kite, 4"
-  check "Walls.$walls, Shape.dart, 4"
-done
-check "Walls.cloister, Shape.kite, 5"
+cat >> site/src/rules/search.tests <<'END'
+
+test "exhaustively" {
+  set_time_limit(10m)
+  (walls, start) = (Walls.all[each(0..9)], each(Shape.kite, Shape.dart))
+  expect_no_paving_to_be_missed(walls, start, if walls == :cloister { 5 } else { 4 })
+}
+END
+stet test --optimized site/src/rules/search.tests --only exhaustively
