@@ -71,6 +71,8 @@ test "a link's par is found and not believed, and its hints earn its star" {
 test "a fountain that's just clear of the wall, or of the first tiles, has a par of 1" {
   tab = opened("/?walls=gate&start=kites&fountains={each("5.0.0.0", "3.0.0.0")}")
   expect title(tab) == "My courtyard Par 1" and scores(tab) == ["2 of 2", "0 of 1", "5"]
+  follow_hints(tab, 1)
+  expect tab.texts(css(".victory p"))[0].starts_with("1 tile chosen, ")
 }
 
 const in_gate = "walls=gate&start=kites"

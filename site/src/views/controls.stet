@@ -73,7 +73,7 @@ view Victory() {
         name={icons.star}
         class={if @chosen <= play.courtyard.par() { "prize earned" } else { "prize" }}
       />
-      "{@chosen} tiles chosen, {@forced} forced"
+      "{@chosen.with_noun("tile", "tiles")} chosen, {@forced} forced"
     </p>
   </div>
 }
