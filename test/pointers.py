@@ -34,7 +34,7 @@ def a_pen_asks_why_after_a_loss(tab):
 
 def a_double_click_on_a_plan_lays_nothing_even_if_it_slips(tab):
     tab.press(*tab.middle_of(".current"))
-    x, y = tab.middle_of(".plan:nth-child(6)")
+    x, y = tab.middle_of(".plan:nth-child(6) svg")
     tab.pointer("mouseMoved", x, y)
     tab.press(x, y)
     tab.pointer("mouseMoved", x + 1, y)
