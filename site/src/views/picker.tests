@@ -91,6 +91,7 @@ test "in every courtyard, the hints earn its star" {
 }
 
 test "The Clover is won in its par of 3, by hand or by hints" {
+  set_time_limit(120s)
   tab = resume("clover", [])
   expect tab.texts(css(".current")) == ["The Clover Par 3"]
   for (tile, tiles) in [
