@@ -13,12 +13,12 @@ It's a web page of HTML and SVG, written in Stet. Stet's pages are experimental,
 
 ## Open questions
 
-- Should a name's 30 characters be counted as a reader sees them? They're counted as code points, so a flag takes two.
-- Should a first tile's note stop inviting play in a game that's won or fully paved, too? Only a lost game's has changed.
+- Should an edit keep a best result that's below the new par? It's dropped, with its star, though Edit was asked to keep best results. "Par 2, won in 1 ★" would go against the rule that no courtyard is won in fewer choices than its par.
+- What should Done do if an edit would make one of yours the same as another? It opens the other, as Make your own does, and changes neither.
 
 ## How to play
 
-Pick a kite or a dart. A faint dot marks each place where it fits, so point at one. The tile turns into place, and gold outlines show all that it would force. Turning it yourself takes it to the nearest place where it fits that way round. Point at a laid tile to see why it was forced. That works in a lost game too, where the headline of the loss stays up, and a note or a hint takes the place of its second line. If W picks out a tile that a zoomed board can't show together with a dead end's red marks, the board zooms out until it can.
+Pick a kite or a dart. A faint dot marks each place where it fits, so point at one. The tile turns into place, and gold outlines show all that it would force. Turning it yourself takes it to the nearest place where it fits that way round. Point at a laid tile to see why it was forced. A first tile's note only invites you to add to the paving while the game is still going. Asking why works in a lost game too, where the headline of the loss stays up, and a note or a hint takes the place of its second line. If W picks out a tile that a zoomed board can't show together with a dead end's red marks, the board zooms out until it can.
 
 | | Mouse | Finger or pen | Keys |
 |-|-|-|-|
@@ -42,13 +42,22 @@ Undo and hints are free. Your choices, even those that you've undone, and your b
 
 **Surprise me** makes and opens a random one that you don't have, with three to six fountains and a par of 3 or 4. Its walls are never those of your newest one, and seldom Garden Gate's or Kite Yard's, where such a par is rare.
 
-Yours follow the nine in the list, where each has **Copy link** and **Remove.** Remove asks first, and then deletes the courtyard with its game and result. Any tab that's showing it goes to Garden Gate.
+Yours follow the nine in the list, where each has **Edit, Copy link** and **Remove.** Remove asks first, and then deletes the courtyard with its game and result. Any tab that's showing it goes to Garden Gate.
 
 - The first five tiles have the tips and headings of that courtyard's own, and what they force is laid too.
 - A basin's corners must all be strictly inside the walls. It mustn't touch another basin, or a tile that's there at the start.
 - Four choices must be able to win. The allowance is par plus one.
 - A name has up to 30 characters, counted as Unicode code points, and is kept as it was typed. A blank one becomes "My courtyard".
 - Two of yours are the same if their walls, start and fountains match, in any order and under any name. Making or receiving one that you have just opens yours.
+
+**Edit** opens the designer with a courtyard's name and fountains. Its walls and start show, but can't be changed, and the nine can't be edited. Done saves over the courtyard and opens it.
+
+- It keeps its place in the list, and has the new design's par, allowance, plan and link. There's no search if just the name has changed. A link that was copied earlier still gives the old design.
+- It keeps your best result, and a star goes by the new par. But a result that's below the new par can't have won the new design, so it's dropped, and the page says so.
+- It keeps your choices, and then those that Redo would bring back, as far as the first that can no longer be made. If the game is now won, that counts as a win.
+- Any tab that's showing it follows, and stays on it. One that slept through a change of fountains drops its next move, even a winning one, and catches up.
+- If another tab has removed it since you pressed Edit, or has left it with other fountains, Done acts as it does in Make your own.
+- If it would be the same as another of yours, Done opens that one, changes neither, and says so.
 
 A link looks like `?walls=gate&start=kites&fountains=1.0.4.1_-1.0.-4.-1&name=Two%20Wells`. The walls are gate, star, clover, twins, great, kite, rose, cloister or plaza, and the start is kites or darts. A fountain is its center's four whole numbers, each from -99 to 99. The name is optional, a line break in it becomes a space, and other parameters are ignored. A link that's malformed, or that the designer would refuse, says why and changes nothing. Either way it's taken out of the address at once, so a reload doesn't open it again.
 
@@ -58,7 +67,9 @@ These must always hold:
 
 - Every courtyard of yours, however it came, can be won in its par, and in no fewer choices.
 - From any game with fountains that isn't yet won, following the hints, and undoing when they say to, earns the star.
-- Making, opening or removing a courtyard never changes another's game or best result, in any tab.
+- Making, opening, editing or removing a courtyard never changes another's game or best result, in any tab.
+- Changing just a name changes nothing else.
+- An edit that's cancelled, stopped or refused changes nothing.
 
 ## The rules
 
