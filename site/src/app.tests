@@ -1,7 +1,7 @@
 import test_tabs { BrowserTab, css, open_tab, wait }
 import ./reading { ask_for_hint, remark, resume, scores, tiles_drawn, tiles_foreseen }
 import ./rules/atlas
-import ./rules/game { Game, way_to_run_out }
+import ./rules/game { way_to_pave_the_plaza, way_to_run_out }
 
 with test_tabs
 
@@ -159,13 +159,7 @@ test "the courtyard and all its buttons fit the screen" {
 }
 
 test "the plaza can be paved from wall to wall" {
-  var game = Game(atlas.courtyards[8])
-  while game.outcome() == :playing {
-    tile = game.paving.places(:kite).first_where(it => game.after(it)?.outcome() != :dead_end)
-    expect game.choose(tile else game.paving.places(:dart)[0])
-  }
-
-  tab = resume("plaza", game.choices.map(choice => choice.tile))
+  tab = resume("plaza", way_to_pave_the_plaza())
   expect remark(tab)[0] == "Paved from wall to wall"
 
   // The plaza's area is 752.4, a kite's is 1.539 and a dart's is 0.951. Some go under the wall.

@@ -21,6 +21,16 @@ pub const way_to_run_out: List<Tile> = [
   Tile(:kite, Point(-1, -2, -2, -3), 5),
 ]
 
+pub fn way_to_pave_the_plaza() -> List<Tile> {
+  var game = Game(atlas.courtyards[8])
+  while game.outcome() == :playing {
+    tile = game.paving.places(:kite).first_where(it => game.after(it)?.outcome() != :dead_end)
+    expect game.choose(tile else game.paving.places(:dart)[0])
+  }
+
+  game.chosen()
+}
+
 pub fn sample(
   allowance: Size?,
   fountains: [Point] = [Point(1, 0, 4, 1), Point(-1, 0, -4, -1)],

@@ -6,7 +6,7 @@ import ../reading {
   ask_for_hint, click_at, inside, is_on_the_board, open_phone, point_to, remark, resume, saved_game,
   scores, tiles_drawn, touch,
 }
-import ../rules/game { way_to_a_dead_end, way_to_run_out }
+import ../rules/game { way_to_a_dead_end, way_to_pave_the_plaza, way_to_run_out }
 import ../rules/atlas
 import ../rules/session { Session }
 import ../rules/tile { Tile }
@@ -123,6 +123,19 @@ test "in a lost game, a first tile's note doesn't invite the player to add to th
   tab.click("Undo")
   point_to(tab, inside(first_tile))
   expect remark(tab) == ["This kite was here at the start", invitation]
+}
+
+test "nor does a first tile's note invite play in a game that's won, or paved from wall to wall" {
+  set_time_limit(120s)
+  is_won = each(true, false)
+  courtyard = atlas.courtyards[if is_won { 0 } else { 8 }]
+  tab = resume(courtyard.id, if is_won { courtyard.route } else { way_to_pave_the_plaza() })
+  expect remark(tab)[0]
+    == if is_won { "Every fountain is flowing" } else { "Paved from wall to wall" }
+
+  first_tile = courtyard.first_tiles[0]
+  point_to(tab, inside(first_tile))
+  expect remark(tab) == ["This {first_tile.shape.name} was here at the start", no_invitation]
 }
 
 test "after a loss, a mouse and a finger get the answers that the keys do" {

@@ -44,8 +44,8 @@ pub fn about_tile(game: Game, at: Size) -> Remark {
     )
   } else if number == 0 {
     detail = match game.outcome() {
-      :dead_end | :out_of_choices => "It cost no choice, and Undo leaves it there."
-      else => "Point at the edge of the paving to add to it."
+      :playing => "Point at the edge of the paving to add to it."
+      else => "It cost no choice, and Undo leaves it there."
     }
 
     Remark("This {shape.name} was here at the start", detail)
