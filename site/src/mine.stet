@@ -14,8 +14,8 @@ pub type Verdict = opened | too_hard | not_searched
 
 // Opens a design that has no faults. It waits for a search, unless the player has it already.
 pub fn adopt(design: Design) -> Verdict {
-  if play.progress.find(design.id()) is some(known) {
-    play.visit(known)
+  if play.progress.id_of(design) is some(id) {
+    play.visit(play.progress.find(id) else panic("it was just found"))
     return :opened
   }
 
@@ -84,7 +84,7 @@ pub fn stop_searching() {
 
 pub fn link_to(design: Design) -> Text { "{window.origin}{bare_address()}?{query_for(design)}" }
 
-pub action ask_to_remove(design: Design) {
+pub action ask_to_remove(id: Text, design: Design) {
   skip if running
 
   is_sure = await dialog.confirm(
@@ -94,5 +94,5 @@ pub action ask_to_remove(design: Design) {
     is_destructive: true,
   )
 
-  if is_sure { play.remove(design.id()) }
+  if is_sure { play.remove(id) }
 }

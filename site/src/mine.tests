@@ -1,3 +1,4 @@
+import json
 import test_tabs { BrowserTab, css, open_tab, wait }
 import ./geometry/point { Point }
 import ./reading {
@@ -58,6 +59,23 @@ test "a link adds its courtyard once, and leaves Garden Gate's game alone" {
   expect title(tab) == "Two Wells Par 2" and remark(tab)[0] == "Every fountain is flowing"
   tab.reload()
   expect title(tab) == "Two Wells Par 2" and results(tab).size == 10
+}
+
+// Two Wells, won, as it was saved when a courtyard's id spelled out its design.
+pub const old_save = """
+  \{"current":"ID","choices":\{"ID":ROUTE},"undone":\{"ID":[]},"fewest_to_win":\{"ID":2},
+  "mine":\{"ID":\{"design":\{"walls":"gate","start":"kite","name":"Two Wells",
+  "fountains":[\{"a":1,"b":0,"c":4,"d":1},\{"a":-1,"b":0,"c":-4,"d":-1}]},"route":ROUTE}}}
+  """
+  .replace("ID", "mine/gate/kite/-1.0.-4.-1_1.0.4.1")
+  .replace("ROUTE", json.encode([first_choice, second_choice]))
+
+test "a courtyard that an earlier build saved keeps its game and star, and its link finds it" {
+  tab = open_tab("/")
+  tab.store(:local, "progress", old_save)
+  tab.visit(each("/", "{two_wells}%20Again"))
+  expect title(tab) == "Two Wells Par 2" and tiles_drawn(tab) == 104
+  expect results(tab)[9..] == ["Par 2, won in 2 ★"]
 }
 
 test "a link's par is found and not believed, and its hints earn its star" {

@@ -1,4 +1,5 @@
 // The game that's on the page, and everything that the player can do to it.
+import page
 import storage
 import worker
 import ./chimes
@@ -87,9 +88,10 @@ pub fn visit(next: Courtyard) {
 }
 
 pub fn add_and_visit(puzzle: Puzzle) {
-  @saved.change(it => it.add(puzzle))
+  unique = page.uuid()
+  id = @saved.change(it => it.add(puzzle, unique))
   catch_up()
-  visit(@progress.find(puzzle.design.id()) else panic("it was just added"))
+  visit(@progress.find(id) else panic("it was just added"))
 }
 
 pub fn remove(id: Str) {

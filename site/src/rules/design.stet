@@ -32,15 +32,11 @@ pub fn Design.title(self) -> Text {
   if unicode.trim(@name).is_empty() { "My courtyard" } else { @name }
 }
 
-const id_prefix = "mine/"
-
 // Two designs have the same id just when their walls, start and fountains match, in any order.
 pub fn Design.id(self) -> Text {
   centers = @fountains.map(it => "{it.a}.{it.b}.{it.c}.{it.d}").sorted()
-  "{id_prefix}{@walls.name}/{@start.name}/{centers.join("_")}"
+  "{@walls.name}/{@start.name}/{centers.join("_")}"
 }
-
-pub fn is_design_id(id: Str) -> Bool { id.starts_with(id_prefix) }
 
 // It has no par or allowance yet. A kite and a dart with one center and heading have the same tip.
 pub fn Design.draft(self) -> Courtyard {
@@ -129,11 +125,12 @@ Puzzle is Json
 
 pub fn Puzzle.par(self) -> Size { @route.size }
 
-pub fn Puzzle.courtyard(self) -> Courtyard {
-  claim result.route == @route and result.allowance == result.par() + 1
-  claim Courtyard { ..result, allowance: none, route: [] } == @design.draft()
+// `id` is what it's saved under.
+pub fn Puzzle.courtyard(self, id: Str) -> Courtyard {
+  claim result.id == id and result.route == @route and result.allowance == result.par() + 1
+  claim Courtyard { ..result, id: @design.id(), allowance: none, route: [] } == @design.draft()
 
-  Courtyard { ..@design.draft(), allowance: @par() + 1, route: @route }
+  Courtyard { ..@design.draft(), id, allowance: @par() + 1, route: @route }
 }
 
 // This is none if the design has a fault, or if four choices can't win it. It may take seconds.

@@ -111,7 +111,7 @@ test "a design gets its par, and an allowance of one more, if four choices can w
     ),
     (Design { walls: :cloister, start: :dart, fountains: ring }, 4),
   )
-  made = solved(design).courtyard()
+  made = solved(design).courtyard("sample")
   expect made.par() == par and made.allowance == par + 1
   expect Session(made, made.route).game.outcome() == :won
 }
@@ -131,7 +131,7 @@ test "a random design has the par that trying every choice gives it, or is refus
     if not design.faults().is_empty() { _ = design.fountains.pop() }
   }
 
-  made = solve(design).map(puzzle => puzzle.courtyard())
+  made = solve(design).map(puzzle => puzzle.courtyard("sample"))
   expect made?.par() == fewest_choices_to_win(Game(design.draft()), most: 4)
   if made is some(it) { expect Session(it, it.route).game.outcome() == :won }
 }

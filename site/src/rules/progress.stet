@@ -3,9 +3,13 @@
 import json { Json }
 import ./atlas
 import ./courtyard { Courtyard }
-import ./design { Puzzle, is_design_id }
+import ./design { Design, Puzzle }
 import ./session { Session, Trail }
 import ./tile { Tile }
+
+// Each of the player's own courtyards has an id that starts with this. The rest says nothing about
+// its design, which may change.
+const own_prefix = "mine/"
 
 // Its maps are keyed by the courtyards' ids.
 pub type Progress {
@@ -74,21 +78,47 @@ pub fn Progress.has_star(self, courtyard: Courtyard) -> Bool {
 }
 
 pub fn Progress.find(self, id: Str) -> Courtyard? {
-  if @mine.get(id) is some(puzzle) { puzzle.courtyard() } else { atlas.find(id) }
+  if @mine.get(id) is some(puzzle) { puzzle.courtyard(id) } else { atlas.find(id) }
 }
 
-fn Progress.is_removed(self, id: Str) -> Bool { is_design_id(id) and not @mine.has(id) }
+fn Progress.is_removed(self, id: Str) -> Bool { id.starts_with(own_prefix) and not @mine.has(id) }
 
-// If the player has this courtyard already, theirs stays as it is.
-pub fn Progress.add(edit self, puzzle: Puzzle) {
-  spec id = puzzle.design.id()
-  claim @mine.get(id) == ((old @mine).get(id) else puzzle)
-  claim every other: Text { other == id or @mine.get(other) == (old @mine).get(other) }
+// The player's courtyard that has these walls, start and fountains, under any name.
+pub fn Progress.id_of(self, design: Design) -> Text? {
+  claim if result is some(id) { @mine.get(id)?.design.id() == design.id() }
+  claim if result is none {
+    every _, puzzle in @mine { puzzle.design.id() != design.id() }
+  }
+
+  wanted = design.id()
+  for id, puzzle in @mine {
+    if puzzle.design.id() == wanted { return id }
+  }
+
+  none
+}
+
+// Returns the courtyard's id. If the player has it already, theirs stays as it is. `unique` is text
+// that's never given twice, so that no tab can take a new courtyard for one that was removed.
+pub fn Progress.add(edit self, puzzle: Puzzle, unique: Str) -> Text {
+  claim if (old self).id_of(puzzle.design) is some(known) {
+    result == known and identical(self, old self)
+  } else {
+    not (old @mine).has(result) and @mine.get(result) == puzzle
+  }
+
+  claim every other: Text {
+    other == result or @mine.get(other) == (old @mine).get(other)
+  }
 
   // No game or best result changes.
   claim identical(self, Progress { ..old self, mine: @mine })
 
-  _ = @mine.get_or_insert(puzzle.design.id(), puzzle)
+  if @id_of(puzzle.design) is some(known) { return known }
+  id = "{own_prefix}{unique}"
+  if @mine.has(id) { panic("an id was given twice") }
+  @mine[id] = puzzle
+  id
 }
 
 // Deletes one of the player's own courtyards, with its game and result. The nine can't be removed.

@@ -45,21 +45,25 @@ test "the player's courtyards are saved in the order that they came, and each ju
 
   again = Design { ..two_wells, fountains: two_wells.fountains.reversed(), name: "Other" }
   var progress = Progress()
-  for design in [two_wells, others[0], again, others[1]] { progress.add(solved(design)) }
-  expect titles(progress) == ["Two Wells", "At 5", "At 3"]
+  var ids = List<Text>()
+  for at, design in [two_wells, others[0], again, others[1]] {
+    ids.push(progress.add(solved(design), "{at}"))
+  }
 
-  progress.remove(again.id())
+  expect titles(progress) == ["Two Wells", "At 5", "At 3"] and ids[2] == ids[0]
+
+  progress.remove(ids[2])
   read = json.decode<Progress>(json.encode(progress))
   expect read == progress and titles(read) == ["At 5", "At 3"]
-  expect read.find(others[0].id())?.par() == 1 and read.find(two_wells.id()) is none
+  expect read.find(ids[1])?.par() == 1 and read.find(ids[0]) is none
 }
 
 test "a removed courtyard leaves nothing behind, even if a tab that's behind wins there" {
   puzzle = solved(two_wells)
-  (id, won) = (two_wells.id(), Session(puzzle.courtyard(), [first_choice, second_choice]))
   var progress = Progress()
-  progress.add(puzzle)
-  expect progress.record(id, won, Trail {}) and progress.has_star(puzzle.courtyard())
+  id = progress.add(puzzle, "first")
+  won = Session(puzzle.courtyard(id), [first_choice, second_choice])
+  expect progress.record(id, won, Trail {}) and progress.has_star(puzzle.courtyard(id))
 
   progress.remove(id)
   expect not progress.record(id, won, Trail {})

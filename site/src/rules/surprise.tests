@@ -7,9 +7,9 @@ test "surprises vary, and each is sound, new, and won in its par of 3 or 4 and n
   var owned = List<Design>()
   for seed in 0..10 {
     puzzle = surprise(seed, owned)
-    (design, made) = (puzzle.design, puzzle.courtyard())
+    (design, made) = (puzzle.design, puzzle.courtyard("sample"))
     expect design.faults().is_empty() and design.fountains.size is 3..=6 and made.par() is 3..=4
-    expect owned.all(it => it.id() != made.id) and owned.last()?.walls != design.walls
+    expect owned.all(it => it.id() != design.id()) and owned.last()?.walls != design.walls
     expect Session(made, made.route).game.outcome() == :won
     expect fewest_choices_to_win(Game(made), most: made.par() - 1) is none
     owned.push(design)

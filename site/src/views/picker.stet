@@ -56,8 +56,8 @@ pub view Picker() {
         }
         for id, puzzle in play.progress.mine key id {
           <div class="mine">
-            <Plan courtyard={puzzle.courtyard()} on.choose={choose(puzzle.courtyard())}/>
-            <OwnerButtons design={puzzle.design}/>
+            <Plan courtyard={puzzle.courtyard(id)} on.choose={choose(puzzle.courtyard(id))}/>
+            <OwnerButtons id={id} design={puzzle.design}/>
           </div>
         }
       </div>
@@ -66,7 +66,7 @@ pub view Picker() {
   if @is_designing { <Designer on.close={@is_designing = false}/> }
 }
 
-view OwnerButtons(design: Design) {
+view OwnerButtons(id: Str, design: Design) {
   var was_copied: Bool? = none
 
   action copy_link() {
@@ -85,7 +85,7 @@ view OwnerButtons(design: Design) {
     <button
       class="ghost small"
       aria-label="Remove {design.title()}"
-      on.click={mine.ask_to_remove(design)}
+      on.click={mine.ask_to_remove(id, design)}
     >
       "Remove"
     </button>
