@@ -4,6 +4,7 @@ import json { Json }
 import ./atlas
 import ./courtyard { Courtyard }
 import ./design { Design, Puzzle }
+import ./game { Game }
 import ./session { Session, Trail }
 import ./tile { Tile }
 
@@ -25,12 +26,14 @@ pub Progress is Json
 pub fn Progress.new() -> Progress { Progress {} }
 
 // `seen` is the trail that was saved there when this tab last looked. Returns false if another tab
-// has played there since, and then keeps that tab's choices, or if the courtyard has been removed.
+// has played there since, and then keeps that tab's choices, or if the courtyard has been removed
+// or has other fountains now.
 pub fn Progress.record(edit self, id: Str, session: Session, seen: Trail) -> Bool {
   spec game = session.game
-  spec is_gone = (old self).is_removed(id)
+  spec is_gone = (old self).is_out_of_date(id, game)
 
-  // Play never brings back any part of a courtyard that was removed, or adds or removes one.
+  // Play never brings back any part of a courtyard that was removed, or adds or removes one. Nor
+  // does a game with a courtyard's old fountains count for its new ones.
   claim if is_gone { identical(self, old self) }
   claim identical(@mine, old @mine)
 
@@ -55,7 +58,7 @@ pub fn Progress.record(edit self, id: Str, session: Session, seen: Trail) -> Boo
     other == id or @trail_in(other) == (old self).trail_in(other)
   }
 
-  if @is_removed(id) { return false }
+  if @is_out_of_date(id, session.game) { return false }
   @current = id
   if session.game.outcome() == :won {
     used = session.game.choices.size
@@ -81,7 +84,11 @@ pub fn Progress.find(self, id: Str) -> Courtyard? {
   if @mine.get(id) is some(puzzle) { puzzle.courtyard(id) } else { atlas.find(id) }
 }
 
-fn Progress.is_removed(self, id: Str) -> Bool { id.starts_with(own_prefix) and not @mine.has(id) }
+// The game is in a courtyard that has been removed, or whose fountains have been edited.
+fn Progress.is_out_of_date(self, id: Str, game: Game) -> Bool {
+  puzzle = @mine.get(id) else return id.starts_with(own_prefix)
+  game.fountains.map(it => it.place) != puzzle.design.fountains
+}
 
 // The player's courtyard that has these walls, start and fountains, under any name.
 pub fn Progress.id_of(self, design: Design) -> Text? {
@@ -119,6 +126,36 @@ pub fn Progress.add(edit self, puzzle: Puzzle, unique: Str) -> Text {
   if @mine.has(id) { panic("an id was given twice") }
   @mine[id] = puzzle
   id
+}
+
+// One of the player's courtyards, as it was when they began to edit it.
+pub data Original { id: Text, design: Design }
+
+// It hasn't been removed, and its fountains are the same.
+pub fn Progress.still_has(self, original: Original) -> Bool {
+  @mine.get(original.id)?.design.id() == original.design.id()
+}
+
+// Saves an edit over its courtyard. Returns false if that has been removed or has other fountains
+// by now, or if the edit would make it the same as another.
+pub fn Progress.revise(edit self, original: Original, puzzle: Puzzle) -> Bool {
+  id = original.id
+  if not @still_has(original) { return false }
+  if puzzle.design.id() == original.design.id() {
+    @mine[id].design = puzzle.design
+    return true
+  }
+
+  if @id_of(puzzle.design) is not none { return false }
+  @mine[id] = puzzle
+
+  // Par is the fewest choices that can win, so a result below it can't stand for these fountains.
+  if @fewest_to_win.get(id) is some(fewest) and fewest < puzzle.par() {
+    _ = @fewest_to_win.swap_remove(id)
+  }
+
+  trail = @trail_in(id)
+  @record(id, Session.resume(puzzle.courtyard(id), trail), trail)
 }
 
 // Deletes one of the player's own courtyards, with its game and result. The nine can't be removed.

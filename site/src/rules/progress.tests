@@ -1,5 +1,5 @@
 import ../geometry/point { Point }
-import ./design { Design, solved, two_wells }
+import ./design { Center, Design, solved, two_wells }
 import ./game { first_choice, sample, second_choice }
 import ./session { Session, Trail }
 
@@ -68,4 +68,76 @@ test "a removed courtyard leaves nothing behind, even if a tab that's behind win
   progress.remove(id)
   expect not progress.record(id, won, Trail {})
   expect progress == Progress()
+}
+
+const left = Point(-1, 0, -4, -1)
+const right = Point(1, 0, 4, 1)
+const top = Point(5, 0, 0, 0)
+const bottom = Point(-5, 0, 0, 0)
+
+fn wells(fountains: [Center]) -> Puzzle { solved(Design { ..two_wells, fountains }) }
+
+// Adds a courtyard, and plays this trail there.
+fn Progress.add_played(edit self, puzzle: Puzzle, trail: Trail) -> Original {
+  id = @add(puzzle, "{@mine.size}")
+  expect @record(id, Session.resume(puzzle.courtyard(id), trail), Trail {})
+  expect @trail_in(id) == trail
+  Original { id, design: puzzle.design }
+}
+
+const both_made = Trail { made: [first_choice, second_choice] }
+
+test "an edit keeps the choices that can still be made, and a game that's now won is a win" {
+  just_first = Trail { made: [first_choice] }
+  first_undone = Trail { undone: [first_choice] }
+  (before, edited, after, best) = each<(Trail, Puzzle, Trail, Int?)>(
+    (both_made, wells([right, left, bottom]), both_made, 2),
+    (both_made, wells([right]), both_made, 2),
+    (both_made, wells([left]), just_first, 1),
+    (Trail { ..just_first, undone: [second_choice] }, wells([left]), just_first, 1),
+    (Trail { undone: both_made.made }, wells([left]), first_undone, none),
+  )
+  var progress = Progress()
+  original = progress.add_played(wells([right, left]), before)
+  expect progress.revise(original, edited)
+  expect progress.trail_in(original.id) == after and progress.fewest_to_win.get(original.id) == best
+}
+
+test "an edit drops a best result that's below the new par, until the courtyard is won again" {
+  var progress = Progress()
+  original = progress.add_played(wells([left]), Trail { made: [first_choice] })
+  (id, harder) = (original.id, wells([left, right]))
+  expect progress.fewest_to_win.get(id) == 1 and progress.revise(original, harder)
+  expect not progress.fewest_to_win.has(id) and not progress.has_star(harder.courtyard(id))
+
+  won = Session(harder.courtyard(id), both_made.made)
+  expect progress.record(id, won, Trail { made: [first_choice] })
+  expect progress.fewest_to_win.get(id) == 2
+}
+
+test "an edit isn't saved over a courtyard that has gone or changed, or to match another" {
+  var progress = Progress()
+  original = progress.add_played(wells([right, left]), both_made)
+  match each("removed", "removed and added again", "edited", "matches another") {
+    "removed" => progress.remove(original.id)
+    "removed and added again" => {
+      progress.remove(original.id)
+      _ = progress.add(wells([right, left]), "again")
+    }
+    "edited" => expect progress.revise(original, wells([right]))
+    else => _ = progress.add_played(wells([top]), Trail {})
+  }
+
+  before = copy progress
+  expect not progress.revise(original, wells([top])) and progress == before
+}
+
+test "a win with a courtyard's old fountains counts for nothing" {
+  var progress = Progress()
+  original = progress.add_played(wells([left]), Trail {})
+  expect progress.revise(original, wells([left, right]))
+
+  (before, stale) = (copy progress, Session(wells([left]).courtyard(original.id), [first_choice]))
+  expect stale.game.outcome() == :won
+  expect not progress.record(original.id, stale, Trail {}) and progress == before
 }
