@@ -1,21 +1,23 @@
-// How the player comes by courtyards of their own, and shares them.
+// How the player comes by courtyards of their own, edits them and shares them.
 import browser
 import router
 import worker
 import widgets/dialog
 import ./notices
 import ./play
-import ./rules/design { Design }
+import ./rules/design { Design, Puzzle }
 import ./rules/link { Query, query_for }
+import ./rules/progress { Original }
 import ./searches { find_par, find_surprise }
 import ./views/words
 
 pub type Verdict = opened | too_hard | not_searched
 
-// Opens a design that has no faults. It waits for a search, unless the player has it already.
-pub fn adopt(design: Design) -> Verdict {
+// Opens a design that has no faults, which may be an edit of `original`. It waits for a search,
+// unless one of the player's courtyards has the same walls, start and fountains.
+pub fn adopt(design: Design, original: Original? = none) -> Verdict {
   if play.progress.id_of(design) is some(id) {
-    play.visit(play.progress.find(id) else panic("it was just found"))
+    play.keep_and_visit(Puzzle { design, route: play.progress.mine[id].route }, original)
     return :opened
   }
 
@@ -24,7 +26,7 @@ pub fn adopt(design: Design) -> Verdict {
     return :not_searched
   }
 
-  play.add_and_visit(answer else return :too_hard)
+  play.keep_and_visit(answer else return :too_hard, original)
   :opened
 }
 
@@ -67,7 +69,7 @@ pub action surprise_me() {
   open_link.stop()
   (seed, owned) = (Random.below(1_000_000_000), play.progress.mine.values().map(it => it.design))
   match await worker.run(() => find_surprise(seed, owned)) {
-    some(puzzle) => play.add_and_visit(puzzle)
+    some(puzzle) => play.keep_and_visit(puzzle)
     none => notices.say_search_failed()
   }
 }

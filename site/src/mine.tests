@@ -9,9 +9,9 @@ import ./rules/tile { Tile }
 
 with test_tabs
 
-const two_wells = "/?walls=gate&start=kites&fountains=1.0.4.1_-1.0.-4.-1&name=Two%20Wells"
+pub const two_wells = "/?walls=gate&start=kites&fountains=1.0.4.1_-1.0.-4.-1&name=Two%20Wells"
 
-fn follow(tab: BrowserTab, link: Str) {
+pub fn follow(tab: BrowserTab, link: Str) {
   tab.visit(link)
   wait(100ms)
 }
@@ -33,7 +33,7 @@ pub fn copied_link(tab: BrowserTab) -> Text {
   "/?{query else panic("it has a query")}"
 }
 
-fn go_to(tab: BrowserTab, name: Str) {
+pub fn go_to(tab: BrowserTab, name: Str) {
   tab.click(css(".current"))
   tab.click(css(".plan", showing: name))
 }
@@ -243,7 +243,7 @@ test "a name comes through its link as it was typed, whatever is in it" {
   expect title(opened(copied_link(tab), browser: "friend")) == "{name} Par 1"
 }
 
-fn remove(tab: BrowserTab, name: Str, answer: Str = "Remove") {
+pub fn remove(tab: BrowserTab, name: Str, answer: Str = "Remove") {
   tab.click(css(".current"))
   tab.click("Remove {name}")
   expect tab.is_visible("Remove {name}?")

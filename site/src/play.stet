@@ -13,7 +13,7 @@ import ./rules/fountain { Fountain }
 import ./rules/game { Game }
 import ./rules/hand { Hand }
 import ./rules/hint { Hint, next_on_route }
-import ./rules/progress { Progress }
+import ./rules/progress { Original, Progress }
 import ./rules/session { Session }
 import ./rules/tile { Shape, Tile }
 import ./searches { find_hint }
@@ -87,11 +87,20 @@ pub fn visit(next: Courtyard) {
   @hand = first_hand(@game)
 }
 
-pub fn add_and_visit(puzzle: Puzzle) {
+// Saves the puzzle over its original if that can be done, and otherwise adds it.
+pub fn keep_and_visit(puzzle: Puzzle, original: Original? = none) {
   unique = page.uuid()
-  id = @saved.change(it => it.add(puzzle, unique))
+  id = @saved.change(it => {
+    it.current = match original {
+      some(edited) if it.revise(edited, puzzle) => edited.id
+      else => it.add(puzzle, unique)
+    }
+
+    copy it.current
+  })
+
   catch_up()
-  visit(@progress.find(id) else panic("it was just added"))
+  visit(@progress.find(id) else panic("it was just saved"))
 }
 
 pub fn remove(id: Str) {
@@ -102,16 +111,20 @@ pub fn remove(id: Str) {
 // If the courtyard has been removed, here or in another tab, this opens the first.
 fn open_saved() {
   found = @progress.find(@courtyard.id)
+  is_replaced = found != @courtyard
   @courtyard = found else atlas.courtyards[0]
   @seen = @progress.trail_in(@courtyard.id)
   @session = Session.resume(@courtyard, @seen)
   paving_changed()
-  if found is none { @hand = first_hand(@game) }
+  if is_replaced { @hand = first_hand(@game) }
 }
 
 fn catch_up() {
-  id = @courtyard.id
-  if @progress.trail_in(id) != @seen or @progress.find(id) != @courtyard { open_saved() }
+  found = @progress.find(@courtyard.id)
+
+  // A new name is no reason to open the game again, which would drop a hint or the held tile.
+  if found is some(latest) { @courtyard.name = latest.name }
+  if @progress.trail_in(@courtyard.id) != @seen or found != @courtyard { open_saved() }
 }
 
 // A tab that was asleep may have missed another's moves. It then drops its own, and returns false.

@@ -1,12 +1,15 @@
-// Where the player makes a courtyard of their own.
+// Where the player makes a courtyard of their own, or edits one.
 import widgets/dialog { AlertDialog }
 import ../mine
 import ../rules/design { Design, Walls }
+import ../rules/progress { Original }
 import ./sketch { Sketch }
 import ./words
 
-pub view Designer(on.close) {
-  var design = Design { walls: :gate, start: :kite }
+pub view Designer(original: Original?, on.close) {
+  var design = original?.design else Design { walls: :gate, start: :kite }
+  live is_editing = original is not none
+  live heading = if @is_editing { "Edit your courtyard" } else { "Make your own" }
   live faults = @design.faults()
 
   // This is the id of the last design that four choices couldn't win.
@@ -21,7 +24,7 @@ pub view Designer(on.close) {
   action finish() {
     skip if running
 
-    match await mine.adopt(copy @design) {
+    match await mine.adopt(copy @design, original) {
       :opened => await on.close()
       :too_hard => @too_hard = @design.id()
       :not_searched => {}
@@ -47,15 +50,15 @@ pub view Designer(on.close) {
 
   <AlertDialog
     class="designer"
-    aria-label="Make your own"
+    aria-label={@heading}
     on.close={if finish.running { stop() } else { cancel() }}
   >
     <form on.submit={finish()}>
       <div class="picks">
-        <h2>"Make your own"</h2>
+        <h2>{@heading}</h2>
         <label>
           "Walls"
-          <select value={edit @design.walls}>
+          <select value={edit @design.walls} disabled={@is_editing}>
             for walls in Walls.all {
               <option value={walls.name}>{walls.original().name}</option>
             }
@@ -63,7 +66,7 @@ pub view Designer(on.close) {
         </label>
         <label>
           "Start"
-          <select value={edit @design.start}>
+          <select value={edit @design.start} disabled={@is_editing}>
             <option value="kite">"Five kites"</option>
             <option value="dart">"Five darts"</option>
           </select>

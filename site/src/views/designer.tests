@@ -6,8 +6,8 @@ import ../rules/atlas
 
 with test_tabs
 
-const north = Spot { x: 0.0, y: -5.0 }
-const south = Spot { x: 0.0, y: 5.0 }
+pub const north = Spot { x: 0.0, y: -5.0 }
+pub const south = Spot { x: 0.0, y: 5.0 }
 
 fn open_designer(tab: BrowserTab) {
   tab.click(css(".current"))
@@ -20,7 +20,7 @@ fn designer() -> BrowserTab {
   tab
 }
 
-fn verdict(tab: BrowserTab) -> List<Text> { tab.texts(css(".verdict p")) }
+pub fn verdict(tab: BrowserTab) -> List<Text> { tab.texts(css(".verdict p")) }
 fn wrong_ones(tab: BrowserTab) -> List<Text> { tab.texts(css(".wrong text")) }
 
 fn point_to(tab: BrowserTab, spot: Spot) {
@@ -28,13 +28,13 @@ fn point_to(tab: BrowserTab, spot: Spot) {
   tab.point_at(css("#sketch"), x, y)
 }
 
-fn click_at(tab: BrowserTab, spot: Spot) {
+pub fn click_at(tab: BrowserTab, spot: Spot) {
   point_to(tab, spot)
   tab.pointer_down()
   tab.pointer_up()
 }
 
-fn tap_at(tab: BrowserTab, spot: Spot) {
+pub fn tap_at(tab: BrowserTab, spot: Spot) {
   (x, y) = pixel_of(tab, spot, within: "#sketch")
   tab.finger_down(css("#sketch"), x, y)
   tab.finger_up()
@@ -85,7 +85,7 @@ fn press(tab: BrowserTab, key: Str, times: Int) {
   for _ in 0..times { tab.press(key) }
 }
 
-fn tab_to(tab: BrowserTab, target: Str) {
+pub fn tab_to(tab: BrowserTab, target: Str) {
   for _ in 0..20 {
     if not tab.is_focused(target) { tab.press("tab") }
   }

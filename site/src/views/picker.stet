@@ -6,16 +6,25 @@ import ../play
 import ../rules/atlas
 import ../rules/courtyard { Courtyard, basin }
 import ../rules/design { Design }
+import ../rules/progress { Original }
 import ./designer { Designer }
 import ./drawing { Frame }
 
 pub view Picker() {
   var is_open = false
   var is_designing = false
+  var edited: Original? = none
 
   fn choose(courtyard: Courtyard) {
     @is_open = false
     play.visit(courtyard)
+  }
+
+  fn open_designer(original: Original?) {
+    @is_open = false
+    @is_designing = true
+    @edited = original
+    mine.stop_searching()
   }
 
   <button class="current" aria-haspopup="dialog" on.click={@is_open = true}>
@@ -32,13 +41,7 @@ pub view Picker() {
         </button>
       </header>
       <div class="makers">
-        <button
-          on.click={
-            @is_open = false
-            @is_designing = true
-            mine.stop_searching()
-          }
-        >
+        <button on.click={open_designer(none)}>
           <Icon name={icons.pencil}/>"Make your own"
         </button>
         <button
@@ -57,16 +60,22 @@ pub view Picker() {
         for id, puzzle in play.progress.mine key id {
           <div class="mine">
             <Plan courtyard={puzzle.courtyard(id)} on.choose={choose(puzzle.courtyard(id))}/>
-            <OwnerButtons id={id} design={puzzle.design}/>
+            <OwnerButtons
+              id={id}
+              design={puzzle.design}
+              on.edit={open_designer(Original { id, design: puzzle.design })}
+            />
           </div>
         }
       </div>
     </Dialog>
   }
-  if @is_designing { <Designer on.close={@is_designing = false}/> }
+  if @is_designing {
+    <Designer original={@edited} on.close={@is_designing = false}/>
+  }
 }
 
-view OwnerButtons(id: Str, design: Design) {
+view OwnerButtons(id: Str, design: Design, on.edit) {
   var was_copied: Bool? = none
 
   action copy_link() {
@@ -81,6 +90,9 @@ view OwnerButtons(id: Str, design: Design) {
   <div class="owner">
     <button class="ghost small" aria-label="Copy link to {design.title()}" on.click={copy_link()}>
       "Copy link"
+    </button>
+    <button class="ghost small" aria-label="Edit {design.title()}" on.click={on.edit()}>
+      "Edit"
     </button>
     <button
       class="ghost small"
