@@ -1,8 +1,8 @@
 // Editing one of the player's courtyards.
 import test_tabs { BrowserTab, css, open_tab, wait }
 import ./geometry/point { Point }
-import ./mine { copied_link, follow, opened, remove, two_wells }
-import ./reading { lay_by_mouse, open_phone, remark, scores, tiles_drawn, title }
+import ./mine { copied_link, follow, go_to, opened, remove, two_wells }
+import ./reading { follow_hints, lay_by_mouse, open_phone, remark, scores, tiles_drawn, title }
 import ./rules/game { first_choice, second_choice }
 import ./rules/tile { Tile }
 import ./views/designer { click_at, tab_to, verdict }
@@ -114,7 +114,31 @@ test "a lower par keeps the best result, and takes its star" {
   tab = two_wells_won()
   edit_fountain(tab, "Two Wells", left)
   expect title(tab) == "Two Wells Par 1" and scores(tab) == ["0 of 2", "1 of 1", "104"]
-  expect listed(tab) == ["Two Wells", "Par 1, won in 2"]
+  expect listed(tab) == ["Two Wells", "Par 1, won in 2"] and tab.count(css(".toast")) == 0
+}
+
+test "a par that's above the best result drops it, the page says so, and hints earn the star" {
+  set_time_limit(120s)
+  tab = opened("/?walls=gate&start=kites&fountains=5.0.0.0&name=Well")
+  lay_by_mouse(tab, first_choice)
+  expect listed(tab) == ["Well", "Par 1, won in 1 ★"]
+  edit_fountain(tab, "Well", bottom)
+  expect tab.is_visible("Par is now 2, so your win in 1 no longer counts.")
+  expect scores(tab) == ["2 of 3", "1 of 2", "27"] and listed(tab) == ["Well", "Par 2"]
+  follow_hints(tab, 1)
+  expect listed(tab) == ["Well", "Par 2, won in 2 ★"]
+}
+
+test "an edit that matches another of mine opens that one, changes neither, and says so" {
+  set_time_limit(120s)
+  tab = opened("/?walls=gate&start=kites&fountains=1.0.4.1&name=Right")
+  win_two_wells(tab)
+  edit_fountain(tab, "Two Wells", left)
+  expect tab.is_visible("You already have that one, as Right. Two Wells hasn't changed.")
+  expect title(tab) == "Right Par 1" and tiles_drawn(tab) == 5
+  expect listed(tab) == ["Right", "Par 1", "Two Wells", "Par 2, won in 2 ★"]
+  go_to(tab, "Two Wells")
+  expect scores(tab) == ["1 of 3", "2 of 2", "104"]
 }
 
 test "if an earlier choice now wins, that's the best result, and there's nothing to redo" {

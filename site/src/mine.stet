@@ -17,7 +17,7 @@ pub type Verdict = opened | too_hard | not_searched
 // unless one of the player's courtyards has the same walls, start and fountains.
 pub fn adopt(design: Design, original: Original? = none) -> Verdict {
   if play.progress.id_of(design) is some(id) {
-    play.keep_and_visit(Puzzle { design, route: play.progress.mine[id].route }, original)
+    keep(Puzzle { design, route: play.progress.mine[id].route }, original)
     return :opened
   }
 
@@ -26,8 +26,23 @@ pub fn adopt(design: Design, original: Original? = none) -> Verdict {
     return :not_searched
   }
 
-  play.keep_and_visit(answer else return :too_hard, original)
+  keep(answer else return :too_hard, original)
   :opened
+}
+
+// Says so if an edit couldn't be saved because of another courtyard, or has cost a best result.
+fn keep(puzzle: Puzzle, original: Original?) {
+  before = copy play.progress.fewest_to_win
+  play.keep_and_visit(puzzle, original)
+  edited = original else return
+  best_now = play.progress.fewest_to_win.get(edited.id)
+  if play.courtyard.id == edited.id {
+    if before.get(edited.id) is some(best) and best < puzzle.par() and best_now != best {
+      notices.say(words.about_dropped_result(best, puzzle.par()))
+    }
+  } else if play.progress.still_has(edited) {
+    notices.say(words.about_duplicate(edited.design, play.courtyard))
+  }
 }
 
 // The page's address, with no query or fragment.

@@ -118,6 +118,14 @@ pub fn about_design(design: Design, faults: [Fault], is_too_hard: Bool) -> Remar
   }
 }
 
+pub fn about_duplicate(edited: Design, same: Courtyard) -> Text {
+  "You already have that one, as {same.name}. {edited.title()} hasn't changed."
+}
+
+pub fn about_dropped_result(best: Int, par: Int) -> Text {
+  "Par is now {par}, so your win in {best} no longer counts."
+}
+
 pub fn about_fault(fault: Fault) -> Text {
   match fault {
     :long_name => "The name is longer than {longest_name} characters."
