@@ -1,13 +1,15 @@
 // Editing one of the player's courtyards.
 import test_tabs { BrowserTab, css, open_tab, wait }
 import ./geometry/point { Point }
-import ./mine { copied_link, follow, go_to, opened, remove, two_wells }
+import ./mine { copied_link, follow, go_to, old_save, opened, remove, two_wells }
 import ./reading { follow_hints, lay_by_mouse, open_phone, remark, scores, tiles_drawn, title }
 import ./rules/game { first_choice, second_choice }
 import ./rules/tile { Tile }
 import ./views/designer { click_at, tab_to, verdict }
 
 with test_tabs
+
+const well = "/?walls=gate&start=kites&fountains=5.0.0.0&name=Well"
 
 const left = Point(-1, 0, -4, -1)
 const right = Point(1, 0, 4, 1)
@@ -60,7 +62,7 @@ test "a new name needs no search, and keeps the game, the star and the place in 
   tab = if way == "finger" { open_phone() } else { open_tab("/") }
   if way == "finger" { tab.resize(360, 700) }
   win_two_wells(tab)
-  follow(tab, "/?walls=gate&start=kites&fountains=5.0.0.0&name=Well")
+  follow(tab, well)
 
   for target in [css(".current"), "Edit Two Wells", "Done"] {
     if target == "Done" {
@@ -119,7 +121,7 @@ test "a lower par keeps the best result, and takes its star" {
 
 test "a par that's above the best result drops it, the page says so, and hints earn the star" {
   set_time_limit(120s)
-  tab = opened("/?walls=gate&start=kites&fountains=5.0.0.0&name=Well")
+  tab = opened(well)
   lay_by_mouse(tab, first_choice)
   expect listed(tab) == ["Well", "Par 1, won in 1 ★"]
   edit_fountain(tab, "Well", bottom)
@@ -203,4 +205,187 @@ test "none of the nine has an Edit button" {
   tab.click(css(".current"))
   expect tab.count(css(".plan")) == 10 and tab.count(css("button", text: "Edit")) == 1
   expect tab.count(css(".mine button", text: "Edit")) == 1
+}
+
+fn saved(tab: BrowserTab) -> Text {
+  tab.stored(:local, "progress") else panic("nothing is saved")
+}
+
+fn rename(tab: BrowserTab, name: Str, new_name: Str) {
+  press_edit(tab, name)
+  tab.type("Name", new_name)
+  press_done(tab)
+}
+
+test "a new name changes nothing else that's saved, or that any tab shows" {
+  set_time_limit(120s)
+  first = two_wells_won()
+  first.click("Undo")
+  second = open_tab("/")
+  for tab in [first, second] {
+    for button in ["Dart", "Turn left", "Zoom in"] { tab.click(button) }
+  }
+
+  (screens, before) = ([first.screen(), second.screen()], saved(first))
+  rename(first, "Two Wells", "Twin Wells")
+  expect [first.screen(), second.screen()] == screens.map(it => it.replace("Two W", "Twin W"))
+  expect saved(first) == before.replace("Two Wells", "Twin Wells")
+}
+
+test "an edit changes nothing if it's cancelled or stopped, even during its search" {
+  set_time_limit(120s)
+  tab = opened(two_wells)
+  follow_hints(tab, 1)
+  before = (tab.screen(), saved(tab))
+  press_edit(tab, "Two Wells")
+  tab.type("Name", "Other")
+  toggle(tab, left)
+  way = each("escape", "Cancel", "Stop")
+  if way == "escape" {
+    tab.press("escape")
+  } else {
+    tab.click("Done")
+    expect verdict(tab)[0] == "Finding its par…"
+    tab.click(way)
+  }
+
+  wait(10s)
+  if way == "Stop" { tab.click("Cancel") }
+  expect (tab.screen(), saved(tab)) == before
+
+  // Nor is any of it left in the designer.
+  press_edit(tab, "Two Wells")
+  expect tab.value("Name") == "Two Wells" and tab.count(css(".placed")) == 2
+  tab.click("Cancel")
+  wait(1s)
+  tab.click(css(".current"))
+  wait(1s)
+  tab.click("Make your own")
+  expect tab.value("Name") == "" and tab.count(css(".placed")) == 0 and tab.is_enabled("Walls")
+}
+
+test "an edit is saved over another tab's move or new name, but not over its new fountains" {
+  set_time_limit(240s)
+  tab = opened(two_wells)
+  other = open_tab("/")
+  press_edit(tab, "Two Wells")
+  toggle(tab, bottom)
+  change = each("move", "name", "fountains")
+  match change {
+    "move" => follow_hints(other, 1)
+    "name" => rename(other, "Two Wells", "Theirs")
+    else => edit_fountain(other, "Two Wells", left)
+  }
+
+  press_done(tab)
+  expect scores(tab)[0] == if change == "move" { "2 of 3" } else { "3 of 3" }
+  if change == "fountains" {
+    expect listed(tab) == ["Two Wells", "Par 1", "Two Wells", "Par 2"]
+    expect scores(tab)[1] == "0 of 3" and scores(other)[1] == "0 of 1"
+  } else {
+    expect listed(tab) == ["Two Wells", "Par 2"] and scores(other) == scores(tab)
+  }
+}
+
+test "of two tabs that save new fountains at the same time, the later makes a new courtyard" {
+  set_time_limit(120s)
+  tabs = [opened(two_wells), open_tab("/")]
+  for at, tab in tabs {
+    press_edit(tab, "Two Wells")
+    tab.type("Name", "Tab {at}")
+    toggle(tab, [left, right][at])
+  }
+
+  for tab in tabs { tab.click("Done") }
+  wait(100ms)
+  for at, tab in tabs {
+    expect title(tab) == "Tab {at} Par 1" and listed(tab) == ["Tab 0", "Par 1", "Tab 1", "Par 1"]
+  }
+}
+
+// A tab of another browser, which has what's saved in this one, and hears nothing more from it.
+fn sleeping_copy(tab: BrowserTab) -> BrowserTab {
+  sleeper = open_tab("/", browser: "asleep")
+  sleeper.store(:local, "progress", saved(tab))
+  sleeper.reload()
+  sleeper
+}
+
+test "a tab that slept through new fountains can't win with the old ones, and follows the edit" {
+  set_time_limit(120s)
+  tab = opened(well)
+  sleeper = sleeping_copy(tab)
+  edit_fountain(tab, "Well", bottom)
+  follow(tab, well)  // The old design is back, as another courtyard.
+
+  sleeper.store(:local, "progress", saved(tab), is_heard: false)
+  expect remark(sleeper)[1] == "That would set every fountain flowing."
+  sleeper.click("Lay it")
+  wait(3s)
+  expect title(sleeper) == "Well Par 2" and scores(sleeper) == ["3 of 3", "0 of 2", "5"]
+  expect saved(sleeper) == saved(tab)
+}
+
+test "a tab that slept through a new name keeps its move, and takes the name" {
+  set_time_limit(120s)
+  tab = opened(well)
+  sleeper = sleeping_copy(tab)
+  rename(tab, "Well", "Spring")
+  sleeper.store(:local, "progress", saved(tab), is_heard: false)
+  sleeper.click("Lay it")
+  wait(3s)
+  expect title(sleeper) == "Spring Par 1" and listed(sleeper) == ["Spring", "Par 1, won in 1 ★"]
+}
+
+test "a designer that slept through new fountains doesn't save over them" {
+  set_time_limit(120s)
+  tab = opened(well)
+  sleeper = sleeping_copy(tab)
+  press_edit(sleeper, "Well")
+  edit_fountain(tab, "Well", bottom)
+  sleeper.store(:local, "progress", saved(tab), is_heard: false)
+  sleeper.type("Name", "Spring")
+  press_done(sleeper)
+  expect title(sleeper) == "Spring Par 1"
+    and listed(sleeper) == ["Well", "Par 2", "Spring", "Par 1"]
+}
+
+test "a courtyard that an earlier build saved can be edited, and its old link then adds another" {
+  set_time_limit(120s)
+  tab = open_tab("/")
+  tab.store(:local, "progress", old_save)
+  edit_fountain(tab, "Two Wells", left)
+  follow(tab, two_wells)
+  expect listed(tab) == ["Two Wells", "Par 1, won in 2", "Two Wells", "Par 2"]
+}
+
+// Taps a button, and at once taps the same spot again, where `under` has come by then.
+fn double_tap(tab: BrowserTab, button: Str, under: Str) {
+  box = tab.bounding_box(button)
+  tab.tap(button)
+  next = tab.bounding_box(under)
+  (x, y) = (box.x + box.width / 2.0 - next.x, box.y + box.height / 2.0 - next.y)
+  expect 0.0 < x < next.width and 0.0 < y < next.height
+  tab.finger_down(under, x, y)
+  tab.finger_up()
+  wait(1s)
+}
+
+test "the second half of a double tap on Edit or Done does nothing to what comes under it" {
+  set_time_limit(120s)
+  tab = open_phone()
+  tab.resize(360, 700)
+  win_two_wells(tab)
+  for a in [5, 3, -3] {
+    follow(tab, "/?walls=gate&start=kites&fountains={a}.0.0.0&name=At{a}")
+  }
+
+  tab.tap(css(".current"))
+  wait(1s)
+  tab.focus("Remove At-3")
+
+  double_tap(tab, "Edit Two Wells", css("#sketch"))
+  expect tab.count(css(".placed")) == 2
+  double_tap(tab, "Done", "Undo")
+  expect scores(tab) == ["1 of 3", "2 of 2", "104"]
 }

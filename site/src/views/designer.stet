@@ -6,7 +6,7 @@ import ../rules/progress { Original }
 import ./sketch { Sketch }
 import ./words
 
-pub view Designer(original: Original?, on.close) {
+pub view Designer(original: Original?, opened_by: PointerEvent, on.close) {
   var design = original?.design else Design { walls: :gate, start: :kite }
   live is_editing = original is not none
   live heading = if @is_editing { "Edit your courtyard" } else { "Make your own" }
@@ -76,7 +76,7 @@ pub view Designer(original: Original?, on.close) {
           <input placeholder="My courtyard" autocomplete="off" value={edit @design.name}/>
         </label>
       </div>
-      <Sketch design={edit @design} faults={@faults}/>
+      <Sketch design={edit @design} faults={@faults} opened_by={opened_by}/>
       <div class="verdict" class.bad={@remark.is_warning} role="status">
         <p class="headline">{@remark.headline}</p>
         <p>{@remark.detail}</p>

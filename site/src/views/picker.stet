@@ -12,7 +12,9 @@ import ./drawing { Frame }
 
 pub view Picker() {
   var is_open = false
-  var is_designing = false
+
+  // This is the press that opened the designer, while that's open.
+  var designer_press: PointerEvent? = none
   var edited: Original? = none
 
   fn choose(courtyard: Courtyard) {
@@ -20,9 +22,9 @@ pub view Picker() {
     play.visit(courtyard)
   }
 
-  fn open_designer(original: Original?) {
+  fn open_designer(press: PointerEvent, original: Original?) {
     @is_open = false
-    @is_designing = true
+    @designer_press = press
     @edited = original
     mine.stop_searching()
   }
@@ -41,7 +43,7 @@ pub view Picker() {
         </button>
       </header>
       <div class="makers">
-        <button on.click={open_designer(none)}>
+        <button on.click={open_designer(event, none)}>
           <Icon name={icons.pencil}/>"Make your own"
         </button>
         <button
@@ -63,19 +65,19 @@ pub view Picker() {
             <OwnerButtons
               id={id}
               design={puzzle.design}
-              on.edit={open_designer(Original { id, design: puzzle.design })}
+              on.edit={open_designer(value, Original { id, design: puzzle.design })}
             />
           </div>
         }
       </div>
     </Dialog>
   }
-  if @is_designing {
-    <Designer original={@edited} on.close={@is_designing = false}/>
+  if @designer_press is some(press) {
+    <Designer original={@edited} opened_by={press} on.close={@designer_press = none}/>
   }
 }
 
-view OwnerButtons(id: Str, design: Design, on.edit) {
+view OwnerButtons(id: Str, design: Design, on.edit: PointerEvent) {
   var was_copied: Bool? = none
 
   action copy_link() {
@@ -91,7 +93,7 @@ view OwnerButtons(id: Str, design: Design, on.edit) {
     <button class="ghost small" aria-label="Copy link to {design.title()}" on.click={copy_link()}>
       "Copy link"
     </button>
-    <button class="ghost small" aria-label="Edit {design.title()}" on.click={on.edit()}>
+    <button class="ghost small" aria-label="Edit {design.title()}" on.click={on.edit(event)}>
       "Edit"
     </button>
     <button

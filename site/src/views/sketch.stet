@@ -14,7 +14,15 @@ const key_step = 0.5
 // A fingertip covers a fountain that's this many pixels away, however small it's drawn.
 const finger_radius = 16.0
 
-pub view Sketch(edit design: Design, faults: [Fault]) {
+// A finger's taps aren't counted as a mouse's clicks are, so this goes by time and place.
+fn is_double_press(first: PointerEvent, second: PointerEvent) -> Bool {
+  second.time_stamp - first.time_stamp < 500.0
+    and (second.client_x - first.client_x).abs() < 2.0 * finger_radius
+    and (second.client_y - first.client_y).abs() < 2.0 * finger_radius
+}
+
+// `opened_by` is the press of a button that was where the board is now.
+pub view Sketch(edit design: Design, faults: [Fault], opened_by: PointerEvent) {
   live plan = Design { walls: @design.walls, start: @design.start }.draft()
   live tiles = @plan.first_paving().tiles
 
@@ -73,7 +81,9 @@ pub view Sketch(edit design: Design, faults: [Fault]) {
     role="application"
     aria-label="Your courtyard. Arrow keys move, and Enter places or removes a fountain."
     tabindex="0"
-    on.pointerdown={if event.button == 0 { @pointers.press(event) }}
+    on.pointerdown={
+      if event.button == 0 and not is_double_press(opened_by, event) { @pointers.press(event) }
+    }
     on.mousedown={@is_repeated_click = event.click_count > 1}
     on.pointermove={
       _ = @pointers.move(event)
