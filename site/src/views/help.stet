@@ -86,6 +86,12 @@ view Extras() {
     <strong>"Remove"</strong>
     " deletes it with its game and result."
   </p>
+  <p>
+    <strong>"Edit"</strong>
+    " changes the name or the fountains of one of yours. It keeps your choices as far as they can "
+    "still be made, and your best result unless that's below the new par. A star goes by the new "
+    "par. A link that you copied earlier still gives the old design."
+  </p>
 }
 
 view Example(tiles: [Tile], caption: Str) {

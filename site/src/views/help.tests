@@ -17,3 +17,11 @@ test "the help explains the dots, hints, and making and sharing courtyards" with
     expect tab.has_text(css("dialog"), words)
   }
 }
+
+test "the help says what Edit changes, and what it keeps" with test_tabs {
+  tab = open_tab("/")
+  tab.click("How to play")
+  for words in ["Edit changes the name or the fountains", "keeps your choices", "best result"] {
+    expect tab.has_text(css("dialog"), words)
+  }
+}
