@@ -30,7 +30,10 @@ pub fn Progress.new() -> Progress { Progress {} }
 // or has other fountains now.
 pub fn Progress.record(edit self, id: Str, session: Session, seen: Trail) -> Bool {
   spec game = session.game
-  spec is_gone = (old self).is_out_of_date(id, game)
+  spec is_gone = match (old @mine).get(id) {
+    some(puzzle) => puzzle.design.fountains != game.fountains.map(it => it.place)
+    none => id.starts_with(own_prefix)
+  }
 
   // Play never brings back any part of a courtyard that was removed, or adds or removes one. Nor
   // does a game with a courtyard's old fountains count for its new ones.
@@ -139,6 +142,48 @@ pub fn Progress.still_has(self, original: Original) -> Bool {
 // Saves an edit over its courtyard. Returns false if that has been removed or has other fountains
 // by now, or if the edit would make it the same as another.
 pub fn Progress.revise(edit self, original: Original, puzzle: Puzzle) -> Bool {
+  spec design = puzzle.design
+  spec before = (old @mine).get(original.id)
+  spec has_new_fountains = design.id() != original.design.id()
+  spec is_duplicate = any other, it in old @mine {
+    other != original.id and it.design.id() == design.id()
+  }
+
+  claim result
+    == (before?.design.id() == original.design.id() and not (has_new_fountains and is_duplicate))
+  claim result or identical(self, old self)
+
+  // The list keeps its order, and no other courtyard, game or best result changes.
+  claim @mine.keys() == (old @mine).keys()
+  claim every other: Text {
+    other == original.id
+      or (@mine.get(other) == (old @mine).get(other)
+        and @trail_in(other) == (old self).trail_in(other)
+        and @fewest_to_win.get(other) == (old @fewest_to_win).get(other))
+  }
+
+  // A new name changes nothing else.
+  claim if result and not has_new_fountains {
+    identical(self, Progress { ..old self, mine: @mine })
+      and before is some(was)
+      and @mine.get(original.id) == Puzzle { design, route: was.route }
+  }
+
+  // New fountains come with their par, and keep the choices that can still be made.
+  spec resumed = Session.resume(puzzle.courtyard(original.id), (old self).trail_in(original.id))
+  claim if result and has_new_fountains {
+    @mine.get(original.id) == puzzle and @trail_in(original.id) == resumed.trail()
+  }
+
+  // A best result that isn't below the new par is kept or bettered. Any other comes from a new win.
+  spec best = (old @fewest_to_win).get(original.id)
+  spec standing = if best is some(fewest) and fewest >= puzzle.par() { best } else { none }
+  spec used = resumed.game.choices.size
+  claim if result and has_new_fountains {
+    @fewest_to_win.get(original.id)
+      == if resumed.game.is_won() { some(min(used, standing else used)) } else { standing }
+  }
+
   id = original.id
   if not @still_has(original) { return false }
   if puzzle.design.id() == original.design.id() {

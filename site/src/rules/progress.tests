@@ -1,3 +1,4 @@
+import random
 import ../geometry/point { Point }
 import ./design { Center, Design, solved, two_wells }
 import ./game { first_choice, sample, second_choice }
@@ -140,4 +141,29 @@ test "a win with a courtyard's old fountains counts for nothing" {
   (before, stale) = (copy progress, Session(wells([left]).courtyard(original.id), [first_choice]))
   expect stale.game.outcome() == :won
   expect not progress.record(original.id, stale, Trail {}) and progress == before
+}
+
+// No edit may leave the list saying something that can't be so.
+test "after any run of edits and play, no result is below its par, and no courtyard is there twice" {
+  set_time_limit(120s)
+  puzzles = [wells([left]), wells([right]), wells([left, right]), wells([right, left, bottom])]
+  var dice = random.new(each(0..4)), progress = Progress()
+  ids = [progress.add(puzzles[0], "a"), progress.add(puzzles[2], "b")]
+  for _ in 0..40 {
+    id = ids[dice.below(2)]
+    (puzzle, seen) = (copy progress.mine[id], progress.trail_in(id))
+    if dice.below(2) == 0 {
+      _ = progress.revise(Original { id, design: puzzle.design }, puzzles[dice.below(4)])
+    } else {
+      var session = Session(puzzle.courtyard(id), [puzzle.route, both_made.made][dice.below(2)])
+      for _ in 0..dice.below(3) { session.undo() }
+      expect progress.record(id, session, seen)
+    }
+
+    now = progress.mine[id].courtyard(id)
+    expect (progress.fewest_to_win.get(id) else now.par()) >= now.par()
+    expect Session.resume(now, progress.trail_in(id)).trail() == progress.trail_in(id)
+    expect progress.mine.keys() == ids
+    expect progress.mine[ids[0]].design.id() != progress.mine[ids[1]].design.id()
+  }
 }
