@@ -36,6 +36,33 @@ def the_page_answers_all_through_the_longest_search(tab):
     assert frames_while_searching(tab) == 0 and title(tab) == "My courtyard Par 4"
 
 
+def press_edit(tab):
+    tab.press(*tab.middle_of(".current"))
+    tab.ask("document.querySelector('.owner').scrollIntoView()")
+    tab.press(*tab.middle_of(".owner button:nth-child(2)"))
+
+
+def the_largest_game_outlasts_an_edit(tab):
+    follow(tab, HARDEST)
+    frames_while_searching(tab)
+    saved = json.loads(tab.ask("localStorage.progress"))
+    saved["choices"] = {key: puzzle["route"] for key, puzzle in saved["mine"].items()}
+    tab.ask(f"localStorage.setItem('progress', '{json.dumps(saved)}')")
+    tab.reload()
+
+    press_edit(tab)
+    tab.press(*tab.middle_of(".placed path"))
+    tab.press(*tab.middle_of("#done"))
+    began, frames = time.monotonic(), 0
+    while tab.ask("!!document.querySelector('.designer')"):
+        frames += 1
+    print(f"saved the edit in {time.monotonic() - began:.1f} s, and answered {frames} times")
+    assert frames > 5
+    assert title(tab) == "My courtyard Par 4" and tab.choices_made() == 4, title(tab)
+    assert tab.ask("document.querySelectorAll('.fountain.flowing').length") == 7
+    assert list(json.loads(tab.ask("localStorage.progress"))["fewest_to_win"].values()) == [4]
+
+
 def a_search_that_is_stopped_adds_nothing_and_the_next_one_works(tab):
     follow(tab, HARDEST)
     tab.ask("document.querySelector('.stop').click()")
@@ -79,6 +106,7 @@ def a_link_that_the_browser_will_not_copy_is_shown(tab):
 
 
 run([the_page_answers_all_through_the_longest_search,
+     the_largest_game_outlasts_an_edit,
      a_search_that_is_stopped_adds_nothing_and_the_next_one_works,
      a_hint_searches_back_through_the_longest_par,
      without_a_worker_the_page_says_so_and_adds_nothing,
