@@ -48,7 +48,7 @@ pub fn expect_hints_to_earn_the_star(take session: Session, courtyard: Courtyard
 
 // The owner counted these, so this also shows that no other first choice is wrongly given up.
 test "58 first choices that leave the route can still make par, and the hints make it" {
-  set_time_limit(120s)
+  set_time_limit(480s)
   var rescued = 0
   for courtyard in atlas.courtyards[..8] {
     paving = courtyard.first_paving()

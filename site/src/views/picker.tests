@@ -111,6 +111,7 @@ test "The Clover is won in its par of 3, by hand or by hints" {
 }
 
 test "a win in 4 from when that was The Clover's par is kept, but has no star" {
+  set_time_limit(120s)
   choices: List<Tile> = [
     Tile(:kite, Point(1, 1, 0, -1), 4),
     Tile(:dart, Point(-1, 1, 0, 1), 8),
