@@ -42,7 +42,7 @@ Undo and hints are free. Your choices, even those that you've undone, and your b
 
 **Surprise me** makes and opens a random one that you don't have, with three to six fountains and a par of 3 or 4. Its walls are never those of your newest one, and seldom Garden Gate's or Kite Yard's, where such a par is rare.
 
-Yours follow the nine in the list, where each has **Edit, Copy link** and **Remove.** Remove asks first, and then deletes the courtyard with its game and result. Any tab that's showing it goes to Garden Gate.
+Yours follow the nine in the list, where each has **Copy link, Edit** and **Remove.** Remove asks first, and then deletes the courtyard with its game and result. Any tab that's showing it goes to Garden Gate.
 
 - The first five tiles have the tips and headings of that courtyard's own, and what they force is laid too.
 - A basin's corners must all be strictly inside the walls. It mustn't touch another basin, or a tile that's there at the start.
@@ -117,17 +117,20 @@ These hold for every call that returns. They rest on three pieces of geometry th
 - Every choice can be undone, and each Undo or Redo moves one choice with all that it forced.
 - Undoing any number of choices brings back the very game that was there before them, and redoing as many puts everything back.
 - A new choice leaves nothing to redo, and a refused one leaves Undo and Redo alone.
-- Recording a game sets a best result only if that game is won, and then to the fewest choices so far. It changes nothing for another courtyard, and nothing at all if its own has been removed. A best result that's read from the browser's storage is taken on trust.
-- Recording keeps the choices that stand and those that Redo would bring back, unless the courtyard has been removed, or the saved ones aren't those that the tab says it last saw. Then they stay as they are.
+- Recording a game sets a best result only if that game is won, and then to the fewest choices so far. It changes nothing for another courtyard, and nothing at all if its own has been removed or has other fountains now. A best result that's read from the browser's storage is taken on trust.
+- Recording keeps the choices that stand and those that Redo would bring back, unless the courtyard has been removed or has other fountains now, or the saved ones aren't those that the tab says it last saw. Then they stay as they are.
 - Resuming makes the saved choices again in order, as far as the first that's refused, and undoes just those that were undone.
 
 **Your own courtyards, and hints**
 
 - A design has no fault just when its name has at most 30 characters, it has one to eight fountains, and each is inside the walls and touches no first tile and no other basin. Whether a basin is inside the walls, and whether two touch, are only tested.
 - A design only gets a par if it has no fault. That par is from 1 to 4, and is the length of a route that wins the design when it's played with no limit. Its allowance is one more. That no shorter route wins, and that a design is refused only if four choices can't win it, are only tested.
-- A surprise has no fault, three to six fountains and a par of 3 or 4. It has the id of none that it was told you own, nor the walls of the last of those. That one is always found is only tested.
+- A surprise has no fault, three to six fountains and a par of 3 or 4. It's the same as none that it was told you own, nor the walls of the last of those. That one is always found is only tested.
 - A hint's tile is the next on the courtyard's known route, or else begins a route that wins in par. Telling whether a game is on the known route is only tested. A hint never says to undo more choices than were made.
-- Adding a courtyard to what's saved changes no game and no best result, and leaves one with the same id as it was. Removing one deletes it with its game and result, and changes no other's.
+- Adding a courtyard to what's saved changes no game and no best result, and leaves one that's the same as it was. Removing one deletes it with its game and result, and changes no other's.
+- An edit is saved just when its courtyard is still there with the fountains that it had, and new fountains don't make it the same as another. Otherwise saving it changes nothing. The list keeps its order, and no other courtyard, game or best result changes.
+- Saving an edit with the same fountains changes just that design, and no par, game or best result.
+- Saving one with new fountains stores their par, and resumes the saved choices under them. A best result is kept unless it's below the new par, and a game that's now won counts as a win.
 
 ## What's only tested
 
@@ -136,7 +139,8 @@ These hold for every call that returns. They rest on three pieces of geometry th
 - That the courtyards are sound: their rooms leave no seam uncovered, each route wins in par, and a search of every choice finds no shorter win. Following the hints earns each star.
 - That the search finds the fewest choices. It follows each paving once, and lays just one of a set of tiles that force one another. In all nine walls and from both starts, it misses no paving that trying every choice makes within three choices. slow/every_paving.sh takes that to four, and to five in The Cloister. Pars of random designs are compared with a slow search too.
 - That the hints earn the star from any game, and undo no more than they must. That's tried after every first choice in the eight puzzles, and from random games in the five whose par is 2 or 3.
-- That two designs have the same id just when their walls, start and fountains match, and that a link reads back as its design.
+- That two designs count as the same just when their walls, start and fountains match, and that a link reads back as its design.
+- That the designer hands over the edit that it shows, and nothing if it's cancelled, stopped or refused. That other tabs follow an edit, even after sleeping through it, and that a new name leaves their held tile alone. That no run of edits and play leaves a best result below its par.
 - That Remove asks first. That the page drops a search that's stopped or out of date, and follows a removal in another tab. test/searches.py sees it keep drawing through a long search.
 - That a star takes a win in par or better.
 - That the page plays the courtyard that it names, and only aims a tile where it can be laid. Those are checked after each event of a page test.
@@ -145,14 +149,14 @@ These hold for every call that returns. They rest on three pieces of geometry th
 - That a lost game says so once its rush has been shown, whatever is pointed at or asked, and that asking changes nothing.
 - That no note starts with the sound off, and that a rush can be heard with it on. test/chimes.py counts the notes in Chromium, and measures what goes to the speakers. It doesn't check the tune.
 
-Two things are checked as the page runs, and would panic: that a courtyard's first tiles don't clash, and that undoing every choice brings par within reach.
+Three things are checked as the page runs, and would panic: that a courtyard's first tiles don't clash, that undoing every choice brings par within reach, and that a new courtyard's random id isn't in use.
 
 ## The code
 
-In site/src, geometry/ has exact numbers and points, and rules/ has the game, with no vars or views. Start at rules/paving.stet. Claims are beside the code that they're about, and the longer proofs are in rules/proofs/. rules/search.stet finds pars and hints, and searches.stet is how workers call it, as Wasm. play.stet has the page's state, mine.stet opens links and surprises, and views/ draws it all.
+In site/src, geometry/ has exact numbers and points, and rules/ has the game, with no vars or views. Start at rules/paving.stet. Claims are beside the code that they're about, and the longer proofs are in rules/proofs/. rules/search.stet finds pars and hints, and searches.stet is how workers call it, as Wasm. play.stet has the page's state, mine.stet opens links, surprises and edits, and views/ draws it all.
 
 It uses Stet's look, icons, dialog, toasts, shortcuts and extra/gestures, and the rules and buttons of extra/zoomable. It leaves these parts:
 
 - The `Zoomable` view, which takes the double tap and the arrow keys that lay and turn a tile here, and that place a fountain in the designer. The designer has no zoom of its own.
-- Tooltips, and toasts for news of the game, since they would cover the paving. One status line beside the board says what's happening. A toast over the title says why a link was refused, or that a search couldn't start.
+- Tooltips, and toasts for news of the game, since they would cover the paving. One status line beside the board says what's happening. A toast over the title says why a link was refused, that a search couldn't start, or that an edit matched another courtyard or dropped a result.
 - extra/undo, whose steps are private, so a claim can't name what a long run of Undo brings back. Two lists in rules/session.stet keep the same whole games.
