@@ -86,7 +86,12 @@ A corner is four whole numbers, which count steps in four directions, so nothing
 
 ## What's proved
 
-These hold for every call that returns. They rest on three pieces of geometry that are only tested: whether two tiles clash (`agree`), whether a side is inside the walls (`enters_a_room`), and whether a tile touches a basin (`Basin.touches`). Here, a tile is legal if it clashes with none that's been laid.
+These are proved of the game's rules, for every call that returns. Here, a tile is legal if it clashes with none that's been laid. They share these gaps:
+
+- Three pieces of geometry are only tested: whether two tiles clash (`agree`), whether a side is inside the walls (`enters_a_room`), and whether a tile touches a basin (`Basin.touches`).
+- So are building a courtyard from its design (`Design.draft`), and telling whether two designs are the same (`Design.id`).
+- So is the page, which hands the rules your moves, designs and pars, and shows and stores their answers. A par or a best result that it reads from storage is taken on trust.
+- The rules about saving hold for one save at a time. If two tabs save within a few milliseconds, one's change can be lost with no warning, whether it's a move, a win, an edit or a new courtyard. Opening several links at once often does this.
 
 **Tiles**
 
@@ -117,20 +122,22 @@ These hold for every call that returns. They rest on three pieces of geometry th
 - Every choice can be undone, and each Undo or Redo moves one choice with all that it forced.
 - Undoing any number of choices brings back the very game that was there before them, and redoing as many puts everything back.
 - A new choice leaves nothing to redo, and a refused one leaves Undo and Redo alone.
-- Recording a game sets a best result only if that game is won, and then to the fewest choices so far. It changes nothing for another courtyard, and nothing at all if its own has been removed or has other fountains now. A best result that's read from the browser's storage is taken on trust.
-- Recording keeps the choices that stand and those that Redo would bring back, unless the courtyard has been removed or has other fountains now, or the saved ones aren't those that the tab says it last saw. Then they stay as they are.
+- Saving a game changes no other courtyard's game or best result. If its own courtyard has been removed, or has other fountains now, it changes nothing at all.
+- Otherwise, a win sets the best result to the fewest choices so far, and a game that isn't won leaves it alone.
+- Your choices are saved too, with those that Redo would bring back. But if another tab has saved choices that this one hasn't seen, those stay.
 - Resuming makes the saved choices again in order, as far as the first that's refused, and undoes just those that were undone.
 
 **Your own courtyards, and hints**
 
-- A design has no fault just when its name has at most 30 characters, it has one to eight fountains, and each is inside the walls and touches no first tile and no other basin. Whether a basin is inside the walls, and whether two touch, are only tested.
+- A design has no fault just when its name has at most 30 characters, it has one to eight fountains, and each is inside the walls and touches no other basin and no tile that's there at the start. Whether a basin is inside the walls, and whether two touch, are only tested.
 - A design only gets a par if it has no fault. That par is from 1 to 4, and is the length of a route that wins the design when it's played with no limit. Its allowance is one more. That no shorter route wins, and that a design is refused only if four choices can't win it, are only tested.
-- A surprise has no fault, three to six fountains and a par of 3 or 4. It's the same as none that it was told you own, nor the walls of the last of those. That one is always found is only tested.
-- A hint's tile is the next on the courtyard's known route, or else begins a route that wins in par. Telling whether a game is on the known route is only tested. A hint never says to undo more choices than were made.
-- Adding a courtyard to what's saved changes no game and no best result, and leaves one that's the same as it was. Removing one deletes it with its game and result, and changes no other's.
-- An edit is saved just when its courtyard is still there with the fountains that it had, and new fountains don't make it the same as another. Otherwise saving it changes nothing. The list keeps its order, and no other courtyard, game or best result changes.
-- Saving an edit with the same fountains changes just that design, and no par, game or best result.
-- Saving one with new fountains stores their par, and resumes the saved choices under them. A best result is kept unless it's below the new par, and a game that's now won counts as a win.
+- A surprise has no fault, three to six fountains and a par of 3 or 4. It isn't one that you had when you asked, and its walls aren't those of your newest. That one is always found, and can be won in its par, are only tested.
+- A hint's tile is the next on the courtyard's known route, or else begins a route that wins in par. A hint never says to undo more choices than were made. Telling whether a game is on the known route, and saying to undo only when par can't be made, are only tested.
+- Adding a courtyard changes no game and no best result, and adding one that you already have changes nothing. Removing one deletes it with its game and result, and changes no other's.
+- An edit is saved over its courtyard just when that's still there with the fountains that it had, and the edit doesn't make it the same as another of yours. If not, Done goes on to add or open a courtyard, which is only tested.
+- Saving over a courtyard keeps the list's order, and changes no other courtyard, game or best result. That its walls and start can't be changed is only tested.
+- An edit that keeps the fountains changes no par, game or best result.
+- An edit with new fountains stores their par, and keeps your choices as far as the first that can no longer be made. A best result is kept unless it's below the new par, and a game that's now won counts as a win.
 
 ## What's only tested
 
@@ -144,7 +151,7 @@ These hold for every call that returns. They rest on three pieces of geometry th
 - That Remove asks first. That the page drops a search that's stopped or out of date, and follows a removal in another tab. test/searches.py sees it keep drawing through a long search.
 - That a star takes a win in par or better.
 - That the page plays the courtyard that it names, and only aims a tile where it can be laid. Those are checked after each event of a page test.
-- That the page saves each move, says truly what it last saw, and follows other tabs. Runs of random steps in two tabs are compared with a plain history. Two tabs that save within a few milliseconds can still lose one move.
+- That the page saves each move, says truly what it last saw, and follows other tabs. Runs of random steps in two tabs are compared with a plain history.
 - All that the page draws and does: arcs, previews, counts, explanations, hints, the designer, links, Start over, zooming, and play by mouse, finger, pen and keys.
 - That a lost game says so once its rush has been shown, whatever is pointed at or asked, and that asking changes nothing.
 - That no note starts with the sound off, and that a rush can be heard with it on. test/chimes.py counts the notes in Chromium, and measures what goes to the speakers. It doesn't check the tune.
