@@ -1,5 +1,44 @@
 # Reviews
 
+## 2027-01-08, a second look (549c3b3)
+
+This looks at play, small windows and failures, which the review below mostly didn't. Everything was seen in the site that `stet build` makes, in Chromium. I found no new way to lose saved work. The code hasn't changed since the review below, so its two bugs stand, and its first is worse than these.
+
+### Bugs, worst first
+
+**1. In a narrow window that's wider than it's tall, the board shrinks to a thumbnail.**
+
+- Input: open the page in a touch window of 412 by 380, about half of a phone's split screen. Then open Make your own.
+- Right: a board that's large enough to play on, with scrolling if need be. At 412 by 420 it's 412 pixels wide.
+- Seen: the board is 60 pixels wide, so a tile's short side is under 4, and there are no zoom buttons. The designer's board, which has no zoom, is 81 wide. At 360 by 340, both are 29 wide. With a mouse at 455 by 220, as a laptop at 300% zoom gives, they're 88 and 109.
+
+**2. A mouse that's resting on a dot can hold the tile at another dot, and a click lays that one.**
+
+- Input: in Garden Gate at 1280 by 800, lay kite (1,1,0,-1) 4 and pick the dart. Move the mouse a pixel at a time, through the dot at (999,202), to the dot at (965,171). Stop 4 pixels short of its middle, which is well inside it, and click.
+- Right: dart (3,1,3,-1) 9, which forces 76 tiles. That's the dot's own place, and README.md and the help say to point at a dot and the tile turns into place. A mouse that jumps straight to the dot's middle does get it.
+- Seen: the preview stays at the first dot, 46 pixels away, and the click lays dart (2,2,2,0) 8, which forces 26. The preview was wrong for 28 of 40 starting points along that line, and for 3 of 40 when the mouse went on to the very middle. Darts' dots lie like this somewhere along the route of each of the eight puzzles. The note on a laid tile lags too: at full zoom, it stayed on the last tile for up to 20 pixels.
+
+**3. With light high-contrast colors, the held shape's button can't be read.** This is minor.
+
+- Input: open the page with `forced-colors: active` and a light scheme, as a light contrast theme in Windows gives. I emulated both in DevTools.
+- Right: "Kite" is as easy to read as the other buttons, which are black on white.
+- Seen: it's ivory on cream, and all but invisible.
+
+### For the owner to decide
+
+- **A link is lost if its search doesn't finish.** Open Two Wells' link while the .wasm file can't be fetched. The page says "Check your connection, and try again", but the link is already out of the address, so a reload gives Garden Gate and adds nothing. A reload during a slow download does the same, with no message. The player has to find the link again. README.md does say that it's taken out at once.
+- **A pointer can't ask about a dart that stands alone.** In Kite Yard, lay its route's first tile, dart (1,0,0,-1) 4. Pointing anywhere on it aims the next tile, with either shape held, and never says "This dart was your choice 1". By calculation, The Clover's first dart is the only other such tile along the eight routes.
+
+### What I tried, and found right
+
+- Every dot in 2,700 random games, in all nine walls and from both starts. Each is on the board, and pointing afresh at its middle aims its own tile.
+- Hints from random games, up to eight each, in Great Court, Rose Garden and The Cloister, where README.md says that only first choices are tested. Each ended with a star, and no hint took a second. Thirty surprises took a second at most.
+- About 7,000 random clicks, taps, keys, pinches and resizes in two tabs, with rushes running. There was no error, and each tab always showed as many choices as were saved.
+- Double clicks and taps on Remove, with the question's own Remove button right under them, and a held Enter there. None removed anything.
+- Escape in the help or the list during a link's search, Ctrl+Z behind the list and Remove's question, keys after a button is disabled, and a drag that ends off the board.
+- Storage that's full or blocked, and Done again after a worker or its .wasm file failed to load.
+- A save from the build before Edit, with that build's tab still open, and a link to /index.html with a fragment.
+
 ## 2027-01-08, after Edit (99e0d9e)
 
 Everything here was seen in the released site, in Chromium.
