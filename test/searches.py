@@ -15,10 +15,6 @@ def follow(tab, query):
         pass
 
 
-def title(tab):
-    return tab.ask("document.querySelector('.current').textContent")
-
-
 def frames_while_searching(tab):
     """Waits for the search to end, and counts the times that the page drew and answered."""
     began, frames = time.monotonic(), 0
@@ -31,9 +27,9 @@ def frames_while_searching(tab):
 def the_page_answers_all_through_the_longest_search(tab):
     follow(tab, HARDEST)
     assert frames_while_searching(tab) > 5
-    assert title(tab) == "My courtyard Par 4", title(tab)
+    assert tab.title() == "My courtyard Par 4", tab.title()
     tab.reload()
-    assert frames_while_searching(tab) == 0 and title(tab) == "My courtyard Par 4"
+    assert frames_while_searching(tab) == 0 and tab.title() == "My courtyard Par 4"
 
 
 def press_edit(tab):
@@ -58,7 +54,7 @@ def the_largest_game_outlasts_an_edit(tab):
         frames += 1
     print(f"saved the edit in {time.monotonic() - began:.1f} s, and answered {frames} times")
     assert frames > 5
-    assert title(tab) == "My courtyard Par 4" and tab.choices_made() == 4, title(tab)
+    assert tab.title() == "My courtyard Par 4" and tab.choices_made() == 4, tab.title()
     assert tab.ask("document.querySelectorAll('.fountain.flowing').length") == 7
     assert list(json.loads(tab.ask("localStorage.progress"))["fewest_to_win"].values()) == [4]
 
@@ -70,7 +66,7 @@ def a_search_that_is_stopped_adds_nothing_and_the_next_one_works(tab):
     tab.press(*tab.middle_of(".current"))
     tab.press(*tab.middle_of(".makers button:last-child"))
     frames_while_searching(tab)
-    assert title(tab).startswith("Surprise"), title(tab)
+    assert tab.title().startswith("Surprise"), tab.title()
     assert tab.ask("Object.keys(JSON.parse(localStorage.progress).mine).length") == 1
 
 
@@ -91,7 +87,7 @@ def without_a_worker_the_page_says_so_and_adds_nothing(tab):
     tab.press(*tab.middle_of(".makers button:last-child"))
     frames_while_searching(tab)
     assert "The search couldn't start" in tab.ask("document.body.innerText")
-    assert title(tab) == "Garden Gate Par 2"
+    assert tab.title() == "Garden Gate Par 2"
 
 
 def a_link_that_the_browser_will_not_copy_is_shown(tab):

@@ -1,5 +1,6 @@
 """What the scripts share: a tab in Chromium, and a way to run tests in it on the built site."""
-import functools, http.server, json, os, shutil, signal, subprocess, tempfile, threading
+import copy, functools, http.server, itertools, json, os, shutil, signal, subprocess, tempfile
+import threading
 
 
 class Site(http.server.SimpleHTTPRequestHandler):
@@ -19,7 +20,7 @@ class Tab:
             ["sh", "-c", 'exec "$@" 3<&0 4>&1 >/dev/null 2>&1', "sh", program, *flags,
              f"--user-data-dir={profile}"],
             stdin=subprocess.PIPE, stdout=subprocess.PIPE)
-        self.session = {}
+        self.session, self.numbers = {}, itertools.count(1)
         target = self.send("Target.createTarget", url="about:blank")
         self.session = self.send("Target.attachToTarget", flatten=True, **target)
         self.send("Page.enable")
@@ -30,14 +31,15 @@ class Tab:
             if (message := json.loads(text)).get(key) == value:
                 return message
 
-    def post(self, method, **params):
-        message = {"id": 1, "method": method, "params": params, **self.session}
+    def post(self, method, number=0, **params):
+        message = {"id": number, "method": method, "params": params, **self.session}
         self.browser.stdin.write(json.dumps(message).encode() + b"\0")
         self.browser.stdin.flush()
 
     def send(self, method, **params):
-        self.post(method, **params)
-        return self.wait_for("id", 1)["result"]
+        number = next(self.numbers)
+        self.post(method, number, **params)
+        return self.wait_for("id", number)["result"]
 
     def ask(self, code):
         """Answers once the page has drawn what came before."""
@@ -48,11 +50,22 @@ class Tab:
         return answer["result"].get("value")
 
     def start_afresh(self, url):
+        self.send("Page.bringToFront")
         self.send("Storage.clearDataForOrigin", origin=url, storageTypes="all")
         self.send("Emulation.setEmulatedMedia", features=[])
         self.send("Page.navigate", url=url)
         while not self.ask("!!document.querySelector('.held')"):
             pass
+
+    def open_together(self, urls):
+        """Opens each in a new tab, with no pause, as "Open all bookmarks" does."""
+        targets = [self.send("Target.createTarget", url=url) for url in urls]
+        tabs = [copy.copy(self) for _ in urls]
+        for tab, target in zip(tabs, targets):
+            tab.session = {}
+            tab.session = tab.send("Target.attachToTarget", flatten=True, **target)
+            tab.send("Page.enable")
+        return tabs
 
     def reload(self):
         self.post("Page.reload")
@@ -78,6 +91,9 @@ class Tab:
         if slip:
             self.pointer("mouseMoved", x + slip, y, buttons=1, **how)
         self.pointer("mouseReleased", x + slip, y, **how)
+
+    def title(self):
+        return self.ask("document.querySelector('.current')?.textContent")
 
     def choices_made(self):
         return self.ask("document.querySelectorAll('.choice').length")
