@@ -6,8 +6,9 @@ It's a web page of HTML and SVG, written in Stet. Stet's pages are experimental,
 
     stet run --watch      # serves the page, and needs Node 22.15 or later
     stet test             # runs the tests, some of which need Chromium
-    stet test --scripts   # also listens to the chimes, tries a pen, a slipping mouse and real workers, and needs Python
+    stet test --scripts   # also listens to the chimes, tries a pen, a slipping mouse, real workers and real tabs, and needs Python
     slow/every_paving.sh  # checks the search against trying every choice, in some minutes
+    slow/many_links.sh    # opens links together fifteen times over, in about a minute
     stet prove            # proves the claims
     stet release          # writes the site to site/dist
 
@@ -61,6 +62,8 @@ Yours follow the nine in the list, where each has **Copy link, Edit** and **Remo
 
 A link looks like `?walls=gate&start=kites&fountains=1.0.4.1_-1.0.-4.-1&name=Two%20Wells`. The walls are gate, star, clover, twins, great, kite, rose, cloister or plaza, and the start is kites or darts. A fountain is its center's four whole numbers, each from -99 to 99. The name is optional, a line break in it becomes a space, and other parameters are ignored. A link that's malformed, or that the designer would refuse, says why and changes nothing. Either way it's taken out of the address at once, so a reload doesn't open it again.
 
+Links may be opened together, and then come in any order in the list. Each tab shows its own, and the same link in two tabs adds one courtyard. A page opens on the courtyard that was last opened or played in any tab. But a tab that has just opened a link, a surprise or a design keeps to that through a reload, until you play there or go to another.
+
 While the page searches for a par or a hint, it says so, and Stop, which takes Hint's place, or Escape ends the search. That takes up to a few seconds, in a worker, so play can go on. Changing the game drops the search for its hint, and changing a design drops the search for its par. Going to another courtyard or to the designer drops a link or a surprise that's still on its way. A par is saved with its courtyard, which opens again with no search.
 
 These must always hold:
@@ -68,6 +71,7 @@ These must always hold:
 - Every courtyard of yours, however it came, can be won in its par, and in no fewer choices.
 - From any game with fountains that isn't yet won, following the hints, and undoing when they say to, earns the star.
 - Making, opening, editing or removing a courtyard never changes another's game or best result, in any tab.
+- Opening links never loses a courtyard, or anything that was already saved.
 - Changing just a name changes nothing else.
 - An edit that's cancelled, stopped or refused changes nothing.
 
@@ -91,7 +95,7 @@ These are proved of the game's rules, for every call that returns. Here, a tile 
 - Three pieces of geometry are only tested: whether two tiles clash (`agree`), whether a side is inside the walls (`enters_a_room`), and whether a tile touches a basin (`Basin.touches`).
 - So are building a courtyard from its design (`Design.draft`), and telling whether two designs are the same (`Design.id`).
 - So is the page, which hands the rules your moves, designs and pars, and shows and stores their answers. A par or a best result that it reads from storage is taken on trust.
-- The rules about saving hold for one save at a time. If two tabs save within a few milliseconds, one's change can be lost with no warning, whether it's a move, a win, an edit or a new courtyard. Opening several links at once often does this.
+- The rules about saving hold for one save at a time. If two tabs each save a move, an edit or a removal within a few milliseconds, one of those can be lost with no warning. A new courtyard is saved apart from them, and that it can neither be lost nor lose one of them is only tested.
 
 **Tiles**
 
@@ -134,6 +138,7 @@ These are proved of the game's rules, for every call that returns. Here, a tile 
 - A surprise has no fault, three to six fountains and a par of 3 or 4. It isn't one that you had when you asked, and its walls aren't those of your newest. That one is always found, and can be won in its par, are only tested.
 - A hint's tile is the next on the courtyard's known route, or else begins a route that wins in par. A hint never says to undo more choices than were made. Telling whether a game is on the known route, and saying to undo only when par can't be made, are only tested.
 - Adding a courtyard changes no game and no best result, and adding one that you already have changes nothing. Removing one deletes it with its game and result, and changes no other's.
+- When the courtyards that tabs have added are gathered into the list, each is there, or else one that's the same. Nothing else is added, none is added twice, and no earlier courtyard, game or best result changes.
 - An edit is saved over its courtyard just when that's still there with the fountains that it had, and the edit doesn't make it the same as another of yours. If not, Done goes on to add or open a courtyard, which is only tested.
 - Saving over a courtyard keeps the list's order, and changes no other courtyard, game or best result. That its walls and start can't be changed is only tested.
 - An edit that keeps the fountains changes no par, game or best result.
@@ -148,6 +153,7 @@ These are proved of the game's rules, for every call that returns. Here, a tile 
 - That the hints earn the star from any game, and undo no more than they must. That's tried after every first choice in the eight puzzles, and from random games in the five whose par is 2 or 3.
 - That two designs count as the same just when their walls, start and fountains match, and that a link reads back as its design.
 - That the designer hands over the edit that it shows, and nothing if it's cancelled, stopped or refused. That other tabs follow an edit, even after sleeping through it, and that a new name leaves their held tile alone. That no run of edits and play leaves a best result below its par.
+- That links which are opened together each show their courtyard, and undo no move, new name or removal, however late tabs hear of one another. test/links.py opens them in real tabs.
 - That Remove asks first. That the page drops a search that's stopped or out of date, and follows a removal in another tab. test/searches.py sees it keep drawing through a long search.
 - That a star takes a win in par or better.
 - That the page plays the courtyard that it names, and only aims a tile where it can be laid. Those are checked after each event of a page test.
@@ -160,7 +166,7 @@ Three things are checked as the page runs, and would panic: that a courtyard's f
 
 ## The code
 
-In site/src, geometry/ has exact numbers and points, and rules/ has the game, with no vars or views. Start at rules/paving.stet. Claims are beside the code that they're about, and the longer proofs are in rules/proofs/. rules/search.stet finds pars and hints, and searches.stet is how workers call it, as Wasm. play.stet has the page's state, mine.stet opens links, surprises and edits, and views/ draws it all.
+In site/src, geometry/ has exact numbers and points, and rules/ has the game, with no vars or views. Start at rules/paving.stet. Claims are beside the code that they're about, and the longer proofs are in rules/proofs/. rules/search.stet finds pars and hints, and searches.stet is how workers call it, as Wasm. play.stet has the page's state, saves.stet stores it, mine.stet opens links, surprises and edits, and views/ draws it all.
 
 It uses Stet's look, icons, dialog, toasts, shortcuts and extra/gestures, and the rules and buttons of extra/zoomable. It leaves these parts:
 

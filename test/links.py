@@ -1,8 +1,9 @@
 #!/usr/bin/env python3
 """Links in tabs that really run side by side, as a page test's don't."""
-import contextlib, json
+import contextlib, json, os
 from support.chromium import run
 
+TRIES = int(os.environ.get("TRIES", 3))  # slow/many_links.sh makes more.
 FOUNTAINS = {"L0": "5.0.0.0", "L1": "-5.0.0.0", "L2": "0.5.0.0", "L3": "0.-5.0.0"}
 
 KITE = {"shape": "kite", "center": {"a": 1, "b": 1, "c": 0, "d": -1}, "heading": 4}
@@ -55,7 +56,7 @@ def expect_each_to_show(tabs, titles, listed):
 
 def four_links_add_four_courtyards(first):
     titles = [f"{name} Par 1" for name in FOUNTAINS]
-    for _ in range(15):
+    for _ in range(TRIES):
         first.start_afresh(first.ask("location.origin"))
         with opened_together(first, FOUNTAINS) as tabs:
             expect_each_to_show(tabs, titles, titles)

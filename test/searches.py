@@ -15,6 +15,11 @@ def follow(tab, query):
         pass
 
 
+def arrivals(tab):
+    stored = tab.ask("({...localStorage})")
+    return [json.loads(text) for key, text in stored.items() if key.startswith("arrival/")]
+
+
 def frames_while_searching(tab):
     """Waits for the search to end, and counts the times that the page drew and answered."""
     began, frames = time.monotonic(), 0
@@ -41,8 +46,8 @@ def press_edit(tab):
 def the_largest_game_outlasts_an_edit(tab):
     follow(tab, HARDEST)
     frames_while_searching(tab)
-    saved = json.loads(tab.ask("localStorage.progress"))
-    saved["choices"] = {key: puzzle["route"] for key, puzzle in saved["mine"].items()}
+    [arrival] = arrivals(tab)
+    saved = {"choices": {f"mine/{arrival['unique']}": arrival["puzzle"]["route"]}}
     tab.ask(f"localStorage.setItem('progress', '{json.dumps(saved)}')")
     tab.reload()
 
@@ -67,7 +72,7 @@ def a_search_that_is_stopped_adds_nothing_and_the_next_one_works(tab):
     tab.press(*tab.middle_of(".makers button:last-child"))
     frames_while_searching(tab)
     assert tab.title().startswith("Surprise"), tab.title()
-    assert tab.ask("Object.keys(JSON.parse(localStorage.progress).mine).length") == 1
+    assert len(arrivals(tab)) == 1
 
 
 def a_hint_searches_back_through_the_longest_par(tab):

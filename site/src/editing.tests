@@ -2,7 +2,9 @@
 import test_tabs { BrowserTab, css, open_tab, wait }
 import ./geometry/point { Point }
 import ./mine { copied_link, follow, go_to, old_save, opened, remove, two_wells }
-import ./reading { follow_hints, lay_by_mouse, open_phone, remark, scores, tiles_drawn, title }
+import ./reading {
+  follow_hints, lay_by_mouse, open_phone, remark, save_unheard, saved, scores, tiles_drawn, title,
+}
 import ./rules/game { first_choice, second_choice }
 import ./rules/tile { Tile }
 import ./views/designer { click_at, tab_to, verdict }
@@ -111,6 +113,14 @@ test "both tabs follow a new fountain, and the old link gives the old design" {
   expect scores(second) == ["1 of 3", "3 of 3", "104"]
 }
 
+test "removing an edited courtyard sends its tabs to Garden Gate, though its old design is back" {
+  first = opened(well)
+  edit_fountain(first, "Well", bottom)
+  second = opened("{well}%20Again")
+  remove(second, "Well")
+  expect title(first) == "Garden Gate Par 2" and listed(first) == ["Well Again", "Par 1"]
+}
+
 test "a lower par keeps the best result, and takes its star" {
   set_time_limit(120s)
   tab = two_wells_won()
@@ -171,7 +181,7 @@ test "the walls and start are fixed, and an edit that's refused and cancelled ch
   set_time_limit(120s)
   tab = opened("/?walls=cloister&start=kites&fountains=0.1.7.4&name=Ring")
   lay_by_mouse(tab, Tile(:kite, Point(-12, 1, 0, 1), 8))
-  before = tab.stored(:local, "progress")
+  before = saved(tab)
   press_edit(tab, "Ring")
   expect tab.is_disabled("Walls") and tab.is_disabled("Start")
   expect tab.value("Walls") == "cloister" and tab.value("Start") == "kite"
@@ -186,7 +196,7 @@ test "the walls and start are fixed, and an edit that's refused and cancelled ch
   expect tab.is_disabled("Done") and verdict(tab)[0] == "Place a fountain"
   tab.click("Cancel")
   expect title(tab) == "Ring Par 3" and scores(tab)[..2] == ["3 of 4", "0 of 1"]
-  expect tab.stored(:local, "progress") == before
+  expect saved(tab) == before
 }
 
 test "an edit of a courtyard that another tab has removed makes a new one" {
@@ -207,10 +217,6 @@ test "none of the nine has an Edit button" {
   expect tab.count(css(".mine button", text: "Edit")) == 1
 }
 
-fn saved(tab: BrowserTab) -> Text {
-  tab.stored(:local, "progress") else panic("nothing is saved")
-}
-
 fn rename(tab: BrowserTab, name: Str, new_name: Str) {
   press_edit(tab, name)
   tab.type("Name", new_name)
@@ -229,7 +235,7 @@ test "a new name changes nothing else that's saved, or that any tab shows" {
   (screens, before) = ([first.screen(), second.screen()], saved(first))
   rename(first, "Two Wells", "Twin Wells")
   expect [first.screen(), second.screen()] == screens.map(it => it.replace("Two W", "Twin W"))
-  expect saved(first) == before.replace("Two Wells", "Twin Wells")
+  expect saved(first)["progress"] == before["progress"].replace("Two Wells", "Twin Wells")
 }
 
 test "an edit changes nothing if it's cancelled or stopped, even during its search" {
@@ -306,7 +312,7 @@ test "of two tabs that save new fountains at the same time, the later makes a ne
 // A tab of another browser, which has what's saved in this one, and hears nothing more from it.
 fn sleeping_copy(tab: BrowserTab) -> BrowserTab {
   sleeper = open_tab("/", browser: "asleep")
-  sleeper.store(:local, "progress", saved(tab))
+  save_unheard(sleeper, saved(tab))
   sleeper.reload()
   sleeper
 }
@@ -317,8 +323,9 @@ test "a tab that slept through new fountains can't win with the old ones, and fo
   sleeper = sleeping_copy(tab)
   edit_fountain(tab, "Well", bottom)
   follow(tab, well)  // The old design is back, as another courtyard.
+  go_to(tab, "Garden Gate")
 
-  sleeper.store(:local, "progress", saved(tab), is_heard: false)
+  save_unheard(sleeper, saved(tab))
   expect remark(sleeper)[1] == "That would set every fountain flowing."
   sleeper.click("Lay it")
   wait(3s)
@@ -331,7 +338,7 @@ test "a tab that slept through a new name keeps its move, and takes the name" {
   tab = opened(well)
   sleeper = sleeping_copy(tab)
   rename(tab, "Well", "Spring")
-  sleeper.store(:local, "progress", saved(tab), is_heard: false)
+  save_unheard(sleeper, saved(tab))
   sleeper.click("Lay it")
   wait(3s)
   expect title(sleeper) == "Spring Par 1" and listed(sleeper) == ["Spring", "Par 1, won in 1 ★"]
@@ -343,7 +350,7 @@ test "a designer that slept through new fountains doesn't save over them" {
   sleeper = sleeping_copy(tab)
   press_edit(sleeper, "Well")
   edit_fountain(tab, "Well", bottom)
-  sleeper.store(:local, "progress", saved(tab), is_heard: false)
+  save_unheard(sleeper, saved(tab))
   sleeper.type("Name", "Spring")
   press_done(sleeper)
   expect title(sleeper) == "Spring Par 1"

@@ -2,7 +2,8 @@ import json
 import test_tabs { BrowserTab, css, open_tab, wait }
 import ./geometry/point { Point }
 import ./reading {
-  ask_for_hint, follow_hints, lay_by_mouse, remark, results, scores, tiles_drawn, title,
+  ask_for_hint, follow_hints, lay_by_mouse, remark, results, save_unheard, saved, scores,
+  tiles_drawn, title,
 }
 import ./rules/game { first_choice, second_choice }
 import ./rules/tile { Tile }
@@ -133,7 +134,7 @@ test "a bad link says why, changes nothing, and leaves the page to be played" {
   (query, reason) = refusals[each(0..refusals.size)]
   tab = opened("/?{query}")
   expect tab.is_visible("That link can't be opened. {reason}")
-  expect tab.stored(:local, "progress") is none and tab.address() == "/"
+  expect saved(tab).is_empty() and tab.address() == "/"
 
   tab.press("d")
   tab.press("enter")
@@ -191,6 +192,31 @@ test "two tabs that open one link at the same time add it once, under the first 
   for tab in tabs {
     expect title(tab) == "Two Wells Par 2" and results(tab).size == 10
   }
+}
+
+test "a link's tab stays on its courtyard through a reload, and a new tab opens the latest" {
+  first = opened(two_wells)
+  second = opened("/?{in_gate}&fountains=5.0.0.0&name=Well")
+  expect title(open_tab("/")) == "Well Par 1"
+  go_to(second, "Star Court")
+  expect title(open_tab("/")) == "Star Court Par 3"
+  for tab in [first, second] { tab.reload() }
+  expect [title(first), title(second)] == ["Two Wells Par 2", "Star Court Par 3"]
+}
+
+test "courtyards are listed in the order that they came, with or without play in between" {
+  set_time_limit(120s)
+  tab = open_tab("/")
+  names: List<Text> = [
+    "5.0.0.0", "-5.0.0.0", "0.5.0.0", "0.-5.0.0", "0.0.5.0", "0.0.-5.0", "0.0.0.5",
+  ]
+  for at, name in names {
+    follow(tab, "/?{in_gate}&fountains={name}&name={name}")
+    if at == 2 { remove(tab, names[0]) }
+  }
+
+  tab.click(css(".current"))
+  expect tab.texts(css(".mine strong")) == names[1..]
 }
 
 fn ask_for_a_surprise(tab: BrowserTab) {
@@ -267,6 +293,7 @@ test "removing a courtyard sends each tab that shows it to Garden Gate, and leav
     expect title(tab) == "Garden Gate Par 2" and results(tab).size == 9
   }
 
+  expect not saved(first).any((_, text) => text.contains("mine/") or text.contains("Two Wells"))
   follow(second, two_wells)
   expect title(second) == "Two Wells Par 2" and tiles_drawn(second) == 5
   expect results(second)[9] == "Par 2" and second.is_disabled("Redo")
@@ -276,11 +303,11 @@ test "a tab that slept through a removal brings nothing back, and lays nothing i
   tab = opened(two_wells)
   follow_hints(tab, 1)
   ask_for_hint(tab)
-  tab.store(:local, "progress", "\{}", is_heard: false)
+  save_unheard(tab, Map())
   tab.click(each("Lay it", "Undo"))
   wait(3s)
   expect title(tab) == "Garden Gate Par 2" and tiles_drawn(tab) == 5
-  expect not (tab.stored(:local, "progress") else "").contains("mine/")
+  expect not saved(tab).any((_, text) => text.contains("mine/"))
 }
 
 test "courtyards come and go in one tab, and no other game or result changes in any" {

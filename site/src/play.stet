@@ -1,6 +1,4 @@
 // The game that's on the page, and everything that the player can do to it.
-import page
-import storage
 import worker
 import ./chimes
 import ./geometry/point { Spot }
@@ -13,15 +11,15 @@ import ./rules/fountain { Fountain }
 import ./rules/game { Game }
 import ./rules/hand { Hand }
 import ./rules/hint { Hint, next_on_route }
-import ./rules/progress { Original, Progress }
+import ./rules/progress { Original }
 import ./rules/session { Session }
 import ./rules/tile { Shape, Tile }
+import ./saves
 import ./searches { find_hint }
 
-live saved = storage.slot("progress", Progress(), on.outside_change: catch_up())
-pub live progress = @saved.value
+pub live progress = saves.progress
 
-pub var courtyard = @progress.find(@progress.current) else atlas.courtyards[0]
+pub var courtyard = saves.current() else atlas.courtyards[0]
 
 // This is what was saved for the courtyard when this tab last read it or wrote it.
 var seen = @progress.trail_in(@courtyard.id)
@@ -82,35 +80,28 @@ pub fn visit(next: Courtyard) {
   if next.id == @courtyard.id { return }
   mine.stop_searching()
   @courtyard = next
-  open_saved()
+  open_saved(@courtyard.id)
   save()
   @hand = first_hand(@game)
 }
 
 // Saves the puzzle over its original if that can be done, and otherwise adds it.
 pub fn keep_and_visit(puzzle: Puzzle, original: Original? = none) {
-  unique = page.uuid()
-  id = @saved.change(it => {
-    it.current = match original {
-      some(edited) if it.revise(edited, puzzle) => edited.id
-      else => it.add(puzzle, unique)
-    }
-
-    copy it.current
-  })
-
+  id = saves.keep(puzzle, original)
   catch_up()
-  visit(@progress.find(id) else panic("it was just saved"))
+  if id == @courtyard.id { return }
+  mine.stop_searching()
+  open_saved(id)
 }
 
 pub fn remove(id: Str) {
-  @saved.change(it => it.remove(id))
+  saves.remove(id)
   catch_up()
 }
 
 // If the courtyard has been removed, here or in another tab, this opens the first.
-fn open_saved() {
-  found = @progress.find(@courtyard.id)
+fn open_saved(id: Str) {
+  found = saves.find(id)
   is_replaced = found != @courtyard
   @courtyard = found else atlas.courtyards[0]
   @seen = @progress.trail_in(@courtyard.id)
@@ -119,19 +110,18 @@ fn open_saved() {
   if is_replaced { @hand = first_hand(@game) }
 }
 
-fn catch_up() {
-  found = @progress.find(@courtyard.id)
+pub fn catch_up() {
+  found = saves.find(@courtyard.id)
 
   // A new name is no reason to open the game again, which would drop a hint or the held tile.
   if found is some(latest) { @courtyard.name = latest.name }
-  if @progress.trail_in(@courtyard.id) != @seen or found != @courtyard { open_saved() }
+  if @progress.trail_in(@courtyard.id) != @seen or found != @courtyard { open_saved(@courtyard.id) }
 }
 
 // A tab that was asleep may have missed another's moves. It then drops its own, and returns false.
 fn save() -> ignorable Bool {
-  (id, latest, known) = (@courtyard.id, @session, @seen)
-  is_kept = @saved.change(it => it.record(id, latest, known))
-  if is_kept { @seen = @session.trail() } else { open_saved() }
+  is_kept = saves.record(@courtyard.id, @session, @seen)
+  if is_kept { @seen = @session.trail() } else { open_saved(@courtyard.id) }
   is_kept
 }
 

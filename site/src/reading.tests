@@ -90,6 +90,20 @@ pub fn is_on_the_board(tab: BrowserTab, mark: Str) -> Bool {
     and ground.y <= box.y <= ground.y + ground.height - box.height
 }
 
+// All that the browser keeps for the page, by key.
+pub fn saved(tab: BrowserTab) -> Map<Text, Text> {
+  Map.of(
+    tab.stored_keys(:local),
+    key => (copy key, tab.stored(:local, key) else panic("it's a key")),
+  )
+}
+
+// Leaves just this in the tab's storage, as other tabs might while it's asleep.
+pub fn save_unheard(tab: BrowserTab, texts: Map<Text, Text>) {
+  for key in tab.stored_keys(:local) { tab.store(:local, key, none, is_heard: false) }
+  for key, text in texts { tab.store(:local, key, text, is_heard: false) }
+}
+
 pub fn saved_game(id: Str, choices: [Tile]) -> Text {
   `{"current":"` + id + `","choices":{"` + id + `":` + json.encode(copy choices) + "}}"
 }

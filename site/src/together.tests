@@ -3,7 +3,7 @@
 import random
 import test_tabs { BrowserTab, css, open_blank_tab, wait }
 import ./mine { follow, go_to, old_save, remove, two_wells }
-import ./reading { tiles_drawn, title }
+import ./reading { saved, tiles_drawn, title }
 
 with test_tabs
 
@@ -12,16 +12,12 @@ data Write { writer: BrowserTab, key: Text, text: Text? }
 // Every write, in the order that it reached the disk, and how many of them each tab has heard.
 data Disk { writes: List<Write> = [], heard: Map<Int, Int> = Map() }
 
-fn all_stored(tab: BrowserTab) -> Map<Text, Text?> {
-  Map.of(tab.stored_keys(:local), key => (copy key, tab.stored(:local, key)))
-}
-
 fn Disk.record(edit self, tab: BrowserTab, act: fn()) {
-  before = all_stored(tab)
+  before = saved(tab)
   act()
   for key in Set.of(tab.stored_keys(:local) + before.keys()) {
     text = tab.stored(:local, key)
-    if text != (before.get(key) else none) { @writes.push(Write { writer: tab, key, text }) }
+    if text != before.get(key) { @writes.push(Write { writer: tab, key, text }) }
   }
 }
 
@@ -64,7 +60,8 @@ type Change = move | two_moves | removal | new_name
 
 fn make(change: Change, tab: BrowserTab) {
   match change {
-    :move | :two_moves => tab.click("Lay it")
+    :move => tab.click("Lay it")
+    :two_moves => if tiles_drawn(tab) == 5 { tab.click("Lay it") }
     :removal => remove(tab, "Old")
     :new_name => {
       tab.click(css(".current"))

@@ -131,6 +131,40 @@ pub fn Progress.add(edit self, puzzle: Puzzle, unique: Str) -> Text {
   id
 }
 
+// A courtyard as it was when it was added. `unique` is what `add` takes.
+pub data Arrival { unique: Text, puzzle: Puzzle }
+Arrival is Json { is_saved = true }
+
+pub fn Arrival.id(self) -> Text { "{own_prefix}{@unique}" }
+
+// The courtyard that an arrival has become. It may have been edited since, or be another tab's.
+pub fn Progress.id_for(self, arrival: Arrival) -> Text? {
+  if @mine.has(arrival.id()) { arrival.id() } else { @id_of(arrival.puzzle.design) }
+}
+
+// Adds each of these that the player doesn't have yet.
+pub fn Progress.receive(edit self, arrivals: [Arrival]) {
+  // None is lost, and neither is anything that was saved before.
+  claim every arrival in arrivals { @id_for(arrival) is not none }
+  claim every id, puzzle in old @mine { @mine.get(id) == puzzle }
+  claim identical(self, Progress { ..old self, mine: @mine })
+
+  // Whatever is new has arrived, and isn't the same as any other courtyard.
+  claim every id, puzzle in @mine {
+    (old @mine).has(id)
+      or ((any arrival in arrivals { arrival.id() == id and arrival.puzzle == puzzle })
+        and every other, it in @mine { other == id or it.design.id() != puzzle.design.id() })
+  }
+
+  for at, arrival in arrivals {
+    invariant every done in arrivals[..at] {
+      @mine.has(done.id()) or any _, it in @mine { it.design.id() == done.puzzle.design.id() }
+    }
+
+    if not @mine.has(arrival.id()) { _ = @add(arrival.puzzle, arrival.unique) }
+  }
+}
+
 // One of the player's courtyards, as it was when they began to edit it.
 pub data Original { id: Text, design: Design }
 
