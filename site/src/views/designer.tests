@@ -1,7 +1,7 @@
 import test_tabs { BrowserTab, css, open_tab, wait }
 import ../geometry/point { Point, Spot }
 import ../mine { copied_link, opened }
-import ../reading { follow_hints, open_phone, pixel_of, results, scores, title }
+import ../reading { follow_hints, open_phone, pixel_of, results, saved, scores, title }
 import ../rules/atlas
 
 with test_tabs
@@ -172,7 +172,7 @@ test "if four choices can't win it, the designer says so, and editing goes on" {
   for spot in spots { click_at(tab, spot) }
   tab.click("Done")
   wait(100ms)
-  expect verdict(tab)[0] == "Four choices can't win it." and tab.stored(:local, "progress") is none
+  expect verdict(tab)[0] == "Four choices can't win it." and saved(tab).is_empty()
 
   for spot in spots[..2] { click_at(tab, spot) }
   expect verdict(tab)[0] == "1 of 8 fountains"
@@ -196,7 +196,7 @@ test "the search for a par can be stopped, and is dropped if the design changes"
   }
 
   wait(10s)
-  expect verdict(tab)[0].ends_with("of 8 fountains") and tab.stored(:local, "progress") is none
+  expect verdict(tab)[0].ends_with("of 8 fountains") and saved(tab).is_empty()
 }
 
 test "after Stop, Enter starts the search again" {
@@ -212,7 +212,7 @@ test "after Stop, Enter starts the search again" {
 
 test "Cancel leaves everything as it was, even during a search" {
   tab = reading.resume("star", atlas.courtyards[1].route[..1])
-  before = (tab.screen(), tab.stored(:local, "progress"))
+  before = (tab.screen(), saved(tab))
   open_designer(tab)
   click_at(tab, north)
   if each(true, false) {
@@ -223,7 +223,7 @@ test "Cancel leaves everything as it was, even during a search" {
   }
 
   wait(10s)
-  expect (tab.screen(), tab.stored(:local, "progress")) == before
+  expect (tab.screen(), saved(tab)) == before
 }
 
 test "making one that I have just opens mine, with no search" {
