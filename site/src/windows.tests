@@ -1,5 +1,7 @@
 // The page can be played in any window of at least 320 by 220.
+import random
 import test_tabs { BrowserTab, css, open_tab, wait }
+import ./mine { opened, two_wells }
 import ./reading { board, inside, open_phone, remark, title, touch }
 import ./rules/game { first_choice, second_choice }
 import ./views/designer { north, tap_at }
@@ -53,4 +55,60 @@ test "in half of a phone's screen, a finger wins Garden Gate and makes a courtya
   tap_slowly(tab, ["Done"])
   wait(100ms)
   expect title(tab) == "My courtyard Par 1"
+}
+
+// Sizes on both sides of each that a style sheet names, and others at random.
+fn windows() -> List<(Int, Int)> {
+  var sizes = List<(Int, Int)>(), dice = random.new(1)
+  for width in [320, 412, 600, 601, 700, 701, 1280] {
+    for height in [220, 256, 320, 460, 461, 640, 641] { sizes.push((width, height)) }
+  }
+
+  for _ in 0..40 { sizes.push((320 + dice.below(500), 220 + dice.below(500))) }
+
+  sizes
+}
+
+// These are all within the window's width, and none is over another.
+fn expect_in_reach(tab: BrowserTab, parts: Str, width: Int) {
+  boxes = tab.bounding_boxes(css(parts))
+  for at, box in boxes {
+    expect 0.0 <= box.x and box.x + box.width <= F64(width) + 0.5
+    expect not boxes[..at].any(other => other.overlaps(box))
+  }
+}
+
+test "in any window, the board has room, and a finger can scroll past it to every button" {
+  set_time_limit(120s)
+  tab = if each(true, false) { open_phone() } else { open_tab("/") }
+  for (width, height) in windows() {
+    tab.resize(width, height)
+    expect_room_for(tab, "#board")
+    expect_in_reach(tab, "#board, .remark, :is(header, .controls) button", width)
+
+    // A finger on the board moves the tile, so it can only scroll beside, above or below that.
+    box = tab.bounding_box(board())
+    expect box.x >= 32.0 or F64(height) - box.height >= 64.0
+  }
+}
+
+test "in any window, each dialog fits from side to side, and the designer's board has room" {
+  set_time_limit(120s)
+  buttons = each<List<Text>>(
+    ["How to play"],
+    [css(".current")],
+    [css(".current"), "Remove Two Wells"],
+    [css(".current"), "Edit Two Wells"],
+  )
+  tab = opened(two_wells)
+  for button in buttons { tab.click(button) }
+
+  dialog = if buttons.has("Remove Two Wells") { "dialog.confirm" } else { "dialog" }
+  wait(1s)
+  for (width, height) in windows() {
+    tab.resize(width, height)
+    expect not tab.overflows_horizontally(css(dialog))
+    expect_in_reach(tab, "{dialog} :is(button, select, input, .verdict, #sketch)", width)
+    if buttons.has("Edit Two Wells") { expect_room_for(tab, "#sketch") }
+  }
 }
