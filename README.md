@@ -33,6 +33,8 @@ Pick a kite or a dart. A faint dot marks each place where it fits, so point at o
 
 A double click counts as one click. A tap only lays a tile that an earlier tap, a drag or a hovering pen has aimed. Enter lays the tile whose preview is showing, unless a dialog is open or a button has the focus, when it just presses that button.
 
+In any window of at least 320 by 220, the board and the designer's are each at least 220 pixels each way. The page may then scroll up and down, but never sideways. A finger on the game's board moves the tile, so there's room beside it to scroll.
+
 A rush chimes. With the sound off, no note starts, even in a rush that's under way.
 
 Undo and hints are free. Your choices, even those that you've undone, and your best results are kept in the browser. A saved best result or par is believed, since only its own player can edit it. Tabs that show the same courtyard follow one another. One that slept through another's moves drops its next move, and catches up.
@@ -159,6 +161,7 @@ These are proved of the game's rules, for every call that returns. Here, a tile 
 - That the page plays the courtyard that it names, and only aims a tile where it can be laid. Those are checked after each event of a page test.
 - That the page saves each move, says truly what it last saw, and follows other tabs. Runs of random steps in two tabs are compared with a plain history.
 - All that the page draws and does: arcs, previews, counts, explanations, hints, the designer, links, Start over, zooming, and play by mouse, finger, pen and keys.
+- That both boards have room, and every button is in reach, in about ninety sizes of window. test/pointers.py scrolls the smallest by finger.
 - That a lost game says so once its rush has been shown, whatever is pointed at or asked, and that asking changes nothing.
 - That no note starts with the sound off, and that a rush can be heard with it on. test/chimes.py counts the notes in Chromium, and measures what goes to the speakers. It doesn't check the tune.
 

@@ -1,5 +1,5 @@
 #!/usr/bin/env python3
-"""Presses that a page test can't make: a pen's, and a double click whose mouse slips."""
+"""Presses that a page test can't make: a pen's, a swipe, and a double click whose mouse slips."""
 import json
 from support.chromium import run
 
@@ -45,7 +45,30 @@ def a_double_click_on_a_plan_lays_nothing_even_if_it_slips(tab):
     assert tab.choices_made() == 1
 
 
+def swipe_to(tab, button, x):
+    """Swipes up the smallest window at this distance from its left, until all the button shows."""
+    for _ in range(8):
+        if tab.ask(f"document.querySelector('{button}').getBoundingClientRect().bottom") < 221:
+            return
+        for y in range(200, 20, -20):
+            tab.send("Input.dispatchTouchEvent", type="touchStart" if y == 200 else "touchMove",
+                     touchPoints=[{"x": x, "y": y}])
+            tab.ask("0")
+        tab.send("Input.dispatchTouchEvent", type="touchEnd", touchPoints=[])
+    assert False, f"a finger can't scroll to {button}"
+
+
+def a_finger_scrolls_past_a_board_that_fills_the_window(tab):
+    tab.resize(320, 220, has_fingers=True)
+    swipe_to(tab, ".history button", 20)
+    for button in [".current", ".makers button"]:
+        tab.ask(f"document.querySelector('{button}').click()")
+    swipe_to(tab, "#done", 160)
+    assert tab.ask("document.querySelectorAll('.placed').length") == 0
+
+
 run([a_pen_that_cannot_hover_aims_first_and_then_lays,
      a_pen_that_hovers_lays_at_one_tap,
      a_pen_asks_why_after_a_loss,
-     a_double_click_on_a_plan_lays_nothing_even_if_it_slips])
+     a_double_click_on_a_plan_lays_nothing_even_if_it_slips,
+     a_finger_scrolls_past_a_board_that_fills_the_window])

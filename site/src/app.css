@@ -34,7 +34,8 @@ header p { margin: 0; color: var(--faded) }
   header p { font-size: 0.8rem; line-height: 1.3 }
 }
 
-@media (orientation: portrait) {
+/* A narrow window has no room for the board beside the buttons, even if it's wider than it's tall. */
+@media (max-width: 600px), (orientation: portrait) {
   main {
     grid-template: "header" "scores" "board" minmax(16rem, 1fr) "remark" "controls" / minmax(0, 1fr);
   }

@@ -53,6 +53,8 @@ class Tab:
         self.send("Page.bringToFront")
         self.send("Storage.clearDataForOrigin", origin=url, storageTypes="all")
         self.send("Emulation.setEmulatedMedia", features=[])
+        self.send("Emulation.clearDeviceMetricsOverride")
+        self.send("Emulation.setTouchEmulationEnabled", enabled=False)
         self.send("Page.navigate", url=url)
         while not self.ask("!!document.querySelector('.held')"):
             pass
@@ -66,6 +68,11 @@ class Tab:
             tab.session = tab.send("Target.attachToTarget", flatten=True, **target)
             tab.send("Page.enable")
         return tabs
+
+    def resize(self, width, height, has_fingers=False):
+        self.send("Emulation.setDeviceMetricsOverride", width=width, height=height,
+                  deviceScaleFactor=1, mobile=has_fingers)
+        self.send("Emulation.setTouchEmulationEnabled", enabled=has_fingers)
 
     def reload(self):
         self.post("Page.reload")

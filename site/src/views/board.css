@@ -18,6 +18,11 @@
   .board { margin-inline: -0.9rem }
 }
 
+/* Here the board may fill the window's height, so a finger needs room beside it to scroll. */
+@media (max-width: 600px) and (orientation: landscape) {
+  .board { margin-inline: 1.5rem }
+}
+
 /* The zoom buttons would cover a corner of the courtyard, and two fingers can do their job. */
 @media (max-width: 700px) and (pointer: coarse) {
   .board :global(button) { display: none }

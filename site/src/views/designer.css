@@ -30,7 +30,7 @@ p { margin: 0; color: var(--faded); font-size: 0.92rem; line-height: 1.35 }
   h2 { font-size: 1.3rem }
 }
 
-@media (orientation: portrait) {
+@media (max-width: 600px), (orientation: portrait) {
   form {
     grid-template: "picks" "sketch" minmax(14rem, 1fr) "verdict" 5.4rem "finish" / minmax(0, 1fr);
   }
