@@ -1,3 +1,4 @@
+import ../geometry/point { short_step }
 import ./atlas
 import ./game { first_choice, sample }
 import ./session { Session }
@@ -49,13 +50,20 @@ test "a tile jumps into place near the paving, and stays loose far from it" {
   expect hand.aim is none and hand.spot() == Spot { x: 0.0, y: 6.0 }
 }
 
-test "every place along every route can be pointed at" {
-  for courtyard in atlas.courtyards {
-    for made in 0..courtyard.par() {
-      paving = Session(courtyard, courtyard.route[..made]).game.paving
-      for tile in paving.places(:kite) + paving.places(:dart) {
+// A dot is drawn at its place's middle, and reaches 0.175 from there with its outline.
+pub fn rim_of_dot(tile: Tile, heading: Heading) -> Spot {
+  tile.middle() + short_step(heading).spot() * 0.17
+}
+
+test "every place along every route can be pointed at, anywhere in its dot" {
+  set_time_limit(120s)
+  courtyard = atlas.courtyards[each(0..8)]
+  for made in 0..courtyard.par() {
+    paving = Session(courtyard, courtyard.route[..made]).game.paving
+    for tile in paving.places(:kite) + paving.places(:dart) {
+      for spot in [tile.middle()] + List.filled_by(10, heading => rim_of_dot(tile, heading)) {
         var hand = Hand { shape: tile.shape }
-        hand.point_at(tile.middle(), paving)
+        hand.point_at(spot, paving)
         expect hand.aim == tile
       }
     }

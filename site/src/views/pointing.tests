@@ -1,10 +1,15 @@
 // What's held or noted is what the pointer is on, however it got there.
-import test_tabs { BrowserTab, css }
-import ../geometry/point { Point }
-import ../reading { board, pixel_of, point_to, remark, resume, tiles_drawn }
+import random
+import test_tabs { BrowserTab, css, wait }
+import ../geometry/point { Point, Spot }
+import ../reading {
+  board, open_phone, pixel_of, point_to, remark, resume, saved_game, tiles_drawn, touch,
+}
 import ../rules/atlas
-import ../rules/game { first_choice }
-import ../rules/tile { Tile }
+import ../rules/game { first_choice, second_choice }
+import ../rules/hand { rim_of_dot }
+import ../rules/session { Session }
+import ../rules/tile { Shape, Tile }
 import ./drawing
 
 with test_tabs
@@ -58,5 +63,125 @@ test "a nudge leaves the tile where a key put it, and any other dot takes it" {
     expect tab.attribute(css(".foreseen"), "d") == turned
     point_to(tab, other.middle())
     expect is_holding(tab, other)
+  }
+}
+
+// Brings the mouse to the spot a pixel at a time, from seven away.
+fn creep_to(tab: BrowserTab, spot: Spot, from: Spot, at_first: fn()) {
+  (x, y) = pixel_of(tab, spot)
+  for left in reverse 0..=7 {
+    tab.point_at(board(), x + from.x * F64(left), y + from.y * F64(left))
+    if left == 7 { at_first() }
+  }
+}
+
+// Each is a way for a dot and the mouse to come together.
+type Way = slowly | zoomed_in | after_a_key | shape_key | right_click | wheel | rush | undo
+
+fn meet_dot(tab: BrowserTab, way: Way, shape: Shape, spot: Spot, from: Spot) {
+  key = shape.name[..1]
+  tab.press(if way is :shape_key | :right_click { shape.other().name[..1] } else { key })
+  match way {
+    :slowly => creep_to(tab, spot, from, () => {})
+    :zoomed_in => {
+      point_to(tab, spot)
+      tab.scroll_by(board(), 0.0, -2000.0)
+      creep_to(tab, spot, from, () => {})
+    }
+    :after_a_key => creep_to(tab, spot, from, () => tab.press("down"))
+    :shape_key => {
+      point_to(tab, spot)
+      tab.press(key)
+    }
+    :right_click => {
+      point_to(tab, spot)
+      tab.right_click(board())
+    }
+    :wheel => {
+      (x, y) = pixel_of(tab, spot)
+      tab.click("Zoom in")
+      tab.point_at(board(), x, y)
+      while tab.is_enabled("Zoom out") { tab.scroll_by(board(), 0.0, 2000.0) }
+    }
+    :rush => {
+      tab.set_reduced_motion(false)
+      for button in ["Undo", "Redo"] { tab.click(button) }
+      point_to(tab, spot)
+      wait(3s)
+      tab.set_reduced_motion(true)
+    }
+    :undo => {
+      point_to(tab, spot)
+      for _ in 0..2 { tab.press("ctrl+z") }
+      tab.press("ctrl+shift+z")
+    }
+  }
+}
+
+test "however the mouse comes to be in a dot, it holds that dot's tile, and a click lays it" {
+  set_time_limit(120s)
+  way = Way.all[each(0..Way.all.size)]
+  var dice = random.new(Int(way))
+  paving = Session(atlas.courtyards[0], [first_choice]).game.paving
+  places = (paving.places(:kite) + paving.places(:dart)).filter(
+    tile => tile.middle().distance_to(Spot { x: 0.0, y: 0.0 }) < 6.0
+  )
+  tab = garden_gate([first_choice])
+  for _ in 0..8 {
+    tile = places[dice.below(places.size)]
+    from = point.short_step(dice.below(10)).spot()
+    meet_dot(tab, way, tile.shape, rim_of_dot(tile, dice.below(10)), from)
+    expect is_holding(tab, tile)
+
+    wait(1s)
+    click(tab)
+    expect tab.attribute(css(".tile:nth-child(28)"), "transform") == drawing.placement(tile)
+    tab.click("Undo")
+    while tab.is_enabled("Zoom out") { tab.press_in("Zoom out", "enter") }
+  }
+}
+
+test "a tap at the edge of any dart's dot holds its tile" {
+  set_time_limit(120s)
+  tab = open_phone()
+  tab.store(:local, "progress", saved_game("gate", [first_choice]))
+  tab.tap("Dart")
+  for heading in 0..10 by 2 {
+    for tile in Session(atlas.courtyards[0], [first_choice]).game.paving.places(:dart) {
+      touch(tab, rim_of_dot(tile, heading))
+      tab.finger_up()
+      expect is_holding(tab, tile)
+    }
+  }
+}
+
+test "a note is about the tile under a slow mouse, at any zoom" {
+  set_time_limit(120s)
+  tab = garden_gate([first_choice, second_choice])
+  for _ in 0..each(0, 2) { tab.click("Zoom in") }
+  tiles = Session(atlas.courtyards[0], [first_choice, second_choice]).game.paving.tiles
+  (start, end) = (Spot { x: -0.7, y: -0.13 }, Spot { x: 0.7, y: -0.41 })
+  for step in 0..=60 {
+    spot = start + (end - start) * (F64(step) / 60.0)
+    point_to(tab, spot)
+    under = tiles.first_where(tile => tile.covers(spot)) else panic("it's paved")
+    expect tab.attribute(css(".inspected"), "d") == drawing.outlines([under])
+  }
+}
+
+test "a tremor undoes no key, at any zoom, even if the board has panned to follow it" {
+  set_time_limit(120s)
+  tab = garden_gate([first_choice])
+  for _ in 0..each(0, 2) { tab.click("Zoom in") }
+  var dice = random.new(1)
+  for key in ["left", "right", "up", "down", "down", "h", "w", "shift+w"] {
+    (x, y) = (F64(200 + dice.below(400)), F64(200 + dice.below(400)))
+    tab.point_at(board(), x, y)
+    tab.press(key)
+    shown = (tab.attribute(css(".foreseen"), "d"), remark(tab))
+    for (right, down) in [(1.0, 0.0), (2.0, 2.0), (-3.0, 0.0), (0.0, -2.0)] {
+      tab.point_at(board(), x + right, y + down)
+      expect (tab.attribute(css(".foreseen"), "d"), remark(tab)) == shown
+    }
   }
 }
