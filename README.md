@@ -31,6 +31,8 @@ Pick a kite or a dart. A faint dot marks each place where it fits, so point at o
 | Zoom | wheel | pinch | zoom buttons |
 | Pan, once zoomed | drag | drag | follows the tile |
 
+Pointing or tapping anywhere in a dot holds that dot's tile, or the nearest's if dots overlap. So does a dot that comes under a resting mouse, as after a rush, an Undo or a change of shape. A tremor of up to four pixels undoes no turn, move, hint or question that came from a key or a button.
+
 A double click counts as one click. A tap only lays a tile that an earlier tap, a drag or a hovering pen has aimed. Enter lays the tile whose preview is showing, unless a dialog is open or a button has the focus, when it just presses that button.
 
 In any window of at least 320 by 220, the board and the designer's are each at least 220 pixels each way. The page may then scroll up and down, but never sideways. A finger on the game's board moves the tile, so there's room beside it to scroll.
@@ -73,6 +75,7 @@ These must always hold:
 - Every courtyard of yours, however it came, can be won in its par, and in no fewer choices.
 - From any game with fountains that isn't yet won, following the hints, and undoing when they say to, earns the star.
 - Making, opening, editing or removing a courtyard never changes another's game or best result, in any tab.
+- Once you've pointed at a dot, a click there lays that dot's tile, unless you've since moved the tile by key or button.
 - Opening links never loses a courtyard, or anything that was already saved.
 - Changing just a name changes nothing else.
 - An edit that's cancelled, stopped or refused changes nothing.
@@ -161,6 +164,7 @@ These are proved of the game's rules, for every call that returns. Here, a tile 
 - That the page plays the courtyard that it names, and only aims a tile where it can be laid. Those are checked after each event of a page test.
 - That the page saves each move, says truly what it last saw, and follows other tabs. Runs of random steps in two tabs are compared with a plain history.
 - All that the page draws and does: arcs, previews, counts, explanations, hints, the designer, links, Start over, zooming, and play by mouse, finger, pen and keys.
+- That a dot holds and lays its own tile, however the pointer came to it, that a note is about the tile under the pointer, and that a tremor undoes no key.
 - That both boards have room, and every button is in reach, in about ninety sizes of window. test/pointers.py scrolls the smallest by finger.
 - That a lost game says so once its rush has been shown, whatever is pointed at or asked, and that asking changes nothing.
 - That no note starts with the sound off, and that a rush can be heard with it on. test/chimes.py counts the notes in Chromium, and measures what goes to the speakers. It doesn't check the tune.

@@ -1,5 +1,5 @@
 #!/usr/bin/env python3
-"""Presses that a page test can't make: a pen's, a swipe, and a double click whose mouse slips."""
+"""Presses that a page test can't make: a pen's, a swipe, a wheel's, and a mouse that slips."""
 import json
 from support.chromium import run
 
@@ -45,6 +45,32 @@ def a_double_click_on_a_plan_lays_nothing_even_if_it_slips(tab):
     assert tab.choices_made() == 1
 
 
+def held_at(tab):
+    return tab.ask("document.querySelector('.held')?.style.translate")
+
+
+def a_dot_that_the_wheel_brings_under_the_mouse_holds_its_tile(tab):
+    for number in range(1, 11):
+        x, y = tab.middle_of(f":nth-child({number} of .place)")
+        tab.pointer("mouseMoved", x, y)
+        its_own = held_at(tab)
+        tab.pointer("mouseMoved", *tab.pixel_of(0, -0.1))  # Or the zoom would follow the tile.
+        for _ in range(2):
+            tab.press(*tab.middle_of('[aria-label="Zoom in"]'))
+        tab.pointer("mouseMoved", x, y)
+        assert held_at(tab) != its_own, f"dot {number} is still under the mouse"
+        for _ in range(6):  # This zooms right out.
+            tab.pointer("mouseWheel", x, y, deltaX=0, deltaY=300)
+        assert held_at(tab) == its_own, f"dot {number}"
+
+
+def a_click_on_a_dot_that_the_mouse_never_moved_to_lays_its_tile(tab):
+    x, y = tab.middle_of(":nth-child(5 of .place)")
+    tab.press(x, y)
+    laid_x, laid_y = tab.middle_of(".choice circle")
+    assert abs(laid_x - x) < 1 and abs(laid_y - y) < 1
+
+
 def swipe_to(tab, button, x):
     """Swipes up the smallest window at this distance from its left, until all the button shows."""
     for _ in range(8):
@@ -71,4 +97,6 @@ run([a_pen_that_cannot_hover_aims_first_and_then_lays,
      a_pen_that_hovers_lays_at_one_tap,
      a_pen_asks_why_after_a_loss,
      a_double_click_on_a_plan_lays_nothing_even_if_it_slips,
+     a_dot_that_the_wheel_brings_under_the_mouse_holds_its_tile,
+     a_click_on_a_dot_that_the_mouse_never_moved_to_lays_its_tile,
      a_finger_scrolls_past_a_board_that_fills_the_window])

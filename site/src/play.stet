@@ -26,9 +26,8 @@ var seen = @progress.trail_in(@courtyard.id)
 var session = Session.resume(@courtyard, @seen)
 pub var hand = first_hand(@session.game)
 
-// A mouse has to move this far to aim again, so a tremor can't undo a turn that a key has made.
-const tremor = 0.2
-var last_pointed: Spot? = none
+// Since a pointer last aimed, a key or a button has moved the tile or brought up a note.
+var is_keyed = false
 
 // A pointer last aimed the tile here. The page and its buttons can hold it out somewhere else.
 var pointed_out: Tile? = none
@@ -136,24 +135,28 @@ pub fn swap() { pick_up(@hand.shape.other()) }
 pub fn turn(step: Int) {
   if not @can_aim { return }
   @hand.turn(step, @game.paving)
-  @picks += 1
+  picked_by_key()
 }
 
 pub fn slide(steps: Int) {
   if not @can_aim { return }
   @hand.slide(steps, @game.paving)
+  picked_by_key()
+}
+
+fn picked_by_key() {
+  @is_keyed = true
   @picks += 1
 }
 
-pub fn hover(spot: Spot) {
-  if @last_pointed is some(last) and last.distance_to(spot) < tremor { return }
-  @last_pointed = spot
-  point_at(spot)
+// A pointer that's at rest changes nothing, unless a dot is under it and no key has overruled that.
+pub fn rest_at(spot: Spot) {
+  if @is_keyed or not @can_aim { return }
+  if @hand.dot_at(spot, @game.paving) is not none { point_at(spot) }
 }
 
 // A tile that has found a place stays there, so that its button can lay it.
 pub fn leave() {
-  @last_pointed = none
   @asked_about = none
   if @hand.aim is none { @hand.put_away() }
 }
@@ -171,8 +174,9 @@ pub fn click(spot: Spot) {
 }
 
 // Pointing at a laid tile asks why it's there, unless that's right beside a place for the held one.
-fn point_at(spot: Spot) {
+pub fn point_at(spot: Spot) {
   if @is_rushing { return }
+  @is_keyed = false
   if @can_aim { @hand.point_at(spot, @game.paving) }
   is_beside_a_place = @hand.aim is not none and @hand.spot().distance_to(spot) < 1.3
   @asked_about = @game.paving.tiles.find_where(tile => tile.covers(spot))
@@ -189,7 +193,7 @@ pub fn ask_why(step: Int) {
   }
 
   @hand.put_away()
-  @picks += 1
+  picked_by_key()
 }
 
 pub fn ask_for_hint() {
@@ -212,16 +216,15 @@ pub fn stop_seeking() { seek_hint.stop() }
 
 fn show_hint(advice: Hint) {
   match advice {
-    :lay(tile) => {
-      @hand.move_to(tile)
-      @picks += 1
-    }
+    :lay(tile) => @hand.move_to(tile)
     :undo(choices) => {
       @strayed = choices
       @asked_about = none
       @hand.put_away()
     }
   }
+
+  picked_by_key()
 }
 
 pub fn lay() {
@@ -257,6 +260,7 @@ fn paving_changed() {
   seek_hint.stop()
   @unshown = 0
   @strayed = none
+  @is_keyed = false
   @pointed_out = none
   @asked_about = none
   @hand.put_away()

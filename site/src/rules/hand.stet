@@ -6,6 +6,9 @@ import ./tile { Shape, Tile }
 // A tile jumps into a place that's this near to the pointer.
 const pull = 2.5
 
+// Each place has a dot at its middle, which reaches this far with its outline.
+pub const dot_radius = 0.175
+
 pub type Hand {
   pub readonly shape: Shape = :kite,
   pub readonly turns: Int = 0,  // This doesn't wrap at ten, so a picture never spins the long way.
@@ -34,10 +37,16 @@ pub fn Hand.pick_up(edit self, shape: Shape, paving: Paving) {
   @hold(nearest(paving.places(shape), @anchor))
 }
 
+// The place whose dot this spot is in. If dots overlap, it's the nearest.
+pub fn Hand.dot_at(self, spot: Spot, paving: Paving) -> Tile? {
+  dots = paving.places(@shape).filter(tile => tile.middle().distance_to(spot) <= dot_radius)
+  dots.min_by(tile => tile.middle().distance_to(spot))
+}
+
 pub fn Hand.point_at(edit self, spot: Spot, paving: Paving) {
   @anchor = spot
   in_reach = paving.places(@shape).filter(tile => tile.center.spot().distance_to(spot) < pull)
-  @hold(nearest(in_reach, spot))
+  @hold(@dot_at(spot, paving) else nearest(in_reach, spot))
 }
 
 // Turns the tile by this step until there's somewhere that it fits, and takes it to the nearest.

@@ -11,6 +11,9 @@ import ./ground { Ground }
 import ./marks { ChoiceNumbers, DeadEnds, Explanation, Forecast, HeldTile, Places }
 import ./pieces { Fountain }
 
+// A pointer that has moved no more than this many pixels is still at rest.
+const tremor = 4.0
+
 pub view Board() {
   var pointers = gestures.Pointers.new()
   var lens = Zoom.new()
@@ -18,6 +21,12 @@ pub view Board() {
 
   // A double click may have begun on a dialog over the board, so only a first click counts.
   var is_repeated_click = false
+
+  // This is the latest event of a mouse or a pen that's over the board.
+  var hovering: PointerEvent? = none
+
+  // That pointer was here when something else changed what's shown, and hasn't yet moved on.
+  var resting: PointerEvent? = none
 
   fn camera_for(pointer: PointerEvent) -> Camera {
     Camera { frame: @frame, width: pointer.width, height: pointer.height }
@@ -31,10 +40,47 @@ pub view Board() {
   fn move(pointer: PointerEvent) {
     drag = @pointers.move(pointer)
     if drag is some(motion) and (@lens.scale > 1.0 or motion.pointer_count > 1) {
-      camera_for(pointer).follow(motion, edit @lens)
+      follow(pointer, motion)
     } else if @pointers.count() == 0 or drag is not none {
-      play.hover(spot_under(pointer))
+      hover(pointer)
     }
+  }
+
+  // A pan or a zoom undoes no key, but it can bring something else under the mouse.
+  fn follow(pointer: PointerEvent, motion: gestures.Motion) {
+    camera_for(pointer).follow(motion, edit @lens)
+    if pointer.touch { return }
+    if @resting is not none { @resting = pointer }
+    hover(pointer)
+  }
+
+  fn hover(pointer: PointerEvent) {
+    if not pointer.touch { @hovering = pointer }
+    if @resting is some(rest) and is_near(rest, pointer) {
+      play.rest_at(spot_under(pointer))
+    } else {
+      @resting = none
+      play.point_at(spot_under(pointer))
+    }
+  }
+
+  task come_to_rest {
+    restart on play.picks, play.tiles_shown
+
+    @resting = @hovering
+    if @resting is some(pointer) { play.rest_at(spot_under(pointer)) }
+  }
+
+  fn leave(pointer: PointerEvent) {
+    @hovering = none
+    @resting = none
+    if not may_not_hover(pointer) { play.leave() }
+  }
+
+  // A scroll or a dialog can leave a mouse on a dot with no event to say so.
+  fn press(pointer: PointerEvent) {
+    @pointers.press(pointer)
+    if not may_not_hover(pointer) { play.rest_at(spot_under(pointer)) }
   }
 
   fn lift(pointer: PointerEvent) {
@@ -81,17 +127,14 @@ pub view Board() {
       tabindex="0"
       on.keydown.enter={play.lay()}
       class.aiming={play.preview is not none}
-      on.pointerdown={
-        if event.button == 0 and not event.ctrl { @pointers.press(event) } else { play.swap() }
-      }
+      on.pointerdown={if event.button == 0 and not event.ctrl { press(event) } else { play.swap() }}
       on.mousedown={@is_repeated_click = event.click_count > 1}
       on.pointermove={move(event)}
       on.pointerup={lift(event)}
       on.pointercancel={@pointers.cancel(event)}
-      on.pointerleave={if not may_not_hover(event) { play.leave() }}
+      on.pointerleave={leave(event)}
       on.contextmenu={event.prevent_default()}
-      on.wheel.prevent={camera_for(event)
-        .follow(gestures.wheel(event, always_zooms: true), edit @lens)}
+      on.wheel.prevent={follow(event, gestures.wheel(event, always_zooms: true))}
     >
       <Scene view_box={camera.zoomed(@frame, @lens).view_box()}/>
     </div>
@@ -101,6 +144,10 @@ pub view Board() {
       on.zoom={zoom_by(value)}
     />
   </div>
+}
+
+fn is_near(one: PointerEvent, other: PointerEvent) -> Bool {
+  (other.client_x - one.client_x).hypot(other.client_y - one.client_y) <= tremor
 }
 
 fn may_not_hover(pointer: PointerEvent) -> Bool { pointer.touch or pointer.pen }

@@ -1,6 +1,6 @@
 path { stroke-linejoin: round }
 
-.place { fill: var(--ivory); stroke: var(--grout); stroke-width: 0.05; opacity: 0.45 }
+.place { fill: var(--ivory); stroke: var(--grout); opacity: 0.45 }
 .foreseen { fill: #f5c25e24; stroke: var(--gold); stroke-opacity: 0.65; stroke-width: 0.035 }
 .dead-end { fill: none; stroke: #ff2d3d; stroke-width: 0.26 }
 

@@ -1,8 +1,11 @@
 // What's drawn over the paving: the held tile, what it would force, and notes on what's laid.
 import ../play
+import ../rules/hand { dot_radius }
 import ../rules/tile { Side }
 import ./drawing
 import ./pieces { TileFace }
+
+const dot_outline = 0.05
 
 // A dot for each place where the held shape fits. Their outlines would cross the forecast's.
 pub view Places() {
@@ -10,7 +13,12 @@ pub view Places() {
   live places = if play.can_aim { play.game.paving.places(@shape) } else { [] }
 
   for at, tile in @places key at {
-    <circle class="place" r="0.15" transform={drawing.moved_to(tile.middle())}/>
+    <circle
+      class="place"
+      r={dot_radius - dot_outline / 2.0}
+      stroke-width={dot_outline}
+      transform={drawing.moved_to(tile.middle())}
+    />
   }
 }
 

@@ -75,8 +75,8 @@ fn creep_to(tab: BrowserTab, spot: Spot, from: Spot, at_first: fn()) {
   }
 }
 
-// Each is a way for a dot and the mouse to come together.
-type Way = slowly | zoomed_in | after_a_key | shape_key | right_click | wheel | rush | undo
+// Each is a way for a dot and the mouse to come together. test/pointers.py has the wheel.
+type Way = slowly | zoomed_in | after_a_key | shape_key | right_click | rush | undo
 
 fn meet_dot(tab: BrowserTab, way: Way, shape: Shape, spot: Spot, from: Spot) {
   key = shape.name[..1]
@@ -85,7 +85,8 @@ fn meet_dot(tab: BrowserTab, way: Way, shape: Shape, spot: Spot, from: Spot) {
     :slowly => creep_to(tab, spot, from, () => {})
     :zoomed_in => {
       point_to(tab, spot)
-      tab.scroll_by(board(), 0.0, -2000.0)
+      for _ in 0..2 { tab.press_in("Zoom in", "enter") }
+      expect tab.is_disabled("Zoom in")
       creep_to(tab, spot, from, () => {})
     }
     :after_a_key => creep_to(tab, spot, from, () => tab.press("down"))
@@ -96,12 +97,6 @@ fn meet_dot(tab: BrowserTab, way: Way, shape: Shape, spot: Spot, from: Spot) {
     :right_click => {
       point_to(tab, spot)
       tab.right_click(board())
-    }
-    :wheel => {
-      (x, y) = pixel_of(tab, spot)
-      tab.click("Zoom in")
-      tab.point_at(board(), x, y)
-      while tab.is_enabled("Zoom out") { tab.scroll_by(board(), 0.0, 2000.0) }
     }
     :rush => {
       tab.set_reduced_motion(false)
@@ -146,12 +141,11 @@ test "a tap at the edge of any dart's dot holds its tile" {
   tab = open_phone()
   tab.store(:local, "progress", saved_game("gate", [first_choice]))
   tab.tap("Dart")
-  for heading in 0..10 by 2 {
-    for tile in Session(atlas.courtyards[0], [first_choice]).game.paving.places(:dart) {
-      touch(tab, rim_of_dot(tile, heading))
-      tab.finger_up()
-      expect is_holding(tab, tile)
-    }
+  heading = 2 * each(0..5)
+  for tile in Session(atlas.courtyards[0], [first_choice]).game.paving.places(:dart) {
+    touch(tab, rim_of_dot(tile, heading))
+    tab.finger_up()
+    expect is_holding(tab, tile)
   }
 }
 
