@@ -1,6 +1,7 @@
-import test_tabs { css, open_tab, wait }
+import test_tabs { BrowserTab, css, open_tab, wait }
 import ../geometry/point { Spot }
-import ../reading { inside, lay_by_mouse, point_to, remark, resume, scores }
+import ../mine { opened }
+import ../reading { inside, lay_by_mouse, point_to, remark, resume, scores, tiles_drawn }
 import ../rules/game { first_choice, second_choice, way_to_a_dead_end, way_to_run_out }
 import ../rules/atlas
 import ../rules/session { Session }
@@ -85,4 +86,44 @@ test "no place is marked in a rush, or once the game is over" {
 test "the held tile is drawn above the fountains" {
   tab = open_tab("/")
   expect (tab.count(css(".fountain ~ .held")), tab.count(css(".held ~ .fountain"))) == (1, 0)
+}
+
+// How many tiles get each note, as W goes through those that are there before any choice.
+fn first_notes(tab: BrowserTab) -> Map<Text, Int> {
+  var notes = Map<Text, Int>()
+  for _ in 0..tiles_drawn(tab) {
+    tab.press("w")
+    headline = remark(tab)[0]
+    notes.get_or_insert(headline, 0) += 1
+    expect tab.count(css(".rival, .blocker")) == if headline.contains("forced") { 2 } else { 0 }
+  }
+
+  notes
+}
+
+test "all five of a puzzle's first kites were there at the start" {
+  notes = first_notes(resume(atlas.courtyards[each(0..8)].id, []))
+  expect notes.size == 1 and notes.get("This kite was here at the start") == 5
+}
+
+test "all five first darts were there at the start, and they forced ten kites" {
+  is_mine = each(false, true)
+  tab = if is_mine {
+    opened("/?walls=gate&start=darts&fountains=5.0.0.0")
+  } else {
+    resume("plaza", [])
+  }
+
+  notes = first_notes(tab)
+  expect notes.size == 2 and notes.get("This dart was here at the start") == 5
+  expect notes.get("The first tiles forced this kite") == 10
+}
+
+test "once Garden Gate is won, pointing at each of its first five says so too" {
+  tab = resume("gate", [first_choice, second_choice])
+  for tile in atlas.courtyards[0].first_tiles {
+    point_to(tab, inside(tile))
+    expect remark(tab)[0] == "This kite was here at the start"
+    expect tab.count(css(".rival, .blocker")) == 0
+  }
 }
