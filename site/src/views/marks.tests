@@ -1,9 +1,12 @@
+import json
 import test_tabs { BrowserTab, css, open_tab, wait }
-import ../geometry/point { Spot }
+import ../geometry/point { Point, Spot }
 import ../mine { opened }
 import ../reading { inside, lay_by_mouse, point_to, remark, resume, scores, tiles_drawn }
 import ../rules/game { first_choice, second_choice, way_to_a_dead_end, way_to_run_out }
 import ../rules/atlas
+import ../rules/design { Design, Puzzle, Walls }
+import ../rules/progress { Progress }
 import ../rules/session { Session }
 import ../rules/tile { Shape }
 import ./drawing
@@ -125,5 +128,35 @@ test "once Garden Gate is won, pointing at each of its first five says so too" {
     point_to(tab, inside(tile))
     expect remark(tab)[0] == "This kite was here at the start"
     expect tab.count(css(".rival, .blocker")) == 0
+  }
+}
+
+test "in any walls and from either start, just the given tiles were there at the start" {
+  set_time_limit(120s)
+  design = Design {
+    walls: Walls.all[each(0..9)],
+    start: each(Shape.kite, Shape.dart),
+    fountains: [Point(99, 0, 0, 0)],  // No tile reaches this, so play goes on.
+  }
+
+  var progress = Progress()
+  progress.current = progress.add(Puzzle { design, route: [first_choice] }, "any")
+  tab = open_tab("/")
+  for (key, text) in [("sound", "false"), ("progress", json.encode(progress)[..])] {
+    tab.store(:local, key, text)
+  }
+
+  tab.reload()
+  tab.click("Lay it")
+  wait(3s)
+  given = design.draft().first_tiles.map(tile => drawing.outline(tile.corners()))
+  for _ in 0..tiles_drawn(tab) {
+    tab.press("w")
+    headline = remark(tab)[0]
+    is_given = given.has(tab.attribute(css(".inspected"), "d") else "")
+    is_forced = not is_given and not headline.ends_with("your choice 1")
+    expect headline.ends_with("was here at the start") == is_given
+    expect headline.contains("forced") == is_forced
+    expect tab.count(css(".rival, .blocker")) == if is_forced { 2 } else { 0 }
   }
 }
