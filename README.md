@@ -19,7 +19,7 @@ It's a web page of HTML and SVG, written in Stet. Stet's pages are experimental,
 
 ## How to play
 
-Pick a kite or a dart. A faint dot marks each place where it fits, so point at one. The tile turns into place, and gold outlines show all that it would force. Turning it yourself takes it to the nearest place where it fits that way round. Point at a laid tile to see why it was forced. A first tile's note only invites you to add to the paving while the game is still going. Asking why works in a lost game too, where the headline of the loss stays up, and a note or a hint takes the place of its second line. If W picks out a tile that a zoomed board can't show together with a dead end's red marks, the board zooms out until it can.
+Pick a kite or a dart. A faint dot marks each place where it fits, so point at one. The tile turns into place, and gold outlines show all that it would force. Turning it yourself takes it to the nearest place where it fits that way round. Point at a laid tile to see why it was forced. Each of the first five says that it was there at the start, and its note only invites you to add to the paving while the game is still going. Asking why works in a lost game too, where the headline of the loss stays up, and a note or a hint takes the place of its second line. If W picks out a tile that a zoomed board can't show together with a dead end's red marks, the board zooms out until it can.
 
 | | Mouse | Finger or pen | Keys |
 |-|-|-|-|

@@ -1,6 +1,7 @@
 // The plan of a courtyard: its walls, its fountains and the tiles that it starts with.
 import ../geometry/convex { Convex }
 import ../geometry/point { Heading, Point, short_step, turned }
+import ./opening { Reason }
 import ./paving { Paving }
 import ./tile { Shape, Tile }
 
@@ -34,6 +35,12 @@ pub fn Courtyard.first_paving(self) -> Paving {
   }
 
   paving
+}
+
+// Why the tile at this position had to be laid. The first tiles are given together, so none of them
+// has a reason, even if the paving laid it because of the others.
+pub fn Courtyard.reason_for(self, paving: Paving, at: Size) -> Reason? {
+  if @first_tiles.has(paving.tiles[at]) { none } else { paving.reasons[at] }
 }
 
 pub fn decagon(center: Point, radius: Int) -> List<Point> {

@@ -52,7 +52,7 @@ pub view Explanation() {
   tiles = play.game.paving.tiles
 
   <path class="inspected" d={drawing.outline(tiles[at].corners())}/>
-  if play.game.paving.reasons[at] is some(reason) {
+  if play.courtyard.reason_for(play.game.paving, at) is some(reason) {
     <path class="blocker" d={drawing.outline(tiles[reason.blocker].corners())}/>
     <path class="rival" d={drawing.outline(reason.side.tile(tiles[at].shape.other()).corners())}/>
   }

@@ -30,7 +30,7 @@ fn current_note() -> Remark? {
   if mine.is_making_surprise { return words.about_surprise }
   if play.is_seeking_hint { return words.about_seeking }
   if play.is_rushing { return words.about_rush }
-  if play.inspected is some(at) { return words.about_tile(play.game, at) }
+  if play.inspected is some(at) { return words.about_tile(play.game, play.courtyard, at) }
   if play.preview is some(next) { return words.about_preview(play.game, next) }
   words.about_straying(try play.strayed)
 }

@@ -33,10 +33,10 @@ pub fn about_preview(game: Game, next: Game) -> Remark {
   }
 }
 
-pub fn about_tile(game: Game, at: Size) -> Remark {
+pub fn about_tile(game: Game, courtyard: Courtyard, at: Size) -> Remark {
   shape = game.paving.tiles[at].shape
   number = game.choices.count(choice => choice.at <= at)
-  if game.paving.reasons[at] is not none {
+  if courtyard.reason_for(game.paving, at) is not none {
     cause = if number == 0 { "The first tiles" } else { "Choice {number}" }
     Remark(
       "{cause} forced this {shape.name}",
