@@ -1,5 +1,6 @@
 #!/usr/bin/env python3
 """Reads the buttons with high-contrast colors, which a page test can't turn on."""
+import json
 from support.chromium import run
 
 # Takes a picture of the window, and gives the page `shades(box)`, the luminances that are in a box.
@@ -59,4 +60,61 @@ def the_held_shape_can_be_read_and_stands_out(tab):
             expect_to_stand_out(tab, held, other)
 
 
-run([the_held_shape_can_be_read_and_stands_out])
+# Each word or icon that shows on a control, with its contrast. A select's box stands for its
+# words, which are drawn outside the document.
+LABELS = """[...([...document.querySelectorAll('dialog')].at(-1) ?? document)
+  .querySelectorAll('button, select')].flatMap(control => {
+    const {x, y, width, height} = control.getBoundingClientRect()
+    const middle = [x + width / 2, y + height / 2]
+    if (!control.contains(document.elementFromPoint(...middle))) return []
+    if (control.matches('select')) {
+      return [[control.value, {x: x + 8, y: y + 8, width: width - 40, height: height - 16}]]
+    }
+    const texts = [control, ...control.querySelectorAll('*')].flatMap(it => [...it.childNodes])
+      .filter(it => it.nodeType == Node.TEXT_NODE && it.data.trim())
+    if (!texts.length) return [[control.ariaLabel, control.firstElementChild.getBoundingClientRect()]]
+    return texts.map(it => [it.data, box_of(it)])
+  }).map(([name, box]) => [name, contrast(shades(box))])"""
+
+
+def expect_all_to_be_read(tab, screen):
+    """Looks with the mouse away, and then over each button that's picked."""
+    picked = tab.ask("""[...document.querySelectorAll('[aria-pressed=true], [aria-current]')]
+        .map(it => it.getBoundingClientRect()).map(it => [it.x + 20, it.y + 20])""")
+    for spot in [(0, 0)] + picked:
+        tab.pointer("mouseMoved", *spot)
+        look(tab)
+        labels = tab.ask(LABELS)
+        faint = [f"{name} ({contrast:.1f})" for name, contrast in labels if contrast < EASY_TO_READ]
+        assert len(labels) > 0 and not faint, f"{screen}: {faint}"
+
+
+def every_button_on_every_screen_can_be_read(tab):
+    tab.resize(1280, 1100)
+    design = {"walls": "twins", "start": "dart", "fountains": [{"a": -1, "c": -2}], "name": "Mine"}
+    route = [{"shape": "kite", "center": {"a": 1, "b": 1, "d": -1}, "heading": 4},
+             {"shape": "dart", "center": {"a": 4, "b": -1, "c": 3, "d": -3}, "heading": 9}]
+    saved = {"choices": {"gate": route}, "fewest_to_win": {"gate": 2},
+             "mine": {"mine/1": {"design": design, "route": route}}}
+    screens = {
+        "a win": [],
+        "a game": [".history button"],
+        "the help": ['[aria-label="How to play"]'],
+        "the list": [".current"],
+        "the designer": [".current", ".makers button"],
+        "an edit": [".current", '[aria-label="Edit Mine"]'],
+        "a removal": [".current", '[aria-label="Remove Mine"]'],
+    }
+    for scheme in ["light", "dark"]:
+        use_high_contrast(tab, scheme)
+        for screen, buttons in screens.items():
+            tab.ask(f"localStorage.setItem('progress', '{json.dumps(saved)}')")
+            tab.reload()
+            for button in buttons:
+                tab.ask(f"document.querySelector('{button}').click()")
+            expect_all_to_be_read(tab, f"{screen}, {scheme}")
+            if screen == "the list":
+                expect_to_stand_out(tab, ".plan[aria-current]", ".plan:not([aria-current])")
+
+
+run([the_held_shape_can_be_read_and_stands_out, every_button_on_every_screen_can_be_read])
