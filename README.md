@@ -6,7 +6,7 @@ It's a web page of HTML and SVG, written in Stet. Stet's pages are experimental,
 
     stet run --watch      # serves the page, and needs Node 22.15 or later
     stet test             # runs the tests, some of which need Chromium
-    stet test --scripts   # also listens to the chimes, tries a pen, a slipping mouse, real workers and real tabs, and needs Python
+    stet test --scripts   # also listens to the chimes, tries real pointers, workers, tabs and high contrast, and needs Python
     slow/every_paving.sh  # checks the search against trying every choice, in some minutes
     slow/many_links.sh    # opens links together fifteen times over, in about a minute
     stet prove            # proves the claims
@@ -36,6 +36,8 @@ Pointing or tapping anywhere in a dot holds that dot's tile, or the nearest's if
 A double click counts as one click. A tap only lays a tile that an earlier tap, a drag or a hovering pen has aimed. Enter lays the tile whose preview is showing, unless a dialog is open or a button has the focus, when it just presses that button.
 
 In any window of at least 320 by 220, the board and the designer's are each at least 220 pixels each way. The page may then scroll up and down, but never sideways. A finger on the game's board moves the tile, so there's room beside it to scroll.
+
+With high-contrast colors, the held shape's button and the list's current courtyard take the theme's highlight.
 
 A rush chimes. With the sound off, no note starts, even in a rush that's under way.
 
@@ -166,6 +168,7 @@ These are proved of the game's rules, for every call that returns. Here, a tile 
 - All that the page draws and does: arcs, previews, counts, explanations, hints, the designer, links, Start over, zooming, and play by mouse, finger, pen and keys.
 - That a dot holds and lays its own tile, however the pointer came to it, that a note is about the tile under the pointer, and that a tremor undoes no key.
 - That both boards have room, and every button is in reach, in about ninety sizes of window. test/pointers.py scrolls the smallest by finger.
+- That every button can be read with light and dark high-contrast colors, and that what's picked stands out. test/contrast.py measures pictures of the page, with those colors emulated.
 - That a lost game says so once its rush has been shown, whatever is pointed at or asked, and that asking changes nothing.
 - That no note starts with the sound off, and that a rush can be heard with it on. test/chimes.py counts the notes in Chromium, and measures what goes to the speakers. It doesn't check the tune.
 

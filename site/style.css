@@ -25,6 +25,24 @@ dialog h2 { font: 1.6rem var(--font-heading); overflow-wrap: anywhere }
   * { animation: none !important; transition: none !important }
 }
 
+/* High-contrast colors skip a button that's picked, so none of ours may show through there. */
+@media (forced-colors: active) {
+  button:is([aria-pressed="true"], [aria-current]) {
+    background: Highlight !important;
+    border-color: CanvasText !important;
+    box-shadow: none !important;
+
+    &, * { color: HighlightText !important }
+  }
+
+  /* The theme has a color for what's disabled, which needn't be faded too. */
+  :disabled, [aria-disabled="true"] { opacity: 1 !important }
+  [aria-disabled="true"] { color: GrayText !important }
+
+  /* The browser draws its own arrow here, and the room for ours would cut a name short. */
+  select { padding-inline-end: 0 }
+}
+
 /* At the top, a toast covers the title, and leaves the paving and the buttons clear. */
 .toasts { --toasts-inset: 0 auto auto 0 }
 .toast { padding-block: 0.35rem; font-size: 0.85rem; line-height: 1.3 }
