@@ -12,11 +12,6 @@ It's a web page of HTML and SVG, written in Stet. Stet's pages are experimental,
     stet prove            # proves the claims
     stet release          # writes the site to site/dist
 
-## Open questions
-
-- Should an edit keep a best result that's below the new par? It's dropped, with its star, though Edit was asked to keep best results. "Par 2, won in 1 ★" would go against the rule that no courtyard is won in fewer choices than its par.
-- What should Done do if an edit would make one of yours the same as another? It opens the other, as Make your own does, and changes neither.
-
 ## How to play
 
 Pick a kite or a dart. A faint dot marks each place where it fits, so point at one. The tile turns into place, and gold outlines show all that it would force. Turning it yourself takes it to the nearest place where it fits that way round. Point at a laid tile to see why it was forced. Each of the first five says that it was there at the start, and its note only invites you to add to the paving while the game is still going. Asking why works in a lost game too, where the headline of the loss stays up, and a note or a hint takes the place of its second line. If W picks out a tile that a zoomed board can't show together with a dead end's red marks, the board zooms out until it can.
@@ -60,6 +55,7 @@ Yours follow the nine in the list, where each has **Copy link, Edit** and **Remo
 **Edit** opens the designer with a courtyard's name and fountains. Its walls and start show, but can't be changed, and the nine can't be edited. Done saves over the courtyard and opens it.
 
 - It keeps its place in the list, and has the new design's par, allowance, plan and link. There's no search if just the name has changed. A link that was copied earlier still gives the old design.
+- Done saves the name that the designer shows, even if another tab has renamed the courtyard.
 - It keeps your best result, and a star goes by the new par. But a result that's below the new par can't have won the new design, so it's dropped, and the page says so.
 - It keeps your choices, and then those that Redo would bring back, as far as the first that can no longer be made. If the game is now won, that counts as a win.
 - Any tab that's showing it follows, and stays on it. One that slept through a change of fountains drops its next move, even a winning one, and catches up.
