@@ -168,7 +168,7 @@ These are proved of the game's rules, for every call that returns. Here, a tile 
 - That a lost game says so once its rush has been shown, whatever is pointed at or asked, and that asking changes nothing.
 - That no note starts with the sound off, and that a rush can be heard with it on. test/chimes.py counts the notes in Chromium, and measures what goes to the speakers. It doesn't check the tune.
 
-Three things are checked as the page runs, and would panic: that a courtyard's first tiles don't clash, that undoing every choice brings par within reach, and that a new courtyard's random id isn't in use.
+Two things are checked as the page runs, and would panic: that a courtyard's first tiles don't clash, and that undoing every choice brings par within reach. A new courtyard's random id is trusted not to be in use.
 
 ## The code
 
