@@ -1,7 +1,10 @@
 import test_tabs { BrowserTab, css, open_tab, wait }
-import ./reading { ask_for_hint, remark, resume, scores, tiles_drawn, tiles_foreseen }
 import ./rules/atlas
 import ./rules/game { way_to_pave_the_plaza, way_to_run_out }
+import ./testing/input { board }
+import ./testing/reading { remark, scores, tiles_drawn, tiles_foreseen }
+import ./testing/steps { ask_for_hint }
+import ./testing/stored { resume }
 
 with test_tabs
 
@@ -152,8 +155,8 @@ test "the courtyard and all its buttons fit the screen" {
   tab = open_tab("/")
   for (width, height) in [(360, 700), (844, 390), (768, 1024), (1366, 650)] {
     tab.resize(width, height)
-    (board, last) = (tab.bounding_box(reading.board()), tab.bounding_box("Hint"))
-    expect min(board.width, board.height) > 250.0 and not board.overlaps(last)
+    (ground, last) = (tab.bounding_box(board()), tab.bounding_box("Hint"))
+    expect min(ground.width, ground.height) > 250.0 and not ground.overlaps(last)
     expect last.y + last.height <= F64(height) and not tab.overflows_horizontally(css("html"))
   }
 }

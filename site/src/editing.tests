@@ -1,17 +1,17 @@
 // Editing one of the player's courtyards.
 import test_tabs { BrowserTab, css, open_tab, wait }
 import ./geometry/point { Point }
-import ./mine { copied_link, follow, go_to, old_save, opened, remove, two_wells }
-import ./reading {
-  follow_hints, lay_by_mouse, open_phone, remark, save_unheard, saved, scores, tiles_drawn, title,
-}
 import ./rules/game { first_choice, second_choice }
 import ./rules/tile { Tile }
-import ./views/designer { click_at, tab_to, verdict }
+import ./testing/input { open_phone, sketch, tab_to, tap_twice }
+import ./testing/reading { listed, remark, scores, tiles_drawn, title, verdict }
+import ./testing/steps {
+  copied_link, follow, follow_hints, go_to, lay_by_mouse, opened, press_done, press_edit, remove,
+  toggle_fountain, two_wells, well,
+}
+import ./testing/stored { old_save, save_unheard, saved }
 
 with test_tabs
-
-const well = "/?walls=gate&start=kites&fountains=5.0.0.0&name=Well"
 
 const left = Point(-1, 0, -4, -1)
 const right = Point(1, 0, 4, 1)
@@ -31,31 +31,10 @@ fn two_wells_won() -> BrowserTab {
   tab
 }
 
-fn press_edit(tab: BrowserTab, name: Str) {
-  tab.click(css(".current"))
-  tab.click("Edit {name}")
-}
-
-fn press_done(tab: BrowserTab) {
-  tab.click("Done")
-  wait(100ms)
-}
-
-// Places a fountain there, or removes the one that's there.
-fn toggle(tab: BrowserTab, center: Point) { click_at(tab, center.spot()) }
-
 fn edit_fountain(tab: BrowserTab, name: Str, center: Point) {
   press_edit(tab, name)
-  toggle(tab, center)
+  toggle_fountain(tab, center.spot())
   press_done(tab)
-}
-
-// The name and result of each courtyard after the nine.
-fn listed(tab: BrowserTab) -> List<Text> {
-  tab.click(css(".current"))
-  found = tab.texts(css(".mine .plan :is(strong, small)"))
-  tab.click("Close")
-  found
 }
 
 test "a new name needs no search, and keeps the game, the star and the place in the list" {
@@ -88,7 +67,7 @@ test "a new name needs no search, and keeps the game, the star and the place in 
   for next in ["reload", "link", "end"] {
     expect title(tab) == "Twin Wells Par 2" and tiles_drawn(tab) == 104
     expect remark(tab)[0] == "Every fountain is flowing"
-    expect listed(tab) == ["Twin Wells", "Par 2, won in 2 ★", "Well", "Par 1"]
+    expect listed(tab) == ["Twin Wells Par 2, won in 2 ★", "Well Par 1"]
     if next == "reload" { tab.reload() }
     if next == "link" { tab.visit(two_wells) }
   }
@@ -101,7 +80,7 @@ test "both tabs follow a new fountain, and the old link gives the old design" {
   edit_fountain(first, "Two Wells", bottom)
   for tab in [first, second] {
     expect title(tab) == "Two Wells Par 2" and scores(tab) == ["1 of 3", "3 of 3", "104"]
-    expect listed(tab) == ["Two Wells", "Par 2, won in 2 ★"]
+    expect listed(tab) == ["Two Wells Par 2, won in 2 ★"]
   }
 
   expect copied_link(first)
@@ -109,7 +88,7 @@ test "both tabs follow a new fountain, and the old link gives the old design" {
 
   follow(first, two_wells)
   expect scores(first) == ["3 of 3", "0 of 2", "5"]
-  expect listed(first) == ["Two Wells", "Par 2, won in 2 ★", "Two Wells", "Par 2"]
+  expect listed(first) == ["Two Wells Par 2, won in 2 ★", "Two Wells Par 2"]
   expect scores(second) == ["1 of 3", "3 of 3", "104"]
 }
 
@@ -118,7 +97,7 @@ test "removing an edited courtyard sends its tabs to Garden Gate, though its old
   edit_fountain(first, "Well", bottom)
   second = opened("{well}%20Again")
   remove(second, "Well")
-  expect title(first) == "Garden Gate Par 2" and listed(first) == ["Well Again", "Par 1"]
+  expect title(first) == "Garden Gate Par 2" and listed(first) == ["Well Again Par 1"]
 }
 
 test "a lower par keeps the best result, and takes its star" {
@@ -126,19 +105,19 @@ test "a lower par keeps the best result, and takes its star" {
   tab = two_wells_won()
   edit_fountain(tab, "Two Wells", left)
   expect title(tab) == "Two Wells Par 1" and scores(tab) == ["0 of 2", "1 of 1", "104"]
-  expect listed(tab) == ["Two Wells", "Par 1, won in 2"] and tab.count(css(".toast")) == 0
+  expect listed(tab) == ["Two Wells Par 1, won in 2"] and tab.count(css(".toast")) == 0
 }
 
 test "a par that's above the best result drops it, the page says so, and hints earn the star" {
   set_time_limit(120s)
   tab = opened(well)
   lay_by_mouse(tab, first_choice)
-  expect listed(tab) == ["Well", "Par 1, won in 1 ★"]
+  expect listed(tab) == ["Well Par 1, won in 1 ★"]
   edit_fountain(tab, "Well", bottom)
   expect tab.is_visible("Par is now 2, so your win in 1 no longer counts.")
-  expect scores(tab) == ["2 of 3", "1 of 2", "27"] and listed(tab) == ["Well", "Par 2"]
+  expect scores(tab) == ["2 of 3", "1 of 2", "27"] and listed(tab) == ["Well Par 2"]
   follow_hints(tab, 1)
-  expect listed(tab) == ["Well", "Par 2, won in 2 ★"]
+  expect listed(tab) == ["Well Par 2, won in 2 ★"]
 }
 
 test "an edit that matches another of mine opens that one, changes neither, and says so" {
@@ -148,7 +127,7 @@ test "an edit that matches another of mine opens that one, changes neither, and 
   edit_fountain(tab, "Two Wells", left)
   expect tab.is_visible("You already have that one, as Right. Two Wells hasn't changed.")
   expect title(tab) == "Right Par 1" and tiles_drawn(tab) == 5
-  expect listed(tab) == ["Right", "Par 1", "Two Wells", "Par 2, won in 2 ★"]
+  expect listed(tab) == ["Right Par 1", "Two Wells Par 2, won in 2 ★"]
   go_to(tab, "Two Wells")
   expect scores(tab) == ["1 of 3", "2 of 2", "104"]
 }
@@ -158,7 +137,7 @@ test "if an earlier choice now wins, that's the best result, and there's nothing
   tab = two_wells_won()
   edit_fountain(tab, "Two Wells", right)
   expect title(tab) == "Two Wells Par 1" and scores(tab) == ["1 of 2", "1 of 1", "27"]
-  expect tab.is_disabled("Redo") and listed(tab) == ["Two Wells", "Par 1, won in 1 ★"]
+  expect tab.is_disabled("Redo") and listed(tab) == ["Two Wells Par 1, won in 1 ★"]
 }
 
 test "an edit keeps what Redo would bring back" {
@@ -174,7 +153,7 @@ test "an edit keeps what Redo would bring back" {
   wait(3s)
   expect scores(tab) == ["2 of 3", "1 of 2", "27"]
   lay_by_mouse(tab, second_choice)
-  expect listed(tab) == ["My courtyard", "Par 2, won in 2 ★"]
+  expect listed(tab) == ["My courtyard Par 2, won in 2 ★"]
 }
 
 test "the walls and start are fixed, and an edit that's refused and cancelled changes nothing" {
@@ -188,11 +167,11 @@ test "the walls and start are fixed, and an edit that's refused and cancelled ch
 
   far = Point(9, 0, -1, -1)
   tab.type("Name", "Far")
-  toggle(tab, far)
+  toggle_fountain(tab, far.spot())
   press_done(tab)
   expect verdict(tab)[0] == "Four choices can't win it."
 
-  for center in [far, Point(0, 1, 7, 4)] { toggle(tab, center) }
+  for center in [far, Point(0, 1, 7, 4)] { toggle_fountain(tab, center.spot()) }
   expect tab.is_disabled("Done") and verdict(tab)[0] == "Place a fountain"
   tab.click("Cancel")
   expect title(tab) == "Ring Par 3" and scores(tab)[..2] == ["3 of 4", "0 of 1"]
@@ -207,7 +186,7 @@ test "an edit of a courtyard that another tab has removed makes a new one" {
   tab.type("Name", "Again")
   press_done(tab)
   expect title(tab) == "Again Par 2" and tiles_drawn(tab) == 5
-  expect listed(tab) == ["Again", "Par 2"]
+  expect listed(tab) == ["Again Par 2"]
 }
 
 test "none of the nine has an Edit button" {
@@ -245,7 +224,7 @@ test "an edit changes nothing if it's cancelled or stopped, even during its sear
   before = (tab.screen(), saved(tab))
   press_edit(tab, "Two Wells")
   tab.type("Name", "Other")
-  toggle(tab, left)
+  toggle_fountain(tab, left.spot())
   way = each("escape", "Cancel", "Stop")
   if way == "escape" {
     tab.press("escape")
@@ -275,7 +254,7 @@ test "an edit is saved over another tab's move or new name, but not over its new
   tab = opened(two_wells)
   other = open_tab("/")
   press_edit(tab, "Two Wells")
-  toggle(tab, bottom)
+  toggle_fountain(tab, bottom.spot())
   change = each("move", "name", "fountains")
   match change {
     "move" => follow_hints(other, 1)
@@ -286,10 +265,10 @@ test "an edit is saved over another tab's move or new name, but not over its new
   press_done(tab)
   expect scores(tab)[0] == if change == "move" { "2 of 3" } else { "3 of 3" }
   if change == "fountains" {
-    expect listed(tab) == ["Two Wells", "Par 1", "Two Wells", "Par 2"]
+    expect listed(tab) == ["Two Wells Par 1", "Two Wells Par 2"]
     expect scores(tab)[1] == "0 of 3" and scores(other)[1] == "0 of 1"
   } else {
-    expect listed(tab) == ["Two Wells", "Par 2"] and scores(other) == scores(tab)
+    expect listed(tab) == ["Two Wells Par 2"] and scores(other) == scores(tab)
   }
 }
 
@@ -299,13 +278,13 @@ test "of two tabs that save new fountains at the same time, the later makes a ne
   for at, tab in tabs {
     press_edit(tab, "Two Wells")
     tab.type("Name", "Tab {at}")
-    toggle(tab, [left, right][at])
+    toggle_fountain(tab, [left, right][at].spot())
   }
 
   for tab in tabs { tab.click("Done") }
   wait(100ms)
   for at, tab in tabs {
-    expect title(tab) == "Tab {at} Par 1" and listed(tab) == ["Tab 0", "Par 1", "Tab 1", "Par 1"]
+    expect title(tab) == "Tab {at} Par 1" and listed(tab) == ["Tab 0 Par 1", "Tab 1 Par 1"]
   }
 }
 
@@ -341,7 +320,7 @@ test "a tab that slept through a new name keeps its move, and takes the name" {
   save_unheard(sleeper, saved(tab))
   sleeper.click("Lay it")
   wait(3s)
-  expect title(sleeper) == "Spring Par 1" and listed(sleeper) == ["Spring", "Par 1, won in 1 ★"]
+  expect title(sleeper) == "Spring Par 1" and listed(sleeper) == ["Spring Par 1, won in 1 ★"]
 }
 
 test "a designer that slept through new fountains doesn't save over them" {
@@ -353,8 +332,7 @@ test "a designer that slept through new fountains doesn't save over them" {
   save_unheard(sleeper, saved(tab))
   sleeper.type("Name", "Spring")
   press_done(sleeper)
-  expect title(sleeper) == "Spring Par 1"
-    and listed(sleeper) == ["Well", "Par 2", "Spring", "Par 1"]
+  expect title(sleeper) == "Spring Par 1" and listed(sleeper) == ["Well Par 2", "Spring Par 1"]
 }
 
 test "a courtyard that an earlier build saved can be edited, and its old link then adds another" {
@@ -363,19 +341,7 @@ test "a courtyard that an earlier build saved can be edited, and its old link th
   tab.store(:local, "progress", old_save)
   edit_fountain(tab, "Two Wells", left)
   follow(tab, two_wells)
-  expect listed(tab) == ["Two Wells", "Par 1, won in 2", "Two Wells", "Par 2"]
-}
-
-// Taps a button, and at once taps the same spot again, where `under` has come by then.
-fn double_tap(tab: BrowserTab, button: Str, under: Str) {
-  box = tab.bounding_box(button)
-  tab.tap(button)
-  next = tab.bounding_box(under)
-  (x, y) = (box.x + box.width / 2.0 - next.x, box.y + box.height / 2.0 - next.y)
-  expect 0.0 < x < next.width and 0.0 < y < next.height
-  tab.finger_down(under, x, y)
-  tab.finger_up()
-  wait(1s)
+  expect listed(tab) == ["Two Wells Par 1, won in 2", "Two Wells Par 2"]
 }
 
 test "the second half of a double tap on Edit or Done does nothing to what comes under it" {
@@ -391,8 +357,10 @@ test "the second half of a double tap on Edit or Done does nothing to what comes
   wait(1s)
   tab.focus("Remove At-3")
 
-  double_tap(tab, "Edit Two Wells", css("#sketch"))
+  expect tap_twice(tab, "Edit Two Wells", css(sketch))
+  wait(1s)
   expect tab.count(css(".placed")) == 2
-  double_tap(tab, "Done", "Undo")
+  expect tap_twice(tab, "Done", "Undo")
+  wait(1s)
   expect scores(tab) == ["1 of 3", "2 of 2", "104"]
 }

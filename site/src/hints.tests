@@ -1,11 +1,11 @@
 // Hints from off a courtyard's route, which take a search.
-import test_tabs { BrowserTab, css, open_tab, wait }
+import test_tabs { BrowserTab, css, wait }
 import ./geometry/point { Point }
-import ./reading {
-  ask_for_hint, follow_hints, lay_by_mouse, remark, resume, saved_game, tiles_drawn,
-}
 import ./rules/game { way_to_run_out }
 import ./rules/tile { Tile }
+import ./testing/reading { remark, tiles_drawn }
+import ./testing/steps { ask_for_hint, follow_hints, lay_by_mouse }
+import ./testing/stored { resume, saved_game }
 
 with test_tabs
 

@@ -1,10 +1,12 @@
 import test_tabs { BrowserTab, css, open_tab, wait }
-import ./reading { inside, point_to, remark, resume, scores, tiles_drawn, tiles_foreseen }
 import ./rules/atlas
 import ./rules/game { first_choice, second_choice }
 import ./rules/session { Session }
+import ./rules/tile { Shape }
+import ./testing/input { board, inside, point_to, tab_to }
+import ./testing/reading { remark, scores, tiles_drawn, tiles_foreseen }
+import ./testing/stored { resume }
 import ./views/drawing
-import ./rules/tile
 
 with test_tabs
 
@@ -69,7 +71,7 @@ test "the keys reach all that a pointer can: each laid tile, and each place for 
   laid = Set.of(game.paving.tiles.map(tile => drawing.outlines([tile])))
   expect outlines_after(tab, each("w", "shift+w"), laid.size, ".inspected") == laid
 
-  for (key, shape) in [("k", tile.Shape.kite), ("d", tile.Shape.dart)] {
+  for (key, shape) in [("k", Shape.kite), ("d", Shape.dart)] {
     previews = game.paving.places(shape).filter_map(tile => game.after(tile))
     rushes = previews.map(next => drawing.outlines(next.paving.tiles[laid.size..]))
     tab.press(key)
@@ -96,14 +98,6 @@ test "Enter lays the kite that a new page holds out, and then has nothing to lay
     wait(3s)
     expect scores(tab) == ["3 of 4", "1 of 2", "27"]
   }
-}
-
-fn tab_to(tab: BrowserTab, target: Str) {
-  for _ in 0..20 {
-    if not tab.is_focused(target) { tab.press("tab") }
-  }
-
-  expect tab.is_focused(target)
 }
 
 test "Enter opens the help and chooses a courtyard without laying a tile" {
@@ -135,7 +129,7 @@ fn arrive(way: Arrival) -> BrowserTab {
       tab.click("Dart")
       tab.click(css("h1"))
     }
-    :focus_on_board => tab.focus(reading.board())
+    :focus_on_board => tab.focus(board())
     :button_disabled => {
       tab.click("Undo")
       point_to(tab, inside(first_choice))

@@ -1,43 +1,15 @@
-import json
 import test_tabs { BrowserTab, css, open_tab, wait }
 import ./geometry/point { Point }
-import ./reading {
-  ask_for_hint, follow_hints, lay_by_mouse, remark, results, save_unheard, saved, scores,
-  tiles_drawn, title,
-}
 import ./rules/game { first_choice, second_choice }
 import ./rules/tile { Tile }
+import ./testing/input { open_phone }
+import ./testing/reading { remark, results, scores, tiles_drawn, title }
+import ./testing/steps {
+  ask_for_hint, copied_link, follow, follow_hints, go_to, lay_by_mouse, opened, remove, two_wells,
+}
+import ./testing/stored { old_save, save_unheard, saved }
 
 with test_tabs
-
-pub const two_wells = "/?walls=gate&start=kites&fountains=1.0.4.1_-1.0.-4.-1&name=Two%20Wells"
-
-pub fn follow(tab: BrowserTab, link: Str) {
-  tab.visit(link)
-  wait(100ms)
-}
-
-pub fn opened(link: Str, browser: Str = "tab") -> BrowserTab {
-  tab = open_tab(link, browser: browser)
-  wait(100ms)
-  tab
-}
-
-// The link to the newest of the player's courtyards, without its origin.
-pub fn copied_link(tab: BrowserTab) -> Text {
-  tab.click(css(".current"))
-  tab.click(css(".mine:last-child button", text: "Copy link"))
-  expect tab.is_visible("Link copied")
-  tab.click("Close")
-  (page, query) = (tab.copied() else panic("it was copied")).cut('?')
-  expect page.starts_with("http") and page.ends_with("/") and page.split('/').list().size == 4
-  "/?{query else panic("it has a query")}"
-}
-
-pub fn go_to(tab: BrowserTab, name: Str) {
-  tab.click(css(".current"))
-  tab.click(css(".plan", showing: name))
-}
 
 test "a link adds its courtyard once, and leaves Garden Gate's game alone" {
   set_time_limit(120s)
@@ -61,15 +33,6 @@ test "a link adds its courtyard once, and leaves Garden Gate's game alone" {
   tab.reload()
   expect title(tab) == "Two Wells Par 2" and results(tab).size == 10
 }
-
-// Two Wells, won, as it was saved when a courtyard's id spelled out its design.
-pub const old_save = """
-  \{"current":"ID","choices":\{"ID":ROUTE},"undone":\{"ID":[]},"fewest_to_win":\{"ID":2},
-  "mine":\{"ID":\{"design":\{"walls":"gate","start":"kite","name":"Two Wells",
-  "fountains":[\{"a":1,"b":0,"c":4,"d":1},\{"a":-1,"b":0,"c":-4,"d":-1}]},"route":ROUTE}}}
-  """
-  .replace("ID", "mine/gate/kite/-1.0.-4.-1_1.0.4.1")
-  .replace("ROUTE", json.encode([first_choice, second_choice]))
 
 test "a courtyard that an earlier build saved keeps its game and star, and its link finds it" {
   tab = open_tab("/")
@@ -142,7 +105,7 @@ test "a bad link says why, changes nothing, and leaves the page to be played" {
 }
 
 test "on a phone, the longest reason covers no button" {
-  tab = reading.open_phone()
+  tab = open_phone()
   tab.resize(360, 700)
   follow(tab, "/?walls=moon")
   wait(1s)
@@ -267,14 +230,6 @@ test "a name comes through its link as it was typed, whatever is in it" {
   name = each("a+b & c=d? #1 100%25", "🌸".repeat(30), "\"'<script>")
   tab = opened("/?{in_gate}&fountains=5.0.0.0&name={name.percent_encode()}")
   expect title(opened(copied_link(tab), browser: "friend")) == "{name} Par 1"
-}
-
-pub fn remove(tab: BrowserTab, name: Str, answer: Str = "Remove") {
-  tab.click(css(".current"))
-  tab.click("Remove {name}")
-  expect tab.is_visible("Remove {name}?")
-  tab.click(css("dialog.confirm button", text: answer))
-  tab.click("Close")
 }
 
 test "removing a courtyard sends each tab that shows it to Garden Gate, and leaves nothing of it" {

@@ -1,14 +1,11 @@
 // Nothing that a player has made is lost.
 import random
 import test_tabs { BrowserTab, css, open_tab, wait }
-import ./reading { resume, saved_game, scores, tiles_drawn }
+import ./testing/reading { scores, tiles_drawn, title }
+import ./testing/steps { go_to }
+import ./testing/stored { resume, saved_game }
 
 with test_tabs
-
-fn go_to(tab: BrowserTab, number: Int) {
-  tab.click(css(".current"))
-  tab.click(css(".plan:nth-child({number})"))
-}
 
 test "after Start over, Redo outlasts a reload and a look at another courtyard" {
   tab = resume("gate", atlas.courtyards[0].route)
@@ -16,8 +13,8 @@ test "after Start over, Redo outlasts a reload and a look at another courtyard" 
   if each(true, false) {
     tab.reload()
   } else {
-    go_to(tab, 2)
-    go_to(tab, 1)
+    go_to(tab, "Star Court")
+    go_to(tab, "Garden Gate")
   }
 
   expect tiles_drawn(tab) == 5 and tab.is_enabled("Redo")
@@ -60,10 +57,10 @@ test "play in one courtyard leaves a tab that's in another as it was" {
   first = open_tab("/")
   first.click("Dart")
   second = open_tab("/")
-  go_to(second, 2)
+  go_to(second, "Star Court")
   second.click("Lay it")
   first.click("Lay it")
-  expect courtyard_in(first) == 0 and tiles_drawn(first) == 6
+  expect courtyard_in(first) == "Garden Gate" and tiles_drawn(first) == 6
 }
 
 test "a tab that slept through play in another courtyard keeps its move, and that play too" {
@@ -72,7 +69,7 @@ test "a tab that slept through play in another courtyard keeps its move, and tha
   tab.click("Lay it")
   wait(3s)
   expect tiles_drawn(tab) == 27
-  go_to(tab, 2)
+  go_to(tab, "Star Court")
   expect tiles_drawn(tab) == 250
 }
 
@@ -85,8 +82,8 @@ test "play goes on when nothing can be saved, and the page says so" {
     wait(3s)
   }
 
-  go_to(tab, 2)
-  go_to(tab, 1)
+  go_to(tab, "Star Court")
+  go_to(tab, "Garden Gate")
   expect tiles_drawn(tab) == 104
     and tab.is_visible("Your changes couldn't be saved on this device.")
 }
@@ -134,26 +131,25 @@ fn expect_to_show(tab: BrowserTab, history: History) {
   expect tab.is_enabled("Redo") == (history.made + 1 < history.pictures.size)
 }
 
-fn courtyard_in(tab: BrowserTab) -> Int {
-  if tab.has_text(css(".current"), "Garden Gate") { 0 } else { 1 }
-}
+fn courtyard_in(tab: BrowserTab) -> Text { title(tab).cut_text(" Par").0 }
 
 test "whatever two tabs do, each courtyard keeps its choices, both made and undone" {
   set_time_limit(120s)
   var dice = random.new(each(1, 2, 3, 4))
   var tab = open_tab("/")
   tab.click("Turn the sound off")
-  var histories = List<History>()
-  for number in [2, 1] {
-    go_to(tab, number)
-    histories.insert(0, History { pictures: [picture(tab)] })
+  var histories = Map<Text, History>()
+  names: List<Text> = ["Star Court", "Garden Gate"]
+  for name in names {
+    go_to(tab, name)
+    histories[name] = History { pictures: [picture(tab)] }
   }
 
   var other = open_tab("/")
   for _ in 0..60 {
     step = Step.all[dice.below(Step.all.size)]
     if step == :change_tab { tab = replace(edit other, tab) }
-    if step == :change_courtyard { go_to(tab, 2 - courtyard_in(tab)) }
+    if step == :change_courtyard { go_to(tab, names.filter(it => it != courtyard_in(tab))[0]) }
     take_step(tab, step, edit histories[courtyard_in(tab)])
     expect_to_show(tab, histories[courtyard_in(tab)])
   }

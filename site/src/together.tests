@@ -1,9 +1,10 @@
 // Tabs that save at the same time. Each is a browser of its own here, and hears of the others'
 // writes late, as a real tab does.
 import random
-import test_tabs { BrowserTab, css, open_blank_tab, wait }
-import ./mine { follow, go_to, old_save, remove, two_wells }
-import ./reading { saved, tiles_drawn, title }
+import test_tabs { BrowserTab, open_blank_tab, wait }
+import ./testing/reading { listed, tiles_drawn, title }
+import ./testing/steps { follow, go_to, press_edit, remove, two_wells }
+import ./testing/stored { old_save, saved }
 
 with test_tabs
 
@@ -48,14 +49,6 @@ fn link(name: Str, fountain: Str) -> Text {
   "/?walls=gate&start=kites&fountains={fountain}&name={name}"
 }
 
-// The name and result of each courtyard after the nine.
-fn listed(tab: BrowserTab) -> List<Text> {
-  tab.click(css(".current"))
-  found = tab.texts(css(".mine .plan :is(strong, small)")).chunks(2).map(it => it.join(" "))
-  tab.click("Close")
-  found
-}
-
 type Change = move | two_moves | removal | new_name
 
 fn make(change: Change, tab: BrowserTab) {
@@ -64,8 +57,7 @@ fn make(change: Change, tab: BrowserTab) {
     :two_moves => if tiles_drawn(tab) == 5 { tab.click("Lay it") }
     :removal => remove(tab, "Old")
     :new_name => {
-      tab.click(css(".current"))
-      tab.click("Edit Old")
+      press_edit(tab, "Old")
       tab.type("Name", "New")
       tab.click("Done")
     }

@@ -1,10 +1,10 @@
 // The page can be played in any window of at least 320 by 220.
 import random
 import test_tabs { BrowserTab, css, open_tab, wait }
-import ./mine { opened, two_wells }
-import ./reading { board, inside, open_phone, remark, title, touch }
 import ./rules/game { first_choice, second_choice }
-import ./views/designer { north, tap_at }
+import ./testing/input { board, inside, open_phone, sketch, tap_at }
+import ./testing/reading { remark, title }
+import ./testing/steps { north, opened, two_wells }
 
 with test_tabs
 
@@ -40,10 +40,7 @@ test "in half of a phone's screen, a finger wins Garden Gate and makes a courtya
   tab.resize(412, 380)
   for (shape, tile) in [("Kite", first_choice), ("Dart", second_choice)] {
     tab.tap(shape)
-    for _ in 0..2 {
-      touch(tab, inside(tile))
-      tab.finger_up()
-    }
+    for _ in 0..2 { tap_at(tab, inside(tile)) }
 
     wait(3s)
   }
@@ -51,7 +48,7 @@ test "in half of a phone's screen, a finger wins Garden Gate and makes a courtya
   expect remark(tab)[0] == "Every fountain is flowing"
   tap_slowly(tab, [css(".current"), "Make your own"])
   wait(1s)
-  tap_at(tab, north)
+  tap_at(tab, north, within: sketch)
   tap_slowly(tab, ["Done"])
   wait(100ms)
   expect title(tab) == "My courtyard Par 1"

@@ -1,14 +1,16 @@
 import random
-import test_tabs { BrowserTab, css, open_tab, wait }
+import test_tabs { css, open_tab, wait }
 import ../geometry/point { Point }
-import ../reading {
-  click_at, inside, is_on_the_board, lay_by_mouse, open_phone, pixel_of, point_to, remark, resume,
-  scores, tiles_drawn, touch,
-}
 import ../rules/atlas
 import ../rules/game { first_choice, second_choice, way_to_a_dead_end }
 import ../rules/hand { Hand }
 import ../rules/tile { Tile }
+import ../testing/input {
+  board, click_at, inside, open_phone, pixel_of, point_to, tap_at, tap_twice, touch,
+}
+import ../testing/reading { is_on_the_board, remark, scores, tiles_drawn }
+import ../testing/steps { lay_by_mouse }
+import ../testing/stored { resume }
 
 with test_tabs
 
@@ -35,7 +37,7 @@ test "a click far from the paving lays nothing, and a double click lays one tile
 
 test "the right button swaps the shape, and lays nothing" {
   tab = open_tab("/")
-  tab.right_click(reading.board())
+  tab.right_click(board())
   expect tab.attribute("Dart", "aria-pressed") == "true" and tiles_drawn(tab) == 5
 }
 
@@ -45,7 +47,7 @@ test "after a zoom, a drag pans, and a click still lands where it points" {
   before = pixel_of(tab, inside(first_choice))
   point_to(tab, inside(first_choice))
   tab.pointer_down()
-  tab.point_at(reading.board(), before.0 + 90.0, before.1 + 60.0)
+  tab.point_at(board(), before.0 + 90.0, before.1 + 60.0)
   tab.pointer_up()
   expect (pixel_of(tab, inside(first_choice)).0 - before.0).round() == 90.0
   expect tiles_drawn(tab) == 5
@@ -56,14 +58,12 @@ test "after a zoom, a drag pans, and a click still lands where it points" {
 
 test "one tap aims, a second lays, and a canceled touch does neither" {
   tab = open_phone()
-  touch(tab, inside(first_choice))
-  tab.finger_up()
+  tap_at(tab, inside(first_choice))
   touch(tab, inside(first_choice))
   tab.cancel_touch()
   expect tiles_drawn(tab) == 5
 
-  touch(tab, inside(first_choice))
-  tab.finger_up()
+  tap_at(tab, inside(first_choice))
   wait(4s)
   expect tab.attribute(css(".tile:nth-child(6)"), "transform") == drawing.placement(first_choice)
   expect not tab.overflows_horizontally(css("html"))
@@ -73,7 +73,7 @@ test "a dragged finger moves the tile without laying it" {
   tab = open_phone()
   touch(tab, Spot { x: 0.0, y: 5.0 })
   (x, y) = pixel_of(tab, inside(first_choice))
-  tab.finger_move(reading.board(), x, y)
+  tab.finger_move(board(), x, y)
   tab.finger_up()
   expect tiles_drawn(tab) == 5
 
@@ -84,9 +84,9 @@ test "a dragged finger moves the tile without laying it" {
 test "a pinch zooms in, and lays nothing" {
   tab = open_phone()
   unit_before = pixel_of(tab, Spot { x: 1.0, y: 0.0 }).0 - pixel_of(tab, Spot { x: 0.0, y: 0.0 }).0
-  tab.finger_down(reading.board(), 170.0, 150.0)
-  tab.finger_down(reading.board(), 220.0, 150.0, finger: 2)
-  tab.finger_move(reading.board(), 270.0, 150.0, finger: 2)
+  tab.finger_down(board(), 170.0, 150.0)
+  tab.finger_down(board(), 220.0, 150.0, finger: 2)
+  tab.finger_move(board(), 270.0, 150.0, finger: 2)
   tab.finger_up(finger: 2)
   tab.finger_up()
   unit = pixel_of(tab, Spot { x: 1.0, y: 0.0 }).0 - pixel_of(tab, Spot { x: 0.0, y: 0.0 }).0
@@ -95,8 +95,7 @@ test "a pinch zooms in, and lays nothing" {
 
 test "a first tap only aims, even on the tile that a courtyard opens with" {
   tab = open_phone()
-  touch(tab, Spot { x: 0.5, y: -2.0 })
-  tab.finger_up()
+  tap_at(tab, Spot { x: 0.5, y: -2.0 })
   expect tab.is_disabled("Undo") and tab.is_enabled("Lay it")
 }
 
@@ -109,7 +108,7 @@ test "two presses on any button of a dialog lay no tile" {
   for (opener, button) in plans + [(css(".current"), "Close"), ("How to play", "Close")] {
     if is_finger {
       tab.tap(opener)
-      tap_twice(tab, button)
+      _ = tap_twice(tab, button, board())
     } else {
       tab.click(opener)
       tab.double_click(button)
@@ -120,17 +119,6 @@ test "two presses on any button of a dialog lay no tile" {
   }
 }
 
-fn tap_twice(tab: BrowserTab, button: Str) {
-  place = tab.bounding_box(button)
-  tab.tap(button)
-  ground = tab.bounding_box(reading.board())
-  x = place.x + place.width / 2.0 - ground.x
-  y = place.y + place.height / 2.0 - ground.y
-  if not (0.0 < y < ground.height) { return }
-  tab.finger_down(reading.board(), x, y)
-  tab.finger_up()
-}
-
 test "in any courtyard, it takes two taps on the held tile to lay it" {
   set_time_limit(120s)
   tab = open_phone()
@@ -138,8 +126,7 @@ test "in any courtyard, it takes two taps on the held tile to lay it" {
     tab.tap(css(".current"))
     tab.tap(css(".plan:nth-child({at + 1})"))
     for is_laid in [false, true] {
-      touch(tab, Hand(courtyard.first_paving()).spot())
-      tab.finger_up()
+      tap_at(tab, Hand(courtyard.first_paving()).spot())
       expect tab.is_enabled("Undo") == is_laid
     }
   }
@@ -176,10 +163,10 @@ test "a zoomed board that's been dragged away from the held tile stays there unt
   tab = resume("great", [])
   tab.set_reduced_motion(true)
   tab.click("Zoom in")
-  tab.point_at(reading.board(), 400.0, 20.0)
+  tab.point_at(board(), 400.0, 20.0)
   tab.press("h")
   tab.pointer_down()
-  tab.point_at(reading.board(), 400.0, 700.0)
+  tab.point_at(board(), 400.0, 700.0)
   tab.pointer_up()
   expect not is_on_the_board(tab, ".held .glaze")
 

@@ -1,13 +1,12 @@
 import test_tabs { BrowserTab, css, open_tab, wait }
-import ../geometry/point { Point, Spot }
-import ../mine { copied_link, opened }
-import ../reading { follow_hints, open_phone, pixel_of, results, saved, scores, title }
+import ../geometry/point { Spot }
 import ../rules/atlas
+import ../testing/input { open_phone, point_to, sketch, tab_to, tap_at }
+import ../testing/reading { results, scores, title, verdict }
+import ../testing/steps { copied_link, follow_hints, go_to, north, opened, south, toggle_fountain }
+import ../testing/stored { resume, saved }
 
 with test_tabs
-
-pub const north = Spot { x: 0.0, y: -5.0 }
-pub const south = Spot { x: 0.0, y: 5.0 }
 
 fn open_designer(tab: BrowserTab) {
   tab.click(css(".current"))
@@ -20,25 +19,7 @@ fn designer() -> BrowserTab {
   tab
 }
 
-pub fn verdict(tab: BrowserTab) -> List<Text> { tab.texts(css(".verdict p")) }
 fn wrong_ones(tab: BrowserTab) -> List<Text> { tab.texts(css(".wrong text")) }
-
-fn point_to(tab: BrowserTab, spot: Spot) {
-  (x, y) = pixel_of(tab, spot, within: "#sketch")
-  tab.point_at(css("#sketch"), x, y)
-}
-
-pub fn click_at(tab: BrowserTab, spot: Spot) {
-  point_to(tab, spot)
-  tab.pointer_down()
-  tab.pointer_up()
-}
-
-pub fn tap_at(tab: BrowserTab, spot: Spot) {
-  (x, y) = pixel_of(tab, spot, within: "#sketch")
-  tab.finger_down(css("#sketch"), x, y)
-  tab.finger_up()
-}
 
 // The name, par and scores, and the drawing of the walls, the tiles and the fountains.
 fn picture(tab: BrowserTab) -> List<Text> {
@@ -72,25 +53,17 @@ test "a courtyard is made with a finger, in a phone's window" {
   expect tab.is_disabled("Done") and verdict(tab)[0] == "Place a fountain"
 
   on_the_wall = Spot { x: 6.2, y: 0.0 }
-  for spot in [north, on_the_wall, south] { tap_at(tab, spot) }
+  for spot in [north, on_the_wall, south] { tap_at(tab, spot, within: sketch) }
   expect tab.is_disabled("Done") and wrong_ones(tab) == ["2"]
   expect verdict(tab)[1] == "Fountain 2 has a corner on or outside the walls."
 
-  tap_at(tab, on_the_wall)
+  tap_at(tab, on_the_wall, within: sketch)
   tab.tap("Done")
   expect_it_opens_and_can_be_shared(tab)
 }
 
 fn press(tab: BrowserTab, key: Str, times: Int) {
   for _ in 0..times { tab.press(key) }
-}
-
-pub fn tab_to(tab: BrowserTab, target: Str) {
-  for _ in 0..20 {
-    if not tab.is_focused(target) { tab.press("tab") }
-  }
-
-  expect tab.is_focused(target)
 }
 
 test "a courtyard is made by keys alone, which do nothing to the game behind" {
@@ -126,7 +99,7 @@ test "a courtyard is made by keys alone, which do nothing to the game behind" {
 
 test "each fountain that's wrong is marked, with the reason, as the walls and the start change" {
   tab = designer()
-  for y in [-3.0, -5.0, 5.0] { click_at(tab, Spot { x: 0.0, y }) }
+  for y in [-3.0, -5.0, 5.0] { toggle_fountain(tab, Spot { x: 0.0, y }) }
   expect wrong_ones(tab) == ["2"] and verdict(tab)[1] == "Fountain 2 touches fountain 1."
 
   tab.type("Start", "Five darts")
@@ -142,18 +115,21 @@ test "a fountain that smaller walls leave far outside can still be removed" {
   tab = designer()
   far = Spot { x: 10.0, y: 10.0 }
   tab.type("Walls", "Great Court")
-  click_at(tab, far)
+  toggle_fountain(tab, far)
   tab.type("Walls", "Garden Gate")
   expect wrong_ones(tab) == ["1"]
-  click_at(tab, far)
+  toggle_fountain(tab, far)
   expect tab.count(css(".placed")) == 0
 }
 
 test "a double click places one fountain, there's no ninth, and a long name is refused" {
   tab = designer()
-  point_to(tab, north)
+  point_to(tab, north, within: sketch)
   tab.double_click(css("#sketch"))
-  for heading in 1..9 { click_at(tab, point.short_step(heading).scaled(5).spot()) }
+  for heading in 1..9 {
+    toggle_fountain(tab, point.short_step(heading).scaled(5).spot())
+  }
+
   expect tab.count(css(".placed")) == 8 and verdict(tab)[0] == "8 of 8 fountains"
 
   tab.type("Name", "a".repeat(31))
@@ -169,12 +145,12 @@ test "if four choices can't win it, the designer says so, and editing goes on" {
   tab = designer()
   tab.type("Walls", "The Cloister")
   spots = [Spot { x: 0.0, y: -11.0 }, Spot { x: 11.0, y: 0.0 }, Spot { x: -11.0, y: 0.0 }]
-  for spot in spots { click_at(tab, spot) }
+  for spot in spots { toggle_fountain(tab, spot) }
   tab.click("Done")
   wait(100ms)
   expect verdict(tab)[0] == "Four choices can't win it." and saved(tab).is_empty()
 
-  for spot in spots[..2] { click_at(tab, spot) }
+  for spot in spots[..2] { toggle_fountain(tab, spot) }
   expect verdict(tab)[0] == "1 of 8 fountains"
   tab.click("Done")
   wait(100ms)
@@ -184,13 +160,13 @@ test "if four choices can't win it, the designer says so, and editing goes on" {
 test "the search for a par can be stopped, and is dropped if the design changes" {
   set_time_limit(120s)
   tab = designer()
-  click_at(tab, north)
+  toggle_fountain(tab, north)
   tab.click("Done")
   expect verdict(tab)[0] == "Finding its par…"
   match each("Stop", "escape", "fountain", "name", "start") {
     "Stop" => tab.click("Stop")
     "escape" => tab.press("escape")
-    "fountain" => click_at(tab, south)
+    "fountain" => toggle_fountain(tab, south)
     "name" => tab.type("Name", "x")
     else => tab.type("Start", "Five darts")
   }
@@ -201,7 +177,7 @@ test "the search for a par can be stopped, and is dropped if the design changes"
 
 test "after Stop, Enter starts the search again" {
   tab = designer()
-  click_at(tab, north)
+  toggle_fountain(tab, north)
   tab.click("Done")
   tab.press_in("Stop", "enter")
   wait(1s)
@@ -211,10 +187,10 @@ test "after Stop, Enter starts the search again" {
 }
 
 test "Cancel leaves everything as it was, even during a search" {
-  tab = reading.resume("star", atlas.courtyards[1].route[..1])
+  tab = resume("star", atlas.courtyards[1].route[..1])
   before = (tab.screen(), saved(tab))
   open_designer(tab)
-  click_at(tab, north)
+  toggle_fountain(tab, north)
   if each(true, false) {
     tab.click("Done")
     tab.click("Cancel")
@@ -229,10 +205,9 @@ test "Cancel leaves everything as it was, even during a search" {
 test "making one that I have just opens mine, with no search" {
   tab = opened("/?walls=gate&start=kites&fountains=5.0.0.0&name=First")
   follow_hints(tab, 1)
-  tab.click(css(".current"))
-  tab.click(css(".plan:nth-child(2)"))
+  go_to(tab, "Star Court")
   open_designer(tab)
-  click_at(tab, north)
+  toggle_fountain(tab, north)
   tab.click("Done")
   expect title(tab) == "First Par 1" and results(tab)[9..] == ["Par 1, won in 1 ★"]
 }
@@ -243,7 +218,10 @@ test "the designer fits a window of any shape, and its board stays still" {
   tab = designer()
   tab.resize(width, height)
   board = tab.bounding_box(css("#sketch"))
-  for heading in 0..8 { click_at(tab, point.short_step(heading).scaled(2).spot()) }
+  for heading in 0..8 {
+    toggle_fountain(tab, point.short_step(heading).scaled(2).spot())
+  }
+
   expect tab.bounding_box(css("#sketch")) == board and min(board.width, board.height) > 250.0
 
   parts = tab.bounding_boxes(css("dialog :is(button, select, input, .verdict, #sketch)"))

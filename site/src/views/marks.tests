@@ -1,15 +1,16 @@
 import json
 import test_tabs { BrowserTab, css, open_tab, wait }
 import ../geometry/point { Point, Spot }
-import ../mine { opened }
-import ../reading { inside, lay_by_mouse, point_to, remark, resume, scores, tiles_drawn }
-import ../rules/game { first_choice, second_choice, way_to_a_dead_end, way_to_run_out }
 import ../rules/atlas
 import ../rules/design { Design, Puzzle, Walls }
+import ../rules/game { first_choice, second_choice, way_to_a_dead_end, way_to_run_out }
 import ../rules/progress { Progress }
 import ../rules/session { Session }
 import ../rules/tile { Shape }
-import ./drawing
+import ../testing/input { inside, point_to }
+import ../testing/reading { remark, tiles_drawn }
+import ../testing/steps { lay_by_mouse, opened }
+import ../testing/stored { resume, saved_game }
 
 with test_tabs
 
@@ -65,7 +66,7 @@ test "each place where the held shape fits is marked" {
   tab.click("Dart")
   expect tab.count(css(".place")) == 5
 
-  tab.store(:local, "progress", reading.saved_game("gate", [first_choice]))
+  tab.store(:local, "progress", saved_game("gate", [first_choice]))
   paving = Session(atlas.courtyards[0], [first_choice]).game.paving
   for (button, shape) in [("Dart", Shape.dart), ("Kite", Shape.kite)] {
     tab.click(button)

@@ -1,9 +1,11 @@
 import json
 import test_tabs { css, open_tab, wait }
 import ../geometry/point { Point }
-import ../reading { follow_hints, lay_by_mouse, remark, results, resume, scores, tiles_drawn }
 import ../rules/game { first_choice, second_choice }
 import ../rules/tile { Tile }
+import ../testing/reading { remark, results, scores, tiles_drawn }
+import ../testing/steps { follow_hints, go_to, lay_by_mouse }
+import ../testing/stored { resume }
 
 with test_tabs
 
@@ -26,15 +28,13 @@ test "each courtyard keeps its paving through a reload, and it can still be undo
   tab.click("Lay it")
 
   // This leaves while the rush is still being shown.
-  tab.click(css(".current"))
-  tab.click(css(".plan:nth-child(2)"))
+  go_to(tab, "Star Court")
   wait(4s)
   expect scores(tab) == ["4 of 4", "0 of 4", "5"]
 
   tab.reload()
   expect tab.texts(css(".current")) == ["Star Court Par 3"]
-  tab.click(css(".current"))
-  tab.click(css(".plan:nth-child(1)"))
+  go_to(tab, "Garden Gate")
   expect scores(tab) == ["3 of 4", "1 of 2", "27"]
   tab.click("Undo")
   expect tiles_drawn(tab) == 5

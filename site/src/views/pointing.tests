@@ -2,14 +2,14 @@
 import random
 import test_tabs { BrowserTab, css, wait }
 import ../geometry/point { Point, Spot }
-import ../reading {
-  board, open_phone, pixel_of, point_to, remark, resume, saved_game, tiles_drawn, touch,
-}
 import ../rules/atlas
 import ../rules/game { first_choice, second_choice }
 import ../rules/hand { rim_of_dot }
 import ../rules/session { Session }
 import ../rules/tile { Shape, Tile }
+import ../testing/input { board, click, open_phone, pixel_of, point_to, tap_at }
+import ../testing/reading { remark, tiles_drawn }
+import ../testing/stored { resume, saved_game }
 import ./drawing
 
 with test_tabs
@@ -24,11 +24,6 @@ fn garden_gate(choices: [Tile]) -> BrowserTab {
 fn is_holding(tab: BrowserTab, tile: Tile) -> Bool {
   path = tab.attribute(css(".foreseen"), "d") else panic("there's no forecast")
   path.starts_with(drawing.outlines([tile]))
-}
-
-fn click(tab: BrowserTab) {
-  tab.pointer_down()
-  tab.pointer_up()
 }
 
 test "a slow mouse that passes through one dart's dot holds and lays the next one's" {
@@ -143,8 +138,7 @@ test "a tap at the edge of any dart's dot holds its tile" {
   tab.tap("Dart")
   heading = 2 * each(0..5)
   for tile in Session(atlas.courtyards[0], [first_choice]).game.paving.places(:dart) {
-    touch(tab, rim_of_dot(tile, heading))
-    tab.finger_up()
+    tap_at(tab, rim_of_dot(tile, heading))
     expect is_holding(tab, tile)
   }
 }

@@ -2,14 +2,14 @@
 import random
 import test_tabs { BoundingBox, BrowserTab, css, open_tab }
 import ../geometry/point { Spot }
-import ../reading {
-  ask_for_hint, click_at, inside, is_on_the_board, open_phone, point_to, remark, resume, saved_game,
-  scores, tiles_drawn, touch,
-}
-import ../rules/game { way_to_a_dead_end, way_to_pave_the_plaza, way_to_run_out }
 import ../rules/atlas
+import ../rules/game { way_to_a_dead_end, way_to_pave_the_plaza, way_to_run_out }
 import ../rules/session { Session }
 import ../rules/tile { Tile }
+import ../testing/input { board, click_at, inside, open_phone, point_to, tap_at }
+import ../testing/reading { is_on_the_board, remark, scores, tiles_drawn }
+import ../testing/steps { ask_for_hint }
+import ../testing/stored { resume, saved_game }
 import ./drawing
 
 with test_tabs
@@ -57,8 +57,7 @@ test "on a phone, a tap gives the same note, and leaves every button on the scre
   tab = open_phone()
   tab.resize(360, 700)
   tab.store(:local, "progress", saved_game("gate", way_to_run_out))
-  touch(tab, inside(way_to_run_out[1]))
-  tab.finger_up()
+  tap_at(tab, inside(way_to_run_out[1]))
   expect remark(tab) == ["Out of choices", "This dart was your choice 2", "It forced 26 tiles."]
   expect has_every_button_in_view(tab, 360, 700)
 }
@@ -146,12 +145,7 @@ test "after a loss, a mouse and a finger get the answers that the keys do" {
   tab.reload()
   tiles = Session(atlas.find(loss.id) else panic("it's there"), loss.choices).game.paving.tiles
   for at in 0..tiles.size by 11 {
-    if is_finger {
-      touch(tab, inside(tiles[at]))
-      tab.finger_up()
-    } else {
-      point_to(tab, inside(tiles[at]))
-    }
+    if is_finger { tap_at(tab, inside(tiles[at])) } else { point_to(tab, inside(tiles[at])) }
 
     pointed_out = answer(tab)
     expect pointed_out[0] == drawing.outlines([tiles[at]])
@@ -174,7 +168,7 @@ test "whatever is pointed at or asked, a lost game says so, and stays as it is" 
     match dice.below(8) {
       0 => point_to(tab, spot)
       1 => click_at(tab, spot)
-      2 => tab.right_click(reading.board())
+      2 => tab.right_click(board())
       3 => tab.hover(css("h1"))
       else => tab.press(keys[dice.below(keys.size)])
     }
@@ -185,7 +179,7 @@ test "whatever is pointed at or asked, a lost game says so, and stays as it is" 
 }
 
 fn layout(tab: BrowserTab) -> List<BoundingBox> {
-  [reading.board(), "Undo"].map(part => tab.bounding_box(part))
+  [board(), "Undo"].map(part => tab.bounding_box(part))
 }
 
 test "in a window of any shape, a loss and its notes can be read, and nothing moves for them" {

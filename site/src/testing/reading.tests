@@ -1,0 +1,37 @@
+// Helpers that read the page back.
+import test_tabs { BrowserTab, css }
+
+pub fn scores(tab: BrowserTab) -> List<Text> { tab.texts(css("main > dl dd")) }
+pub fn remark(tab: BrowserTab) -> List<Text> { tab.texts(css(".remark p")) }
+pub fn verdict(tab: BrowserTab) -> List<Text> { tab.texts(css(".verdict p")) }
+pub fn tiles_drawn(tab: BrowserTab) -> Int { tab.count(css(".tile")) }
+
+// This counts the outline under the held tile too.
+pub fn tiles_foreseen(tab: BrowserTab) -> Int {
+  path = tab.attribute(css(".foreseen"), "d") else panic("there's no forecast")
+  path.bytes.count(letter => letter == 'M')
+}
+
+pub fn title(tab: BrowserTab) -> Text { tab.texts(css(".current")).join("") }
+
+// What the list says under each courtyard's name.
+pub fn results(tab: BrowserTab) -> List<Text> {
+  tab.click(css(".current"))
+  found = tab.texts(css(".plan small"))
+  tab.click("Close")
+  found
+}
+
+// The name and result of each courtyard after the nine, as in "Well Par 1".
+pub fn listed(tab: BrowserTab) -> List<Text> {
+  tab.click(css(".current"))
+  found = tab.texts(css(".mine .plan :is(strong, small)")).chunks(2).map(it => it.join(" "))
+  tab.click("Close")
+  found
+}
+
+pub fn is_on_the_board(tab: BrowserTab, mark: Str) -> Bool {
+  (ground, box) = (tab.bounding_box(css("#board")), tab.bounding_box(css(mark)))
+  ground.x <= box.x <= ground.x + ground.width - box.width
+    and ground.y <= box.y <= ground.y + ground.height - box.height
+}
