@@ -2,7 +2,7 @@ import test_tabs { BrowserTab, css, open_tab, wait }
 import ./rules/atlas
 import ./rules/game { way_to_pave_the_plaza, way_to_run_out }
 import ./testing/input { board }
-import ./testing/reading { remark, scores, tiles_drawn, tiles_foreseen }
+import ./testing/reading { remark, result_of, scores, tiles_drawn, tiles_foreseen }
 import ./testing/steps { ask_for_hint }
 import ./testing/stored { resume }
 
@@ -53,7 +53,7 @@ test "undo takes back a choice with all that it forced, and redo lays them again
 }
 
 test "starting over undoes every choice, and a new one leaves nothing to redo" {
-  tab = resume("great", atlas.courtyards[4].route[..3])
+  tab = resume("great", atlas.great_court.route[..3])
   tab.set_reduced_motion(true)
   tab.click("Start over")
   expect tiles_drawn(tab) == 5 and tab.is_disabled("Undo")
@@ -73,8 +73,7 @@ test "a win that's only previewed is no best result" {
   lay_after(tab, ["Hint"])
   tab.click("Hint")
   expect remark(tab)[1] == "That would set every fountain flowing."
-  tab.click(css(".current"))
-  expect tab.texts(css(".plan small"))[0] == "Par 2"
+  expect result_of(tab, "Garden Gate") == "Par 2"
 }
 
 test "a tile is laid the way that it was turned" {
@@ -136,8 +135,7 @@ test "a win that's over par earns no star" {
   lay_after(tab, ["Dart", "Dart", "Dart"])
   expect remark(tab)[1] == "You used 3 choices. Do it in 2 to earn a star."
   expect (tab.count(css(".prize")), tab.count(css(".prize.earned"))) == (1, 0)
-  tab.click(css(".current"))
-  expect tab.texts(css(".plan small"))[0] == "Par 2, won in 3"
+  expect result_of(tab, "Garden Gate") == "Par 2, won in 3"
 }
 
 test "when the choices run out, a hint says how far to go back" {

@@ -63,7 +63,7 @@ fn outlines_after(tab: BrowserTab, key: Str, presses: Int, mark: Str) -> Set<Tex
 
 test "the keys reach all that a pointer can: each laid tile, and each place for a new one" {
   set_time_limit(120s)
-  courtyard = atlas.courtyards[0]
+  courtyard = atlas.garden_gate
   choices = courtyard.route[..each(0, 1, 2)]
   game = Session(courtyard, choices).game
   tab = resume(courtyard.id, choices)
@@ -107,7 +107,7 @@ test "Enter opens the help and chooses a courtyard without laying a tile" {
   expect tab.is_visible("Hold a dart") and tiles_drawn(tab) == 5
 
   tab.press("escape")
-  for target in [css(".current"), css(".plan:nth-child(2)")] {
+  for target in [css(".current"), css(".plan", showing: "Star Court")] {
     tab_to(tab, target)
     tab.press("enter")
   }

@@ -3,7 +3,7 @@ import ./geometry/point { Point }
 import ./rules/game { first_choice, second_choice }
 import ./rules/tile { Tile }
 import ./testing/input { open_phone }
-import ./testing/reading { remark, results, scores, tiles_drawn, title }
+import ./testing/reading { remark, result_of, results, scores, tiles_drawn, title }
 import ./testing/steps {
   ask_for_hint, copied_link, follow, follow_hints, go_to, lay_by_mouse, opened, remove, two_wells,
 }
@@ -20,7 +20,8 @@ test "a link adds its courtyard once, and leaves Garden Gate's game alone" {
 
   for tile in [first_choice, second_choice] { lay_by_mouse(tab, tile) }
   expect remark(tab)[0] == "Every fountain is flowing" and tiles_drawn(tab) == 104
-  expect results(tab)[0] == "Par 2" and results(tab)[8..] == ["Free play", "Par 2, won in 2 ★"]
+  expect result_of(tab, "Garden Gate") == "Par 2"
+    and results(tab)[8..] == ["Free play", "Par 2, won in 2 ★"]
 
   go_to(tab, "Garden Gate")
   tab.reload()

@@ -19,7 +19,7 @@ import ./searches { find_hint }
 
 pub live progress = saves.progress
 
-pub var courtyard = saves.current() else atlas.courtyards[0]
+pub var courtyard = saves.current() else atlas.garden_gate
 
 // This is what was saved for the courtyard when this tab last read it or wrote it.
 var seen = @progress.trail_in(@courtyard.id)
@@ -102,7 +102,7 @@ pub fn remove(id: Str) {
 fn open_saved(id: Str) {
   found = saves.find(id)
   is_replaced = found != @courtyard
-  @courtyard = found else atlas.courtyards[0]
+  @courtyard = found else atlas.garden_gate
   @seen = @progress.trail_in(@courtyard.id)
   @session = Session.resume(@courtyard, @seen)
   paving_changed()

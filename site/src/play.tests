@@ -8,7 +8,7 @@ import ./testing/stored { resume, saved_game }
 with test_tabs
 
 test "after Start over, Redo outlasts a reload and a look at another courtyard" {
-  tab = resume("gate", atlas.courtyards[0].route)
+  tab = resume("gate", atlas.garden_gate.route)
   tab.click("Start over")
   if each(true, false) {
     tab.reload()
@@ -26,7 +26,7 @@ test "after Start over, Redo outlasts a reload and a look at another courtyard" 
 
 test "a move in a tab that was left open doesn't erase what was played in another" {
   set_time_limit(120s)
-  idle = resume("star", atlas.courtyards[1].route[..1])
+  idle = resume("star", atlas.star_court.route[..1])
   busy = open_tab("/")
   for _ in 0..2 {
     busy.click("Hint")
@@ -43,7 +43,7 @@ test "a move in a tab that was left open doesn't erase what was played in anothe
 }
 
 test "nor does one in a tab that was asleep, which catches up instead" {
-  route = atlas.courtyards[1].route
+  route = atlas.star_court.route
   tab = resume("star", route[..1])
   tab.store(:local, "progress", saved_game("star", route), is_heard: false)
   tab.click(each("Undo", "Start over", "Lay it"))
@@ -65,7 +65,7 @@ test "play in one courtyard leaves a tab that's in another as it was" {
 
 test "a tab that slept through play in another courtyard keeps its move, and that play too" {
   tab = open_tab("/")
-  tab.store(:local, "progress", saved_game("star", atlas.courtyards[1].route), is_heard: false)
+  tab.store(:local, "progress", saved_game("star", atlas.star_court.route), is_heard: false)
   tab.click("Lay it")
   wait(3s)
   expect tiles_drawn(tab) == 27

@@ -84,7 +84,7 @@ test "par is the fewest choices that can win, in every courtyard that has a foun
 }
 
 test "as The Clover's advice says, one choice on its route spills into every leaf" {
-  courtyard = courtyards[2]
+  courtyard = the_clover
   var game = Game(courtyard)
   for tile in courtyard.route { expect game.choose(tile) }
 

@@ -97,7 +97,7 @@ test "if they're out of step, they leave dead ends on the far side" {
 }
 
 test "the model finds the dead end that other tests use" {
-  courtyard = atlas.courtyards[3]
+  courtyard = atlas.twin_courts
   var paving = courtyard.first_paving()
   for tile in way_to_a_dead_end { expect paving.place(tile) }
   expect paving.dead_ends().size == 1

@@ -117,7 +117,7 @@ test "a design gets its par, and an allowance of one more, if four choices can w
 }
 
 test "one that takes five choices has no par, and nor has one with a fault" {
-  fountains = atlas.courtyards[7].fountains.filter_map(it => Center.of(it))
+  fountains = atlas.the_cloister.fountains.filter_map(it => Center.of(it))
   expect solve(Design { walls: :cloister, start: :kite, fountains }) is none
   expect solve(in_the_gate([Point(6, 0, 0, 0)])) is none
 }

@@ -22,7 +22,7 @@ pub const way_to_run_out: List<Tile> = [
 ]
 
 pub fn way_to_pave_the_plaza() -> List<Tile> {
-  var game = Game(atlas.courtyards[8])
+  var game = Game(atlas.open_plaza)
   while game.outcome() == :playing {
     tile = game.paving.places(:kite).first_where(it => game.after(it)?.outcome() != :dead_end)
     expect game.choose(tile else game.paving.places(:dart)[0])
@@ -89,7 +89,7 @@ test "with no fountains and no limit, play goes on until it's paved or stuck" (p
 }
 
 test "a dead end doesn't win, even with every fountain reached" {
-  var game = Game(Courtyard { ..atlas.courtyards[3], fountains: [Point(2, 0, 5, -1)] })
+  var game = Game(Courtyard { ..atlas.twin_courts, fountains: [Point(2, 0, 5, -1)] })
   for tile in way_to_a_dead_end { expect game.choose(tile) }
   expect game.reached() == 1 and game.outcome() == :dead_end
 }

@@ -1,4 +1,4 @@
-import ./atlas
+import ./atlas { garden_gate, kite_yard, star_court, the_clover, twin_courts }
 import ./slow_search { fewest_choices_to_win }
 
 test "following the hints wins in par" {
@@ -12,7 +12,7 @@ test "following the hints wins in par" {
 }
 
 test "another choice that forces the same paving is still on the route" {
-  courtyard = atlas.courtyards[1]
+  courtyard = star_court
   start = Game(courtyard).after(courtyard.route[0]) else panic("it's legal")
   wanted = start.after(courtyard.route[1]) else panic("it's legal")
   others =
@@ -71,7 +71,8 @@ test "from any game that isn't won, the hints earn the star, and undo only what 
   set_time_limit(120s)
 
   // The slow search takes too long for many games in the other three, whose par is higher.
-  courtyard = atlas.courtyards[[0, 1, 2, 3, 5][Int(number) % 5]]
+  easiest = [garden_gate, star_court, the_clover, twin_courts, kite_yard]
+  courtyard = easiest[Int(number) % 5]
   var session = Session(courtyard, [])
   for pick in picks[..Int(number) / 5 % 6] {
     places = session.game.paving.places(:kite) + session.game.paving.places(:dart)

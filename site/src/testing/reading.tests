@@ -22,6 +22,14 @@ pub fn results(tab: BrowserTab) -> List<Text> {
   found
 }
 
+// What the list says under this courtyard's name.
+pub fn result_of(tab: BrowserTab, name: Str) -> Text {
+  tab.click(css(".current"))
+  (names, found) = (tab.texts(css(".plan strong")), tab.texts(css(".plan small")))
+  tab.click("Close")
+  found[names.find(name) else panic("it isn't listed")]
+}
+
 // The name and result of each courtyard after the nine, as in "Well Par 1".
 pub fn listed(tab: BrowserTab) -> List<Text> {
   tab.click(css(".current"))

@@ -133,7 +133,7 @@ test "in any courtyard, it takes two taps on the held tile to lay it" {
 }
 
 test "on a zoomed board, a hint's tile is brought into view" {
-  tab = resume("great", atlas.courtyards[4].route[..2])
+  tab = resume("great", atlas.great_court.route[..2])
   tab.set_reduced_motion(true)
   tab.click("Zoom in")
   tab.click("Zoom in")
@@ -144,7 +144,7 @@ test "on a zoomed board, a hint's tile is brought into view" {
 test "whatever a key picks out is in view, at any zoom and in a window of any shape" {
   set_time_limit(120s)
   (width, height, zooms) = each((1280, 800, 1), (1280, 800, 2), (720, 1100, 2), (1000, 400, 2))
-  tab = resume("twins", atlas.courtyards[3].route[..1])
+  tab = resume("twins", atlas.twin_courts.route[..1])
   tab.set_reduced_motion(true)
   tab.resize(width, height)
   for _ in 0..zooms { tab.click("Zoom in") }

@@ -187,7 +187,7 @@ test "after Stop, Enter starts the search again" {
 }
 
 test "Cancel leaves everything as it was, even during a search" {
-  tab = resume("star", atlas.courtyards[1].route[..1])
+  tab = resume("star", atlas.star_court.route[..1])
   before = (tab.screen(), saved(tab))
   open_designer(tab)
   toggle_fountain(tab, north)

@@ -67,7 +67,7 @@ test "each place where the held shape fits is marked" {
   expect tab.count(css(".place")) == 5
 
   tab.store(:local, "progress", saved_game("gate", [first_choice]))
-  paving = Session(atlas.courtyards[0], [first_choice]).game.paving
+  paving = Session(atlas.garden_gate, [first_choice]).game.paving
   for (button, shape) in [("Dart", Shape.dart), ("Kite", Shape.kite)] {
     tab.click(button)
     expect tab.count(css(".place")) == paving.places(shape).size
@@ -125,7 +125,7 @@ test "all five first darts were there at the start, and they forced ten kites" {
 
 test "once Garden Gate is won, pointing at each of its first five says so too" {
   tab = resume("gate", [first_choice, second_choice])
-  for tile in atlas.courtyards[0].first_tiles {
+  for tile in atlas.garden_gate.first_tiles {
     point_to(tab, inside(tile))
     expect remark(tab)[0] == "This kite was here at the start"
     expect tab.count(css(".rival, .blocker")) == 0

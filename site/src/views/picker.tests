@@ -3,7 +3,7 @@ import test_tabs { css, open_tab, wait }
 import ../geometry/point { Point }
 import ../rules/game { first_choice, second_choice }
 import ../rules/tile { Tile }
-import ../testing/reading { remark, results, scores, tiles_drawn }
+import ../testing/reading { remark, result_of, results, scores, tiles_drawn }
 import ../testing/steps { follow_hints, go_to, lay_by_mouse }
 import ../testing/stored { resume }
 
@@ -67,13 +67,13 @@ test "a second tab doesn't erase a star that the first has earned" {
   first.click("Hint")
   first.click("Lay it")
   second.click("Undo")
-  expect results(second)[0] == "Par 2, won in 2 ★"
+  expect result_of(second, "Garden Gate") == "Par 2, won in 2 ★"
 }
 
 test "a double click on a plan opens its courtyard, and lays nothing there" {
   tab = open_tab("/")
   tab.click(css(".current"))
-  tab.double_click(css(".plan:nth-child(3)"))
+  tab.double_click(css(".plan", showing: "The Clover"))
   expect scores(tab) == ["5 of 5", "0 of 5", "5"] and tab.is_disabled("Undo")
 }
 
@@ -127,9 +127,9 @@ test "a win in 4 from when that was The Clover's par is kept, but has no star" {
   expect remark(tab)
     == ["Every fountain is flowing", "You used 4 choices. Do it in 3 to earn a star."]
   expect tiles_drawn(tab) == 365 and tab.count(css(".prize.earned")) == 0
-  expect results(tab)[2] == "Par 3, won in 4"
+  expect result_of(tab, "The Clover") == "Par 3, won in 4"
 
   tab.click("Start over")
   follow_hints(tab, 3)
-  expect results(tab)[2] == "Par 3, won in 3 ★"
+  expect result_of(tab, "The Clover") == "Par 3, won in 3 ★"
 }

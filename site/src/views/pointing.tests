@@ -46,7 +46,7 @@ test "a slow mouse that passes through one dart's dot holds and lays the next on
 test "a nudge leaves the tile where a key put it, and any other dot takes it" {
   set_time_limit(120s)
   tab = garden_gate([])
-  places = atlas.courtyards[0].first_paving().places(:kite)
+  places = atlas.garden_gate.first_paving().places(:kite)
   for other in places.filter(it => it != first_choice) {
     (x, y) = pixel_of(tab, first_choice.middle())
     tab.point_at(board(), x, y)
@@ -112,7 +112,7 @@ test "however the mouse comes to be in a dot, it holds that dot's tile, and a cl
   set_time_limit(120s)
   way = Way.all[each(0..Way.all.size)]
   var dice = random.new(Int(way))
-  paving = Session(atlas.courtyards[0], [first_choice]).game.paving
+  paving = Session(atlas.garden_gate, [first_choice]).game.paving
   places = (paving.places(:kite) + paving.places(:dart)).filter(
     tile => tile.middle().distance_to(Spot { x: 0.0, y: 0.0 }) < 6.0
   )
@@ -137,7 +137,7 @@ test "a tap at the edge of any dart's dot holds its tile" {
   tab.store(:local, "progress", saved_game("gate", [first_choice]))
   tab.tap("Dart")
   heading = 2 * each(0..5)
-  for tile in Session(atlas.courtyards[0], [first_choice]).game.paving.places(:dart) {
+  for tile in Session(atlas.garden_gate, [first_choice]).game.paving.places(:dart) {
     tap_at(tab, rim_of_dot(tile, heading))
     expect is_holding(tab, tile)
   }
@@ -147,7 +147,7 @@ test "a note is about the tile under a slow mouse, at any zoom" {
   set_time_limit(120s)
   tab = garden_gate([first_choice, second_choice])
   for _ in 0..each(0, 2) { tab.click("Zoom in") }
-  tiles = Session(atlas.courtyards[0], [first_choice, second_choice]).game.paving.tiles
+  tiles = Session(atlas.garden_gate, [first_choice, second_choice]).game.paving.tiles
   (start, end) = (Spot { x: -0.7, y: -0.13 }, Spot { x: 0.7, y: -0.41 })
   for step in 0..=60 {
     spot = start + (end - start) * (F64(step) / 60.0)

@@ -127,7 +127,7 @@ test "in a lost game, a first tile's note doesn't invite the player to add to th
 test "nor does a first tile's note invite play in a game that's won, or paved from wall to wall" {
   set_time_limit(120s)
   is_won = each(true, false)
-  courtyard = atlas.courtyards[if is_won { 0 } else { 8 }]
+  courtyard = if is_won { atlas.garden_gate } else { atlas.open_plaza }
   tab = resume(courtyard.id, if is_won { courtyard.route } else { way_to_pave_the_plaza() })
   expect remark(tab)[0]
     == if is_won { "Every fountain is flowing" } else { "Paved from wall to wall" }
