@@ -1,7 +1,7 @@
 #!/usr/bin/env python3
 """Reads the buttons with high-contrast colors, which a page test can't turn on."""
-import json
 from support.chromium import run
+from support.saves import GATE_ROUTE, puzzle, resume
 
 # Takes a picture of the window, and gives the page `shades(box)`, the luminances that are in a box.
 SEE = """(async picture => {
@@ -91,11 +91,7 @@ def expect_all_to_be_read(tab, screen):
 
 def every_button_on_every_screen_can_be_read(tab):
     tab.resize(1280, 1100)
-    design = {"walls": "twins", "start": "dart", "fountains": [{"a": -1, "c": -2}], "name": "Mine"}
-    route = [{"shape": "kite", "center": {"a": 1, "b": 1, "d": -1}, "heading": 4},
-             {"shape": "dart", "center": {"a": 4, "b": -1, "c": 3, "d": -3}, "heading": 9}]
-    saved = {"choices": {"gate": route}, "fewest_to_win": {"gate": 2},
-             "mine": {"mine/1": {"design": design, "route": route}}}
+    mine = {"mine/1": puzzle("Mine", "twins", "dart", [(-1, 0, -2, 0)], GATE_ROUTE)}
     screens = {
         "a win": [],
         "a game": [".history button"],
@@ -108,8 +104,7 @@ def every_button_on_every_screen_can_be_read(tab):
     for scheme in ["light", "dark"]:
         use_high_contrast(tab, scheme)
         for screen, buttons in screens.items():
-            tab.ask(f"localStorage.setItem('progress', '{json.dumps(saved)}')")
-            tab.reload()
+            resume(tab, choices={"gate": GATE_ROUTE}, fewest_to_win={"gate": 2}, mine=mine)
             for button in buttons:
                 tab.ask(f"document.querySelector('{button}').click()")
             expect_all_to_be_read(tab, f"{screen}, {scheme}")

@@ -1,24 +1,21 @@
 #!/usr/bin/env python3
 """Links in tabs that really run side by side, as a page test's don't."""
-import contextlib, json, os
+import contextlib, os
 from support.chromium import run
+from support.saves import FIRST_CHOICE, GATE_ROUTE, puzzle, resume
 
 TRIES = int(os.environ.get("TRIES", 3))  # slow/many_links.sh makes more.
 FOUNTAINS = {"L0": "5.0.0.0", "L1": "-5.0.0.0", "L2": "0.5.0.0", "L3": "0.-5.0.0"}
 
-KITE = {"shape": "kite", "center": {"a": 1, "b": 1, "c": 0, "d": -1}, "heading": 4}
-DART = {"shape": "dart", "center": {"a": 4, "b": -1, "c": 3, "d": -3}, "heading": 9}
 WELLS = "mine/3f1c0a52-7b1e-4c57-9d0a-6e2b8f4a91c3"
 
 # Two Wells is won, and Garden Gate has one kite.
 EARLIER_SAVE = {
     "current": "gate",
-    "choices": {WELLS: [KITE, DART], "gate": [KITE]},
+    "choices": {WELLS: GATE_ROUTE, "gate": [FIRST_CHOICE]},
     "undone": {WELLS: [], "gate": []},
     "fewest_to_win": {WELLS: 2},
-    "mine": {WELLS: {"route": [KITE, DART], "design": {
-        "walls": "gate", "start": "kite", "name": "Two Wells",
-        "fountains": [{"a": 1, "b": 0, "c": 4, "d": 1}, {"a": -1, "b": 0, "c": -4, "d": -1}]}}},
+    "mine": {WELLS: puzzle("Two Wells", "gate", "kite", [(1, 0, 4, 1), (-1, 0, -4, -1)], GATE_ROUTE)},
 }
 
 
@@ -64,7 +61,7 @@ def four_links_add_four_courtyards(first):
 
 
 def five_links_leave_an_earlier_save_as_it_was_and_one_can_be_removed(first):
-    first.ask(f"localStorage.setItem('progress', '{json.dumps(EARLIER_SAVE)}')")
+    resume(first, **EARLIER_SAVE)
     names, wells = ["L0", "L0", "L1", "L2", "L3"], "Two Wells Par 2, won in 2 ★"
     titles = [f"{name} Par 1" for name in names]
     with opened_together(first, names) as tabs:

@@ -1,7 +1,7 @@
 #!/usr/bin/env python3
 """Presses that a page test can't make: a pen's, a swipe, a wheel's, and a mouse that slips."""
-import json
 from support.chromium import run
+from support.saves import FIRST_CHOICE, dart, kite, resume
 
 
 def a_pen_that_cannot_hover_aims_first_and_then_lays(tab):
@@ -19,12 +19,8 @@ def a_pen_that_hovers_lays_at_one_tap(tab):
 
 
 def a_pen_asks_why_after_a_loss(tab):
-    choices = [{"shape": shape, "center": dict(zip("abcd", center)), "heading": heading}
-               for shape, center, heading in [
-                   ("kite", (1, 1, 0, -1), 4), ("dart", (-1, 0, -1, 1), 0),
-                   ("kite", (4, -1, 3, -3), 2), ("kite", (-1, -2, -2, -3), 5)]]
-    tab.ask(f"localStorage.setItem('progress', '{json.dumps({'choices': {'gate': choices}})}')")
-    tab.reload()
+    resume(tab, choices={"gate": [
+        FIRST_CHOICE, dart((-1, 0, -1, 1), 0), kite((4, -1, 3, -3), 2), kite((-1, -2, -2, -3), 5)]})
     tab.press(*tab.middle_of(".choice + .choice"), kind="pen")
     assert tab.remark()[:2] == ["Out of choices", "This dart was your choice 2"], tab.remark()
     tab.pointer("mouseMoved", *tab.middle_of(".choice"), pointerType="pen")

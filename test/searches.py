@@ -2,6 +2,7 @@
 """What a page test fakes: long searches in a real worker, and a worker or a clipboard that fails."""
 import json, time
 from support.chromium import run
+from support.saves import kite, resume
 
 # This takes eight fountains, the largest walls and all four choices.
 HARDEST = ("?walls=plaza&start=kites&fountains=14.0.0.0_0.14.0.0_0.0.14.0_0.0.0.14"
@@ -47,9 +48,7 @@ def the_largest_game_outlasts_an_edit(tab):
     follow(tab, HARDEST)
     frames_while_searching(tab)
     [arrival] = arrivals(tab)
-    saved = {"choices": {f"mine/{arrival['unique']}": arrival["puzzle"]["route"]}}
-    tab.ask(f"localStorage.setItem('progress', '{json.dumps(saved)}')")
-    tab.reload()
+    resume(tab, choices={f"mine/{arrival['unique']}": arrival["puzzle"]["route"]})
 
     press_edit(tab)
     tab.press(*tab.middle_of(".placed path"))
@@ -76,11 +75,8 @@ def a_search_that_is_stopped_adds_nothing_and_the_next_one_works(tab):
 
 
 def a_hint_searches_back_through_the_longest_par(tab):
-    choices = [{"shape": "kite", "center": dict(zip("abcd", center)), "heading": heading}
-               for center, heading in [((-8, -1, 2, -1), 6), ((-11, 0, -2, 1), 0), ((-7, 1, 4, -1), 5)]]
-    saved = {"current": "cloister", "choices": {"cloister": choices}}
-    tab.ask(f"localStorage.setItem('progress', '{json.dumps(saved)}')")
-    tab.reload()
+    resume(tab, current="cloister", choices={"cloister": [
+        kite((-8, -1, 2, -1), 6), kite((-11, 0, -2, 1), 0), kite((-7, 1, 4, -1), 5)]})
     tab.press(*tab.middle_of(".history button:last-child"))
     frames_while_searching(tab)
     assert tab.remark()[:2] == ["A dead end", "Par can't be made from here"], tab.remark()
