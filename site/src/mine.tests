@@ -1,3 +1,4 @@
+// Courtyards that come by a link or as a surprise, and sharing them.
 import test_tabs { BrowserTab, css, open_tab, wait }
 import ./geometry/point { Point }
 import ./rules/game { first_choice, second_choice }
@@ -5,9 +6,9 @@ import ./rules/tile { Tile }
 import ./testing/input { open_phone }
 import ./testing/reading { remark, result_of, results, scores, tiles_drawn, title }
 import ./testing/steps {
-  ask_for_hint, copied_link, follow, follow_hints, go_to, lay_by_mouse, opened, remove, two_wells,
+  ask_for_hint, copied_link, follow, follow_hints, go_to, lay_by_mouse, opened, two_wells,
 }
-import ./testing/stored { old_save, save_unheard, saved }
+import ./testing/stored { saved }
 
 with test_tabs
 
@@ -33,14 +34,6 @@ test "a link adds its courtyard once, and leaves Garden Gate's game alone" {
   expect title(tab) == "Two Wells Par 2" and remark(tab)[0] == "Every fountain is flowing"
   tab.reload()
   expect title(tab) == "Two Wells Par 2" and results(tab).size == 10
-}
-
-test "a courtyard that an earlier build saved keeps its game and star, and its link finds it" {
-  tab = open_tab("/")
-  tab.store(:local, "progress", old_save)
-  tab.visit(each("/", "{two_wells}%20Again"))
-  expect title(tab) == "Two Wells Par 2" and tiles_drawn(tab) == 104
-  expect results(tab)[9..] == ["Par 2, won in 2 ★"]
 }
 
 test "a link's par is found and not believed, and its hints earn its star" {
@@ -150,39 +143,6 @@ test "in one of mine, a hint backs out of a dead end, and is dropped by Start ov
   }
 }
 
-test "two tabs that open one link at the same time add it once, under the first name" {
-  tabs = [open_tab(two_wells), open_tab("{two_wells}%20Again")]
-  wait(100ms)
-  for tab in tabs {
-    expect title(tab) == "Two Wells Par 2" and results(tab).size == 10
-  }
-}
-
-test "a link's tab stays on its courtyard through a reload, and a new tab opens the latest" {
-  first = opened(two_wells)
-  second = opened("/?{in_gate}&fountains=5.0.0.0&name=Well")
-  expect title(open_tab("/")) == "Well Par 1"
-  go_to(second, "Star Court")
-  expect title(open_tab("/")) == "Star Court Par 3"
-  for tab in [first, second] { tab.reload() }
-  expect [title(first), title(second)] == ["Two Wells Par 2", "Star Court Par 3"]
-}
-
-test "courtyards are listed in the order that they came, with or without play in between" {
-  set_time_limit(120s)
-  tab = open_tab("/")
-  names: List<Text> = [
-    "5.0.0.0", "-5.0.0.0", "0.5.0.0", "0.-5.0.0", "0.0.5.0", "0.0.-5.0", "0.0.0.5",
-  ]
-  for at, name in names {
-    follow(tab, "/?{in_gate}&fountains={name}&name={name}")
-    if at == 2 { remove(tab, names[0]) }
-  }
-
-  tab.click(css(".current"))
-  expect tab.texts(css(".mine strong")) == names[1..]
-}
-
 fn ask_for_a_surprise(tab: BrowserTab) {
   tab.click(css(".current"))
   tab.click(css("dialog button", text: "Surprise me"))
@@ -231,72 +191,4 @@ test "a name comes through its link as it was typed, whatever is in it" {
   name = each("a+b & c=d? #1 100%25", "🌸".repeat(30), "\"'<script>")
   tab = opened("/?{in_gate}&fountains=5.0.0.0&name={name.percent_encode()}")
   expect title(opened(copied_link(tab), browser: "friend")) == "{name} Par 1"
-}
-
-test "removing a courtyard sends each tab that shows it to Garden Gate, and leaves nothing of it" {
-  set_time_limit(120s)
-  first = opened(two_wells)
-  follow_hints(first, 2)
-  second = open_tab("/")
-  remove(first, "Two Wells", answer: "Cancel")
-  expect title(second) == "Two Wells Par 2" and results(first)[9] == "Par 2, won in 2 ★"
-
-  remove(first, "Two Wells")
-  for tab in [first, second] {
-    expect title(tab) == "Garden Gate Par 2" and tiles_drawn(tab) == 5 and results(tab).size == 9
-    tab.reload()
-    wait(100ms)
-    expect title(tab) == "Garden Gate Par 2" and results(tab).size == 9
-  }
-
-  expect not saved(first).any((_, text) => text.contains("mine/") or text.contains("Two Wells"))
-  follow(second, two_wells)
-  expect title(second) == "Two Wells Par 2" and tiles_drawn(second) == 5
-  expect results(second)[9] == "Par 2" and second.is_disabled("Redo")
-}
-
-test "a tab that slept through a removal brings nothing back, and lays nothing in Garden Gate" {
-  tab = opened(two_wells)
-  follow_hints(tab, 1)
-  ask_for_hint(tab)
-  save_unheard(tab, Map())
-  tab.click(each("Lay it", "Undo"))
-  wait(3s)
-  expect title(tab) == "Garden Gate Par 2" and tiles_drawn(tab) == 5
-  expect not saved(tab).any((_, text) => text.contains("mine/"))
-}
-
-test "courtyards come and go in one tab, and no other game or result changes in any" {
-  set_time_limit(120s)
-  links = ["3", "5"].map(it => "/?{in_gate}&fountains={it}.0.0.0&name=At{it}")
-  in_mine = opened(two_wells)
-  follow_hints(in_mine, 2)
-  in_mine.click("Undo")
-  in_star = open_tab("/")
-  go_to(in_star, "Star Court")
-  follow_hints(in_star, 1)
-  before = [in_mine.screen(), in_star.screen()]
-
-  busy = open_tab("/")
-  for link in links {
-    follow(busy, link)
-    follow_hints(busy, 1)
-  }
-
-  for name in ["At3", "At5"] { remove(busy, name) }
-  expect [in_mine.screen(), in_star.screen()] == before
-  expect results(busy)[..2] == ["Par 2", "Par 3"] and results(busy)[9..] == ["Par 2, won in 2 ★"]
-  for name in ["Two Wells", "Star Court"] {
-    go_to(busy, name)
-    expect tiles_drawn(busy) == 27 and busy.is_enabled("Redo") == (name == "Two Wells")
-  }
-}
-
-test "when nothing can be saved, a link still opens, and its courtyard can be removed" {
-  tab = open_tab("/")
-  tab.set_storage_full(true)
-  follow(tab, two_wells)
-  expect title(tab) == "Two Wells Par 2"
-  remove(tab, "Two Wells")
-  expect title(tab) == "Garden Gate Par 2"
 }

@@ -7,6 +7,11 @@ import ./input { click_at, inside, sketch }
 pub const two_wells = "/?walls=gate&start=kites&fountains=1.0.4.1_-1.0.-4.-1&name=Two%20Wells"
 pub const well = "/?walls=gate&start=kites&fountains=5.0.0.0&name=Well"
 
+// A link to a courtyard with Garden Gate's walls and start.
+pub fn gate_link(name: Str, fountains: Str) -> Text {
+  "/?walls=gate&start=kites&fountains={fountains}&name={name}"
+}
+
 // Within Garden Gate's walls, a fountain has room at either of these.
 pub const north = Spot { x: 0.0, y: -5.0 }
 pub const south = Spot { x: 0.0, y: 5.0 }

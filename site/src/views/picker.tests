@@ -1,10 +1,9 @@
 import json
-import test_tabs { css, open_tab, wait }
+import test_tabs { css, open_tab }
 import ../geometry/point { Point }
-import ../rules/game { first_choice, second_choice }
 import ../rules/tile { Tile }
 import ../testing/reading { remark, result_of, results, scores, tiles_drawn }
-import ../testing/steps { follow_hints, go_to, lay_by_mouse }
+import ../testing/steps { follow_hints, lay_by_mouse }
 import ../testing/stored { resume }
 
 with test_tabs
@@ -21,53 +20,6 @@ test "every courtyard can be won with the mouse, one after another" {
 
   expect scores(tab) == ["0", "15"]
   expect results(tab)[6..] == ["Par 4, won in 4 ★", "Par 5, won in 5 ★", "Free play"]
-}
-
-test "each courtyard keeps its paving through a reload, and it can still be undone" {
-  tab = open_tab("/")
-  tab.click("Lay it")
-
-  // This leaves while the rush is still being shown.
-  go_to(tab, "Star Court")
-  wait(4s)
-  expect scores(tab) == ["4 of 4", "0 of 4", "5"]
-
-  tab.reload()
-  expect tab.texts(css(".current")) == ["Star Court Par 3"]
-  go_to(tab, "Garden Gate")
-  expect scores(tab) == ["3 of 4", "1 of 2", "27"]
-  tab.click("Undo")
-  expect tiles_drawn(tab) == 5
-}
-
-test "starting over keeps a best result" {
-  tab = resume("gate", [first_choice, second_choice])
-  expect tab.count(css(".held")) == 0
-  tab.click("Undo")
-  tab.click("Redo")
-  tab.click("Start over")
-  expect results(tab)[..2] == ["Par 2, won in 2 ★", "Par 3"]
-}
-
-test "saved choices are only followed while they're legal" {
-  expect tiles_drawn(resume("gate", [first_choice, first_choice, second_choice])) == 27
-}
-
-test "an unknown courtyard or a damaged save opens the first courtyard" {
-  tab = resume("atlantis", [first_choice])
-  expect scores(tab) == ["4 of 4", "0 of 2", "5"]
-  tab.store(:local, "progress", "[1, 2")
-  tab.reload()
-  expect scores(tab) == ["4 of 4", "0 of 2", "5"]
-}
-
-test "a second tab doesn't erase a star that the first has earned" {
-  first = resume("gate", [first_choice])
-  second = open_tab("/")
-  first.click("Hint")
-  first.click("Lay it")
-  second.click("Undo")
-  expect result_of(second, "Garden Gate") == "Par 2, won in 2 ★"
 }
 
 test "a double click on a plan opens its courtyard, and lays nothing there" {

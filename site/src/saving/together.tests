@@ -2,9 +2,9 @@
 // writes late, as a real tab does.
 import random
 import test_tabs { BrowserTab, open_blank_tab, wait }
-import ./testing/reading { listed, tiles_drawn, title }
-import ./testing/steps { follow, go_to, press_edit, remove, two_wells }
-import ./testing/stored { old_save, saved }
+import ../testing/reading { listed, tiles_drawn, title }
+import ../testing/steps { follow, gate_link, go_to, press_edit, remove, two_wells }
+import ../testing/stored { old_save, saved }
 
 with test_tabs
 
@@ -45,10 +45,6 @@ fn Disk.new_tab(edit self) -> BrowserTab {
   tab
 }
 
-fn link(name: Str, fountain: Str) -> Text {
-  "/?walls=gate&start=kites&fountains={fountain}&name={name}"
-}
-
 type Change = move | two_moves | removal | new_name
 
 fn make(change: Change, tab: BrowserTab) {
@@ -65,9 +61,9 @@ fn make(change: Change, tab: BrowserTab) {
 }
 
 const links: List<(Text, Text)> = [
-  (link("L0", "5.0.0.0"), "L0 Par 1"),
-  (link("L0", "5.0.0.0"), "L0 Par 1"),
-  (link("L1", "-5.0.0.0"), "L1 Par 1"),
+  (gate_link("L0", "5.0.0.0"), "L0 Par 1"),
+  (gate_link("L0", "5.0.0.0"), "L0 Par 1"),
+  (gate_link("L1", "-5.0.0.0"), "L1 Par 1"),
   (two_wells, "Two Wells Par 2"),
 ]
 
@@ -76,7 +72,7 @@ test "however late tabs hear one another, each link shows its courtyard, and los
   (change, seed) = (Change.all[each(0..4)], each(0..4))
   var dice = random.new(4 * seed + Int(change)), disk = Disk {}
   player = disk.new_tab()
-  disk.record(player, () => follow(player, link("Old", "0.5.0.0")))
+  disk.record(player, () => follow(player, gate_link("Old", "0.5.0.0")))
   disk.record(player, () => go_to(player, "Garden Gate"))
 
   // The tabs that open the links come first, and then those that make the change.

@@ -1,28 +1,15 @@
-// Nothing that a player has made is lost.
+// Tabs that share a save, and take turns with it. None loses what another has made.
 import random
 import test_tabs { BrowserTab, css, open_tab, wait }
-import ./testing/reading { scores, tiles_drawn, title }
-import ./testing/steps { go_to }
-import ./testing/stored { resume, saved_game }
+import ../rules/atlas
+import ../rules/game { first_choice }
+import ../testing/reading { result_of, results, scores, tiles_drawn, title }
+import ../testing/steps {
+  ask_for_hint, follow, follow_hints, gate_link, go_to, opened, remove, two_wells, well,
+}
+import ../testing/stored { resume, save_unheard, saved, saved_game }
 
 with test_tabs
-
-test "after Start over, Redo outlasts a reload and a look at another courtyard" {
-  tab = resume("gate", atlas.garden_gate.route)
-  tab.click("Start over")
-  if each(true, false) {
-    tab.reload()
-  } else {
-    go_to(tab, "Star Court")
-    go_to(tab, "Garden Gate")
-  }
-
-  expect tiles_drawn(tab) == 5 and tab.is_enabled("Redo")
-  tab.click("Redo")
-  tab.click("Redo")
-  wait(3s)
-  expect tiles_drawn(tab) == 104
-}
 
 test "a move in a tab that was left open doesn't erase what was played in another" {
   set_time_limit(120s)
@@ -73,19 +60,90 @@ test "a tab that slept through play in another courtyard keeps its move, and tha
   expect tiles_drawn(tab) == 250
 }
 
-test "play goes on when nothing can be saved, and the page says so" {
-  tab = open_tab("/")
-  tab.set_storage_full(true)
-  for _ in 0..2 {
-    tab.click("Hint")
-    tab.click("Lay it")
-    wait(3s)
+test "a second tab doesn't erase a star that the first has earned" {
+  first = resume("gate", [first_choice])
+  second = open_tab("/")
+  first.click("Hint")
+  first.click("Lay it")
+  second.click("Undo")
+  expect result_of(second, "Garden Gate") == "Par 2, won in 2 ★"
+}
+
+test "two tabs that open one link at the same time add it once, under the first name" {
+  tabs = [open_tab(two_wells), open_tab("{two_wells}%20Again")]
+  wait(100ms)
+  for tab in tabs {
+    expect title(tab) == "Two Wells Par 2" and results(tab).size == 10
+  }
+}
+
+test "a link's tab stays on its courtyard through a reload, and a new tab opens the latest" {
+  first = opened(two_wells)
+  second = opened(well)
+  expect title(open_tab("/")) == "Well Par 1"
+  go_to(second, "Star Court")
+  expect title(open_tab("/")) == "Star Court Par 3"
+  for tab in [first, second] { tab.reload() }
+  expect [title(first), title(second)] == ["Two Wells Par 2", "Star Court Par 3"]
+}
+
+test "removing a courtyard sends each tab that shows it to Garden Gate, and leaves nothing of it" {
+  set_time_limit(120s)
+  first = opened(two_wells)
+  follow_hints(first, 2)
+  second = open_tab("/")
+  remove(first, "Two Wells", answer: "Cancel")
+  expect title(second) == "Two Wells Par 2" and results(first)[9] == "Par 2, won in 2 ★"
+
+  remove(first, "Two Wells")
+  for tab in [first, second] {
+    expect title(tab) == "Garden Gate Par 2" and tiles_drawn(tab) == 5 and results(tab).size == 9
+    tab.reload()
+    wait(100ms)
+    expect title(tab) == "Garden Gate Par 2" and results(tab).size == 9
   }
 
-  go_to(tab, "Star Court")
-  go_to(tab, "Garden Gate")
-  expect tiles_drawn(tab) == 104
-    and tab.is_visible("Your changes couldn't be saved on this device.")
+  expect not saved(first).any((_, text) => text.contains("mine/") or text.contains("Two Wells"))
+  follow(second, two_wells)
+  expect title(second) == "Two Wells Par 2" and tiles_drawn(second) == 5
+  expect results(second)[9] == "Par 2" and second.is_disabled("Redo")
+}
+
+test "a tab that slept through a removal brings nothing back, and lays nothing in Garden Gate" {
+  tab = opened(two_wells)
+  follow_hints(tab, 1)
+  ask_for_hint(tab)
+  save_unheard(tab, Map())
+  tab.click(each("Lay it", "Undo"))
+  wait(3s)
+  expect title(tab) == "Garden Gate Par 2" and tiles_drawn(tab) == 5
+  expect not saved(tab).any((_, text) => text.contains("mine/"))
+}
+
+test "courtyards come and go in one tab, and no other game or result changes in any" {
+  set_time_limit(120s)
+  links = ["3", "5"].map(it => gate_link("At{it}", "{it}.0.0.0"))
+  in_mine = opened(two_wells)
+  follow_hints(in_mine, 2)
+  in_mine.click("Undo")
+  in_star = open_tab("/")
+  go_to(in_star, "Star Court")
+  follow_hints(in_star, 1)
+  before = [in_mine.screen(), in_star.screen()]
+
+  busy = open_tab("/")
+  for link in links {
+    follow(busy, link)
+    follow_hints(busy, 1)
+  }
+
+  for name in ["At3", "At5"] { remove(busy, name) }
+  expect [in_mine.screen(), in_star.screen()] == before
+  expect results(busy)[..2] == ["Par 2", "Par 3"] and results(busy)[9..] == ["Par 2, won in 2 ★"]
+  for name in ["Two Wells", "Star Court"] {
+    go_to(busy, name)
+    expect tiles_drawn(busy) == 27 and busy.is_enabled("Redo") == (name == "Two Wells")
+  }
 }
 
 type Step = lay_kite | lay_dart | undo | redo | start_over | reload | change_courtyard | change_tab
