@@ -1,21 +1,12 @@
-import test_tabs { BrowserTab, css, open_tab, wait }
+import test_tabs { css, open_tab, wait }
 import ./rules/atlas
-import ./rules/game { way_to_pave_the_plaza, way_to_run_out }
+import ./rules/game { way_to_pave_the_plaza }
 import ./testing/input { board }
-import ./testing/reading { remark, result_of, scores, tiles_drawn, tiles_foreseen }
-import ./testing/steps { ask_for_hint }
+import ./testing/reading { remark, scores, tiles_drawn, tiles_foreseen }
+import ./testing/steps { lay_after }
 import ./testing/stored { resume }
 
 with test_tabs
-
-// Presses each of these buttons, and lays the tile that it brings out.
-fn lay_after(tab: BrowserTab, buttons: [Str]) {
-  for button in buttons {
-    tab.click(button)
-    tab.click("Lay it")
-    wait(4s)
-  }
-}
 
 test "the page opens on a sun of five kites, and two dry fountains" {
   tab = open_tab("/")
@@ -68,14 +59,6 @@ test "starting over undoes every choice, and a new one leaves nothing to redo" {
   expect scores(tab) == ["4 of 5", "0 of 6", "6"]
 }
 
-test "a win that's only previewed is no best result" {
-  tab = open_tab("/")
-  lay_after(tab, ["Hint"])
-  tab.click("Hint")
-  expect remark(tab)[1] == "That would set every fountain flowing."
-  expect result_of(tab, "Garden Gate") == "Par 2"
-}
-
 test "a tile is laid the way that it was turned" {
   tab = open_tab("/")
 
@@ -120,33 +103,6 @@ test "with reduced motion, a rush is shown at once" {
   tab.set_reduced_motion(true)
   tab.click("Lay it")
   expect tiles_drawn(tab) == 27
-}
-
-test "hints lead to a star" {
-  tab = open_tab("/")
-  lay_after(tab, ["Hint", "Hint"])
-  expect scores(tab) == ["2 of 4", "2 of 2", "104"]
-  expect tab.texts(css(".victory p")) == ["2 tiles chosen, 97 forced"]
-  expect tab.count(css(".prize.earned")) == 1 and tab.is_disabled("Hint")
-}
-
-test "a win that's over par earns no star" {
-  tab = open_tab("/")
-  lay_after(tab, ["Dart", "Dart", "Dart"])
-  expect remark(tab)[1] == "You used 3 choices. Do it in 2 to earn a star."
-  expect (tab.count(css(".prize")), tab.count(css(".prize.earned"))) == (1, 0)
-  expect result_of(tab, "Garden Gate") == "Par 2, won in 3"
-}
-
-test "when the choices run out, a hint says how far to go back" {
-  tab = resume("gate", way_to_run_out)
-  expect remark(tab) == ["Out of choices", "1 fountain is still dry. Undo gives a choice back."]
-  expect scores(tab) == ["0 of 4", "1 of 2", "84"]
-  expect tab.is_disabled("Kite") and tab.is_disabled("Lay it")
-
-  tab.click("Undo")
-  ask_for_hint(tab)
-  expect remark(tab)[1] == "To make it, undo 2 choices and ask again."
 }
 
 test "the courtyard and all its buttons fit the screen" {

@@ -1,10 +1,10 @@
-// Hints from off a courtyard's route, which take a search.
-import test_tabs { BrowserTab, css, wait }
+// Hints, which take a search once the game has left its courtyard's route.
+import test_tabs { BrowserTab, css, open_tab, wait }
 import ./geometry/point { Point }
 import ./rules/game { way_to_run_out }
 import ./rules/tile { Tile }
-import ./testing/reading { remark, tiles_drawn }
-import ./testing/steps { ask_for_hint, follow_hints, lay_by_mouse }
+import ./testing/reading { remark, results, scores, tiles_drawn, title }
+import ./testing/steps { ask_for_hint, follow_hints, lay_after, lay_by_mouse, opened }
 import ./testing/stored { resume, saved_game }
 
 with test_tabs
@@ -18,6 +18,56 @@ const undo_one: List<Text> = [
 
 fn shows_a_hint(tab: BrowserTab) -> Bool {
   tab.count(css(".held")) > 0 or remark(tab).has(undo_one[0])
+}
+
+test "hints lead to a star" {
+  tab = open_tab("/")
+  lay_after(tab, ["Hint", "Hint"])
+  expect scores(tab) == ["2 of 4", "2 of 2", "104"]
+  expect tab.texts(css(".victory p")) == ["2 tiles chosen, 97 forced"]
+  expect tab.count(css(".prize.earned")) == 1 and tab.is_disabled("Hint")
+}
+
+test "in every courtyard, the hints earn its star" {
+  set_time_limit(120s)
+  tab = open_tab("/")
+  tab.set_reduced_motion(true)
+  pars = [2, 3, 3, 3, 4, 3, 4, 5]
+  for par in pars {
+    follow_hints(tab, par)
+    tab.click("Next courtyard")
+  }
+
+  expect results(tab) == pars.map(par => "Par {par}, won in {par} ★") + ["Free play"]
+}
+
+test "when the choices run out, a hint says how far to go back" {
+  tab = resume("gate", way_to_run_out)
+  expect remark(tab) == ["Out of choices", "1 fountain is still dry. Undo gives a choice back."]
+  expect scores(tab) == ["0 of 4", "1 of 2", "84"]
+  expect tab.is_disabled("Kite") and tab.is_disabled("Lay it")
+
+  tab.click("Undo")
+  ask_for_hint(tab)
+  expect remark(tab)[1] == "To make it, undo 2 choices and ask again."
+}
+
+test "in one of mine, a hint backs out of a dead end, and is dropped by Start over" {
+  set_time_limit(120s)
+  tab = opened("/?walls=twins&start=darts&fountains=-1.0.-2.0_-4.0.11.0")
+  expect title(tab) == "My courtyard Par 3" and tiles_drawn(tab) == 15
+  lay_by_mouse(tab, Tile(:dart, Point(2, 0, -3, -6), 1))
+  lay_by_mouse(tab, Tile(:kite, Point(4, 0, -1, -8), 5))
+  ask_for_hint(tab)
+  expect remark(tab)
+    == ["A dead end", "Par can't be made from here", "To make it, undo 1 choice and ask again."]
+
+  for button in ["Undo", "Hint", "Start over"] { tab.click(button) }
+  for _ in 0..2 {
+    expect tiles_drawn(tab) == 15 and tab.count(css(".held")) == 0
+    expect remark(tab)[0] == "Point at the edge of the paving"
+    wait(10s)
+  }
 }
 
 test "in Star Court, hints go on from another start, and say when par is out of reach" {

@@ -1,13 +1,9 @@
 // Courtyards that come by a link or as a surprise, and sharing them.
 import test_tabs { BrowserTab, css, open_tab, wait }
-import ./geometry/point { Point }
 import ./rules/game { first_choice, second_choice }
-import ./rules/tile { Tile }
 import ./testing/input { open_phone }
 import ./testing/reading { remark, result_of, results, scores, tiles_drawn, title }
-import ./testing/steps {
-  ask_for_hint, copied_link, follow, follow_hints, go_to, lay_by_mouse, opened, two_wells,
-}
+import ./testing/steps { copied_link, follow, follow_hints, go_to, lay_by_mouse, opened, two_wells }
 import ./testing/stored { saved }
 
 with test_tabs
@@ -123,24 +119,6 @@ test "the page says that it's finding a link's par, and that can be stopped or l
 
   wait(10s)
   expect results(tab).size == 9 and not tab.is_visible("Stop")
-}
-
-test "in one of mine, a hint backs out of a dead end, and is dropped by Start over" {
-  set_time_limit(120s)
-  tab = opened("/?walls=twins&start=darts&fountains=-1.0.-2.0_-4.0.11.0")
-  expect title(tab) == "My courtyard Par 3" and tiles_drawn(tab) == 15
-  lay_by_mouse(tab, Tile(:dart, Point(2, 0, -3, -6), 1))
-  lay_by_mouse(tab, Tile(:kite, Point(4, 0, -1, -8), 5))
-  ask_for_hint(tab)
-  expect remark(tab)
-    == ["A dead end", "Par can't be made from here", "To make it, undo 1 choice and ask again."]
-
-  for button in ["Undo", "Hint", "Start over"] { tab.click(button) }
-  for _ in 0..2 {
-    expect tiles_drawn(tab) == 15 and tab.count(css(".held")) == 0
-    expect remark(tab)[0] == "Point at the edge of the paving"
-    wait(10s)
-  }
 }
 
 fn ask_for_a_surprise(tab: BrowserTab) {

@@ -1,6 +1,10 @@
 // Helpers that read the page back.
 import test_tabs { BrowserTab, css }
 
+// The second line of a first tile's note, while the game is still going and once it's over.
+pub const invitation: Text = "Point at the edge of the paving to add to it."
+pub const no_invitation: Text = "It cost no choice, and Undo leaves it there."
+
 pub fn scores(tab: BrowserTab) -> List<Text> { tab.texts(css("main > dl dd")) }
 pub fn remark(tab: BrowserTab) -> List<Text> { tab.texts(css(".remark p")) }
 pub fn verdict(tab: BrowserTab) -> List<Text> { tab.texts(css(".verdict p")) }

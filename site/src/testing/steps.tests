@@ -22,6 +22,15 @@ pub fn lay_by_mouse(tab: BrowserTab, tile: Tile) {
   wait(4s)
 }
 
+// Presses each of these buttons, and lays the tile that it brings out.
+pub fn lay_after(tab: BrowserTab, buttons: [Str]) {
+  for button in buttons {
+    tab.click(button)
+    tab.click("Lay it")
+    wait(4s)
+  }
+}
+
 pub fn ask_for_hint(tab: BrowserTab) {
   tab.click("Hint")
   wait(100ms)

@@ -3,11 +3,13 @@ import random
 import test_tabs { BoundingBox, BrowserTab, css, open_tab }
 import ../geometry/point { Spot }
 import ../rules/atlas
-import ../rules/game { way_to_a_dead_end, way_to_pave_the_plaza, way_to_run_out }
+import ../rules/game { way_to_a_dead_end, way_to_run_out }
 import ../rules/session { Session }
 import ../rules/tile { Tile }
 import ../testing/input { board, click_at, inside, open_phone, point_to, tap_at }
-import ../testing/reading { is_on_the_board, remark, scores, tiles_drawn }
+import ../testing/reading {
+  invitation, is_on_the_board, no_invitation, remark, scores, tiles_drawn,
+}
 import ../testing/steps { ask_for_hint }
 import ../testing/stored { resume, saved_game }
 import ./drawing
@@ -15,8 +17,6 @@ import ./drawing
 with test_tabs
 
 const still_dry = "1 fountain is still dry. Undo gives a choice back."
-const invitation: Text = "Point at the edge of the paving to add to it."
-const no_invitation: Text = "It cost no choice, and Undo leaves it there."
 
 test "at a dead end, W says which choice forced a tile" {
   tab = resume("twins", way_to_a_dead_end)
@@ -111,30 +111,6 @@ test "after a loss, the keys reach every tile, and get the answers that they did
   for before in answers_by_key(tab, key) {
     expect after.has(before.map(line => if line == invitation { no_invitation } else { line }))
   }
-}
-
-test "in a lost game, a first tile's note doesn't invite the player to add to the paving" {
-  loss = losses[each(0, 1)]
-  tab = resume(loss.id, loss.choices)
-  first_tile = (atlas.find(loss.id) else panic("it's there")).first_tiles[0]
-  point_to(tab, inside(first_tile))
-  expect remark(tab) == [loss.headline, "This kite was here at the start", no_invitation]
-  tab.click("Undo")
-  point_to(tab, inside(first_tile))
-  expect remark(tab) == ["This kite was here at the start", invitation]
-}
-
-test "nor does a first tile's note invite play in a game that's won, or paved from wall to wall" {
-  set_time_limit(120s)
-  is_won = each(true, false)
-  courtyard = if is_won { atlas.garden_gate } else { atlas.open_plaza }
-  tab = resume(courtyard.id, if is_won { courtyard.route } else { way_to_pave_the_plaza() })
-  expect remark(tab)[0]
-    == if is_won { "Every fountain is flowing" } else { "Paved from wall to wall" }
-
-  first_tile = courtyard.first_tiles[0]
-  point_to(tab, inside(first_tile))
-  expect remark(tab) == ["This {first_tile.shape.name} was here at the start", no_invitation]
 }
 
 test "after a loss, a mouse and a finger get the answers that the keys do" {
