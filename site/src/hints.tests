@@ -3,8 +3,8 @@ import test_tabs { BrowserTab, css, open_tab, wait }
 import ./geometry/point { Point }
 import ./rules/game { way_to_run_out }
 import ./rules/tile { Tile }
-import ./testing/reading { remark, results, scores, tiles_drawn, title }
-import ./testing/steps { ask_for_hint, follow_hints, lay_after, lay_by_mouse, opened }
+import ./testing/reading { held_at, remark, results, scores, tiles_drawn, title }
+import ./testing/steps { ask_for_hint, follow_hints, go_to, lay_after, lay_by_mouse, opened }
 import ./testing/stored { resume, saved_game }
 
 with test_tabs
@@ -128,4 +128,16 @@ test "a double click on Hint doesn't stop its own search" {
   tab.double_click("Hint")
   wait(100ms)
   expect shows_a_hint(tab)
+}
+
+test "Open Plaza has no par, and so no hint" {
+  tab = open_tab("/")
+  go_to(tab, "Open Plaza")
+  expect title(tab) == "Open Plaza" and scores(tab) == ["0", "15"] and tab.is_disabled("Hint")
+  expect remark(tab)[0] == "This kite forces 71 tiles" and tab.count(css(".held .kite")) == 1
+
+  before = (remark(tab), held_at(tab))
+  tab.press("h")
+  wait(1s)
+  expect (remark(tab), held_at(tab)) == before
 }

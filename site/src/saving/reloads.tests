@@ -1,8 +1,8 @@
 // What one tab saves, and what it makes of a save when it opens.
-import test_tabs { css, open_tab, wait }
+import test_tabs { BrowserTab, css, open_blank_tab, open_tab, wait }
 import ../rules/atlas
 import ../rules/game { first_choice, second_choice }
-import ../testing/reading { results, scores, tiles_drawn, title }
+import ../testing/reading { listed, results, scores, tiles_drawn, title }
 import ../testing/steps { follow, gate_link, go_to, remove, two_wells }
 import ../testing/stored { old_save, resume }
 
@@ -108,4 +108,42 @@ test "when nothing can be saved, a link still opens, and its courtyard can be re
   expect title(tab) == "Two Wells Par 2"
   remove(tab, "Two Wells")
   expect title(tab) == "Garden Gate Par 2"
+}
+
+const two_wells_key = "arrival/000000-5044b5ab-db8b-4044-8bd3-59efba4d596f"
+const well_key = "arrival/000001-96ff2649-2613-4015-8db4-10ae81406e8b"
+const well_id = "mine/000001-96ff2649-2613-4015-8db4-10ae81406e8b"
+
+// The page once stored exactly these, after Two Wells' link and then Well's.
+const stored_two_wells = `{"unique":"000000-5044b5ab-db8b-4044-8bd3-59efba4d596f","puzzle":`
+  + `{"design":{"walls":"gate","start":"kite","fountains":[{"a":1,"b":0,"c":4,"d":1},`
+  + `{"a":-1,"b":0,"c":-4,"d":-1}],"name":"Two Wells"},"route":[{"shape":"kite","center":`
+  + `{"a":1,"b":1,"c":0,"d":-1},"heading":4},{"shape":"kite","center":`
+  + `{"a":-1,"b":2,"c":0,"d":1},"heading":8}]}}`
+
+const stored_well = `{"unique":"000001-96ff2649-2613-4015-8db4-10ae81406e8b","puzzle":`
+  + `{"design":{"walls":"gate","start":"kite","fountains":[{"a":5,"b":0,"c":0,"d":0}],`
+  + `"name":"Well"},"route":[{"shape":"kite","center":{"a":1,"b":1,"c":0,"d":-1},"heading":4}]}}`
+
+fn open_on_two_links(two_wells_text: Str, is_same_tab: Bool) -> BrowserTab {
+  tab = open_blank_tab()
+  tab.store(:local, two_wells_key, two_wells_text)
+  tab.store(:local, well_key, stored_well)
+  tab.store(:local, "opened", well_id)
+  if is_same_tab { tab.store(:session, "opened", well_id) }
+  tab.visit("/")
+  tab
+}
+
+test "links that an earlier build stored are listed in order, and the page opens on the last" {
+  tab = open_on_two_links(stored_two_wells, each(true, false))
+  expect title(tab) == "Well Par 1" and scores(tab) == ["2 of 2", "0 of 1", "5"]
+  expect listed(tab) == ["Two Wells Par 2", "Well Par 1"]
+}
+
+test "a stored courtyard that was cut short is left out, and its link adds it again" {
+  tab = open_on_two_links(stored_two_wells[..40], each(true, false))
+  expect title(tab) == "Well Par 1" and listed(tab) == ["Well Par 1"]
+  follow(tab, two_wells)
+  expect title(tab) == "Two Wells Par 2" and listed(tab) == ["Well Par 1", "Two Wells Par 2"]
 }

@@ -109,6 +109,20 @@ test "removing a courtyard sends each tab that shows it to Garden Gate, and leav
   expect results(second)[9] == "Par 2" and second.is_disabled("Redo")
 }
 
+test "once the last that was opened is removed, a new tab opens on Garden Gate too" {
+  tab = open_tab("/")
+  go_to(tab, "Star Court")
+  follow_hints(tab, 1)
+  follow(tab, well)
+  remove(tab, "Well")
+  expect title(tab) == "Garden Gate Par 2"
+
+  fresh = open_tab("/")
+  expect title(fresh) == "Garden Gate Par 2"
+  go_to(fresh, "Star Court")
+  expect scores(fresh) == ["3 of 4", "1 of 4", "27"]
+}
+
 test "a tab that slept through a removal brings nothing back, and lays nothing in Garden Gate" {
   tab = opened(two_wells)
   follow_hints(tab, 1)

@@ -16,6 +16,11 @@ pub fn tiles_foreseen(tab: BrowserTab) -> Int {
   path.bytes.count(letter => letter == 'M')
 }
 
+// Where the held tile is drawn, and how it's turned.
+pub fn held_at(tab: BrowserTab) -> Text {
+  tab.attribute(css(".held"), "style") else panic("a held tile has a place")
+}
+
 pub fn title(tab: BrowserTab) -> Text { tab.texts(css(".current")).join("") }
 
 // What the list says under each courtyard's name.

@@ -173,3 +173,43 @@ test "a tremor undoes no key, at any zoom, even if the board has panned to follo
     }
   }
 }
+
+test "a click with Ctrl held changes the shape, and lays nothing" {
+  tab = garden_gate([])
+  point_to(tab, Spot { x: 0.5, y: -2.0 })
+  tab.key_down("ctrl")
+  for headline in ["This dart forces nothing", "This kite forces 21 tiles"] {
+    click(tab)
+    expect remark(tab)[0] == headline and tiles_drawn(tab) == 5
+  }
+}
+
+test "when the mouse leaves the board, a tile that has a place stays, and a loose one goes" {
+  tab = garden_gate([])
+  point_to(tab, Spot { x: 0.5, y: -2.0 })
+  tab.hover(css("h1"))
+  expect tab.count(css(".held .kite")) == 1 and tab.is_enabled("Lay it")
+  expect remark(tab)[0] == "This kite forces 21 tiles"
+
+  point_to(tab, Spot { x: 0.0, y: 6.0 })
+  expect tab.count(css(".held.loose")) == 1
+  tab.hover(css("h1"))
+  expect tab.count(css(".held")) == 0 and tab.is_disabled("Lay it")
+  expect remark(tab)[0] == "Point at the edge of the paving"
+}
+
+test "a key has the last word until the mouse has moved more than four pixels" {
+  tab = garden_gate([])
+  (x, y) = pixel_of(tab, first_choice.middle())
+  tab.point_at(board(), x.round(), y.round())
+  tab.press("right")
+  turned = tab.attribute(css(".foreseen"), "d")
+  expect not is_holding(tab, first_choice)
+  for pixels in 1..=4 {
+    tab.point_at(board(), x.round() + F64(pixels), y.round())
+    expect tab.attribute(css(".foreseen"), "d") == turned
+  }
+
+  tab.point_at(board(), x.round() + 5.0, y.round())
+  expect is_holding(tab, first_choice)
+}
