@@ -16,7 +16,7 @@ pub type Verdict = opened | too_hard | not_searched
 // Opens a design that has no faults, which may be an edit of `original`. It waits for a search,
 // unless one of the player's courtyards has the same walls, start and fountains.
 pub fn adopt(design: Design, original: Original? = none) -> Verdict {
-  if play.progress.id_of(design) is some(id) {
+  if play.progress.id_matching(design) is some(id) {
     keep(Puzzle { design, route: play.progress.mine[id].route }, original)
     return :opened
   }

@@ -52,8 +52,8 @@ fn change<R: Owned>(make_change: pure fn(edit Progress) -> R) -> R {
 
 // Tabs that add one design at once each give it an id. One is kept, and the rest lead to it.
 pub fn find(id: Str) -> Courtyard? {
-  arrival = @arrivals.first_where(it => it.id() == id) else return @progress.find(id)
-  @progress.find(try @progress.id_for(arrival))
+  arrival = @arrivals.first_where(it => it.proposed_id() == id) else return @progress.find(id)
+  @progress.find(try @progress.id_given_to(arrival))
 }
 
 // A page opens on this. A courtyard that has been added or edited comes before the last that was
@@ -87,7 +87,7 @@ pub fn keep(puzzle: Puzzle, original: Original?) -> Text {
 
 fn add(puzzle: Puzzle) -> Text {
   read_again()
-  if @progress.id_of(puzzle.design) is some(known) { return known }
+  if @progress.id_matching(puzzle.design) is some(known) { return known }
 
   // Keys are read in sorted order, and the count makes that the order of arrival.
   arrival = Arrival { unique: "{@progress.mine.size.zero_pad(6)}-{page.uuid()}", puzzle }
@@ -97,7 +97,7 @@ fn add(puzzle: Puzzle) -> Text {
   }
 
   @arrivals.push(arrival)
-  arrival.id()
+  arrival.proposed_id()
 }
 
 fn revise(original: Original, puzzle: Puzzle) -> Bool {
@@ -111,7 +111,7 @@ pub fn remove(id: Str) {
   read_again()
   forget_copies_of(id)
   for arrival in @arrivals {
-    if arrival.id() == id { _ = Storage.set(:local, key_of(arrival), none) }
+    if arrival.proposed_id() == id { _ = Storage.set(:local, key_of(arrival), none) }
   }
 
   if Storage.get(:local, "opened") == id { _ = Storage.set(:local, "opened", "") }
@@ -121,7 +121,7 @@ pub fn remove(id: Str) {
 // Once a courtyard has changed or gone, a copy that arrived with it would count as a new one.
 fn forget_copies_of(id: Str) {
   for arrival in @arrivals {
-    if arrival.id() != id and @progress.id_for(arrival) == id {
+    if arrival.proposed_id() != id and @progress.id_given_to(arrival) == id {
       _ = Storage.set(:local, key_of(arrival), none)
     }
   }

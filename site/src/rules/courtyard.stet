@@ -6,7 +6,7 @@ import ./paving { Paving }
 import ./tile { Shape, Tile }
 
 pub data Courtyard {
-  key id: Text,  // Progress is saved under this.
+  key id: Text,  // Progress is saved under this. A design's draft isn't saved, and leaves it empty.
   name: Text,
   advice: Text,
 

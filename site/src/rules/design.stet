@@ -32,17 +32,18 @@ pub fn Design.title(self) -> Text {
   if unicode.trim(@name).is_empty() { "My courtyard" } else { @name }
 }
 
-// Two designs have the same id just when their walls, start and fountains match, in any order.
-pub fn Design.id(self) -> Text {
+// Two designs have the same fingerprint just when their walls, start and fountains match, in any
+// order. It's only for comparing them, and nothing is saved under it.
+pub fn Design.fingerprint(self) -> Text {
   centers = @fountains.map(it => "{it.a}.{it.b}.{it.c}.{it.d}").sorted()
   "{@walls.name}/{@start.name}/{centers.join("_")}"
 }
 
-// It has no par or allowance yet. A kite and a dart with one center and heading have the same tip.
+// It has no id, par or allowance. A kite and a dart with one center and heading have the same tip.
 pub fn Design.draft(self) -> Courtyard {
   original = @walls.original()
   Courtyard {
-    id: @id(),
+    id: "",
     name: @title(),
     advice: "This one is yours. To share it, copy its link from the list of courtyards.",
     rooms: original.rooms,
@@ -128,7 +129,7 @@ pub fn Puzzle.par(self) -> Size { @route.size }
 // `id` is what it's saved under.
 pub fn Puzzle.courtyard(self, id: Str) -> Courtyard {
   claim result.id == id and result.route == @route and result.allowance == result.par() + 1
-  claim Courtyard { ..result, id: @design.id(), allowance: none, route: [] } == @design.draft()
+  claim Courtyard { ..result, id: "", allowance: none, route: [] } == @design.draft()
 
   Courtyard { ..@design.draft(), id, allowance: @par() + 1, route: @route }
 }

@@ -86,17 +86,20 @@ test "designs are the same just when their walls, start and fountains match" (
   one: Design,
   other: Design,
 ) {
-  expect Design { ..one, fountains: one.fountains.reversed(), name: other.name }.id() == one.id()
-  expect (Design { ..one, walls: other.walls }.id() == one.id()) == (one.walls == other.walls)
-  expect (Design { ..one, start: other.start }.id() == one.id()) == (one.start == other.start)
+  expect Design { ..one, fountains: one.fountains.reversed(), name: other.name }.fingerprint()
+    == one.fingerprint()
+  expect (Design { ..one, walls: other.walls }.fingerprint() == one.fingerprint())
+    == (one.walls == other.walls)
+  expect (Design { ..one, start: other.start }.fingerprint() == one.fingerprint())
+    == (one.start == other.start)
 
   (ours, theirs) = (one.fountains, other.fountains)
   is_same = (ours + theirs).all(center => {
     ours.count(it => it == center) == theirs.count(it => it == center)
   })
 
-  expect (Design { ..one, fountains: theirs }.id() == one.id()) == is_same
-  expect atlas.find(one.id()) is none
+  expect (Design { ..one, fountains: theirs }.fingerprint() == one.fingerprint()) == is_same
+  expect atlas.find(one.draft().id) is none
 }
 
 test "a design gets its par, and an allowance of one more, if four choices can win it" {

@@ -93,16 +93,16 @@ fn Progress.is_out_of_date(self, id: Str, game: Game) -> Bool {
   game.fountains.map(it => it.place) != puzzle.design.fountains
 }
 
-// The player's courtyard that has these walls, start and fountains, under any name.
-pub fn Progress.id_of(self, design: Design) -> Text? {
-  claim if result is some(id) { @mine.get(id)?.design.id() == design.id() }
+// The id of the player's courtyard that has these walls, start and fountains, under any name.
+pub fn Progress.id_matching(self, design: Design) -> Text? {
+  claim if result is some(id) { @mine.get(id)?.design.fingerprint() == design.fingerprint() }
   claim if result is none {
-    every _, puzzle in @mine { puzzle.design.id() != design.id() }
+    every _, puzzle in @mine { puzzle.design.fingerprint() != design.fingerprint() }
   }
 
-  wanted = design.id()
+  wanted = design.fingerprint()
   for id, puzzle in @mine {
-    if puzzle.design.id() == wanted { return id }
+    if puzzle.design.fingerprint() == wanted { return id }
   }
 
   none
@@ -111,7 +111,7 @@ pub fn Progress.id_of(self, design: Design) -> Text? {
 // Returns the courtyard's id. If the player has it already, theirs stays as it is. `unique` is text
 // that's never given twice, so that no tab can take a new courtyard for one that was removed.
 pub fn Progress.add(edit self, puzzle: Puzzle, unique: Str) -> Text {
-  claim if (old self).id_of(puzzle.design) is some(known) {
+  claim if (old self).id_matching(puzzle.design) is some(known) {
     result == known and identical(self, old self)
   } else {
     not (old @mine).has(result) and @mine.get(result) == puzzle
@@ -124,7 +124,7 @@ pub fn Progress.add(edit self, puzzle: Puzzle, unique: Str) -> Text {
   // No game or best result changes.
   claim identical(self, Progress { ..old self, mine: @mine })
 
-  if @id_of(puzzle.design) is some(known) { return known }
+  if @id_matching(puzzle.design) is some(known) { return known }
   id = "{own_prefix}{unique}"
   if @mine.has(id) { panic("an id was given twice") }
   @mine[id] = puzzle
@@ -135,33 +135,42 @@ pub fn Progress.add(edit self, puzzle: Puzzle, unique: Str) -> Text {
 pub data Arrival { unique: Text, puzzle: Puzzle }
 Arrival is Json { is_saved = true }
 
-pub fn Arrival.id(self) -> Text { "{own_prefix}{@unique}" }
+// It's given this id, unless another tab has added the same design first.
+pub fn Arrival.proposed_id(self) -> Text { "{own_prefix}{@unique}" }
 
-// The courtyard that an arrival has become. It may have been edited since, or be another tab's.
-pub fn Progress.id_for(self, arrival: Arrival) -> Text? {
-  if @mine.has(arrival.id()) { arrival.id() } else { @id_of(arrival.puzzle.design) }
+// The id that an arrival has in the list. That's the one that it proposed, even if it has been
+// edited since, or else that of the courtyard that it matches.
+pub fn Progress.id_given_to(self, arrival: Arrival) -> Text? {
+  if @mine.has(arrival.proposed_id()) {
+    arrival.proposed_id()
+  } else {
+    @id_matching(arrival.puzzle.design)
+  }
 }
 
 // Adds each of these that the player doesn't have yet.
 pub fn Progress.receive(edit self, arrivals: [Arrival]) {
   // None is lost, and neither is anything that was saved before.
-  claim every arrival in arrivals { @id_for(arrival) is not none }
+  claim every arrival in arrivals { @id_given_to(arrival) is not none }
   claim every id, puzzle in old @mine { @mine.get(id) == puzzle }
   claim identical(self, Progress { ..old self, mine: @mine })
 
   // Whatever is new has arrived, and isn't the same as any other courtyard.
   claim every id, puzzle in @mine {
     (old @mine).has(id)
-      or ((any arrival in arrivals { arrival.id() == id and arrival.puzzle == puzzle })
-        and every other, it in @mine { other == id or it.design.id() != puzzle.design.id() })
+      or ((any arrival in arrivals { arrival.proposed_id() == id and arrival.puzzle == puzzle })
+        and every other, it in @mine {
+          other == id or it.design.fingerprint() != puzzle.design.fingerprint()
+        })
   }
 
   for at, arrival in arrivals {
     invariant every done in arrivals[..at] {
-      @mine.has(done.id()) or any _, it in @mine { it.design.id() == done.puzzle.design.id() }
+      @mine.has(done.proposed_id())
+        or any _, it in @mine { it.design.fingerprint() == done.puzzle.design.fingerprint() }
     }
 
-    if not @mine.has(arrival.id()) { _ = @add(arrival.puzzle, arrival.unique) }
+    if not @mine.has(arrival.proposed_id()) { _ = @add(arrival.puzzle, arrival.unique) }
   }
 }
 
@@ -170,7 +179,7 @@ pub data Original { id: Text, design: Design }
 
 // It hasn't been removed, and its fountains are the same.
 pub fn Progress.still_has(self, original: Original) -> Bool {
-  @mine.get(original.id)?.design.id() == original.design.id()
+  @mine.get(original.id)?.design.fingerprint() == original.design.fingerprint()
 }
 
 // Saves an edit over its courtyard. Returns false if that has been removed or has other fountains
@@ -178,13 +187,14 @@ pub fn Progress.still_has(self, original: Original) -> Bool {
 pub fn Progress.revise(edit self, original: Original, puzzle: Puzzle) -> Bool {
   spec design = puzzle.design
   spec before = (old @mine).get(original.id)
-  spec has_new_fountains = design.id() != original.design.id()
+  spec has_new_fountains = design.fingerprint() != original.design.fingerprint()
   spec is_duplicate = any other, it in old @mine {
-    other != original.id and it.design.id() == design.id()
+    other != original.id and it.design.fingerprint() == design.fingerprint()
   }
 
   claim result
-    == (before?.design.id() == original.design.id() and not (has_new_fountains and is_duplicate))
+    == (before?.design.fingerprint() == original.design.fingerprint()
+      and not (has_new_fountains and is_duplicate))
   claim result or identical(self, old self)
 
   // The list keeps its order, and no other courtyard, game or best result changes.
@@ -220,12 +230,12 @@ pub fn Progress.revise(edit self, original: Original, puzzle: Puzzle) -> Bool {
 
   id = original.id
   if not @still_has(original) { return false }
-  if puzzle.design.id() == original.design.id() {
+  if puzzle.design.fingerprint() == original.design.fingerprint() {
     @mine[id].design = puzzle.design
     return true
   }
 
-  if @id_of(puzzle.design) is not none { return false }
+  if @id_matching(puzzle.design) is not none { return false }
   @mine[id] = puzzle
 
   // Par is the fewest choices that can win, so a result below it can't stand for these fountains.

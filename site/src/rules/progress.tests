@@ -164,6 +164,6 @@ test "after any run of edits and play, no result is below its par, and no courty
     expect (progress.fewest_to_win.get(id) else now.par()) >= now.par()
     expect Session.resume(now, progress.trail_in(id)).trail() == progress.trail_in(id)
     expect progress.mine.keys() == ids
-    expect progress.mine[ids[0]].design.id() != progress.mine[ids[1]].design.id()
+    expect progress.mine[ids[0]].design.fingerprint() != progress.mine[ids[1]].design.fingerprint()
   }
 }

@@ -11,7 +11,7 @@ const reach = 18.0
 pub fn surprise(seed: Int, owned: [Design]) -> Puzzle {
   claim 3 <= result.design.fountains.size <= 6 and 3 <= result.par() <= 4
   claim result.design.is_sound()
-  claim every design in owned { design.id() != result.design.id() }
+  claim every design in owned { design.fingerprint() != result.design.fingerprint() }
   claim owned.last()?.walls != result.design.walls
 
   var dice = random.new(seed)
@@ -19,7 +19,7 @@ pub fn surprise(seed: Int, owned: [Design]) -> Puzzle {
   loop {
     // The smallest walls hardly ever give a par of 3, so each try has new ones.
     design = scattered(choices[dice.below(choices.size)], edit dice)
-    if owned.any(it => it.id() == design.id()) { continue }
+    if owned.any(it => it.fingerprint() == design.fingerprint()) { continue }
     if solve(design) is some(puzzle) and puzzle.par() >= 3 { return puzzle }
   }
 }

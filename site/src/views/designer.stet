@@ -12,13 +12,13 @@ pub view Designer(original: Original?, opened_by: PointerEvent, on.close) {
   live heading = if @is_editing { "Edit your courtyard" } else { "Make your own" }
   live faults = @design.faults()
 
-  // This is the id of the last design that four choices couldn't win.
+  // This is the fingerprint of the last design that four choices couldn't win.
   var too_hard: Text? = none
 
   live remark = if finish.running {
     words.about_finding_par
   } else {
-    words.about_design(@design, @faults, is_too_hard: @too_hard == @design.id())
+    words.about_design(@design, @faults, is_too_hard: @too_hard == @design.fingerprint())
   }
 
   action finish() {
@@ -26,7 +26,7 @@ pub view Designer(original: Original?, opened_by: PointerEvent, on.close) {
 
     match await mine.adopt(copy @design, original) {
       :opened => await on.close()
-      :too_hard => @too_hard = @design.id()
+      :too_hard => @too_hard = @design.fingerprint()
       :not_searched => {}
     }
   }
