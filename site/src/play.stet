@@ -19,7 +19,7 @@ import ./searches { find_hint }
 
 pub live progress = saves.progress
 
-pub var courtyard = saves.current() else atlas.garden_gate
+pub var courtyard = saves.courtyard_to_open()
 
 // This is what was saved for the courtyard when this tab last read it or wrote it.
 var seen = @progress.trail_in(@courtyard.id)
@@ -109,7 +109,13 @@ fn open_saved(id: Str) {
   if is_replaced { @hand = first_hand(@game) }
 }
 
-pub fn catch_up() {
+task follow_other_tabs {
+  restart on saves.changes_heard
+
+  catch_up()
+}
+
+fn catch_up() {
   found = saves.find(@courtyard.id)
 
   // A new name is no reason to open the game again, which would drop a hint or the held tile.

@@ -1,23 +1,32 @@
-// Where the player's progress is kept. A tab hears of another's save a little late, so if two write
-// one key at the same time, a write is lost. Links do open at the same time, and so a new courtyard
-// is saved under a key of its own, which nothing but its removal takes away.
+// What the browser keeps of the player's progress, which is under three kinds of key.
+//
+// - "progress" has a whole Progress. A move, an edit or a removal writes all of it again.
+// - "arrival/…" has one courtyard as it was added. A tab hears of another's save a little late, so
+//   if two write one key at the same time, a write is lost. Links do open at the same time, so each
+//   new courtyard has a key of its own, which nothing but its removal takes away.
+// - "opened" says which courtyard a page opens on, as `courtyard_to_open` explains.
 import json
 import page
 import storage
-import ./play
+import ./rules/atlas
 import ./rules/courtyard { Courtyard }
 import ./rules/design { Puzzle }
 import ./rules/progress { Arrival, Original, Progress }
 import ./rules/session { Session, Trail }
 
 const arrival_prefix = "arrival/"
+const opened_key = "opened"
 
 live saved = storage.slot("progress", Progress(), on.outside_change: hear_other_tabs())
 live other_tabs = storage.watch(arrival_prefix, on.outside_change: hear_other_tabs())
 var arrivals = stored_arrivals()
 
+// This goes up whenever this tab learns that another has saved something.
+pub var changes_heard = 0
+
 pub live progress = with_arrivals(@saved.value, @arrivals)
 
+// Whatever reads or changes what's saved sees it through this, and so with every courtyard listed.
 fn with_arrivals(take stored: Progress, arrived: [Arrival]) -> Progress {
   stored.receive(arrived)
   stored
@@ -32,7 +41,7 @@ fn key_of(arrival: Arrival) -> Text { "{arrival_prefix}{arrival.unique}" }
 
 fn hear_other_tabs() {
   @arrivals = stored_arrivals()
-  play.catch_up()
+  @changes_heard += 1
 }
 
 // A tab that was asleep hasn't heard what the others saved.
@@ -41,11 +50,12 @@ fn read_again() {
   @arrivals = stored_arrivals()
 }
 
+// This starts from the newest save, which may be one that `progress` hasn't heard of.
 fn change<R: Owned>(make_change: pure fn(edit Progress) -> R) -> R {
   arrived = stored_arrivals()
   @arrivals = arrived
   @saved.change(it => {
-    it.receive(arrived)
+    it = with_arrivals(it, arrived)
     make_change(edit it)
   })
 }
@@ -56,15 +66,26 @@ pub fn find(id: Str) -> Courtyard? {
   @progress.find(try @progress.id_given_to(arrival))
 }
 
-// A page opens on this. A courtyard that has been added or edited comes before the last that was
-// played, and this tab's comes before another's.
-pub fn current() -> Courtyard? {
-  find(Storage.get(:session, "opened") else Storage.get(:local, "opened") else @progress.current)
+// A page opens on the courtyard that's named by the first of these that's set.
+//
+// 1. This tab's own "opened", so that a tab keeps to its new link through a reload.
+// 2. The "opened" that all tabs share. Adding a courtyard mustn't write "progress", so it sets this.
+// 3. `Progress.current`, which is the last that was visited or played.
+pub fn courtyard_to_open() -> Courtyard {
+  id = Storage.get(:session, opened_key) else Storage.get(:local, opened_key) else @progress.current
+  find(id) else atlas.garden_gate
 }
 
+// With none, `Progress.current` decides again.
 fn set_opened(id: Str?) {
-  _ = Storage.set(:session, "opened", id)
-  _ = Storage.set(:local, "opened", id)
+  _ = Storage.set(:session, opened_key, id)
+  _ = Storage.set(:local, opened_key, id)
+}
+
+// A new tab should open on Garden Gate, where this one is going. With none, it would open on the
+// last that was played, so this writes "", which is no courtyard's id.
+fn forget_opened(removed_id: Str) {
+  if Storage.get(:local, opened_key) == removed_id { _ = Storage.set(:local, opened_key, "") }
 }
 
 // Returns false if the game is out of date.
@@ -114,7 +135,7 @@ pub fn remove(id: Str) {
     if arrival.proposed_id() == id { _ = Storage.set(:local, key_of(arrival), none) }
   }
 
-  if Storage.get(:local, "opened") == id { _ = Storage.set(:local, "opened", "") }
+  forget_opened(id)
   change(it => it.remove(id))
 }
 

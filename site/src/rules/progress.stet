@@ -1,5 +1,5 @@
-// What's kept between visits. It has just the choices and the player's own courtyards, since the
-// rest follows from them.
+// What's kept between visits: the choices and the best result in each courtyard, the player's own
+// courtyards, and which one was played last. Each game is made again from its choices.
 import json { Json }
 import ./atlas
 import ./courtyard { Courtyard }
@@ -14,7 +14,7 @@ const own_prefix = "mine/"
 
 // Its maps are keyed by the courtyards' ids.
 pub type Progress {
-  pub current: Text = "",
+  pub current: Text = "",  // This is the id of the last that was visited or played.
   choices: Map<Text, List<Tile>> = Map(),
   undone: Map<Text, List<Tile>> = Map(),
   pub readonly fewest_to_win: Map<Text, Int> = Map(),
