@@ -8,6 +8,7 @@ import ./play
 import ./rules/design { Design, Puzzle }
 import ./rules/link { Query, query_for }
 import ./rules/progress { Original }
+import ./saves
 import ./searches { find_par, find_surprise }
 import ./views/words
 
@@ -30,18 +31,20 @@ pub fn adopt(design: Design, original: Original? = none) -> Verdict {
   :opened
 }
 
-// Says so if an edit couldn't be saved because of another courtyard, or has cost a best result.
 fn keep(puzzle: Puzzle, original: Original?) {
-  before = copy play.progress.fewest_to_win
-  play.keep_and_visit(puzzle, original)
-  edited = original else return
-  best_now = play.progress.fewest_to_win.get(edited.id)
-  if play.courtyard.id == edited.id {
-    if before.get(edited.id) is some(best) and best < puzzle.par() and best_now != best {
-      notices.say(words.about_dropped_result(best, puzzle.par()))
-    }
-  } else if play.progress.still_has(edited) {
-    notices.say(words.about_duplicate(edited.design, play.courtyard))
+  if original is some(edited) { keep_edit(edited, puzzle) } else { play.show_kept(saves.add(puzzle)) }
+}
+
+// An edit that can't be saved over its courtyard is added, as a new design would be.
+fn keep_edit(original: Original, puzzle: Puzzle) {
+  dropped = saves.progress.result_dropped_by(original, puzzle)
+  revision = saves.revise(original, puzzle)
+  id = if revision == :saved { original.id } else { saves.add(puzzle) }
+  play.show_kept(id)
+  if revision == :duplicate {
+    notices.say(words.about_duplicate(original.design, play.courtyard))
+  } else if id == original.id and dropped is some(best) {
+    notices.say(words.about_dropped_result(best, puzzle.par()))
   }
 }
 
@@ -84,7 +87,7 @@ pub action surprise_me() {
   open_link.stop()
   (seed, owned) = (Random.below(1_000_000_000), play.progress.mine.values().map(it => it.design))
   match await worker.run(() => find_surprise(seed, owned)) {
-    some(puzzle) => play.keep_and_visit(puzzle)
+    some(puzzle) => keep(puzzle, none)
     none => notices.say_search_failed()
   }
 }

@@ -6,12 +6,10 @@ import ./mine
 import ./notices
 import ./rules/atlas
 import ./rules/courtyard { Courtyard }
-import ./rules/design { Puzzle }
 import ./rules/fountain { Fountain }
 import ./rules/game { Game }
 import ./rules/hand { Hand }
 import ./rules/hint { Hint, next_on_route }
-import ./rules/progress { Original }
 import ./rules/session { Session }
 import ./rules/tile { Shape, Tile }
 import ./saves
@@ -84,9 +82,9 @@ pub fn visit(next: Courtyard) {
   @hand = first_hand(@game)
 }
 
-// Saves the puzzle over its original if that can be done, and otherwise adds it.
-pub fn keep_and_visit(puzzle: Puzzle, original: Original? = none) {
-  id = saves.keep(puzzle, original)
+// Shows a courtyard that has just been added or edited, and has a page open on it too.
+pub fn show_kept(id: Str) {
+  saves.set_opened(id)
   catch_up()
   if id == @courtyard.id { return }
   mine.stop_searching()

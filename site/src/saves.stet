@@ -11,7 +11,7 @@ import storage
 import ./rules/atlas
 import ./rules/courtyard { Courtyard }
 import ./rules/design { Puzzle }
-import ./rules/progress { Arrival, Original, Progress }
+import ./rules/progress { Arrival, Original, Progress, Revision }
 import ./rules/session { Session, Trail }
 
 const arrival_prefix = "arrival/"
@@ -77,7 +77,7 @@ pub fn courtyard_to_open() -> Courtyard {
 }
 
 // With none, `Progress.current` decides again.
-fn set_opened(id: Str?) {
+pub fn set_opened(id: Str?) {
   _ = Storage.set(:session, opened_key, id)
   _ = Storage.set(:local, opened_key, id)
 }
@@ -95,18 +95,8 @@ pub fn record(id: Str, session: Session, seen: Trail) -> Bool {
   is_kept
 }
 
-// Saves the puzzle over its original if that can be done, and otherwise adds it. Returns its id.
-pub fn keep(puzzle: Puzzle, original: Original?) -> Text {
-  id = match original {
-    some(edited) if revise(edited, puzzle) => edited.id
-    else => add(puzzle)
-  }
-
-  set_opened(id)
-  id
-}
-
-fn add(puzzle: Puzzle) -> Text {
+// Adds a courtyard, unless the player has one that matches it, and returns its id.
+pub fn add(puzzle: Puzzle) -> Text {
   read_again()
   if @progress.id_matching(puzzle.design) is some(known) { return known }
 
@@ -121,7 +111,7 @@ fn add(puzzle: Puzzle) -> Text {
   arrival.proposed_id()
 }
 
-fn revise(original: Original, puzzle: Puzzle) -> Bool {
+pub fn revise(original: Original, puzzle: Puzzle) -> Revision {
   read_again()
   forget_copies_of(original.id)
   change(it => it.revise(original, puzzle))

@@ -177,14 +177,20 @@ pub fn Progress.receive(edit self, arrivals: [Arrival]) {
 // One of the player's courtyards, as it was when they began to edit it.
 pub data Original { id: Text, design: Design }
 
-// It hasn't been removed, and its fountains are the same.
-pub fn Progress.still_has(self, original: Original) -> Bool {
-  @mine.get(original.id)?.design.fingerprint() == original.design.fingerprint()
+// What came of an edit. It's out of date if its courtyard has been removed or has other fountains
+// by now, and a duplicate if it would make that the same as another.
+pub type Revision = saved | out_of_date | duplicate
+
+// The best result that saving this edit would drop. Par is the fewest choices that can win, so a
+// result below it can't stand for the new fountains.
+pub fn Progress.result_dropped_by(self, original: Original, puzzle: Puzzle) -> Int? {
+  fewest = try @fewest_to_win.get(original.id)
+  if puzzle.design.fingerprint() == original.design.fingerprint() { return none }
+  if fewest < puzzle.par() { fewest } else { none }
 }
 
-// Saves an edit over its courtyard. Returns false if that has been removed or has other fountains
-// by now, or if the edit would make it the same as another.
-pub fn Progress.revise(edit self, original: Original, puzzle: Puzzle) -> Bool {
+// Saves an edit over its courtyard, if that can be done.
+pub fn Progress.revise(edit self, original: Original, puzzle: Puzzle) -> Revision {
   spec design = puzzle.design
   spec before = (old @mine).get(original.id)
   spec has_new_fountains = design.fingerprint() != original.design.fingerprint()
@@ -192,10 +198,11 @@ pub fn Progress.revise(edit self, original: Original, puzzle: Puzzle) -> Bool {
     other != original.id and it.design.fingerprint() == design.fingerprint()
   }
 
-  claim result
-    == (before?.design.fingerprint() == original.design.fingerprint()
-      and not (has_new_fountains and is_duplicate))
-  claim result or identical(self, old self)
+  spec is_up_to_date = before?.design.fingerprint() == original.design.fingerprint()
+  spec is_saved = is_up_to_date and not (has_new_fountains and is_duplicate)
+  claim (result == :saved) == is_saved
+  claim (result == :out_of_date) == not is_up_to_date
+  claim is_saved or identical(self, old self)
 
   // The list keeps its order, and no other courtyard, game or best result changes.
   claim @mine.keys() == (old @mine).keys()
@@ -207,7 +214,7 @@ pub fn Progress.revise(edit self, original: Original, puzzle: Puzzle) -> Bool {
   }
 
   // A new name changes nothing else.
-  claim if result and not has_new_fountains {
+  claim if is_saved and not has_new_fountains {
     identical(self, Progress { ..old self, mine: @mine })
       and before is some(was)
       and @mine.get(original.id) == Puzzle { design, route: was.route }
@@ -215,7 +222,7 @@ pub fn Progress.revise(edit self, original: Original, puzzle: Puzzle) -> Bool {
 
   // New fountains come with their par, and keep the choices that can still be made.
   spec resumed = Session.resume(puzzle.courtyard(original.id), (old self).trail_in(original.id))
-  claim if result and has_new_fountains {
+  claim if is_saved and has_new_fountains {
     @mine.get(original.id) == puzzle and @trail_in(original.id) == resumed.trail()
   }
 
@@ -223,28 +230,24 @@ pub fn Progress.revise(edit self, original: Original, puzzle: Puzzle) -> Bool {
   spec best = (old @fewest_to_win).get(original.id)
   spec standing = if best is some(fewest) and fewest >= puzzle.par() { best } else { none }
   spec used = resumed.game.choices.size
-  claim if result and has_new_fountains {
+  claim if is_saved and has_new_fountains {
     @fewest_to_win.get(original.id)
       == if resumed.game.is_won() { some(min(used, standing else used)) } else { standing }
   }
 
-  id = original.id
-  if not @still_has(original) { return false }
-  if puzzle.design.fingerprint() == original.design.fingerprint() {
+  (id, fingerprint) = (original.id, original.design.fingerprint())
+  if @mine.get(id)?.design.fingerprint() != fingerprint { return :out_of_date }
+  if puzzle.design.fingerprint() == fingerprint {
     @mine[id].design = puzzle.design
-    return true
+    return :saved
   }
 
-  if @id_matching(puzzle.design) is not none { return false }
+  if @id_matching(puzzle.design) is not none { return :duplicate }
+  if @result_dropped_by(original, puzzle) is not none { _ = @fewest_to_win.swap_remove(id) }
   @mine[id] = puzzle
-
-  // Par is the fewest choices that can win, so a result below it can't stand for these fountains.
-  if @fewest_to_win.get(id) is some(fewest) and fewest < puzzle.par() {
-    _ = @fewest_to_win.swap_remove(id)
-  }
-
   trail = @trail_in(id)
-  @record(id, Session.resume(puzzle.courtyard(id), trail), trail)
+  _ = @record(id, Session.resume(puzzle.courtyard(id), trail), trail)
+  :saved
 }
 
 // Deletes one of the player's own courtyards, with its game and result. The nine can't be removed.

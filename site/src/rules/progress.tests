@@ -100,7 +100,7 @@ test "an edit keeps the choices that can still be made, and a game that's now wo
   )
   var progress = Progress()
   original = progress.add_played(wells([right, left]), before)
-  expect progress.revise(original, edited)
+  expect progress.revise(original, edited) == :saved
   expect progress.trail_in(original.id) == after and progress.fewest_to_win.get(original.id) == best
 }
 
@@ -108,7 +108,9 @@ test "an edit drops a best result that's below the new par, until the courtyard 
   var progress = Progress()
   original = progress.add_played(wells([left]), Trail { made: [first_choice] })
   (id, harder) = (original.id, wells([left, right]))
-  expect progress.fewest_to_win.get(id) == 1 and progress.revise(original, harder)
+  expect progress.fewest_to_win.get(id) == 1 and progress.result_dropped_by(original, harder) == 1
+  expect progress.result_dropped_by(original, wells([right])) is none
+  expect progress.revise(original, harder) == :saved
   expect not progress.fewest_to_win.has(id) and not progress.has_star(harder.courtyard(id))
 
   won = Session(harder.courtyard(id), both_made.made)
@@ -119,24 +121,26 @@ test "an edit drops a best result that's below the new par, until the courtyard 
 test "an edit isn't saved over a courtyard that has gone or changed, or to match another" {
   var progress = Progress()
   original = progress.add_played(wells([right, left]), both_made)
-  match each("removed", "removed and added again", "edited", "matches another") {
+  change = each("removed", "removed and added again", "edited", "matches another")
+  match change {
     "removed" => progress.remove(original.id)
     "removed and added again" => {
       progress.remove(original.id)
       _ = progress.add(wells([right, left]), "again")
     }
-    "edited" => expect progress.revise(original, wells([right]))
+    "edited" => expect progress.revise(original, wells([right])) == :saved
     else => _ = progress.add_played(wells([top]), Trail {})
   }
 
   before = copy progress
-  expect not progress.revise(original, wells([top])) and progress == before
+  refusal: Revision = if change == "matches another" { :duplicate } else { :out_of_date }
+  expect progress.revise(original, wells([top])) == refusal and progress == before
 }
 
 test "a win with a courtyard's old fountains counts for nothing" {
   var progress = Progress()
   original = progress.add_played(wells([left]), Trail {})
-  expect progress.revise(original, wells([left, right]))
+  expect progress.revise(original, wells([left, right])) == :saved
 
   (before, stale) = (copy progress, Session(wells([left]).courtyard(original.id), [first_choice]))
   expect stale.game.outcome() == :won
