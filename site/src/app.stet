@@ -1,6 +1,7 @@
 import site
 import widgets/dialog { ConfirmDialog }
 import widgets/toasts { ToastList }
+import ./current
 import ./keys
 import ./mine
 import ./play
@@ -28,7 +29,7 @@ view Page() {
       <div class="row"><Picker/><SoundSwitch/><Help/></div>
     </header>
     <Scores/>
-    <Board key={play.courtyard.id}/>
+    <Board key={current.courtyard.id}/>
     <Commentary/>
     <Controls/>
     <ConfirmDialog/>

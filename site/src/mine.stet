@@ -3,6 +3,7 @@ import browser
 import router
 import worker
 import widgets/dialog
+import ./current
 import ./notices
 import ./play
 import ./rules/design { Design, Puzzle }
@@ -17,8 +18,8 @@ pub type Verdict = opened | too_hard | not_searched
 // Opens a design that has no faults, which may be an edit of `original`. It waits for a search,
 // unless one of the player's courtyards has the same walls, start and fountains.
 pub fn adopt(design: Design, original: Original? = none) -> Verdict {
-  if play.progress.id_matching(design) is some(id) {
-    keep(Puzzle { design, route: play.progress.mine[id].route }, original)
+  if saves.progress.id_matching(design) is some(id) {
+    keep(Puzzle { design, route: saves.progress.mine[id].route }, original)
     return :opened
   }
 
@@ -32,7 +33,11 @@ pub fn adopt(design: Design, original: Original? = none) -> Verdict {
 }
 
 fn keep(puzzle: Puzzle, original: Original?) {
-  if original is some(edited) { keep_edit(edited, puzzle) } else { play.show_kept(saves.add(puzzle)) }
+  if original is some(edited) {
+    keep_edit(edited, puzzle)
+  } else {
+    play.show_kept(saves.add(puzzle))
+  }
 }
 
 // An edit that can't be saved over its courtyard is added, as a new design would be.
@@ -42,7 +47,7 @@ fn keep_edit(original: Original, puzzle: Puzzle) {
   id = if revision == :saved { original.id } else { saves.add(puzzle) }
   play.show_kept(id)
   if revision == :duplicate {
-    notices.say(words.about_duplicate(original.design, play.courtyard))
+    notices.say(words.about_duplicate(original.design, current.courtyard))
   } else if id == original.id and dropped is some(best) {
     notices.say(words.about_dropped_result(best, puzzle.par()))
   }
@@ -85,7 +90,7 @@ pub action surprise_me() {
   skip if running
 
   open_link.stop()
-  (seed, owned) = (Random.below(1_000_000_000), play.progress.mine.values().map(it => it.design))
+  (seed, owned) = (Random.below(1_000_000_000), saves.progress.mine.values().map(it => it.design))
   match await worker.run(() => find_surprise(seed, owned)) {
     some(puzzle) => keep(puzzle, none)
     none => notices.say_search_failed()

@@ -69,7 +69,8 @@ pub fn find(id: Str) -> Courtyard? {
 // A page opens on the courtyard that's named by the first of these that's set.
 //
 // 1. This tab's own "opened", so that a tab keeps to its new link through a reload.
-// 2. The "opened" that all tabs share. Adding a courtyard mustn't write "progress", so it sets this.
+// 2. The "opened" that all tabs share. Adding a courtyard mustn't write "progress", so it sets
+//    this.
 // 3. `Progress.current`, which is the last that was visited or played.
 pub fn courtyard_to_open() -> Courtyard {
   id = Storage.get(:session, opened_key) else Storage.get(:local, opened_key) else @progress.current

@@ -3,8 +3,10 @@ import page
 import extra/gestures
 import extra/zoomable/buttons { Buttons }
 import extra/zoomable/zoom { Zoom }
+import ../current
 import ../geometry/point { Spot }
 import ../play
+import ../rush
 import ./camera { Camera }
 import ./drawing { Frame }
 import ./ground { Ground }
@@ -17,7 +19,7 @@ const tremor = 4.0
 pub view Board() {
   var pointers = gestures.Pointers.new()
   var lens = Zoom.new()
-  live frame = Frame.around(play.courtyard.rooms)
+  live frame = Frame.around(current.courtyard.rooms)
 
   // A double click may have begun on a dialog over the board, so only a first click counts.
   var is_repeated_click = false
@@ -65,7 +67,7 @@ pub view Board() {
   }
 
   task come_to_rest {
-    restart on play.picks, play.tiles_shown
+    restart on play.picks, rush.tiles_shown
 
     @resting = @hovering
     if @resting is some(pointer) { play.rest_at(spot_under(pointer)) }
@@ -115,7 +117,7 @@ pub view Board() {
   task follow_the_keys {
     restart on play.picks
 
-    red_marks = play.game.paving.dead_ends().flat_map(side => side.ends().map(end => end.spot()))
+    red_marks = current.game.paving.dead_ends().flat_map(side => side.ends().map(end => end.spot()))
     show_picked_tile(red_marks)
   }
 
@@ -155,12 +157,12 @@ fn may_not_hover(pointer: PointerEvent) -> Bool { pointer.touch or pointer.pen }
 // What moves has a layer of its own, so that hundreds of tiles needn't be painted again.
 view Scene(view_box: Str) {
   <svg viewBox={view_box} aria-hidden="true">
-    <Ground rooms={play.courtyard.rooms} tiles={play.game.paving.tiles[..play.tiles_shown]}/>
+    <Ground rooms={current.courtyard.rooms} tiles={current.game.paving.tiles[..rush.tiles_shown]}/>
   </svg>
   <svg viewBox={view_box} aria-hidden="true">
     <Forecast/>
-    for at, fountain in play.game.fountains key at {
-      <Fountain place={fountain.place} is_flowing={play.is_flowing(fountain)}/>
+    for at, fountain in current.game.fountains key at {
+      <Fountain place={fountain.place} is_flowing={rush.is_flowing(fountain)}/>
     }
     <Places/>
     <Explanation/>

@@ -1,23 +1,26 @@
 // The buttons that hold, turn, lay and take back tiles.
 import icons { Icon }
 import ../chimes
+import ../current
 import ../mine
 import ../play
 import ../rules/atlas
 import ../rules/tile { Shape }
+import ../rush
+import ../saves
 import ./pieces { TileFace }
 
 pub view Controls() {
   <div class="controls">
-    if play.outcome == :won and not play.is_rushing { <Victory/> } else { <HandControls/> }
+    if current.outcome == :won and not rush.is_showing { <Victory/> } else { <HandControls/> }
     <div class="history">
-      <button class="ghost" disabled={not play.can_undo} on.click={play.undo()}>
+      <button class="ghost" disabled={not current.can_undo} on.click={play.undo()}>
         <Icon name={icons.undo_2}/>"Undo"
       </button>
-      <button class="ghost" disabled={not play.can_redo} on.click={play.redo()}>
+      <button class="ghost" disabled={not current.can_redo} on.click={play.redo()}>
         <Icon name={icons.redo_2}/>"Redo"
       </button>
-      <button class="ghost" disabled={not play.can_undo} on.click={play.start_over()}>
+      <button class="ghost" disabled={not current.can_undo} on.click={play.start_over()}>
         <Icon name={icons.skip_back}/>"Start over"
       </button>
       <HintOrStop/>
@@ -55,15 +58,15 @@ pub view SoundSwitch() {
 }
 
 view Victory() {
-  live chosen = play.game.choices.size
-  live forced = play.game.choices.sum(choice => choice.forced)
+  live chosen = current.game.choices.size
+  live forced = current.game.choices.sum(choice => choice.forced)
 
   <div class="victory">
-    if atlas.following(play.courtyard.id) is some(next) {
-      <button class="primary" on.click={play.visit(next)}>
+    if atlas.following(current.courtyard.id) is some(next) {
+      <button class="primary" on.click={play.visit(next.id)}>
         "Next courtyard"<Icon name={icons.arrow_right}/>
       </button>
-    } else if play.progress.mine.has(play.courtyard.id) {
+    } else if saves.progress.mine.has(current.courtyard.id) {
       <button class="primary" on.click={mine.surprise_me()}>
         <Icon name={icons.dices}/>"Surprise me"
       </button>
@@ -71,7 +74,7 @@ view Victory() {
     <p>
       <Icon
         name={icons.star}
-        class={if @chosen <= play.courtyard.par() { "prize earned" } else { "prize" }}
+        class={if @chosen <= current.courtyard.par() { "prize earned" } else { "prize" }}
       />
       "{@chosen.with_noun("tile", "tiles")} chosen, {@forced} forced"
     </p>
@@ -79,7 +82,7 @@ view Victory() {
 }
 
 view HandControls() {
-  <fieldset class="hand" aria-label="Your tile" disabled={play.outcome != :playing}>
+  <fieldset class="hand" aria-label="Your tile" disabled={current.outcome != :playing}>
     <ShapeButton shape={:kite} label="Kite"/>
     <ShapeButton shape={:dart} label="Dart"/>
     <button aria-label="Turn left" on.click={play.turn(-1)}>

@@ -1,7 +1,9 @@
 // What's drawn over the paving: the held tile, what it would force, and notes on what's laid.
+import ../current
 import ../play
 import ../rules/hand { dot_radius }
 import ../rules/tile { Side }
+import ../rush
 import ./drawing
 import ./pieces { TileFace }
 
@@ -10,7 +12,7 @@ const dot_outline = 0.05
 // A dot for each place where the held shape fits. Their outlines would cross the forecast's.
 pub view Places() {
   live shape = play.hand.shape
-  live places = if play.can_aim { play.game.paving.places(@shape) } else { [] }
+  live places = if play.can_aim { current.game.paving.places(@shape) } else { [] }
 
   for at, tile in @places key at {
     <circle
@@ -23,22 +25,22 @@ pub view Places() {
 }
 
 pub view Forecast() {
-  live paving = (play.preview else play.game).paving
+  live paving = (play.preview else current.game).paving
 
   <g clip-path="url(#inside-walls)">
-    <path class="foreseen" d={drawing.outlines(@paving.tiles[play.tiles_shown..])}/>
+    <path class="foreseen" d={drawing.outlines(@paving.tiles[rush.tiles_shown..])}/>
   </g>
 }
 
 pub view DeadEnds() {
-  if play.is_rushing { return }
-  for at, side in (play.preview else play.game).paving.dead_ends() key at {
+  if rush.is_showing { return }
+  for at, side in (play.preview else current.game).paving.dead_ends() key at {
     <path class="dead-end" d={drawing.outline([side.start, side.end()])}/>
   }
 }
 
 pub view ChoiceNumbers() {
-  for at, choice in play.game.choices key at {
+  for at, choice in current.game.choices key at {
     <g class="choice" transform={drawing.moved_to(choice.tile.middle())}>
       <circle r="0.36"/>
       <text transform="scale(0.03)">"{at + 1}"</text>
@@ -49,10 +51,10 @@ pub view ChoiceNumbers() {
 // For a forced tile, this shows the other shape in its place, and the tile that ruled that out.
 pub view Explanation() {
   at = play.inspected else return
-  tiles = play.game.paving.tiles
+  tiles = current.game.paving.tiles
 
   <path class="inspected" d={drawing.outline(tiles[at].corners())}/>
-  if play.courtyard.reason_for(play.game.paving, at) is some(reason) {
+  if current.courtyard.reason_for(current.game.paving, at) is some(reason) {
     <path class="blocker" d={drawing.outline(tiles[reason.blocker].corners())}/>
     <path class="rival" d={drawing.outline(reason.side.tile(tiles[at].shape.other()).corners())}/>
   }

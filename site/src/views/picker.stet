@@ -1,12 +1,14 @@
 // The name of the courtyard that's being paved, which opens a list of them all.
 import icons { Icon }
 import widgets/dialog { Dialog }
+import ../current
 import ../mine
 import ../play
 import ../rules/atlas
 import ../rules/courtyard { Courtyard, basin }
 import ../rules/design { Design }
 import ../rules/progress { Original }
+import ../saves
 import ./designer { Designer }
 import ./drawing { Frame }
 
@@ -17,9 +19,9 @@ pub view Picker() {
   var designer_press: PointerEvent? = none
   var edited: Original? = none
 
-  fn choose(courtyard: Courtyard) {
+  fn choose(id: Str) {
     @is_open = false
-    play.visit(courtyard)
+    play.visit(id)
   }
 
   fn open_designer(press: PointerEvent, original: Original?) {
@@ -30,8 +32,8 @@ pub view Picker() {
   }
 
   <button class="current" aria-haspopup="dialog" on.click={@is_open = true}>
-    <strong>{play.courtyard.name}</strong>
-    if play.courtyard.par() > 0 { <small>" Par {play.courtyard.par()}"</small> }
+    <strong>{current.courtyard.name}</strong>
+    if current.courtyard.par() > 0 { <small>" Par {current.courtyard.par()}"</small> }
     <Icon name={icons.chevron_down} class="end"/>
   </button>
   if @is_open {
@@ -57,11 +59,11 @@ pub view Picker() {
       </div>
       <div class="plans" tabindex="-1">
         for courtyard in atlas.courtyards {
-          <Plan courtyard={courtyard} on.choose={choose(courtyard)}/>
+          <Plan courtyard={courtyard} on.choose={choose(courtyard.id)}/>
         }
-        for id, puzzle in play.progress.mine key id {
+        for id, puzzle in saves.progress.mine key id {
           <div class="mine">
-            <Plan courtyard={puzzle.courtyard(id)} on.choose={choose(puzzle.courtyard(id))}/>
+            <Plan courtyard={puzzle.courtyard(id)} on.choose={choose(id)}/>
             <OwnerButtons
               id={id}
               design={puzzle.design}
@@ -113,12 +115,12 @@ view OwnerButtons(id: Str, design: Design, on.edit: PointerEvent) {
 }
 
 view Plan(courtyard: Courtyard, on.choose) {
-  live best = play.progress.fewest_to_win.get(courtyard.id)
+  live best = saves.progress.fewest_to_win.get(courtyard.id)
 
   <button
     class="plain plan"
     class.won={@best is not none}
-    aria-current={if courtyard.id == play.courtyard.id { "true" }}
+    aria-current={if courtyard.id == current.courtyard.id { "true" }}
     on.click={on.choose()}
   >
     <svg viewBox={Frame.around(courtyard.rooms).view_box()} aria-hidden="true">
@@ -131,7 +133,7 @@ view Plan(courtyard: Courtyard, on.choose) {
     <small>
       if courtyard.par() == 0 { "Free play" } else { "Par {courtyard.par()}" }
       if @best is some(best) { ", won in {best}" }
-      if play.progress.has_star(courtyard) { <span class="star">" ★"</span> }
+      if saves.progress.has_star(courtyard) { <span class="star">" ★"</span> }
     </small>
   </button>
 }

@@ -1,26 +1,28 @@
 // How the game stands.
+import ../current
 import ../mine
 import ../play
+import ../rush
 import ./words { Remark }
 
 pub view Scores() {
   <dl>
-    if play.game.allowance is some(allowance) {
+    if current.game.allowance is some(allowance) {
       <div>
         <dt>"Choices left"</dt>
-        <dd>"{allowance - play.game.choices.size}"<small>" of {allowance}"</small></dd>
+        <dd>"{allowance - current.game.choices.size}"<small>" of {allowance}"</small></dd>
       </div>
       <div>
         <dt>"Fountains"</dt>
         <dd class="water">
-          "{play.game.fountains.count(it => play.is_flowing(it))}"
-          <small>" of {play.game.fountains.size}"</small>
+          "{current.game.fountains.count(it => rush.is_flowing(it))}"
+          <small>" of {current.game.fountains.size}"</small>
         </dd>
       </div>
     } else {
-      <div><dt>"Choices made"</dt><dd>"{play.game.choices.size}"</dd></div>
+      <div><dt>"Choices made"</dt><dd>"{current.game.choices.size}"</dd></div>
     }
-    <div><dt>"Tiles"</dt><dd>"{play.tiles_shown}"</dd></div>
+    <div><dt>"Tiles"</dt><dd>"{rush.tiles_shown}"</dd></div>
   </dl>
 }
 
@@ -29,14 +31,14 @@ fn current_note() -> Remark? {
   if mine.is_opening_link { return words.about_opening }
   if mine.is_making_surprise { return words.about_surprise }
   if play.is_seeking_hint { return words.about_seeking }
-  if play.is_rushing { return words.about_rush }
-  if play.inspected is some(at) { return words.about_tile(play.game, play.courtyard, at) }
-  if play.preview is some(next) { return words.about_preview(play.game, next) }
+  if rush.is_showing { return words.about_rush }
+  if play.inspected is some(at) { return words.about_tile(current.game, current.courtyard, at) }
+  if play.preview is some(next) { return words.about_preview(current.game, next) }
   words.about_straying(try play.strayed)
 }
 
 pub view Commentary() {
-  live standing = words.about_game(play.game, play.courtyard)
+  live standing = words.about_game(current.game, current.courtyard)
   live note = current_note()
 
   // No note replaces the headline of a loss.
