@@ -1,5 +1,6 @@
 // The keyboard's shortcuts.
 import widgets/shortcuts { Command, Listener }
+import ./aiming
 import ./play
 
 pub type Order = kite | dart | turn(Int) | slide(Int) | undo | redo | hint | why(Int)
@@ -29,11 +30,11 @@ pub fn press_enter(key: KeyEvent) {
 pub fn press(key: KeyEvent) {
   order = @listener.press(key, commands) else return
   match order {
-    :kite => play.pick_up(:kite)
-    :dart => play.pick_up(:dart)
-    :turn(step) => play.turn(step)
-    :slide(steps) => play.slide(steps)
-    :why(step) => play.ask_why(step)
+    :kite => aiming.pick_up(:kite)
+    :dart => aiming.pick_up(:dart)
+    :turn(step) => aiming.turn(step)
+    :slide(steps) => aiming.slide(steps)
+    :why(step) => aiming.ask_why(step)
     :undo => play.undo()
     :redo => play.redo()
     :hint => play.ask_for_hint()

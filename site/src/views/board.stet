@@ -3,6 +3,7 @@ import page
 import extra/gestures
 import extra/zoomable/buttons { Buttons }
 import extra/zoomable/zoom { Zoom }
+import ../aiming
 import ../current
 import ../geometry/point { Spot }
 import ../play
@@ -13,9 +14,6 @@ import ./ground { Ground }
 import ./marks { ChoiceNumbers, DeadEnds, Explanation, Forecast, HeldTile, Places }
 import ./pieces { Fountain }
 
-// A pointer that has moved no more than this many pixels is still at rest.
-const tremor = 4.0
-
 pub view Board() {
   var pointers = gestures.Pointers.new()
   var lens = Zoom.new()
@@ -24,11 +22,7 @@ pub view Board() {
   // A double click may have begun on a dialog over the board, so only a first click counts.
   var is_repeated_click = false
 
-  // This is the latest event of a mouse or a pen that's over the board.
-  var hovering: PointerEvent? = none
-
-  // That pointer was here when something else changed what's shown, and hasn't yet moved on.
-  var resting: PointerEvent? = none
+  live hover = aiming.hover_tracker(pointer => spot_under(pointer))
 
   fn camera_for(pointer: PointerEvent) -> Camera {
     Camera { frame: @frame, width: pointer.width, height: pointer.height }
@@ -44,45 +38,24 @@ pub view Board() {
     if drag is some(motion) and (@lens.scale > 1.0 or motion.pointer_count > 1) {
       follow(pointer, motion)
     } else if @pointers.count() == 0 or drag is not none {
-      hover(pointer)
+      @hover.move(pointer)
     }
   }
 
-  // A pan or a zoom undoes no key, but it can bring something else under the mouse.
   fn follow(pointer: PointerEvent, motion: gestures.Motion) {
     camera_for(pointer).follow(motion, edit @lens)
-    if pointer.touch { return }
-    if @resting is not none { @resting = pointer }
-    hover(pointer)
-  }
-
-  fn hover(pointer: PointerEvent) {
-    if not pointer.touch { @hovering = pointer }
-    if @resting is some(rest) and is_near(rest, pointer) {
-      play.rest_at(spot_under(pointer))
-    } else {
-      @resting = none
-      play.point_at(spot_under(pointer))
-    }
-  }
-
-  task come_to_rest {
-    restart on play.picks, rush.tiles_shown
-
-    @resting = @hovering
-    if @resting is some(pointer) { play.rest_at(spot_under(pointer)) }
+    @hover.board_moved(pointer)
   }
 
   fn leave(pointer: PointerEvent) {
-    @hovering = none
-    @resting = none
-    if not may_not_hover(pointer) { play.leave() }
+    @hover.forget()
+    if not may_not_hover(pointer) { aiming.leave() }
   }
 
   // A scroll or a dialog can leave a mouse on a dot with no event to say so.
   fn press(pointer: PointerEvent) {
     @pointers.press(pointer)
-    if not may_not_hover(pointer) { play.rest_at(spot_under(pointer)) }
+    if not may_not_hover(pointer) { aiming.rest_at(spot_under(pointer)) }
   }
 
   fn lift(pointer: PointerEvent) {
@@ -102,20 +75,20 @@ pub view Board() {
   // A zoom keeps the tile in view, unless the board has been dragged away from it.
   fn zoom_by(scale: F64) {
     viewer = measured_camera() else return
-    was_in_view = play.picked is some(tile) and viewer.shows(tile.center.spot(), @lens)
+    was_in_view = aiming.picked is some(tile) and viewer.shows(tile.center.spot(), @lens)
     viewer.zoom_by(scale, edit @lens)
     if was_in_view { show_picked_tile(marks: []) }
   }
 
   fn show_picked_tile(marks: [Spot]) {
     if @lens.scale == 1.0 { return }
-    tile = play.picked else return
+    tile = aiming.picked else return
     viewer = measured_camera() else return
     viewer.bring_into_view(tile.center.spot(), marks, edit @lens)
   }
 
   task follow_the_keys {
-    restart on play.picks
+    restart on aiming.picks
 
     red_marks = current.game.paving.dead_ends().flat_map(side => side.ends().map(end => end.spot()))
     show_picked_tile(red_marks)
@@ -128,8 +101,10 @@ pub view Board() {
       aria-label="The courtyard. Arrow keys turn and move your tile, and Enter lays it."
       tabindex="0"
       on.keydown.enter={play.lay()}
-      class.aiming={play.preview is not none}
-      on.pointerdown={if event.button == 0 and not event.ctrl { press(event) } else { play.swap() }}
+      class.aiming={aiming.preview is not none}
+      on.pointerdown={
+        if event.button == 0 and not event.ctrl { press(event) } else { aiming.swap() }
+      }
       on.mousedown={@is_repeated_click = event.click_count > 1}
       on.pointermove={move(event)}
       on.pointerup={lift(event)}
@@ -146,10 +121,6 @@ pub view Board() {
       on.zoom={zoom_by(value)}
     />
   </div>
-}
-
-fn is_near(one: PointerEvent, other: PointerEvent) -> Bool {
-  (other.client_x - one.client_x).hypot(other.client_y - one.client_y) <= tremor
 }
 
 fn may_not_hover(pointer: PointerEvent) -> Bool { pointer.touch or pointer.pen }

@@ -1,5 +1,6 @@
 // The buttons that hold, turn, lay and take back tiles.
 import icons { Icon }
+import ../aiming
 import ../chimes
 import ../current
 import ../mine
@@ -85,19 +86,25 @@ view HandControls() {
   <fieldset class="hand" aria-label="Your tile" disabled={current.outcome != :playing}>
     <ShapeButton shape={:kite} label="Kite"/>
     <ShapeButton shape={:dart} label="Dart"/>
-    <button aria-label="Turn left" on.click={play.turn(-1)}>
+    <button aria-label="Turn left" on.click={aiming.turn(-1)}>
       <Icon name={icons.rotate_ccw}/>"Turn"
     </button>
-    <button aria-label="Turn right" on.click={play.turn(1)}>
+    <button aria-label="Turn right" on.click={aiming.turn(1)}>
       "Turn"<Icon name={icons.rotate_cw}/>
     </button>
-    <button class="primary" disabled={play.hand.aim is none} on.click={play.lay()}>"Lay it"</button>
+    <button class="primary" disabled={aiming.hand.aim is none} on.click={play.lay()}>
+      "Lay it"
+    </button>
   </fieldset>
 }
 
 view ShapeButton(shape: Shape, label: Str) {
-  <button class="shape" aria-pressed={play.hand.shape == shape} on.click={play.pick_up(shape)}>
-    <svg viewBox="-1.05 -1.05 2.1 2.1" aria-hidden="true" style.rotate="{36 * play.hand.turns}deg">
+  <button class="shape" aria-pressed={aiming.hand.shape == shape} on.click={aiming.pick_up(shape)}>
+    <svg
+      viewBox="-1.05 -1.05 2.1 2.1"
+      aria-hidden="true"
+      style.rotate="{36 * aiming.hand.turns}deg"
+    >
       <TileFace shape={shape}/>
     </svg>
     {label}

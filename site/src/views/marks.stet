@@ -1,6 +1,6 @@
 // What's drawn over the paving: the held tile, what it would force, and notes on what's laid.
+import ../aiming
 import ../current
-import ../play
 import ../rules/hand { dot_radius }
 import ../rules/tile { Side }
 import ../rush
@@ -11,8 +11,8 @@ const dot_outline = 0.05
 
 // A dot for each place where the held shape fits. Their outlines would cross the forecast's.
 pub view Places() {
-  live shape = play.hand.shape
-  live places = if play.can_aim { current.game.paving.places(@shape) } else { [] }
+  live shape = aiming.hand.shape
+  live places = if aiming.can_aim { current.game.paving.places(@shape) } else { [] }
 
   for at, tile in @places key at {
     <circle
@@ -25,7 +25,7 @@ pub view Places() {
 }
 
 pub view Forecast() {
-  live paving = (play.preview else current.game).paving
+  live paving = (aiming.preview else current.game).paving
 
   <g clip-path="url(#inside-walls)">
     <path class="foreseen" d={drawing.outlines(@paving.tiles[rush.tiles_shown..])}/>
@@ -34,7 +34,7 @@ pub view Forecast() {
 
 pub view DeadEnds() {
   if rush.is_showing { return }
-  for at, side in (play.preview else current.game).paving.dead_ends() key at {
+  for at, side in (aiming.preview else current.game).paving.dead_ends() key at {
     <path class="dead-end" d={drawing.outline([side.start, side.end()])}/>
   }
 }
@@ -50,7 +50,7 @@ pub view ChoiceNumbers() {
 
 // For a forced tile, this shows the other shape in its place, and the tile that ruled that out.
 pub view Explanation() {
-  at = play.inspected else return
+  at = aiming.inspected else return
   tiles = current.game.paving.tiles
 
   <path class="inspected" d={drawing.outline(tiles[at].corners())}/>
@@ -61,18 +61,18 @@ pub view Explanation() {
 }
 
 pub view HeldTile() {
-  if not play.hand.is_out { return }
+  if not aiming.hand.is_out { return }
 
-  spot = play.hand.spot()
+  spot = aiming.hand.spot()
 
   <g
     class="held"
-    class.loose={play.hand.aim is none}
+    class.loose={aiming.hand.aim is none}
     style.translate="{spot.x}px {spot.y}px"
-    style.rotate="{36 * play.hand.turns}deg"
+    style.rotate="{36 * aiming.hand.turns}deg"
   >
     <circle class="beacon" r="1.3"/>
-    <path class="halo" d={drawing.outlines([drawing.upright(play.hand.shape)])}/>
-    <TileFace shape={play.hand.shape}/>
+    <path class="halo" d={drawing.outlines([drawing.upright(aiming.hand.shape)])}/>
+    <TileFace shape={aiming.hand.shape}/>
   </g>
 }

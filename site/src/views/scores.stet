@@ -1,4 +1,5 @@
 // How the game stands.
+import ../aiming
 import ../current
 import ../mine
 import ../play
@@ -32,8 +33,8 @@ fn current_note() -> Remark? {
   if mine.is_making_surprise { return words.about_surprise }
   if play.is_seeking_hint { return words.about_seeking }
   if rush.is_showing { return words.about_rush }
-  if play.inspected is some(at) { return words.about_tile(current.game, current.courtyard, at) }
-  if play.preview is some(next) { return words.about_preview(current.game, next) }
+  if aiming.inspected is some(at) { return words.about_tile(current.game, current.courtyard, at) }
+  if aiming.preview is some(next) { return words.about_preview(current.game, next) }
   words.about_straying(try play.strayed)
 }
 

@@ -1,16 +1,15 @@
 // What's held or noted is what the pointer is on, however it got there.
 import random
 import test_tabs { BrowserTab, css, wait }
-import ../geometry/point { Point, Spot }
-import ../rules/atlas
-import ../rules/game { first_choice, second_choice }
-import ../rules/hand { rim_of_dot }
-import ../rules/session { Session }
-import ../rules/tile { Shape, Tile }
-import ../testing/input { board, click, open_phone, pixel_of, point_to, tap_at }
-import ../testing/reading { remark, tiles_drawn }
-import ../testing/stored { resume, saved_game }
-import ./drawing
+import ./geometry/point { Point }
+import ./rules/atlas
+import ./rules/game { first_choice, second_choice }
+import ./rules/hand { rim_of_dot }
+import ./rules/session { Session }
+import ./testing/input { board, click, open_phone, pixel_of, point_to, tap_at }
+import ./testing/reading { remark, tiles_drawn }
+import ./testing/stored { resume, saved_game }
+import ./views/drawing
 
 with test_tabs
 
