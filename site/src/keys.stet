@@ -1,6 +1,7 @@
 // The keyboard's shortcuts.
 import widgets/shortcuts { Command, Listener }
 import ./aiming
+import ./hints
 import ./play
 
 pub type Order = kite | dart | turn(Int) | slide(Int) | undo | redo | hint | why(Int)
@@ -37,7 +38,7 @@ pub fn press(key: KeyEvent) {
     :why(step) => aiming.ask_why(step)
     :undo => play.undo()
     :redo => play.redo()
-    :hint => play.ask_for_hint()
+    :hint => hints.ask()
   }
 
   // Enter now lays the tile, and doesn't press whichever button was last used.

@@ -1,9 +1,10 @@
-// How the player comes by courtyards of their own, edits them and shares them.
+// How the player comes by courtyards of their own, and edits, shares and removes them.
 import browser
 import router
 import worker
 import widgets/dialog
 import ./current
+import ./hints
 import ./notices
 import ./play
 import ./rules/design { Design, Puzzle }
@@ -33,24 +34,30 @@ pub fn adopt(design: Design, original: Original? = none) -> Verdict {
 }
 
 fn keep(puzzle: Puzzle, original: Original?) {
-  if original is some(edited) {
-    keep_edit(edited, puzzle)
-  } else {
-    play.show_kept(saves.add(puzzle))
-  }
+  if original is some(edited) { keep_edit(edited, puzzle) } else { show(saves.add(puzzle)) }
 }
 
-// An edit that can't be saved over its courtyard is added, as a new design would be.
+// An edit that can't be saved over its courtyard is added, as a new design would be. That still
+// leads to its own courtyard if another tab has just made the same edit.
 fn keep_edit(original: Original, puzzle: Puzzle) {
   dropped = saves.progress.result_dropped_by(original, puzzle)
   revision = saves.revise(original, puzzle)
   id = if revision == :saved { original.id } else { saves.add(puzzle) }
-  play.show_kept(id)
+  show(id)
   if revision == :duplicate {
     notices.say(words.about_duplicate(original.design, current.courtyard))
   } else if id == original.id and dropped is some(best) {
     notices.say(words.about_dropped_result(best, puzzle.par()))
   }
+}
+
+// Shows a courtyard that has just been added or edited, and has a page open on it too.
+fn show(id: Str) {
+  saves.set_opened(id)
+  play.catch_up()
+  if id == current.courtyard.id { return }
+  stop_searching()
+  play.open(id)
 }
 
 // The page's address, with no query or fragment.
@@ -99,12 +106,12 @@ pub action surprise_me() {
 
 pub live is_opening_link = open_link.running
 pub live is_making_surprise = surprise_me.running
-pub live is_searching = @is_opening_link or @is_making_surprise or play.is_seeking_hint
+pub live is_searching = @is_opening_link or @is_making_surprise or hints.is_seeking
 
 pub fn stop_searching() {
   open_link.stop()
   surprise_me.stop()
-  play.stop_seeking()
+  hints.stop_seeking()
 }
 
 pub fn link_to(design: Design) -> Text { "{window.origin}{bare_address()}?{query_for(design)}" }
@@ -119,5 +126,7 @@ pub action ask_to_remove(id: Text, design: Design) {
     is_destructive: true,
   )
 
-  if is_sure { play.remove(id) }
+  if not is_sure { return }
+  saves.remove(id)
+  play.catch_up()
 }

@@ -3,12 +3,14 @@ import icons { Icon }
 import ../aiming
 import ../chimes
 import ../current
+import ../hints
 import ../mine
 import ../play
 import ../rules/atlas
 import ../rules/tile { Shape }
 import ../rush
 import ../saves
+import ../visits
 import ./pieces { TileFace }
 
 pub view Controls() {
@@ -34,10 +36,10 @@ view HintOrStop() {
   <button
     class="ghost"
     class.stop={mine.is_searching}
-    disabled={not mine.is_searching and not play.can_hint}
+    disabled={not mine.is_searching and not hints.can_ask}
     on.click={
       if event.click_count > 1 { return }
-      if mine.is_searching { mine.stop_searching() } else { play.ask_for_hint() }
+      if mine.is_searching { mine.stop_searching() } else { hints.ask() }
     }
   >
     if mine.is_searching {
@@ -64,7 +66,7 @@ view Victory() {
 
   <div class="victory">
     if atlas.following(current.courtyard.id) is some(next) {
-      <button class="primary" on.click={play.visit(next.id)}>
+      <button class="primary" on.click={visits.go_to(next.id)}>
         "Next courtyard"<Icon name={icons.arrow_right}/>
       </button>
     } else if saves.progress.mine.has(current.courtyard.id) {

@@ -3,12 +3,12 @@ import icons { Icon }
 import widgets/dialog { Dialog }
 import ../current
 import ../mine
-import ../play
 import ../rules/atlas
 import ../rules/courtyard { Courtyard, basin }
 import ../rules/design { Design }
 import ../rules/progress { Original }
 import ../saves
+import ../visits
 import ./designer { Designer }
 import ./drawing { Frame }
 
@@ -21,7 +21,7 @@ pub view Picker() {
 
   fn choose(id: Str) {
     @is_open = false
-    play.visit(id)
+    visits.go_to(id)
   }
 
   fn open_designer(press: PointerEvent, original: Original?) {

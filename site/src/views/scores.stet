@@ -1,6 +1,7 @@
 // How the game stands.
 import ../aiming
 import ../current
+import ../hints
 import ../mine
 import ../play
 import ../rush
@@ -31,11 +32,11 @@ pub view Scores() {
 fn current_note() -> Remark? {
   if mine.is_opening_link { return words.about_opening }
   if mine.is_making_surprise { return words.about_surprise }
-  if play.is_seeking_hint { return words.about_seeking }
+  if hints.is_seeking { return words.about_seeking }
   if rush.is_showing { return words.about_rush }
   if aiming.inspected is some(at) { return words.about_tile(current.game, current.courtyard, at) }
   if aiming.preview is some(next) { return words.about_preview(current.game, next) }
-  words.about_straying(try play.strayed)
+  words.about_straying(try hints.strayed)
 }
 
 pub view Commentary() {
