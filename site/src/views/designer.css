@@ -17,9 +17,6 @@ select, input { width: 100%; min-width: 0 }
 
 /* Its size doesn't follow its words, so the board stays still under a finger. */
 .verdict { grid-area: verdict; overflow-y: auto }
-p { margin: 0; color: var(--faded); font-size: 0.92rem; line-height: 1.35 }
-.headline { margin-bottom: 0.25rem; color: var(--gold); font: 1.2rem / 1.2 var(--font-heading) }
-.bad .headline { color: var(--alarm) }
 
 .finish { grid-area: finish; display: flex; gap: 0.5rem }
 .finish button { flex: 1; height: 2.75rem }

@@ -3,6 +3,7 @@ import widgets/dialog { AlertDialog }
 import ../mine
 import ../rules/design { Design, Walls }
 import ../rules/progress { Original }
+import ./remark { RemarkBox }
 import ./sketch { Sketch }
 import ./words
 
@@ -77,10 +78,7 @@ pub view Designer(original: Original?, opened_by: PointerEvent, on.close) {
         </label>
       </div>
       <Sketch design={edit @design} faults={@faults} opened_by={opened_by}/>
-      <div class="verdict" class.bad={@remark.is_warning} role="status">
-        <p class="headline">{@remark.headline}</p>
-        <p>{@remark.detail}</p>
-      </div>
+      <RemarkBox class="verdict" remark={@remark}/>
       <div class="finish">
         <button id="done" class="primary" disabled={not @faults.is_empty()}>"Done"</button>
         <button type="button" disabled={not finish.running} on.click={stop()}>"Stop"</button>

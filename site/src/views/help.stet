@@ -5,6 +5,7 @@ import widgets/shortcuts
 import ../geometry/point { Point, origin }
 import ../keys
 import ../rules/tile { Tile }
+import ./dialog_header { DialogHeader }
 import ./drawing
 import ./pieces { TileFace }
 
@@ -20,12 +21,7 @@ pub view Help() {
   </button>
   if @is_open {
     <Dialog class="help" aria-label="How to play" on.close={@is_open = false}>
-      <header class="row">
-        <h2>"How to play"</h2>
-        <button class="ghost icon end" aria-label="Close" on.click={@is_open = false}>
-          <Icon name={icons.x}/>
-        </button>
-      </header>
+      <DialogHeader title="How to play" on.close={@is_open = false}/>
       <Rules/>
       <h3>"Moving a tile"</h3>
       <p>

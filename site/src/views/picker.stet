@@ -10,14 +10,15 @@ import ../rules/progress { Original }
 import ../saves
 import ../visits
 import ./designer { Designer }
+import ./dialog_header { DialogHeader }
 import ./drawing { Frame }
+
+// `original` is none for a new courtyard.
+data OpenDesigner { original: Original?, opened_by: PointerEvent }
 
 pub view Picker() {
   var is_open = false
-
-  // This is the press that opened the designer, while that's open.
-  var designer_press: PointerEvent? = none
-  var edited: Original? = none
+  var designing: OpenDesigner? = none
 
   fn choose(id: Str) {
     @is_open = false
@@ -26,8 +27,7 @@ pub view Picker() {
 
   fn open_designer(press: PointerEvent, original: Original?) {
     @is_open = false
-    @designer_press = press
-    @edited = original
+    @designing = OpenDesigner { original, opened_by: press }
     mine.stop_searching()
   }
 
@@ -38,12 +38,7 @@ pub view Picker() {
   </button>
   if @is_open {
     <Dialog class="picker" aria-label="Courtyards" on.close={@is_open = false}>
-      <header class="row">
-        <h2>"Courtyards"</h2>
-        <button class="ghost icon end" aria-label="Close" on.click={@is_open = false}>
-          <Icon name={icons.x}/>
-        </button>
-      </header>
+      <DialogHeader title="Courtyards" on.close={@is_open = false}/>
       <div class="makers">
         <button on.click={open_designer(event, none)}>
           <Icon name={icons.pencil}/>"Make your own"
@@ -74,8 +69,8 @@ pub view Picker() {
       </div>
     </Dialog>
   }
-  if @designer_press is some(press) {
-    <Designer original={@edited} opened_by={press} on.close={@designer_press = none}/>
+  if @designing is some(open) {
+    <Designer original={open.original} opened_by={open.opened_by} on.close={@designing = none}/>
   }
 }
 

@@ -7,18 +7,19 @@ dd small { color: var(--faded); font-size: 1rem }
 
 /* This has room for its longest remark, so that the buttons below it stay still. */
 .remark {
+  --headline-size: 1.35rem;
   grid-area: remark;
   min-height: calc(6.6rem + var(--extra-line));
   padding-top: 1rem;
   border-top: 1px solid var(--line);
 }
-p { margin: 0; color: var(--faded); font-size: 0.92rem; line-height: 1.35 }
-.headline { margin-bottom: 0.25rem; color: var(--gold); font: 1.35rem / 1.2 var(--font-heading) }
-.subheading { color: var(--gold) }
-.bad .headline { color: var(--alarm) }
 
 @media (max-width: 700px), (max-height: 640px), (orientation: portrait) {
   dd { font-size: 1.5rem }
-  .remark { min-height: calc(4.4rem + var(--extra-line)); padding-top: 0; border: 0 }
-  .headline { font-size: 1.2rem }
+  .remark {
+    --headline-size: 1.2rem;
+    min-height: calc(4.4rem + var(--extra-line));
+    padding-top: 0;
+    border: 0;
+  }
 }

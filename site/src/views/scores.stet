@@ -5,6 +5,7 @@ import ../hints
 import ../mine
 import ../play
 import ../rush
+import ./remark { RemarkBox }
 import ./words { Remark }
 
 pub view Scores() {
@@ -43,12 +44,12 @@ pub view Commentary() {
   live standing = words.about_game(current.game, current.courtyard)
   live note = current_note()
 
-  // No note replaces the headline of a loss.
+  // No note replaces the headline of a loss, so the note's own goes under that.
   live lead = if play.shows_loss { @standing } else { @note else @standing }
 
-  <div class="remark" class.bad={@lead.is_warning} role="status">
-    <p class="headline">{@lead.headline}</p>
-    if play.shows_loss and @note is some(note) { <p class="subheading">{note.headline}</p> }
-    <p>{(@note else @standing).detail}</p>
-  </div>
+  <RemarkBox
+    class="remark"
+    remark={Remark { ..@lead, detail: (@note else @standing).detail }}
+    subheading={if play.shows_loss { @note?.headline } else { none }}
+  />
 }
