@@ -5,6 +5,7 @@
 :root {
   --font-heading: "Iowan Old Style", "Palatino Linotype", Palatino, Georgia, serif;
   --garden: #102726;
+  --hedge: #173433;
   --ivory: #f3e8d2;
   --faded: #a9bfb8;
   --gold: #f5c25e;
@@ -13,12 +14,14 @@
   --water: #5fd0fb;
   --alarm: #ff7a70;
   --line: #ffffff26;
+  --button-face: #ffffff0d;
+  --button-hover: #ffffff1f;
   --grout: #3a322b;
 }
 
-button.ghost:enabled:hover { background: #ffffff1f }
+button.ghost:enabled:hover { background: var(--button-hover) }
 kbd { color: var(--ivory); font-size: 0.9rem }
-dialog { color: var(--ivory); background: #173433 }
+dialog { color: var(--ivory); background: var(--hedge) }
 dialog h2 { font: 1.6rem var(--font-heading); overflow-wrap: anywhere }
 
 @media (prefers-reduced-motion: reduce) {

@@ -26,6 +26,9 @@ h1 span { display: block; color: var(--gold); font-style: italic }
 header .row { --gap: 0.25rem }
 header p { margin: 0; color: var(--faded) }
 
+/* A compact window has smaller words and gaps, to leave the board its room. The parts of the page
+   have to shrink together, so controls.css, designer.css and scores.css have this same query, and
+   windows.tests checks that they agree. */
 @media (max-width: 700px), (max-height: 640px), (orientation: portrait) {
   main { gap: 0.4rem 1rem; padding: 0.6rem 0.9rem 0.25rem }
   header { gap: 0.5rem }

@@ -54,6 +54,16 @@ test "in half of a phone's screen, a finger wins Garden Gate and makes a courtya
   expect title(tab) == "My courtyard Par 1"
 }
 
+const app_css: [u8] = embed "app.css"
+const controls_css: [u8] = embed "views/controls.css"
+const designer_css: [u8] = embed "views/designer.css"
+const scores_css: [u8] = embed "views/scores.css"
+
+test "the style sheets agree on which windows are compact" {
+  query = "\n@media (max-width: 700px), (max-height: 640px), (orientation: portrait) \{\n"
+  expect each(app_css, controls_css, designer_css, scores_css).contains(query)
+}
+
 // Sizes on both sides of each that a style sheet names, and others at random.
 fn windows() -> List<(Int, Int)> {
   var sizes = List<(Int, Int)>(), dice = random.new(1)

@@ -12,7 +12,7 @@
 #board.aiming { cursor: pointer }
 #board > svg { position: absolute; inset: 0; width: 100%; height: 100%; will-change: transform }
 
-.board :global(button) { background: #173433; border: 1px solid var(--line) }
+.board :global(button) { background: var(--hedge); border: 1px solid var(--line) }
 
 @media (max-width: 700px) {
   .board { margin-inline: -0.9rem }

@@ -11,10 +11,10 @@
 .hand button { height: 100%; padding-inline: 0.25rem }
 .hand button:not(.primary) {
   color: var(--ivory);
-  background: #ffffff0d;
+  background: var(--button-face);
   border: 1px solid var(--line);
 }
-.hand button:not(.primary):enabled:hover { background: #ffffff1f }
+.hand button:not(.primary):enabled:hover { background: var(--button-hover) }
 .hand .primary, .shape { grid-column: span 2 }
 .shape { font: 1.15rem var(--font-heading) }
 .shape svg {
@@ -57,6 +57,7 @@
 }
 .history .stop { color: var(--gold); box-shadow: inset 0 0 0 1px var(--gold) }
 
+/* A compact window. This query has to agree with the one in app.css. */
 @media (max-width: 700px), (max-height: 640px), (orientation: portrait) {
   .controls { gap: 0.25rem }
   .victory { height: 6.5rem }

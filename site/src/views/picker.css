@@ -2,10 +2,10 @@
   flex: 1;
   height: 2.5rem;
   color: var(--ivory);
-  background: #ffffff0d;
+  background: var(--button-face);
   border: 1px solid var(--line);
 }
-.current:hover, .makers button:hover, .plan:hover { background: #ffffff1f }
+.current:hover, .makers button:hover, .plan:hover { background: var(--button-hover) }
 strong { font: 1.1rem / 1.15 var(--font-heading); white-space: pre-wrap; overflow-wrap: anywhere }
 .current strong {
   display: -webkit-box;

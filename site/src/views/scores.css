@@ -14,6 +14,7 @@ dd small { color: var(--faded); font-size: 1rem }
   border-top: 1px solid var(--line);
 }
 
+/* A compact window. This query has to agree with the one in app.css. */
 @media (max-width: 700px), (max-height: 640px), (orientation: portrait) {
   dd { font-size: 1.5rem }
   .remark {
