@@ -15,7 +15,8 @@ EARLIER_SAVE = {
     "choices": {WELLS: GATE_ROUTE, "gate": [FIRST_CHOICE]},
     "undone": {WELLS: [], "gate": []},
     "fewest_to_win": {WELLS: 2},
-    "mine": {WELLS: puzzle("Two Wells", "gate", "kite", [(1, 0, 4, 1), (-1, 0, -4, -1)], GATE_ROUTE)},
+    "mine": {WELLS: puzzle("Two Wells", "gate", "kite", [(1, 0, 4, 1), (-1, 0, -4, -1)],
+                           GATE_ROUTE)},
 }
 
 
