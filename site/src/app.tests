@@ -16,6 +16,22 @@ test "the page opens on a sun of five kites, and two dry fountains" {
   expect (tab.count(css(".fountain")), tab.count(css(".fountain.flowing"))) == (2, 0)
 }
 
+test "the first game in README.md goes just as it says" {
+  tab = open_tab("/")
+  expect remark(tab)[0] == "This kite forces 21 tiles"
+  tab.click("Lay it")
+  wait(4s)
+  expect scores(tab) == ["3 of 4", "1 of 2", "27"]
+
+  tab.click("Dart")
+  expect remark(tab) == ["This dart forces 57 tiles", "That would set every fountain flowing."]
+  tab.click("Lay it")
+  wait(4s)
+  expect scores(tab) == ["2 of 4", "2 of 2", "85"] and tab.is_visible("Next courtyard")
+  expect remark(tab)
+    == ["Every fountain is flowing", "You used just 2 choices, which earns a star."]
+}
+
 test "a tile lays just what its preview showed, for one choice" {
   tab = open_tab("/")
   expect remark(tab) == ["This kite forces 21 tiles", "That would reach 1 dry fountain."]
